@@ -1,0 +1,101 @@
+// The two printed books. They have the same openings and page numbers, but the Persian one is read
+// from right to left, so its pages change sides. The halves of a two-page painting don't.
+import ./openings { Opening, lay_out }
+import ./painting { Painting }
+
+pub type Edition = english | persian
+
+pub type Face =
+  | inside_cover
+  | title_page
+  | colophon
+  | blank
+  | whole(Painting)
+  | left_half(Painting)
+  | right_half(Painting)
+
+// The inside of the front cover counts as page 0.
+pub data Page { number: Int, face: Face }
+
+// What a reader sees when the book lies open in front of them.
+pub data Spread { left: Page, right: Page }
+
+// The spreads, from the front cover to the back.
+pub fn book(paintings: [Painting], edition: Edition) -> List<Spread> {
+  // Between its ends, the book has the openings and nothing else.
+  spec openings = lay_out(paintings)
+  claim result.size == openings.size + 2
+  claim every i in 0..openings.size { result[i + 1] == spread_of(openings[i], edition, i + 1) }
+  claim every spread in result { spread.keeps_halves_together() }
+
+  // A two-page painting is really there, with each half on its own side.
+  claim every painting in paintings {
+    if painting.span is :two_pages {
+      any spread in result {
+        spread.left.face == :left_half(painting) and spread.right.face == :right_half(painting)
+      }
+    }
+  }
+
+  // Pages are numbered from the right in Persian, and from the left in English.
+  claim every i in 0..result.size {
+    (result[i].left.number, result[i].right.number)
+      == if edition is :english { (2 * i, 2 * i + 1) } else { (2 * i + 1, 2 * i) }
+  }
+
+  var spreads: List<Spread> = [in_reading_order(edition, 0, :inside_cover, :title_page)]
+  for opening in lay_out(paintings) { spreads.push(spread_of(opening, edition, spreads.size)) }
+  spreads.push(in_reading_order(edition, spreads.size, :colophon, :inside_cover))
+  spreads
+}
+
+// `position` counts spreads from the front cover, so the first opening of paintings has 1.
+pub fn spread_of(opening: Opening, edition: Edition, position: Size) -> Spread {
+  match opening {
+    :pair(first, second) => in_reading_order(edition, position, :whole(first), :whole(second))
+    :beside_blank(painting) => in_reading_order(edition, position, :whole(painting), :blank)
+    // A Persian reader comes to the right half first.
+    :across(painting) => match edition {
+      :english => in_reading_order(edition, position, :left_half(painting), :right_half(painting))
+      :persian => in_reading_order(edition, position, :right_half(painting), :left_half(painting))
+    }
+  }
+}
+
+fn in_reading_order(edition: Edition, position: Size, first: Face, second: Face) -> Spread {
+  earlier = Page { number: 2 * position, face: first }
+  later = Page { number: 2 * position + 1, face: second }
+  match edition {
+    :english => Spread { left: earlier, right: later }
+    :persian => Spread { left: later, right: earlier }
+  }
+}
+
+// No half is on the wrong side or opposite anything but its other half, and no two-page painting is
+// squeezed onto one page.
+spec fn Spread.keeps_halves_together(self) -> Bool {
+  match (@left.face, @right.face) {
+    (:left_half(painting), :right_half(other)) => painting == other and painting.span is :two_pages
+    (left, right) => stands_by_itself(left) and stands_by_itself(right)
+  }
+}
+
+spec fn stands_by_itself(face: Face) -> Bool {
+  match face {
+    :left_half(_) | :right_half(_) => false
+    :whole(painting) => painting.span is not :two_pages
+    else => true
+  }
+}
+
+// The Persian edition is the English one in a mirror, apart from the two-page paintings, which are
+// just as they are in English. So each painting faces the same thing in both.
+pub proof fn editions_agree(opening: Opening, position: Size) {
+  spec english = spread_of(opening, :english, position)
+  spec persian = spread_of(opening, :persian, position)
+  claim if opening is :across(_) {
+    persian.left.face == english.left.face and persian.right.face == english.right.face
+  } else {
+    persian.left == english.right and persian.right == english.left
+  }
+}
