@@ -6,6 +6,7 @@ import ./account { signed_in }
 import ./main { play }
 import ./people { id_of, invited }
 import ./albums
+import ./paintings { Details }
 
 // This fails if a painter can see or change what's another's, or use what's only for masters. It
 // finds each export by itself.
@@ -14,6 +15,7 @@ test "each route keeps users apart" with scenarios {
   access_test.run(play, set_up_users, [
     :shared("/_calls/reset/*"),
     :shared("/_calls/albums/list"),
+    :shared("/_calls/albums/plan"),
   ])
 }
 
@@ -34,18 +36,20 @@ test "only a master can tell what a painter's email address is" with scenarios {
 
 // This is called for each of two painters, on one server.
 fn set_up_users(name: Str) -> Customer {
-  ((painter, _), (signed_out, _), master) =
+  ((painter, painter_id), (signed_out, _), master) =
     (invited(name), invited("old-{name}"), signed_in("master"))
   expect signed_out.post("/_calls/sign_out", "").status() == 204
   (leaver, leaver_id) = invited("left-{name}", :master)
   master.send(Server.people.set_disabled(leaver_id, true))
   master.send(Server.people.invite(Bilingual { english: "New" }, "new-{name}@example.com"))
   master.send(Server.people.withdraw(id_of(master, "new-{name}")))
-  _ = master.send(Server.albums.begin(Bilingual { english: "The album of {name}" }))
+  album_id = master.send(Server.albums.begin(Bilingual { english: "The album of {name}" }))
+  details = Details { title: Bilingual { english: "A painting by {name}" }, painter_id }
+  _ = master.send(Server.paintings.add(album_id, details))
   Customer {
     people: [painter],
     staff: [copy master],
-    staff_only: ["/_calls/people/*", "/_calls/albums/begin"],
+    staff_only: ["/_calls/people/*", "/_calls/albums/begin", "/_calls/paintings/*"],
     refused: [(signed_out, only_for_members), (leaver, only_for_members)],
   }
 }

@@ -3,12 +3,40 @@ import server/backend { Staff, Tx, User }
 import ../share/bilingual { Bilingual }
 import ./album { Album }
 import ./state { State }
+import ../share/painting { Painting }
+import ./access
+import ./account
 
 pub data Summary { key id: Text, title: Bilingual }
+
+// All that an album's screens draw. The page lays out the editions itself, by the code in share/.
+pub data Plan {
+  id: Text,
+  title: Bilingual,
+  paintings: List<Painting>,
+  painters: Map<Text, Bilingual>,  // their names, by id
+  may_plan: Bool,
+}
 
 // The newest comes first.
 export query list(_user: User, db: State) -> List<Summary> {
   db.albums.all().reversed().map(row => Summary { id: row.key(), title: row.value().title })
+}
+
+export query plan(user: User, db: State, id: Text) -> Plan {
+  album = access.album_to_read(db, user, id)
+  Plan {
+    id,
+    title: album.title,
+    paintings: album.paintings,
+    painters: painters_of(db, album),
+    may_plan: access.is_master(user),
+  }
+}
+
+fn painters_of(db: State, album: Album) -> Map<Text, Bilingual> {
+  ids = album.paintings.map(painting => painting.work.painter_id)
+  Map.of(ids, id => (id, account.name_of(db, id)))
 }
 
 export mutation begin(_: Staff, edit db: State, edit tx: Tx, title: Bilingual) -> Text {

@@ -3,6 +3,7 @@
 //
 // Nothing here sets a password or an address, since whoever can do that can sign in as a painter,
 // and approve in their name. People choose their own passwords, by a link that's mailed to them.
+import calls
 import server/backend { After, Staff, Tx }
 import server/members
 import server/password_reset
@@ -69,8 +70,16 @@ Invitation is backend.Change {
 
 // Removes someone who hasn't accepted, which ends their link and frees their address.
 export mutation withdraw(master: Staff, edit db: State, edit tx: Tx, id: Text) {
+  if has_paintings(db, id) {
+    fail calls.invalid("An album lists paintings of theirs. Remove those first.")
+  }
+
   members.withdraw_invitation(edit tx, id, members.as_staff(master), database)
   db.profiles.remove(id)
+}
+
+fn has_paintings(db: State, painter_id: Str) -> Bool {
+  db.albums.all().values().any(album => album.paintings.any(it => it.work.painter_id == painter_id))
 }
 
 export mutation set_role(master: Staff, edit _db: State, edit tx: Tx, id: Text, role: Role) {

@@ -1,0 +1,73 @@
+// The people and the album that most scenes begin with.
+import calls { Edit, ExportCall, Seen }
+import server/scenarios { TestClient }
+import ../share/bilingual { Bilingual }
+import ../share/painting { Painting, Span, ids_of }
+import ./account { signed_in }
+import ./albums { Plan }
+import ./paintings { Details }
+import ./people { invited }
+
+pub data Atelier {
+  master: TestClient,
+  reza: TestClient,
+  reza_id: Text,
+  sadiq: TestClient,
+  sadiq_id: Text,
+  album_id: Text,
+}
+
+pub fn with_empty_album() -> Atelier {
+  ((reza, reza_id), (sadiq, sadiq_id)) = (invited("Reza"), invited("Sadiq"))
+  master = signed_in("master")
+  album_id = master.send(Server.albums.begin(Bilingual { english: "Garden", persian: "گلشن" }))
+  Atelier { master, reza, reza_id, sadiq, sadiq_id, album_id }
+}
+
+// The openings are Rose and Lion, then Youth and a blank, then Hunt across both pages, and then Owl
+// and a blank. Sadiq painted Lion and Hunt, and Reza the rest.
+pub fn with_five_paintings() -> Atelier {
+  atelier = with_empty_album()
+  atelier.add("Rose", atelier.reza_id, :one_page)
+  atelier.add("Lion", atelier.sadiq_id, :one_page)
+  atelier.add("Youth", atelier.reza_id, :one_page)
+  atelier.add("Hunt", atelier.sadiq_id, :two_pages)
+  atelier.add("Owl", atelier.reza_id, :one_page)
+  atelier
+}
+
+pub fn Atelier.plan(self) -> Plan { @master.send(Server.albums.plan(@album_id)) }
+
+pub fn Atelier.titles(self) -> List<Text> { @plan().paintings.map(it => it.work.title.english) }
+
+pub fn Atelier.painting(self, title: Str) -> Painting {
+  @plan().paintings.first_where(it => it.work.title.english == title) else panic("not listed")
+}
+
+pub fn Atelier.adding(self, title: Str, painter_id: Str, span: Span) -> ExportCall<Text> {
+  Server.paintings.add(@album_id, Details { title: Bilingual { english: title }, painter_id, span })
+}
+
+pub fn Atelier.add(self, title: Str, painter_id: Str, span: Span) {
+  _ = @master.send(@adding(title, painter_id, span))
+}
+
+pub fn Atelier.updating(self, title: Str, change: fn(edit Details)) -> ExportCall<Details> {
+  Painting { work, span } = @painting(title)
+  was = Details { title: work.title, painter_id: work.painter_id, span }
+  var now = copy was
+  change(edit now)
+  Server.paintings.update(@album_id, work.id, Edit.of(was, now))
+}
+
+pub fn Atelier.removing(self, title: Str) -> ExportCall<()> {
+  Server.paintings.remove(@album_id, Seen.of(@painting(title)))
+}
+
+// `titles` has a space between each two.
+pub fn Atelier.reordering(self, titles: Str) -> ExportCall<()> {
+  order = titles.words().list().map(title => @painting(title).work.id)
+  Server.paintings.reorder(@album_id, Seen.of(ids_of(@plan().paintings)), order)
+}
+
+pub fn Atelier.reorder(self, titles: Str) { @master.send(@reordering(titles)) }

@@ -1,0 +1,94 @@
+// How the master lists an album's paintings and puts them in order.
+import calls { Edit, Seen }
+import server/backend { Staff, Tx }
+import ../share/bilingual { Bilingual }
+import ../share/painting { Painting, Span, Work, ids_of, in_order }
+import ./access
+import ./state { State }
+
+// An album is saved and sent whole, so it can't be allowed to grow without end.
+const max_paintings = 300
+
+pub data Details { title: Bilingual, painter_id: Text, span: Span = :one_page }
+
+fn details_of(painting: Painting) -> Details {
+  Details { title: painting.work.title, painter_id: painting.work.painter_id, span: painting.span }
+}
+
+// The new painting goes last. This returns its id.
+export mutation add(
+  master: Staff,
+  edit db: State,
+  edit tx: Tx,
+  album_id: Text,
+  details: Details,
+) -> Text {
+  var paintings = access.album_to_plan(db, master, album_id).paintings
+  if paintings.size >= max_paintings { fail calls.invalid("This album is full.") }
+  check_painter(tx, details.painter_id)
+  work = Work { id: tx.new_id(), title: details.title, painter_id: details.painter_id }
+  paintings.push(Painting { work, span: details.span })
+  replan(edit db, master, album_id, paintings)
+  work.id
+}
+
+export mutation update(
+  master: Staff,
+  edit db: State,
+  edit tx: Tx,
+  album_id: Text,
+  painting_id: Text,
+  change: Edit<Details>,
+) -> Details {
+  album = access.album_to_plan(db, master, album_id)
+  at = album.position_of(painting_id)
+  saved = album.paintings[at]
+  details = change.over(details_of(saved))
+  if details.painter_id != saved.work.painter_id { check_painter(tx, details.painter_id) }
+
+  var paintings = album.paintings
+  work = Work { ..saved.work, title: details.title, painter_id: details.painter_id }
+  paintings[at] = Painting { work, span: details.span }
+  replan(edit db, master, album_id, paintings)
+  details
+}
+
+export mutation remove(master: Staff, edit db: State, album_id: Text, seen: Seen<Painting>) {
+  album = access.album_to_plan(db, master, album_id)
+  at = album.position_of(seen.value.work.id)
+  seen.check_unchanged(album.paintings[at])
+  var paintings = album.paintings
+  _ = paintings.remove(at)
+  replan(edit db, master, album_id, paintings)
+}
+
+// Both lists are of ids. `seen` is the order that the master means to replace.
+export mutation reorder(
+  master: Staff,
+  edit db: State,
+  album_id: Text,
+  seen: Seen<List<Text>>,
+  order: List<Text>,
+) {
+  paintings = access.album_to_plan(db, master, album_id).paintings
+  seen.check_unchanged(ids_of(paintings))
+  if order.sorted() != seen.value.sorted() {
+    fail calls.invalid("The new order has to have each of the album's paintings once.")
+  }
+
+  replan(edit db, master, album_id, in_order(paintings, order))
+}
+
+// Every change to an album's paintings is saved here.
+fn replan(edit db: State, master: Staff, album_id: Str, take paintings: List<Painting>) {
+  var album = access.album_to_plan(db, master, album_id)
+  album.paintings = paintings
+  db.albums.put(album_id, album)
+}
+
+// A painting by someone who can't sign in could never be approved.
+fn check_painter(tx: Tx, painter_id: Str) {
+  if tx.members.get(painter_id)?.disabled != false {
+    fail calls.invalid("Choose a painter who belongs to the atelier.", field: "painter_id")
+  }
+}
