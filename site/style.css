@@ -12,10 +12,13 @@
   --gold: #c39a3e;
   --paper: #f6ecd4;
   --ink: #35291a;
+  --leather: #6b2a22;
+  --desk: light-dark(#ece4d2, #242228);
 }
 
 :lang(fa) { font-family: var(--font-persian) }
-h1, h2, h3 { overflow-wrap: anywhere }
+h1, h2, h3 { font-family: var(--font-heading); overflow-wrap: anywhere }
+h2 { font-size: 1.25rem }
 .brand { font-family: var(--font-heading) }
 
 .signed-out { visibility: hidden }

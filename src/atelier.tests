@@ -1,5 +1,6 @@
 // The people and the album that most scenes begin with.
 import calls { Edit, ExportCall, Seen }
+import test_tabs { BrowserTab }
 import server/scenarios { TestClient }
 import ../share/bilingual { Bilingual }
 import ../share/painting { Painting, Span, ids_of }
@@ -71,3 +72,8 @@ pub fn Atelier.reordering(self, titles: Str) -> ExportCall<()> {
 }
 
 pub fn Atelier.reorder(self, titles: Str) { @master.send(@reordering(titles)) }
+
+// Opens one of the album's screens, such as "/order", or its first.
+pub fn Atelier.open(self, person: TestClient, screen: Str = "") -> BrowserTab {
+  person.open_tab("/albums/{@album_id}{screen}")
+}

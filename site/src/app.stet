@@ -4,6 +4,7 @@ import messages
 import site
 import ./layout { Door, Layout }
 import ./account_screen
+import ./editions_screen
 import ./people_screen
 import ./reset_screens
 import ./shelf_screen

@@ -1,6 +1,7 @@
-// Shows titles and names in the language that the app is being read in.
+// Shows titles and names in the language that the app is being read in, or that an edition is in.
 import locale
 import ../../share/bilingual { Bilingual }
+import ../../share/editions { Edition }
 
 pub fn is_persian() -> Bool { locale.language().starts_with("fa") }
 
@@ -17,3 +18,20 @@ pub view OtherLanguage(words: Bilingual) {
     <bdi lang="fa">{words.persian}</bdi>
   }
 }
+
+pub fn printed(words: Bilingual, edition: Edition) -> Text {
+  if edition is :persian { words.in_persian() } else { words.english }
+}
+
+pub fn printed_number(number: Int, edition: Edition) -> Text {
+  var text: Text = "{number}"
+  if edition is :persian {
+    for value, digit in persian_digits { text = text.replace("{value}", digit) }
+  }
+
+  text
+}
+
+const persian_digits = ["۰", "۱", "۲", "۳", "۴", "۵", "۶", "۷", "۸", "۹"]
+
+expect printed_number(1209, :persian) == "۱۲۰۹"

@@ -16,7 +16,8 @@
   outline-offset: -1.25rem;
 }
 
-.door > aside p { max-width: 26rem }
+.door > aside p { max-width: 26rem; margin: 0; text-wrap: balance }
+.door .rosette { width: min(18rem, 28vw) }
 .door .name { font: 2.25rem/1.2 var(--font-heading) }
 
 @media (width < 48rem) {

@@ -8,6 +8,7 @@ import widgets/toasts
 import ../../src/account
 import ./language { local }
 import ./sign_in { SignInAgain }
+import ./ornaments { Rosette }
 
 // Goes around every screen.
 pub view Layout(children: view()) {
@@ -61,6 +62,7 @@ pub view Shell(children: view()) in Layout {
 pub view Door(children: view()) {
   <div class="door">
     <aside>
+      <Rosette class="rosette"/>
       <p class="name">{say(:app_name)}</p>
       <p>{say(:tagline)}</p>
     </aside>

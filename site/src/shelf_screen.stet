@@ -2,13 +2,15 @@
 import editing { Draft }
 import icons { Icon }
 import messages
+import router
 import widgets/dialog { Dialog }
 import ../../share/bilingual { Bilingual }
 import ../../src/account
 import ../../src/albums { Summary }
 import ./fields { TitleFields }
-import ./language { local }
+import ./language { OtherLanguage, local }
 import ./layout { Shell }
+import ./ornaments { Rosette }
 
 view ShelfScreen() at "/" in Shell {
   live me = await Server.account.me()
@@ -38,7 +40,15 @@ view ShelfScreen() at "/" in Shell {
 }
 
 view AlbumCard(album: Summary) {
-  <li class="card"><h2>{local(album.title)}</h2></li>
+  <li>
+    <a class="card album" href="/albums/{album.id}">
+      <div class="binding"><Rosette/></div>
+      <div class="stack">
+        <h2>{local(album.title)}</h2>
+        <p class="muted"><OtherLanguage words={album.title}/></p>
+      </div>
+    </a>
+  </li>
 }
 
 view NewAlbumDialog(on.close) {
@@ -49,8 +59,8 @@ view NewAlbumDialog(on.close) {
       edits={edit @draft}
       key="album"
       on.submit={
-        _ = await Server.albums.begin(form)
-        await on.close()
+        id = await Server.albums.begin(form)
+        router.push("/albums/{id}")
       }
     >
       <h2>{say(:new_album)}</h2>

@@ -1,0 +1,50 @@
+// Both editions side by side, each running in the direction that it's read in.
+import icons { Icon }
+import messages
+import ../../share/editions { Edition, book }
+import ../../src/albums { Plan }
+import ./spread { SpreadDiagram }
+
+pub view Books(plan: Plan) {
+  <div class="books" dir="ltr">
+    for edition in Edition.all key edition { <Book plan={plan} edition={edition}/> }
+  </div>
+}
+
+view Book(plan: Plan, edition: Edition) {
+  live spreads = book(plan.paintings, edition)
+  live is_persian = edition is :persian
+
+  <div class="book {edition.name}" dir={if @is_persian { "rtl" } else { "ltr" }}>
+    <div class="heading">
+      <h2>{edition_name(edition)}</h2>
+      <p class="muted">
+        <bdi>
+          if @is_persian { {say(:from_the_right)} } else { {say(:from_the_left)} }
+        </bdi>
+        <Icon name={if @is_persian { icons.move_left } else { icons.move_right }}/>
+      </p>
+    </div>
+    <ol aria-label={edition_name(edition)}>
+      for i, spread in @spreads key i {
+        <li><SpreadDiagram plan={plan} spread={spread} edition={edition}/></li>
+      }
+    </ol>
+  </div>
+}
+
+pub fn edition_name(edition: Edition) -> Text {
+  match edition {
+    :english => say(:english_edition)
+    :persian => say(:persian_edition)
+  }
+}
+
+table Say         | text: Literal? {
+  english_edition | `English edition`
+  persian_edition | `Persian edition`
+  from_the_left   | `Read from the left`
+  from_the_right  | `Read from the right`
+}
+
+Say is translated

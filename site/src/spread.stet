@@ -1,0 +1,89 @@
+// The diagram of two facing pages.
+import messages
+import ../../share/bilingual { Bilingual }
+import ../../share/editions { Edition, Page, Spread }
+import ../../share/painting { Painting, Work }
+import ../../src/albums { Plan }
+import ./language { printed, printed_number }
+import ./ornaments { Rosette, Sketch }
+
+pub view SpreadDiagram(plan: Plan, spread: Spread, edition: Edition) {
+  // Left has to mean left here, even when the app itself is read from right to left.
+  <div class="spread" dir="ltr">
+    <PageDiagram plan={plan} page={spread.left} edition={edition} class="left"/>
+    <PageDiagram plan={plan} page={spread.right} edition={edition} class="right"/>
+  </div>
+}
+
+view PageDiagram(plan: Plan, page: Page, edition: Edition, ...div) {
+  <div class.page={true} class.cover={page.face is :inside_cover} ...>
+    match page.face {
+      :inside_cover => <span class="note">{say(:inside_cover)}</span>
+      :blank => <span class="note blank">{say(:blank)}</span>
+      :title_page => <Frontispiece words={plan.title} edition={edition}/>
+      :colophon => <Frontispiece words={colophon} edition={edition} is_small={true}/>
+      :whole(painting) => <Plate plan={plan} painting={painting} part={:whole} edition={edition}/>
+      :left_half(painting) => <Plate
+        plan={plan}
+        painting={painting}
+        part={:left}
+        edition={edition}
+      />
+      :right_half(painting) => <Plate
+        plan={plan}
+        painting={painting}
+        part={:right}
+        edition={edition}
+      />
+    }
+    if page.face is not :inside_cover {
+      <span class="folio">{printed_number(page.number, edition)}</span>
+    }
+  </div>
+}
+
+const colophon = Bilingual { english: "Colophon", persian: "انجامه" }
+
+view Frontispiece(words: Bilingual, edition: Edition, is_small: Bool = false) {
+  <div class="frontispiece" class.small-rosette={is_small}>
+    <Rosette/>
+    <Printed class="title" words={words} edition={edition}/>
+  </div>
+}
+
+type Part = whole | left | right
+
+view Plate(plan: Plan, painting: Painting, part: Part, edition: Edition) {
+  live work = painting.work
+
+  <div class="plate part-{part.name}">
+    <div class="frame">
+      // Each half holds the whole picture, and the frame shows only its own side of it.
+      <div class="art"><Sketch id={@work.id} is_wide={part is not :whole}/></div>
+      match part {
+        :whole => {}
+        :left => <span class="half">{say(:left_half)}</span>
+        :right => <span class="half">{say(:right_half)}</span>
+      }
+    </div>
+    <Printed class="title" words={@work.title} edition={edition}/>
+    if plan.painters.get(@work.painter_id) is some(name) {
+      <Printed class="credit" words={name} edition={edition}/>
+    }
+  </div>
+}
+
+view Printed(words: Bilingual, edition: Edition, ...bdi) {
+  <bdi lang={if edition is :persian { "fa" } else { "en" }} ...>
+    {printed(words, edition)}
+  </bdi>
+}
+
+table Say      | text: Literal? {
+  inside_cover | `Inside cover`
+  blank        | `Blank`
+  left_half    | `Left half`
+  right_half   | `Right half`
+}
+
+Say is translated

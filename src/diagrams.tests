@@ -1,0 +1,44 @@
+// Reads back the diagrams of both editions, and compares them with pages worked out by hand.
+import test_tabs { css }
+import server/scenarios
+import ./atelier { with_empty_album, with_five_paintings }
+import ./main { play }
+
+with scenarios, test_tabs
+
+test "the English edition is numbered from the left, and the Persian from the right" {
+  play(() => {
+    atelier = with_five_paintings()
+    tab = atelier.open(atelier.reza)
+    expect tab.texts(css(".extent")) == ["5 paintings · 10 pages · 2 blanks"]
+    expect tab.texts(css(".english .left .folio")) == ["2", "4", "6", "8", "10"]
+    expect tab.texts(css(".english .right .folio")) == ["1", "3", "5", "7", "9"]
+    expect tab.texts(css(".persian .right .folio")) == ["۲", "۴", "۶", "۸", "۱۰"]
+    expect tab.texts(css(".persian .left .folio")) == ["۱", "۳", "۵", "۷", "۹"]
+  })
+}
+
+test "single pages change sides between the editions, and halves stay where they are" {
+  play(() => {
+    atelier = with_five_paintings()
+    tab = atelier.open(atelier.reza)
+    expect tab.texts(css(".english .left .title")) == ["Rose", "Youth", "Hunt", "Owl", "Colophon"]
+    expect tab.texts(css(".english .right .title")) == ["Garden", "Lion", "Hunt"]
+    expect tab.texts(css(".persian .right .title")) == ["Rose", "Youth", "Hunt", "Owl", "انجامه"]
+    expect tab.texts(css(".persian .left .title")) == ["گلشن", "Lion", "Hunt"]
+    expect tab.texts(css(".english .left .credit")) == ["Reza", "Reza", "Sadiq", "Reza"]
+    expect tab.count(css(".english .right .blank")) == 2
+      and tab.count(css(".persian .left .blank")) == 2
+    expect tab.texts(css(".left .half")) == ["Left half", "Left half"]
+    expect tab.texts(css(".right .half")) == ["Right half", "Right half"]
+  })
+}
+
+test "an album with no paintings has a title page and a colophon" {
+  play(() => {
+    atelier = with_empty_album()
+    tab = atelier.open(atelier.reza)
+    expect tab.texts(css(".extent")) == ["No paintings · 2 pages · no blanks"]
+    expect tab.texts(css(".english .title")) == ["Garden", "Colophon"]
+  })
+}
