@@ -5,12 +5,26 @@ import server/backend { Staff, User }
 import ./album { Album }
 import ./roles { Role }
 import ./state { State }
+import ../share/placement { Placement, placements }
 
 pub fn is_master(user: User) -> Bool { user.role >= Role.master.rank() }
 
 pub fn album_to_read(db: State, _user: User, id: Str) -> Album { find_album(db, id) }
 
 pub fn album_to_plan(db: State, _master: Staff, id: Str) -> Album { find_album(db, id) }
+
+pub fn album_to_answer(db: State, id: Str) -> Album { find_album(db, id) }
+
+// Being a master makes no difference here.
+pub fn own_placement(album: Album, user_id: Str, painting_id: Str) -> Placement {
+  placement = placements(album.paintings).first_where(it => it.work.id == painting_id)
+    else fail calls.not_found("That painting is no longer in the album.")
+  if placement.work.painter_id != user_id {
+    fail calls.forbidden("Only a painting's own painter can answer for it.")
+  }
+
+  placement
+}
 
 fn find_album(db: State, id: Str) -> Album {
   db.albums.get(id) else fail calls.not_found("There's no such album. It may have been deleted.")

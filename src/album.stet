@@ -1,13 +1,63 @@
-// An album, as it's saved.
+// An album as it's saved, and what happens to its painters' answers as it changes.
 import calls
 import ../share/bilingual { Bilingual }
 import ../share/painting { Painting }
+import ../share/placement { Placement, Standing, Status, placements }
 
-// The paintings are in the master's order.
-pub data Album { title: Bilingual, paintings: List<Painting> = [] }
+pub type Verdict = approved
+
+// An answer holds a copy of all that its painter saw, so it can't be taken for one about anything
+// else.
+pub data Answer { placement: Placement, verdict: Verdict }
+
+pub data Album {
+  title: Bilingual,
+  paintings: List<Painting> = [],  // in the master's order
+  answers: List<Answer> = [],
+
+  // By painting id, the placement that had been answered before it changed. This only explains to a
+  // painter why they're asked again.
+  lapsed: Map<Text, Placement> = Map(),
+}
 
 // Where a painting is in the order.
 pub fn Album.position_of(self, painting_id: Str) -> Size {
   @paintings.find_where(painting => painting.work.id == painting_id)
     else fail calls.not_found("That painting is no longer in the album.")
+}
+
+// There's one for each painting, in the same order.
+pub fn Album.standings(self) -> List<Standing> {
+  placements(@paintings).map(placement => Standing { placement, status: @status_of(placement) })
+}
+
+pub fn Album.status_of(self, placement: Placement) -> Status {
+  if @answers.first_where(answer => answer.placement == placement) is some(answer) {
+    return match answer.verdict {
+      :approved => :approved
+    }
+  }
+
+  earlier = @lapsed.get(placement.work.id) else return :waiting
+  is_same_painter = earlier.work.painter_id == placement.work.painter_id
+  if is_same_painter { :asked_again(earlier.facing) } else { :waiting }
+}
+
+// An answer about a placement that has gone is thrown away, so it can't come back if that does.
+pub fn Album.replan(edit self, take paintings: List<Painting>) {
+  current = placements(paintings)
+  for answer in @answers {
+    if not current.has(answer.placement) { @lapsed[answer.placement.work.id] = answer.placement }
+  }
+
+  @lapsed.retain((id, _) => paintings.any(painting => painting.work.id == id))
+  @answers = @answers.filter(answer => current.has(answer.placement))
+  @paintings = paintings
+}
+
+// With no verdict, this takes the painter's answer back.
+pub fn Album.set_answer(edit self, placement: Placement, verdict: Verdict?) {
+  @answers = @answers.filter(answer => answer.placement != placement)
+  if verdict is some(given) { @answers.push(Answer { placement, verdict: given }) }
+  _ = @lapsed.swap_remove(placement.work.id)
 }

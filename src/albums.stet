@@ -6,6 +6,7 @@ import ./state { State }
 import ../share/painting { Painting }
 import ./access
 import ./account
+import ../share/placement { Standing }
 
 pub data Summary { key id: Text, title: Bilingual }
 
@@ -14,7 +15,9 @@ pub data Plan {
   id: Text,
   title: Bilingual,
   paintings: List<Painting>,
+  standings: List<Standing>,       // in the same order
   painters: Map<Text, Bilingual>,  // their names, by id
+  my_id: Text,
   may_plan: Bool,
 }
 
@@ -29,7 +32,9 @@ export query plan(user: User, db: State, id: Text) -> Plan {
     id,
     title: album.title,
     paintings: album.paintings,
+    standings: album.standings(),
     painters: painters_of(db, album),
+    my_id: user.id,
     may_plan: access.is_master(user),
   }
 }

@@ -8,6 +8,8 @@ import ./account { signed_in }
 import ./albums { Plan }
 import ./paintings { Details }
 import ./people { invited }
+import ../share/placement { Standing }
+import ./answers
 
 pub data Atelier {
   master: TestClient,
@@ -76,4 +78,28 @@ pub fn Atelier.reorder(self, titles: Str) { @master.send(@reordering(titles)) }
 // Opens one of the album's screens, such as "/order", or its first.
 pub fn Atelier.open(self, person: TestClient, screen: Str = "") -> BrowserTab {
   person.open_tab("/albums/{@album_id}{screen}")
+}
+
+pub fn Atelier.standing(self, title: Str) -> Standing {
+  @plan().standings.first_where(it => it.placement.work.title.english == title)
+    else panic("not listed")
+}
+
+pub fn Atelier.approving(self, title: Str) -> ExportCall<()> {
+  Server.answers.approve(@album_id, Seen.of(@standing(title)))
+}
+
+// Has each painter approve whatever of theirs isn't approved yet.
+pub fn Atelier.approve_all(self) {
+  for standing in @plan().standings {
+    if standing.status is :approved { continue }
+    painter = if standing.placement.work.painter_id == @reza_id { @reza } else { @sadiq }
+    painter.send(Server.answers.approve(@album_id, Seen.of(standing)))
+  }
+}
+
+// The titles of the approved paintings, in order, with a space between each two.
+pub fn Atelier.approved(self) -> Text {
+  standings = @plan().standings.filter(it => it.status is :approved)
+  standings.map(it => it.placement.work.title.english).join(" ")
 }

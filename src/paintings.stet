@@ -82,7 +82,7 @@ export mutation reorder(
 // Every change to an album's paintings is saved here.
 fn replan(edit db: State, master: Staff, album_id: Str, take paintings: List<Painting>) {
   var album = access.album_to_plan(db, master, album_id)
-  album.paintings = paintings
+  album.replan(paintings)
   db.albums.put(album_id, album)
 }
 

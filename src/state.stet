@@ -5,6 +5,9 @@ import server/store
 import ../share/bilingual { Bilingual }
 import ./album { Album }
 import ./roles { Role }
+import ./album_rules {
+  answers_fit_placements, has_same_plan, new_answers_are_own, others_answers_stand,
+}
 
 // What others are shown of someone. Their email address is kept with their account.
 pub data Profile { name: Bilingual }
@@ -42,7 +45,23 @@ pub State is saved_state.Stored {
       profiles.all_changes(before.profiles, (member_id, _, _) => member_id == tx.user_id)
     tx.guard_rule("only a master can set someone else's name", only_own_name or is_master)
 
-    no_plan_changed = albums.all_changes(before.albums, (_, _, _) => false)
-    tx.guard_rule("only a master plans an album", no_plan_changed or is_master)
+    same_plans = albums.all_changes(before.albums, (_, was, now) => has_same_plan(was, now))
+    kept_plans = tx.keeps_rule("only a master plans an album", same_plans or is_master)
+    proved require kept_plans
+
+    own_answers =
+      albums.all_changes(before.albums, (_, was, now) => new_answers_are_own(was, now, tx.user_id))
+    kept_own_answers = tx.keeps_rule("only a painting's own painter answers for it", own_answers)
+    proved require kept_own_answers
+
+    answers_fit =
+      albums.all_changes(before.albums, (_, was, now) => answers_fit_placements(was, now))
+    kept_answers_fit = tx.keeps_rule("a different neighbor needs a new answer", answers_fit)
+    proved require kept_answers_fit
+
+    answers_stand =
+      albums.all_changes(before.albums, (_, was, now) => others_answers_stand(was, now, tx.user_id))
+    kept_answers = tx.keeps_rule("only its painter takes an answer back", answers_stand)
+    proved require kept_answers
   }
 }

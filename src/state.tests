@@ -1,17 +1,43 @@
 // These tests break each rule in `State.rules` on purpose. The mutations never do, so nothing else
 // would notice if a rule were weakened or removed.
 
+import ../share/painting { Painting, Work }
+import ../share/placement { Placement }
+import ./album { Answer }
+
 const title = Bilingual { english: "Roses" }
 
+fn by(painter_id: Str, id: Str) -> Painting {
+  Painting { work: Work { id, title, painter_id }, span: :one_page }
+}
+
+fn approval(painting: Painting, neighbor: Painting) -> Answer {
+  Answer {
+    placement: Placement { work: painting.work, facing: :neighbor(neighbor.work) },
+    verdict: :approved,
+  }
+}
+
+const rose = by("ann", "rose")
+const lion = by("bo", "lion")
+const owl = by("bo", "owl")
+
+// Ann's rose faces Bo's lion, and only Ann has approved.
+const sample = Album { title, paintings: [rose, lion], answers: [approval(rose, lion)] }
+
 // Returns whether the rules let `user_id` make this edit. The one called "master" has that role.
-fn is_allowed(user_id: Str, make_edit: fn(edit State)) -> Bool {
+fn is_allowed(user_id: Str, album: Album = sample, make_edit: fn(edit State)) -> Bool {
   var before = State {}
-  before.albums.insert("1", Album { title })
+  before.albums.insert("1", album)
   role = if user_id == "master" { Role.master } else { Role.painter }
   var after = copy before, tx = saved_state.fake_tx(user_id, Moment.epoch(), role.rank())
   make_edit(edit after)
   saved_state.run_rules(before, after, edit tx)
   tx.broken_rule is none
+}
+
+fn may_change(user_id: Str, was: Album = sample, now: Album) -> Bool {
+  is_allowed(user_id, was, current => current.albums.put("1", now))
 }
 
 test "only a master can set someone else's name" {
@@ -25,4 +51,26 @@ test "only a master plans an album" {
   is_master = user_id == "master"
   expect is_allowed(user_id, current => current.albums.put("2", Album { title })) == is_master
   expect is_allowed(user_id, current => current.albums.remove("1")) == is_master
+  expect may_change(user_id, now: Album { ..sample, paintings: [lion, rose] }) == is_master
+  expect may_change(user_id, now: Album { ..sample, title: Bilingual { english: "Mine" } })
+    == is_master
+}
+
+test "only a painting's own painter answers for it" {
+  user_id = each("master", "ann", "bo", "")
+  both = Album { ..sample, answers: [approval(rose, lion), approval(lion, rose)] }
+  expect may_change(user_id, now: both) == (user_id == "bo")
+  expect not is_allowed("master", current => current.albums.put("2", sample))
+}
+
+test "a different neighbor needs a new answer" {
+  expect not may_change("master", now: Album { ..sample, paintings: [rose, owl, lion] })
+  expect not may_change("master", now: Album { ..sample, paintings: [rose] })
+  expect may_change("master", now: Album { title, paintings: [rose, owl, lion] })
+  expect not may_change("ann", now: Album { ..sample, answers: [approval(rose, owl)] })
+}
+
+test "only its painter takes an answer back" {
+  user_id = each("master", "ann", "bo")
+  expect may_change(user_id, now: Album { ..sample, answers: [] }) == (user_id == "ann")
 }

@@ -1,0 +1,52 @@
+// What a painter approves: their painting, and what it faces.
+import ./editions { Edition, Face, spread_of }
+import ./openings { Opening, lay_out }
+import ./painting { Painting, Work }
+
+pub type Facing = blank | itself | neighbor(Work)
+
+// There's no page number here, so an approval stands when its whole opening moves.
+pub data Placement { work: Work, facing: Facing }
+
+pub type Status =
+  | waiting
+  | asked_again(earlier: Facing)  // Its painter had answered, and then the placement changed.
+  | approved
+
+pub data Standing { placement: Placement, status: Status }
+
+pub fn placements(paintings: [Painting]) -> List<Placement> {
+  claim result.map(placement => placement.work) == paintings.map(painting => painting.work)
+
+  lay_out(paintings).flat_map(opening => placements_in(opening))
+}
+
+fn placements_in(opening: Opening) -> List<Placement> {
+  match opening {
+    :pair(first, second) => [
+      Placement { work: first.work, facing: :neighbor(second.work) },
+      Placement { work: second.work, facing: :neighbor(first.work) },
+    ]
+    :beside_blank(painting) => [Placement { work: painting.work, facing: :blank }]
+    :across(painting) => [Placement { work: painting.work, facing: :itself }]
+  }
+}
+
+// What a painter is asked to approve is what each edition really has opposite their painting.
+pub proof fn placements_are_as_printed(opening: Opening, edition: Edition, position: Size) {
+  spec spread = spread_of(opening, edition, position)
+  claim every placement in placements_in(opening) {
+    shows(spread.left.face, spread.right.face, placement)
+      or shows(spread.right.face, spread.left.face, placement)
+  }
+}
+
+spec fn shows(face: Face, opposite: Face, placement: Placement) -> Bool {
+  match (face, opposite, placement.facing) {
+    (:whole(own), :blank, :blank) => own.work == placement.work
+    (:whole(own), :whole(other), :neighbor(work)) =>
+      own.work == placement.work and other.work == work
+    (:left_half(own), :right_half(other), :itself) => own.work == placement.work and other == own
+    else => false
+  }
+}

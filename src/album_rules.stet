@@ -1,0 +1,40 @@
+// What any change to an album has to respect. `State.rules` applies these to every mutation.
+// `was` is none for an album that's being added, and `now` for one that's being deleted.
+import ../share/placement { placements }
+import ./album { Album, Answer }
+
+pub fn has_same_plan(was: Album?, now: Album?) -> Bool {
+  was is some(earlier)
+    and now is some(later)
+    and earlier.title == later.title
+    and earlier.paintings == later.paintings
+}
+
+pub fn new_answers_are_own(was: Album?, now: Album?, user_id: Str) -> Bool {
+  album = now else return true
+  album.answers.all(answer => is_by(answer, user_id) or has_answer(was, answer))
+}
+
+// An answer is checked when it's given, and again whenever the paintings change.
+pub fn answers_fit_placements(was: Album?, now: Album?) -> Bool {
+  album = now else return true
+  current = placements(album.paintings)
+  has_same_paintings = was is some(earlier) and earlier.paintings == album.paintings
+  album.answers.all(answer => {
+    current.has(answer.placement) or (has_same_paintings and has_answer(was, answer))
+  })
+}
+
+pub fn others_answers_stand(was: Album?, now: Album?, user_id: Str) -> Bool {
+  (some(earlier), some(later)) = (was, now) else return true
+  current = placements(later.paintings)
+  earlier.answers.all(answer => {
+    later.answers.has(answer) or is_by(answer, user_id) or not current.has(answer.placement)
+  })
+}
+
+fn is_by(answer: Answer, user_id: Str) -> Bool { answer.placement.work.painter_id == user_id }
+
+fn has_answer(album: Album?, answer: Answer) -> Bool {
+  album is some(found) and found.answers.has(answer)
+}

@@ -1,0 +1,28 @@
+// How painters answer for their paintings. Each call brings the standing that the painter saw, and
+// is refused if that has changed since.
+import calls { Seen }
+import server/backend { Tx }
+import ../share/placement { Standing }
+import ./access
+import ./album { Verdict }
+import ./state { State }
+
+export mutation approve(edit db: State, edit tx: Tx, album_id: Text, seen: Seen<Standing>) {
+  answer(edit db, tx, album_id, seen, :approved)
+}
+
+export mutation take_back(edit db: State, edit tx: Tx, album_id: Text, seen: Seen<Standing>) {
+  answer(edit db, tx, album_id, seen, none)
+}
+
+fn answer(edit db: State, tx: Tx, album_id: Str, seen: Seen<Standing>, verdict: Verdict?) {
+  var album = access.album_to_answer(db, album_id)
+  placement = access.own_placement(album, tx.user_id, seen.value.placement.work.id)
+  seen.check_unchanged(
+    Standing { placement, status: album.status_of(placement) },
+    message: "This placement has changed since you saw it. Please look at it again.",
+  )
+
+  album.set_answer(placement, verdict)
+  db.albums.put(album_id, album)
+}

@@ -1,0 +1,139 @@
+import tasks
+import server/scenarios { anonymous }
+import ../share/bilingual { Bilingual }
+import ./atelier { with_five_paintings }
+import ./main { play }
+import ./people { id_of }
+
+with scenarios
+
+test "only a painting's own painter can approve it, or take that back" {
+  play(() => {
+    atelier = with_five_paintings()
+    other = each(atelier.master, atelier.sadiq)
+    expect other.send(atelier.approving("Rose")) fails e and e.message.contains("own painter")
+    expect anonymous().send(atelier.approving("Rose")) fails e and e.kind is :signed_out
+    atelier.reza.send(atelier.approving("Rose"))
+
+    taking_back = Server.answers.take_back(atelier.album_id, Seen.of(atelier.standing("Rose")))
+    expect other.send(taking_back) fails e and e.kind is :forbidden
+    expect atelier.approved() == "Rose"
+    atelier.reza.send(taking_back)
+    expect atelier.standing("Rose").status is :waiting
+  })
+}
+
+test "saying that someone else's painting is yours doesn't let you approve it" {
+  play(() => {
+    atelier = with_five_paintings()
+    var forged = atelier.standing("Rose")
+    forged.placement.work.painter_id = atelier.sadiq_id
+    approving = Server.answers.approve(atelier.album_id, Seen.of(forged))
+    expect atelier.sadiq.send(approving) fails e and e.kind is :forbidden
+  })
+}
+
+test "a master who paints approves their own painting" {
+  play(() => {
+    atelier = with_five_paintings()
+    atelier.add("Fox", id_of(atelier.master, "master"), :two_pages)
+    atelier.master.send(atelier.approving("Fox"))
+    expect atelier.approved() == "Fox"
+  })
+}
+
+test "a new order keeps just the approvals whose neighbors are the same" {
+  play(() => {
+    atelier = with_five_paintings()
+    atelier.approve_all()
+    (order, kept) = each(
+      ("Lion Rose Youth Hunt Owl", "Lion Rose Youth Hunt Owl"),
+      ("Owl Hunt Rose Lion Youth", "Owl Hunt Rose Lion Youth"),
+      ("Rose Youth Lion Hunt Owl", "Hunt Owl"),
+      ("Rose Lion Youth Owl Hunt", "Rose Lion Hunt"),
+      ("Rose Hunt Lion Youth Owl", "Hunt Owl"),
+    )
+    atelier.reorder(order)
+    expect atelier.approved() == kept
+  })
+}
+
+test "an approval doesn't come back with the old neighbor" {
+  play(() => {
+    atelier = with_five_paintings()
+    atelier.approve_all()
+    atelier.reorder("Rose Youth Lion Hunt Owl")
+    expect atelier.standing("Rose").status == :asked_again(:neighbor(atelier.painting("Lion").work))
+    atelier.reorder("Rose Lion Youth Hunt Owl")
+    expect atelier.approved() == "Hunt Owl"
+  })
+}
+
+test "adding, removing or widening a painting asks those whom it gives a new neighbor" {
+  play(() => {
+    atelier = with_five_paintings()
+    atelier.approve_all()
+    atelier.add("Fox", atelier.sadiq_id, :one_page)
+    expect atelier.approved() == "Rose Lion Youth Hunt"
+    atelier.approve_all()
+    _ = atelier.master.send(atelier.updating("Fox", (edit it) => it.span = :two_pages))
+    expect atelier.approved() == "Rose Lion Youth Hunt"
+    atelier.master.send(atelier.removing("Rose"))
+    expect atelier.approved() == "Hunt"
+  })
+}
+
+test "a painting with a new title or painter is a different one, to its neighbor too" {
+  play(() => {
+    atelier = with_five_paintings()
+    atelier.approve_all()
+    _ = atelier.master.send(atelier.updating("Lion", (edit it) => it.title = Bilingual {
+      english: "Pig",
+    }))
+
+    expect atelier.approved() == "Youth Hunt Owl"
+    atelier.approve_all()
+    _ = atelier.master.send(atelier.updating("Rose", (edit it) => it.painter_id = atelier.sadiq_id))
+    expect atelier.approved() == "Youth Hunt Owl"
+    expect atelier.standing("Rose").status is :waiting
+    expect atelier.reza.send(atelier.approving("Rose")) fails e and e.kind is :forbidden
+  })
+}
+
+test "an edit that leaves a placement as it was asks nobody again" {
+  play(() => {
+    atelier = with_five_paintings()
+    atelier.approve_all()
+    _ = atelier.master.send(atelier.updating("Rose", (edit _) => {}))
+    _ = atelier.master.send(atelier.updating("Owl", (edit it) => it.span = :own_opening))
+    expect atelier.approved() == "Rose Lion Youth Hunt Owl"
+  })
+}
+
+test "a painter can't approve a neighbor that they haven't seen" {
+  play(() => {
+    atelier = with_five_paintings()
+    (rose, hunt) = (atelier.approving("Rose"), atelier.approving("Hunt"))
+    atelier.reorder("Hunt Rose Youth Lion Owl")
+    expect atelier.reza.send(rose) fails e and e.message.contains("look at it again")
+    atelier.sadiq.send(hunt)
+    expect atelier.approved() == "Hunt"
+  })
+}
+
+test "approvals that race with a new order count only where the neighbor stays" {
+  play(() => {
+    simulate(only: [], () => {
+      atelier = with_five_paintings()
+      sent = [
+        (atelier.reza, atelier.approving("Rose")),
+        (atelier.sadiq, atelier.approving("Lion")),
+        (atelier.master, atelier.reordering("Rose Youth Lion Hunt Owl")),
+        (atelier.sadiq, atelier.approving("Hunt")),
+        (atelier.reza, atelier.approving("Owl")),
+      ]
+      _ = tasks.map_index(sent.size, i => sent[i].0.post_call(sent[i].1))
+      expect atelier.approved() == "Hunt Owl"
+    })
+  })
+}
