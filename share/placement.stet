@@ -18,7 +18,16 @@ pub data Standing { placement: Placement, status: Status }
 pub fn placements(paintings: [Painting]) -> List<Placement> {
   claim result.map(placement => placement.work) == paintings.map(painting => painting.work)
 
-  lay_out(paintings).flat_map(opening => placements_in(opening))
+  openings = lay_out(paintings)
+  proof each_painting_is_placed(openings)
+  openings.flat_map(opening => placements_in(opening))
+}
+
+proof fn each_painting_is_placed(openings: [Opening]) {
+  claim openings.flat_map(opening => placements_in(opening)).map(placement => placement.work)
+    == openings.flat_map(opening => opening.paintings()).map(painting => painting.work)
+
+  if openings.size > 0 { each_painting_is_placed(openings[1..]) }
 }
 
 fn placements_in(opening: Opening) -> List<Placement> {
