@@ -1,1 +1,18 @@
 .other { margin-inline-start: 0.4em; color: var(--muted-foreground); font-size: 0.8em; font-weight: 400 }
+
+.screens { display: flex; gap: 1.5rem; overflow-x: auto; box-shadow: inset 0 -1px var(--border) }
+
+.screens a {
+  display: flex;
+  align-items: center;
+  gap: 0.4rem;
+  padding-block: 0.55rem;
+  border-bottom: 2px solid transparent;
+  color: var(--muted-foreground);
+  font-weight: 500;
+  text-decoration: none;
+  white-space: nowrap;
+}
+
+.screens a:hover { color: var(--foreground) }
+.screens a[aria-current] { border-color: var(--gold); color: var(--foreground) }

@@ -1,5 +1,6 @@
 // What goes around each of an album's screens: its title, its size, and links to the others.
 import messages
+import router
 import ../../share/editions { Face, book }
 import ../../src/albums { Plan }
 import ./language { OtherLanguage, local }
@@ -15,8 +16,23 @@ pub view AlbumFrame(plan: Plan, children: view()) {
         <Extent plan={plan}/>
       </hgroup>
     </header>
+    <nav class="screens" aria-label={say(:screens)}>
+      <ScreenLink to="/albums/{plan.id}" screen="">{say(:editions)}</ScreenLink>
+      if plan.may_plan {
+        <ScreenLink to="/albums/{plan.id}/paintings" screen="paintings">
+          {say(:paintings)}
+        </ScreenLink>
+      }
+    </nav>
     children()
   </main>
+}
+
+// `screen` is the part of the address that follows the album's id.
+view ScreenLink(to: Href, screen: Str, children: view()) {
+  <a href={to} aria-current={if (router.segments().get(2) else "") == screen { "page" }}>
+    children()
+  </a>
 }
 
 view Extent(plan: Plan) {
@@ -29,6 +45,9 @@ view Extent(plan: Plan) {
 
 table Say                                         | text: Literal? {
   extent(paintings: Int, pages: Int, blanks: Int) | `{paintings, plural, =0 {No paintings} one {# painting} other {# paintings}} · {pages, plural, other {# pages}} · {blanks, plural, =0 {no blanks} one {# blank} other {# blanks}}`
+  screens                                         | `This album`
+  editions                                        | `Both editions`
+  paintings                                       | `Paintings`
 }
 
 Say is translated

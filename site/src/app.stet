@@ -5,6 +5,7 @@ import site
 import ./layout { Door, Layout }
 import ./account_screen
 import ./editions_screen
+import ./paintings_screen
 import ./people_screen
 import ./reset_screens
 import ./shelf_screen

@@ -13,8 +13,8 @@
 
 ol {
   display: grid;
-  grid-template-columns: repeat(auto-fill, minmax(min(13.5rem, 100%), 1fr));
-  gap: 1.4rem;
+  grid-template-columns: repeat(auto-fill, minmax(min(var(--spread-width, 13.5rem), 100%), 1fr));
+  gap: var(--spread-gap, 1.4rem);
   margin: 0;
   padding: 3px;
   list-style: none;

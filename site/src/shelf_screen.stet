@@ -60,7 +60,7 @@ view NewAlbumDialog(on.close) {
       key="album"
       on.submit={
         id = await Server.albums.begin(form)
-        router.push("/albums/{id}")
+        router.push("/albums/{id}/paintings")
       }
     >
       <h2>{say(:new_album)}</h2>

@@ -6,6 +6,8 @@ import ../../share/painting { Painting, Work }
 import ../../src/albums { Plan }
 import ./language { printed, printed_number }
 import ./ornaments { Rosette, Sketch }
+import ./plans { standing_of }
+import ./status { Seal }
 
 pub view SpreadDiagram(plan: Plan, spread: Spread, edition: Edition) {
   // Left has to mean left here, even when the app itself is read from right to left.
@@ -60,6 +62,9 @@ view Plate(plan: Plan, painting: Painting, part: Part, edition: Edition) {
     <div class="frame">
       // Each half holds the whole picture, and the frame shows only its own side of it.
       <div class="art"><Sketch id={@work.id} is_wide={part is not :whole}/></div>
+      if part is not :left and standing_of(plan, @work.id) is some(standing) {
+        <Seal status={standing.status}/>
+      }
       match part {
         :whole => {}
         :left => <span class="half">{say(:left_half)}</span>

@@ -1,0 +1,146 @@
+// Where the master lists the paintings and puts them in order. A new order is only a draft until
+// it's saved, so trying one out undoes nobody's answer.
+import calls
+import icons { Icon }
+import messages
+import router
+import extra/sortable { Sortable }
+import widgets/dialog
+import widgets/toasts
+import ../../share/painting { Painting, ids_of, in_order }
+import ../../src/albums { Plan }
+import ../../src/paintings
+import ../../src/people { Person }
+import ./album_frame { AlbumFrame }
+import ./books { Books }
+import ./language { local }
+import ./layout { Shell }
+import ./painting_forms { NewPaintingForm, PaintingEditor, span_name }
+import ./plans { answers_lost, painter_of, preview }
+import ./warnings { describe_losses }
+
+view PaintingsScreen(id: Text) at "/albums/{id}/paintings" in Shell {
+  live plan = await Server.albums.plan(id)
+  live everyone = await Server.people.list()
+
+  <AlbumFrame plan={@plan}>
+    <NewPaintingForm plan={@plan} people={@everyone}/>
+    if @plan.paintings.is_empty() {
+      <p class="empty">{say(:none_yet)}</p>
+    } else {
+      <Arranger plan={@plan} people={@everyone}/>
+    }
+  </AlbumFrame>
+}
+
+view Arranger(plan: Plan, people: [Person]) {
+  var order: List<Text>? = none  // the draft, as ids
+  var editing_id: Text? = none
+  live saved_order = ids_of(plan.paintings)
+  live decision = calls.deciding_on(@saved_order)
+  live arranged = in_order(plan.paintings, @order else @saved_order)
+  live is_unsaved = @arranged != plan.paintings
+
+  task guard_draft {
+    run while @is_unsaved
+
+    await router.ask_before_leaving(say(:leave_unsaved))
+  }
+
+  fn move(step: sortable.Move<Text>) {
+    var ids = ids_of(@arranged)
+    step.apply(edit ids, id => id)
+    @order = if ids == @saved_order { none } else { ids }
+  }
+
+  fn save() {
+    sent = ids_of(@arranged)
+    await Server.paintings.reorder(plan.id, @decision.seen, sent)
+
+    // A move that was made while this was being saved stays as a draft.
+    if ids_of(@arranged) == sent { @order = none }
+    toasts.show(say(:order_saved), kind: :success)
+  }
+
+  <div class="arranger">
+    <div class="stack order">
+      <p class="muted">{say(:how_to_move)}</p>
+      <Sortable
+        items={@arranged}
+        id={painting => painting.work.id}
+        name={painting => local(painting.work.title)}
+        label={say(:order)}
+        on.move={move(value)}
+      >
+        view row(painting) {
+          <PaintingRow plan={plan} painting={painting} on.change={@editing_id = painting.work.id}/>
+        }
+      </Sortable>
+    </div>
+    <div class="preview"><Books plan={preview(plan, @arranged)}/></div>
+  </div>
+  if @is_unsaved {
+    <div class="draft-bar">
+      <p role="status">
+        <strong>{say(:unsaved)}</strong> " " {describe_losses(answers_lost(plan, @arranged))}
+      </p>
+      <button on.click={@order = none}>{say(:discard)}</button>
+      <button class="primary" on.click={await save()}>{say(:save_order)}</button>
+    </div>
+  }
+  if plan.paintings.first_where(it => it.work.id == @editing_id) is some(painting) {
+    <PaintingEditor plan={plan} painting={painting} people={people} on.close={@editing_id = none}/>
+  }
+}
+
+view PaintingRow(plan: Plan, painting: Painting, on.change) {
+  live title = local(painting.work.title)
+  live decision = calls.deciding_on(painting)
+
+  fn remove() {
+    id = painting.work.id
+    rest = plan.paintings.filter(other => other.work.id != id)
+    detail = describe_losses(answers_lost(plan, rest).filter(work => work.id != id))
+    if await dialog.confirm(
+      say(:really_remove(@title)),
+      detail,
+      say(:remove),
+      is_destructive: true,
+    ) {
+      await Server.paintings.remove(plan.id, @decision.seen)
+    }
+  }
+
+  <div class="painting-row">
+    <div>
+      <strong>{@title}</strong>
+      <small class="muted">
+        {painter_of(plan, painting.work)}
+        if painting.span is not :one_page { " · {span_name(painting.span)}" }
+      </small>
+    </div>
+    <button class="ghost icon" aria-label={say(:edit_one(@title))} on.click={on.change()}>
+      <Icon name={icons.pencil}/>
+    </button>
+    <button class="ghost icon" aria-label={say(:remove_one(@title))} on.click={await remove()}>
+      <Icon name={icons.trash_2}/>
+    </button>
+  </div>
+}
+
+table Say                    | text: Literal? {
+  none_yet                   | `Add the first painting above. Both editions are laid out as you go.`
+  how_to_move                | `Drag paintings into order. Nothing changes for the painters until you save.`
+  order                      | `Order of the paintings`
+  unsaved                    | `This order isn't saved yet.`
+  leave_unsaved              | `Leave without saving the new order?`
+  discard                    | `Discard`
+  save_order                 | `Save order`
+  order_saved                | `The order has been saved.`
+  edit_one(title: Text)      | `Edit {title}`
+  remove_one(title: Text)    | `Remove {title}`
+  really_remove(title: Text) | `Remove “{title}” from the album?`
+  remove                     | `Remove`
+}
+
+Say is translated

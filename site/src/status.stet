@@ -1,0 +1,45 @@
+// How a painting's status is shown. Each has an icon and words as well as a color.
+import icons { Icon }
+import messages
+import ../../share/placement { Status }
+
+pub view StatusBadge(status: Status) {
+  <span class="badge {tone(status)}"><StatusIcon status={status}/>{status_name(status)}</span>
+}
+
+// The round mark in the corner of a painting.
+pub view Seal(status: Status) {
+  <span class="seal seal-{tone(status)}" role="img" aria-label={status_name(status)}>
+    <StatusIcon status={status}/>
+  </span>
+}
+
+view StatusIcon(status: Status) {
+  match status {
+    :waiting => <Icon name={icons.hourglass}/>
+    :asked_again(_) => <Icon name={icons.rotate_ccw}/>
+    :approved => <Icon name={icons.check}/>
+  }
+}
+
+table tone(status: Status) -> Literal {
+  :waiting        => "neutral"
+  :asked_again(_) => "warning"
+  :approved       => "success"
+}
+
+pub fn status_name(status: Status) -> Text {
+  match status {
+    :waiting => say(:waiting)
+    :asked_again(_) => say(:asked_again)
+    :approved => say(:approved)
+  }
+}
+
+table Say     | text: Literal? {
+  waiting     | `Waiting`
+  asked_again | `Asked again`
+  approved    | `Approved`
+}
+
+Say is translated

@@ -1,0 +1,30 @@
+// Tells the master which answers a change would undo, before it's made.
+import locale
+import messages
+import widgets/dialog
+import ../../share/painting { Painting, Work }
+import ../../src/albums { Plan }
+import ./language { local }
+import ./plans { answers_lost }
+
+// This only asks if the album's having these paintings would undo an answer.
+pub fn accepts_losses(plan: Plan, paintings: [Painting]) -> Bool {
+  lost = answers_lost(plan, paintings)
+  if lost.is_empty() { return true }
+  await dialog.confirm(say(:ask_again), detail: describe_losses(lost), accept: say(:go_ahead))
+}
+
+pub fn describe_losses(lost: [Work]) -> Text {
+  if lost.is_empty() { return say(:nothing_lost) }
+  say(:losses(lost.size, locale.list(lost.map(work => say(:quoted(local(work.title)))))))
+}
+
+table Say                          | text: Literal? {
+  ask_again                        | `Ask the painters again?`
+  go_ahead                         | `Go ahead`
+  quoted(title: Text)              | `“{title}”`
+  nothing_lost                     | `No painter will have to answer again.`
+  losses(count: Int, titles: Text) | `{count, plural, one {# painting} other {# paintings}} will have to be approved again: {titles}.`
+}
+
+Say is translated

@@ -1,0 +1,121 @@
+// The master's screen for listing paintings and putting them in order.
+import test_tabs { BrowserTab, css }
+import server/scenarios { wait }
+import ./atelier { with_empty_album, with_five_paintings }
+import ./main { play }
+
+with scenarios, test_tabs
+
+fn add_by_form(tab: BrowserTab, title: Str, painter: Str, size: Str) {
+  tab.type("Title in English", title)
+  tab.type("Painter", painter)
+  tab.type("Takes up", size)
+  tab.click("Add painting")
+}
+
+fn move_down(tab: BrowserTab, title: Str) {
+  tab.press_in("Move {title}", "space")
+  tab.press("down")
+  tab.press("space")
+}
+
+fn listed(tab: BrowserTab) -> Text { tab.texts(css(".painting-row strong")).join(" ") }
+
+test "the master lists paintings, and a blank is added before a two-page one" {
+  play(() => {
+    atelier = with_empty_album()
+    tab = atelier.open(atelier.master, "/paintings")
+    add_by_form(tab, "Rose", "Reza", "One page")
+    add_by_form(tab, "Hunt", "Sadiq", "Two pages")
+    expect tab.texts(css(".painting-row small")) == ["Reza", "Sadiq · Two pages"]
+    expect tab.texts(css(".extent")) == ["2 paintings · 6 pages · 1 blank"]
+
+    add_by_form(tab, " ", "Reza", "One page")
+    expect tab.is_visible("Enter this in English, in up to 100 characters.")
+    expect atelier.titles() == ["Rose", "Hunt"]
+  })
+}
+
+test "a painting is added once, whatever the network does" {
+  play(() => {
+    atelier = with_empty_album()
+    tab = atelier.open(atelier.master, "/paintings")
+    tab.set_network(each(:lost_request(1), :lost_reply(1), :repeat(5s)))
+    add_by_form(tab, "Rose", "Reza", "One page")
+    wait(45s)
+    expect atelier.titles() == ["Rose"]
+  })
+}
+
+test "a new order is previewed with what it would cost, and costs nothing until it's saved" {
+  play(() => {
+    atelier = with_five_paintings()
+    atelier.approve_all()
+    tab = atelier.open(atelier.master, "/paintings")
+    move_down(tab, "Lion")
+    expect listed(tab) == "Rose Youth Lion Hunt Owl"
+    expect tab.texts(css(".english .right .title")) == ["Garden", "Youth", "Hunt"]
+    expect tab.count(css(".english .seal-warning")) == 3
+      and tab.count(css(".english .seal-success")) == 2
+    expect tab.has_text(
+      css(".draft-bar"),
+      "3 paintings will have to be approved again: “Rose”, “Lion”, and “Youth”.",
+    )
+
+    tab.click("Discard")
+    expect listed(tab) == "Rose Lion Youth Hunt Owl"
+      and atelier.approved() == "Rose Lion Youth Hunt Owl"
+    move_down(tab, "Rose")
+    expect tab.has_text(css(".draft-bar"), "No painter will have to answer again.")
+    move_down(tab, "Rose")
+    tab.click("Save order")
+    expect atelier.titles() == ["Lion", "Youth", "Rose", "Hunt", "Owl"]
+    expect atelier.approved() == "Hunt Owl" and not tab.is_visible("Save order")
+  })
+}
+
+test "a draft doesn't replace an order that was saved elsewhere until the master is told" {
+  play(() => {
+    atelier = with_five_paintings()
+    tab = atelier.open(atelier.master, "/paintings")
+    move_down(tab, "Rose")
+    atelier.reorder("Owl Hunt Youth Lion Rose")
+    wait(15s)
+    tab.click("Save order")
+    expect tab.has_text(css("body"), "changed since") and atelier.titles()[0] == "Owl"
+    tab.click("Save order")
+    expect atelier.titles() == ["Lion", "Rose", "Youth", "Hunt", "Owl"]
+  })
+}
+
+test "the master is asked before an addition, an edit or a removal undoes an approval" {
+  play(() => {
+    atelier = with_five_paintings()
+    atelier.approve_all()
+    tab = atelier.open(atelier.master, "/paintings")
+    add_by_form(tab, "Fox", "Reza", "One page")
+    expect tab.is_visible("1 painting will have to be approved again: “Owl”.")
+    tab.click("Cancel")
+    expect atelier.titles().size == 5
+
+    tab.click("Edit Hunt")
+    tab.type(css("dialog input[dir=ltr]"), "Polo")
+    tab.click("Save")
+    expect tab.is_visible("1 painting will have to be approved again: “Hunt”.")
+    tab.click("Go ahead")
+    expect listed(tab) == "Rose Lion Youth Polo Owl"
+
+    tab.click("Remove Rose")
+    expect tab.is_visible("2 paintings will have to be approved again: “Lion” and “Youth”.")
+    tab.click("Remove")
+    expect listed(tab) == "Lion Youth Polo Owl" and atelier.approved() == "Owl"
+  })
+}
+
+test "a painter has no link to this screen, and is refused at its address" {
+  play(() => {
+    atelier = with_five_paintings()
+    expect not atelier.open(atelier.reza).is_visible("Paintings")
+    expect not atelier.open(atelier.reza, "/paintings").is_visible("Add painting")
+  })
+}
