@@ -15,6 +15,17 @@ pub type Status =
 
 pub data Standing { placement: Placement, status: Status }
 
+pub fn Standing.is_answered(self) -> Bool { @status is :approved }
+
+pub fn count_approved(standings: [Standing]) -> Int {
+  standings.count(it => it.status is :approved)
+}
+
+// How many of a painter's paintings they haven't answered for.
+pub fn count_awaited(standings: [Standing], painter_id: Str) -> Int {
+  standings.count(it => it.placement.work.painter_id == painter_id and not it.is_answered())
+}
+
 pub fn placements(paintings: [Painting]) -> List<Placement> {
   claim result.map(placement => placement.work) == paintings.map(painting => painting.work)
 

@@ -26,3 +26,6 @@ h2 { font-size: 1.25rem }
 .sign-in-again[open] { display: grid; gap: 1rem }
 .sign-in-again > .row { order: -1 }
 .sign-in-again::backdrop { background: var(--background) }
+
+/* An icon that points forward or back. */
+[dir=rtl] .mirrored { scale: -1 1 }

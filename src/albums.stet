@@ -6,9 +6,15 @@ import ./state { State }
 import ../share/painting { Painting }
 import ./access
 import ./account
-import ../share/placement { Standing }
+import ../share/placement { Standing, count_approved, count_awaited }
 
-pub data Summary { key id: Text, title: Bilingual }
+pub data Summary {
+  key id: Text,
+  title: Bilingual,
+  painting_count: Int,
+  approved_count: Int,
+  awaited_count: Int,  // the user's own paintings that they haven't answered for
+}
 
 // All that an album's screens draw. The page lays out the editions itself, by the code in share/.
 pub data Plan {
@@ -22,8 +28,19 @@ pub data Plan {
 }
 
 // The newest comes first.
-export query list(_user: User, db: State) -> List<Summary> {
-  db.albums.all().reversed().map(row => Summary { id: row.key(), title: row.value().title })
+export query list(user: User, db: State) -> List<Summary> {
+  db.albums.all().reversed().map(row => summarize(row.key(), row.value(), user))
+}
+
+fn summarize(id: Str, album: Album, user: User) -> Summary {
+  standings = album.standings()
+  Summary {
+    id,
+    title: album.title,
+    painting_count: standings.size,
+    approved_count: count_approved(standings),
+    awaited_count: count_awaited(standings, user.id),
+  }
 }
 
 export query plan(user: User, db: State, id: Text) -> Plan {

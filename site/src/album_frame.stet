@@ -4,6 +4,8 @@ import router
 import ../../share/editions { Face, book }
 import ../../src/albums { Plan }
 import ./language { OtherLanguage, local }
+import ../../share/placement { count_approved }
+import ./status { Progress }
 
 pub view AlbumFrame(plan: Plan, children: view()) {
   <title>{local(plan.title)}</title>
@@ -15,6 +17,9 @@ pub view AlbumFrame(plan: Plan, children: view()) {
         </h1>
         <Extent plan={plan}/>
       </hgroup>
+      if not plan.paintings.is_empty() {
+        <Progress approved={count_approved(plan.standings)} total={plan.paintings.size}/>
+      }
     </header>
     <nav class="screens" aria-label={say(:screens)}>
       <ScreenLink to="/albums/{plan.id}" screen="">{say(:editions)}</ScreenLink>
@@ -23,6 +28,7 @@ pub view AlbumFrame(plan: Plan, children: view()) {
           {say(:paintings)}
         </ScreenLink>
       }
+      <ScreenLink to="/albums/{plan.id}/approvals" screen="approvals">{say(:approvals)}</ScreenLink>
     </nav>
     children()
   </main>
@@ -48,6 +54,7 @@ table Say                                         | text: Literal? {
   screens                                         | `This album`
   editions                                        | `Both editions`
   paintings                                       | `Paintings`
+  approvals                                       | `Approvals`
 }
 
 Say is translated

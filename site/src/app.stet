@@ -4,7 +4,9 @@ import messages
 import site
 import ./layout { Door, Layout }
 import ./account_screen
+import ./approvals_screen
 import ./editions_screen
+import ./opening_screen
 import ./paintings_screen
 import ./people_screen
 import ./reset_screens

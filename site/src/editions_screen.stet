@@ -1,11 +1,29 @@
 // An album's first screen, which has both of its editions.
+import messages
 import ../../src/albums
 import ./album_frame { AlbumFrame }
 import ./books { Books }
 import ./layout { Shell }
+import ../../share/placement { count_awaited }
 
 view EditionsScreen(id: Text) at "/albums/{id}" in Shell {
   live plan = await Server.albums.plan(id)
+  live awaited = count_awaited(@plan.standings, @plan.my_id)
 
-  <AlbumFrame plan={@plan}><Books plan={@plan}/></AlbumFrame>
+  <AlbumFrame plan={@plan}>
+    if @awaited > 0 {
+      <div class="alert warning row">
+        <p>{say(:awaited(@awaited))}</p>
+        <a class="button primary end" href="/albums/{id}/approvals">{say(:review)}</a>
+      </div>
+    }
+    <Books plan={@plan}/>
+  </AlbumFrame>
 }
+
+table Say             | text: Literal? {
+  awaited(count: Int) | `{count, plural, one {# of your paintings is} other {# of your paintings are}} waiting for your answer.`
+  review              | `Review`
+}
+
+Say is translated

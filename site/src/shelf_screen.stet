@@ -11,6 +11,7 @@ import ./fields { TitleFields }
 import ./language { OtherLanguage, local }
 import ./layout { Shell }
 import ./ornaments { Rosette }
+import ./status { Progress }
 
 view ShelfScreen() at "/" in Shell {
   live me = await Server.account.me()
@@ -46,6 +47,14 @@ view AlbumCard(album: Summary) {
       <div class="stack">
         <h2>{local(album.title)}</h2>
         <p class="muted"><OtherLanguage words={album.title}/></p>
+        if album.painting_count == 0 {
+          <p class="muted">{say(:no_paintings)}</p>
+        } else {
+          <Progress approved={album.approved_count} total={album.painting_count}/>
+        }
+        if album.awaited_count > 0 {
+          <span class="badge warning">{say(:awaited(album.awaited_count))}</span>
+        }
       </div>
     </a>
   </li>
@@ -73,13 +82,15 @@ view NewAlbumDialog(on.close) {
   </Dialog>
 }
 
-table Say   | text: Literal? {
-  heading   | `Albums`
-  new_album | `New album`
-  begin_one | `Begin an album, and invite its painters under People.`
-  none_yet  | `The master hasn't begun an album yet.`
-  begin     | `Begin the album`
-  cancel    | `Cancel`
+table Say             | text: Literal? {
+  heading             | `Albums`
+  new_album           | `New album`
+  begin_one           | `Begin an album, and invite its painters under People.`
+  none_yet            | `The master hasn't begun an album yet.`
+  begin               | `Begin the album`
+  cancel              | `Cancel`
+  no_paintings        | `No paintings yet`
+  awaited(count: Int) | `{count, number} waiting for you`
 }
 
 Say is translated

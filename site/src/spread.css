@@ -36,7 +36,8 @@
 .frontispiece :global(svg) { width: 34cqw }
 .small-rosette :global(svg) { width: 14cqw }
 
-.plate { display: grid; grid-template-rows: 48cqw auto auto; align-content: start; min-width: 0; padding-top: 4cqw }
+.plate { display: grid; grid-template-rows: 48cqw auto auto; align-content: start; min-width: 0; padding-top: 4cqw; color: inherit; text-decoration: none }
+.plate:hover .title { text-decoration: underline }
 .title, .credit { overflow: hidden; margin-inline: 3cqw }
 
 .title {

@@ -58,7 +58,7 @@ type Part = whole | left | right
 view Plate(plan: Plan, painting: Painting, part: Part, edition: Edition) {
   live work = painting.work
 
-  <div class="plate part-{part.name}">
+  <a class="plate part-{part.name}" href="/albums/{plan.id}/openings/{@work.id}">
     <div class="frame">
       // Each half holds the whole picture, and the frame shows only its own side of it.
       <div class="art"><Sketch id={@work.id} is_wide={part is not :whole}/></div>
@@ -75,7 +75,7 @@ view Plate(plan: Plan, painting: Painting, part: Part, edition: Edition) {
     if plan.painters.get(@work.painter_id) is some(name) {
       <Printed class="credit" words={name} edition={edition}/>
     }
-  </div>
+  </a>
 }
 
 view Printed(words: Bilingual, edition: Edition, ...bdi) {

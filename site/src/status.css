@@ -18,3 +18,5 @@
 .seal-success { background: #1c7a45 }
 .seal-warning { background: #a85f00 }
 .seal-danger { background: #b3261e }
+
+.progress { gap: 0.3rem; width: 10rem; color: var(--muted-foreground); font-weight: 400 }

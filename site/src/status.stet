@@ -14,6 +14,13 @@ pub view Seal(status: Status) {
   </span>
 }
 
+pub view Progress(approved: Int, total: Int) {
+  <label class="progress">
+    {say(:progress(approved, total))}
+    <progress value={approved} max={total}></progress>
+  </label>
+}
+
 view StatusIcon(status: Status) {
   match status {
     :waiting => <Icon name={icons.hourglass}/>
@@ -36,10 +43,11 @@ pub fn status_name(status: Status) -> Text {
   }
 }
 
-table Say     | text: Literal? {
-  waiting     | `Waiting`
-  asked_again | `Asked again`
-  approved    | `Approved`
+table Say                             | text: Literal? {
+  waiting                             | `Waiting`
+  asked_again                         | `Asked again`
+  approved                            | `Approved`
+  progress(approved: Int, total: Int) | `{approved, number} of {total, number} approved`
 }
 
 Say is translated

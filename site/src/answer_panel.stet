@@ -1,0 +1,89 @@
+// Says what a painting faces and where its approval stands, and lets its own painter answer.
+import calls
+import icons { Icon }
+import messages
+import ../../share/placement { Facing, Standing }
+import ../../src/albums { Plan }
+import ../../src/answers
+import ./language { OtherLanguage, local }
+import ./plans { painter_of }
+import ./status { StatusBadge }
+
+pub view AnswerPanel(plan: Plan, standing: Standing) {
+  live work = standing.placement.work
+  live facing = standing.placement.facing
+
+  <div class="stack answer" tabindex="-1">
+    <StatusBadge status={standing.status}/>
+    <hgroup>
+      <h3>{local(@work.title)}</h3>
+      <p>{painter_of(plan, @work)} " " <OtherLanguage words={@work.title}/></p>
+    </hgroup>
+    <p class="facing">{describe_facing(plan, @facing)}</p>
+    if standing.status is :asked_again(earlier) {
+      <p class="muted earlier">{describe_change(earlier, @facing)}</p>
+    }
+    if @work.painter_id == plan.my_id { <AnswerButtons album_id={plan.id} standing={standing}/> }
+  </div>
+}
+
+// If the placement changes while this is on the screen, the next press is stopped, with a notice.
+view AnswerButtons(album_id: Str, standing: Standing) {
+  live title = local(standing.placement.work.title)
+  live decision = calls.deciding_on(standing)
+
+  <div class="row">
+    if standing.status is not :approved {
+      <button
+        class="primary"
+        aria-label={say(:approve_one(@title))}
+        on.click={await Server.answers.approve(album_id, @decision.seen)}
+      >
+        <Icon name={icons.check}/>{say(:approve)}
+      </button>
+    }
+    if standing.is_answered() {
+      <button
+        class="ghost"
+        aria-label={say(:take_back_one(@title))}
+        on.click={await Server.answers.take_back(album_id, @decision.seen)}
+      >
+        <Icon name={icons.undo_2}/>{say(:take_back)}
+      </button>
+    }
+  </div>
+}
+
+pub fn describe_facing(plan: Plan, facing: Facing) -> Text {
+  match facing {
+    :blank => say(:faces_blank)
+    :itself => say(:faces_itself)
+    :neighbor(work) => say(:faces(local(work.title), painter_of(plan, work)))
+  }
+}
+
+fn describe_change(earlier: Facing, now: Facing) -> Text {
+  match (earlier, now) {
+    (:neighbor(was), :neighbor(work)) if was.id == work.id => say(:has_changed)
+    (:blank, :blank) | (:itself, :itself) => say(:has_changed)
+    (:neighbor(was), _) => say(:faced(local(was.title)))
+    (:blank, _) => say(:faced_blank)
+    (:itself, _) => say(:faced_itself)
+  }
+}
+
+table Say                           | text: Literal? {
+  faces(title: Text, painter: Text) | `Faces “{title}” by {painter}.`
+  faces_blank                       | `Faces a blank page.`
+  faces_itself                      | `Spans both pages, and faces itself.`
+  faced(title: Text)                | `When its painter last answered, it faced “{title}”.`
+  faced_blank                       | `When its painter last answered, it faced a blank page.`
+  faced_itself                      | `When its painter last answered, it spanned both pages.`
+  has_changed                       | `This opening has been changed since its painter last answered.`
+  approve                           | `Approve`
+  approve_one(title: Text)          | `Approve {title}`
+  take_back                         | `Take back`
+  take_back_one(title: Text)        | `Take back your answer for {title}`
+}
+
+Say is translated

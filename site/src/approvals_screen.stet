@@ -1,0 +1,75 @@
+// A painter's own paintings to answer for, and then where everyone's stand.
+import avatar { Avatar }
+import messages
+import ../../share/bilingual { Bilingual }
+import ../../src/albums { Plan }
+import ./album_frame { AlbumFrame }
+import ./answer_panel { AnswerPanel, describe_facing }
+import ./language { local }
+import ./layout { Shell }
+import ./opening { BothEditions }
+import ../../share/placement { count_approved }
+import ./plans { standings_by }
+import ./status { StatusBadge }
+
+view ApprovalsScreen(id: Text) at "/albums/{id}/approvals" in Shell {
+  live plan = await Server.albums.plan(id)
+  live mine = standings_by(@plan, @plan.my_id)
+
+  <AlbumFrame plan={@plan}>
+    if not @mine.is_empty() {
+      <h2>{say(:yours)}</h2>
+      for standing in @mine key standing.placement.work.id {
+        <article class="card own">
+          <AnswerPanel plan={@plan} standing={standing}/>
+          <BothEditions plan={@plan} painting_id={standing.placement.work.id}/>
+        </article>
+      }
+    }
+    if @plan.paintings.is_empty() {
+      <p class="empty">{say(:none_yet)}</p>
+    } else {
+      <h2>{say(:everyone)}</h2>
+      <div class="painters">
+        for painter_id, name in @plan.painters key painter_id {
+          <PainterCard plan={@plan} painter_id={painter_id} name={name}/>
+        }
+      </div>
+    }
+  </AlbumFrame>
+}
+
+view PainterCard(plan: Plan, painter_id: Str, name: Bilingual) {
+  live standings = standings_by(plan, painter_id)
+
+  <article class="card stack painter">
+    <div class="row">
+      <Avatar name={local(name)}/>
+      <h3>{local(name)}</h3>
+      <span class="muted end tally">
+        {say(:tally(count_approved(@standings), @standings.size))}
+      </span>
+    </div>
+    <ul class="list">
+      for standing in @standings key standing.placement.work.id {
+        work = standing.placement.work
+        <li>
+          <div>
+            <a href="/albums/{plan.id}/openings/{work.id}">{local(work.title)}</a>
+            <small>{describe_facing(plan, standing.placement.facing)}</small>
+          </div>
+          <StatusBadge status={standing.status}/>
+        </li>
+      }
+    </ul>
+  </article>
+}
+
+table Say                          | text: Literal? {
+  yours                            | `Your paintings`
+  everyone                         | `Every painter`
+  none_yet                         | `There's nothing to approve until the master lists some paintings.`
+  tally(approved: Int, total: Int) | `{approved, number} of {total, number}`
+}
+
+Say is translated

@@ -1,0 +1,62 @@
+// The opening that a painting is in, at full size, with links to leaf through the album.
+import icons { Icon }
+import messages
+import ../../share/openings { Opening, lay_out }
+import ../../src/albums { Plan }
+import ./album_frame { AlbumFrame }
+import ./answer_panel { AnswerPanel }
+import ./layout { Shell }
+import ./opening { BothEditions, find_opening }
+import ./plans { standing_of }
+
+view OpeningScreen(id: Text, painting_id: Text) at "/albums/{id}/openings/{painting_id}" in Shell {
+  live plan = await Server.albums.plan(id)
+
+  <AlbumFrame plan={@plan}>
+    if find_opening(@plan, painting_id) is some((opening, index)) {
+      <PageTurner plan={@plan} index={index}/>
+      <BothEditions plan={@plan} painting_id={painting_id}/>
+      <Answers plan={@plan} opening={opening}/>
+    } else {
+      <p class="empty">{say(:gone)}</p>
+    }
+  </AlbumFrame>
+}
+
+view PageTurner(plan: Plan, index: Size) {
+  live openings = lay_out(plan.paintings)
+
+  <div class="row">
+    <h2>{say(:pages(2 * index + 2, 2 * index + 3))}</h2>
+    <div class="row end">
+      if @openings.get(index - 1) is some(earlier) {
+        <a class="button" href="/albums/{plan.id}/openings/{earlier.first().work.id}">
+          <Icon name={icons.chevron_left} class="mirrored"/>{say(:previous)}
+        </a>
+      }
+      if @openings.get(index + 1) is some(later) {
+        <a class="button" href="/albums/{plan.id}/openings/{later.first().work.id}">
+          {say(:next)}<Icon name={icons.chevron_right} class="mirrored"/>
+        </a>
+      }
+    </div>
+  </div>
+}
+
+view Answers(plan: Plan, opening: Opening) {
+  <div class="columns">
+    for painting in opening.paintings() key painting.work.id {
+      standing = standing_of(plan, painting.work.id) else continue
+      <article class="card"><AnswerPanel plan={plan} standing={standing}/></article>
+    }
+  </div>
+}
+
+table Say                        | text: Literal? {
+  gone                           | `That painting is no longer in the album.`
+  pages(first: Int, second: Int) | `Pages {first, number} and {second, number}`
+  previous                       | `Previous`
+  next                           | `Next`
+}
+
+Say is translated
