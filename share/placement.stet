@@ -12,10 +12,11 @@ pub type Status =
   | waiting
   | asked_again(earlier: Facing)  // Its painter had answered, and then the placement changed.
   | approved
+  | change_requested
 
 pub data Standing { placement: Placement, status: Status }
 
-pub fn Standing.is_answered(self) -> Bool { @status is :approved }
+pub fn Standing.is_answered(self) -> Bool { @status is :approved | :change_requested }
 
 pub fn count_approved(standings: [Standing]) -> Int {
   standings.count(it => it.status is :approved)

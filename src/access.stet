@@ -2,9 +2,10 @@
 // An export that only a master may call takes `Staff`.
 import calls
 import server/backend { Staff, User }
+import server/private_rows { Private }
 import ./album { Album }
 import ./roles { Role }
-import ./state { State }
+import ./state { Note, State }
 import ../share/placement { Placement, placements }
 
 pub fn is_master(user: User) -> Bool { user.role >= Role.master.rank() }
@@ -24,6 +25,14 @@ pub fn own_placement(album: Album, user_id: Str, painting_id: Str) -> Placement 
   }
 
   placement
+}
+
+// A request for a change is between its painter and the masters.
+pub fn note_text(user: User, stored: Private<Note>) -> Text? {
+  claim (result is not none) == (stored.owner == user.id or user.role >= Role.master.rank())
+
+  reader = private_rows.read_as(if is_master(user) { stored.owner } else { user.id })
+  stored.read(reader)?.text
 }
 
 fn find_album(db: State, id: Str) -> Album {

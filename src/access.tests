@@ -7,6 +7,7 @@ import ./main { play }
 import ./people { id_of, invited }
 import ./albums
 import ./paintings { Details }
+import ./atelier { with_five_paintings }
 
 // This fails if a painter can see or change what's another's, or use what's only for masters. It
 // finds each export by itself.
@@ -30,6 +31,19 @@ test "only a master can tell what a painter's email address is" with scenarios {
       outsiders: [bo, anonymous()],
       () => master.post_call(Server.people.invite(name, "ann@example.com")),
       () => master.post_call(Server.people.invite(name, "amy@example.com")),
+    )
+  })
+}
+
+test "other painters can't tell what a request for a change says" with scenarios {
+  set_time_limit(5m)
+  two_worlds.run(play, worlds => {
+    atelier = with_five_paintings()
+    _ = worlds.secretly_either(
+      owner: atelier.reza,
+      outsiders: [atelier.sadiq, anonymous()],
+      () => atelier.reza.post_call(atelier.requesting("Rose", "That lion is clumsy.")),
+      () => atelier.reza.post_call(atelier.requesting("Rose", "Too near the front.")),
     )
   })
 }

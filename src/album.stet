@@ -4,7 +4,8 @@ import ../share/bilingual { Bilingual }
 import ../share/painting { Painting }
 import ../share/placement { Placement, Standing, Status, placements }
 
-pub type Verdict = approved
+// The words of a request are private, so they're kept apart from the album.
+pub type Verdict = approved | change_requested(note_id: Text)
 
 // An answer holds a copy of all that its painter saw, so it can't be taken for one about anything
 // else.
@@ -35,6 +36,7 @@ pub fn Album.status_of(self, placement: Placement) -> Status {
   if @answers.first_where(answer => answer.placement == placement) is some(answer) {
     return match answer.verdict {
       :approved => :approved
+      :change_requested(_) => :change_requested
     }
   }
 

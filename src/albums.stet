@@ -23,6 +23,7 @@ pub data Plan {
   paintings: List<Painting>,
   standings: List<Standing>,       // in the same order
   painters: Map<Text, Bilingual>,  // their names, by id
+  requests: Map<Text, Text>,       // the notes that this user may read, by painting id
   my_id: Text,
   may_plan: Bool,
 }
@@ -51,6 +52,7 @@ export query plan(user: User, db: State, id: Text) -> Plan {
     paintings: album.paintings,
     standings: album.standings(),
     painters: painters_of(db, album),
+    requests: open_requests(db, user, id, album),
     my_id: user.id,
     may_plan: access.is_master(user),
   }
@@ -59,6 +61,17 @@ export query plan(user: User, db: State, id: Text) -> Plan {
 fn painters_of(db: State, album: Album) -> Map<Text, Bilingual> {
   ids = album.paintings.map(painting => painting.work.painter_id)
   Map.of(ids, id => (id, account.name_of(db, id)))
+}
+
+fn open_requests(db: State, user: User, album_id: Str, album: Album) -> Map<Text, Text> {
+  var requests = Map<Text, Text>()
+  for answer in album.answers {
+    :change_requested(note_id) = answer.verdict else continue
+    note = db.notes.get((album_id, note_id)) else panic("a request is saved with its note")
+    if access.note_text(user, note) is some(text) { requests[answer.placement.work.id] = text }
+  }
+
+  requests
 }
 
 export mutation begin(_: Staff, edit db: State, edit tx: Tx, title: Bilingual) -> Text {

@@ -2,13 +2,26 @@
 // is refused if that has changed since.
 import calls { Seen }
 import server/backend { Tx }
+import server/private_rows { Private }
 import ../share/placement { Standing }
 import ./access
 import ./album { Verdict }
-import ./state { State }
+import ./state { Note, NoteText, State }
 
 export mutation approve(edit db: State, edit tx: Tx, album_id: Text, seen: Seen<Standing>) {
   answer(edit db, tx, album_id, seen, :approved)
+}
+
+export mutation request_change(
+  edit db: State,
+  edit tx: Tx,
+  album_id: Text,
+  seen: Seen<Standing>,
+  text: NoteText,
+) {
+  note_id = tx.new_id()
+  answer(edit db, tx, album_id, seen, :change_requested(note_id))
+  db.notes.insert((album_id, note_id), Private(tx.user_id, Note { text }))
 }
 
 export mutation take_back(edit db: State, edit tx: Tx, album_id: Text, seen: Seen<Standing>) {

@@ -89,6 +89,10 @@ pub fn Atelier.approving(self, title: Str) -> ExportCall<()> {
   Server.answers.approve(@album_id, Seen.of(@standing(title)))
 }
 
+pub fn Atelier.requesting(self, title: Str, text: Str) -> ExportCall<()> {
+  Server.answers.request_change(@album_id, Seen.of(@standing(title)), text)
+}
+
 // Has each painter approve whatever of theirs isn't approved yet.
 pub fn Atelier.approve_all(self) {
   for standing in @plan().standings {

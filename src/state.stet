@@ -8,13 +8,22 @@ import ./roles { Role }
 import ./album_rules {
   answers_fit_placements, has_same_plan, new_answers_are_own, others_answers_stand,
 }
+import server/private_rows { Private }
 
 // What others are shown of someone. Their email address is kept with their account.
 pub data Profile { name: Bilingual }
 
+pub type NoteText = Text
+  where not it.is_blank() and it.char_count() <= 1_000,
+    "Say what you'd like changed, in up to 1,000 characters."
+
+// What a painter wrote when they asked for a change. It may well be about a colleague's work.
+pub data Note { text: NoteText }
+
 pub type State {
-  pub profiles: store.Table<Text, Profile> = store.Table(),  // by user id
-  pub albums: store.Table<Text, Album> = store.Table(),      // by id
+  pub profiles: store.Table<Text, Profile> = store.Table(),             // by user id
+  pub albums: store.Table<Text, Album> = store.Table(),                 // by id
+  pub notes: store.Table<(Text, Text), Private<Note>> = store.Table(),  // by album id and id
 }
 
 pub State is store.Tables
@@ -38,7 +47,7 @@ pub State is saved_state.Stored {
   // This runs after every change, whichever mutation made it. If a rule is broken, nothing is
   // saved.
   fn rules(before: State, after: State, edit tx: saved_state.Tx) {
-    State { profiles, albums } = after
+    State { profiles, albums, notes } = after
     is_master = tx.role >= Role.master.rank()
 
     only_own_name =
@@ -63,5 +72,9 @@ pub State is saved_state.Stored {
       albums.all_changes(before.albums, (_, was, now) => others_answers_stand(was, now, tx.user_id))
     kept_answers = tx.keeps_rule("only its painter takes an answer back", answers_stand)
     proved require kept_answers
+
+    own_notes =
+      notes.all_changes(before.notes, (_, was, now) => was is none and now?.owner == tx.user_id)
+    tx.guard_rule("a note is its writer's, and is never rewritten", own_notes)
   }
 }

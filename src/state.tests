@@ -29,6 +29,7 @@ const sample = Album { title, paintings: [rose, lion], answers: [approval(rose, 
 fn is_allowed(user_id: Str, album: Album = sample, make_edit: fn(edit State)) -> Bool {
   var before = State {}
   before.albums.insert("1", album)
+  before.notes.insert(("1", "old"), Private("ann", Note { text: "Further back." }))
   role = if user_id == "master" { Role.master } else { Role.painter }
   var after = copy before, tx = saved_state.fake_tx(user_id, Moment.epoch(), role.rank())
   make_edit(edit after)
@@ -73,4 +74,12 @@ test "a different neighbor needs a new answer" {
 test "only its painter takes an answer back" {
   user_id = each("master", "ann", "bo")
   expect may_change(user_id, now: Album { ..sample, answers: [] }) == (user_id == "ann")
+}
+
+test "a note is its writer's, and is never rewritten" {
+  note = Private("ann", Note { text: "Not there." })
+  expect is_allowed("ann", current => current.notes.put(("1", "new"), note))
+  expect not is_allowed(each("bo", "master"), current => current.notes.put(("1", "new"), note))
+  expect not is_allowed(each("ann", "master"), current => current.notes.put(("1", "old"), note))
+  expect not is_allowed(each("ann", "master"), current => current.notes.remove(("1", "old")))
 }

@@ -2,6 +2,7 @@
 import calls
 import icons { Icon }
 import messages
+import widgets/dialog { Dialog }
 import ../../share/placement { Facing, Standing }
 import ../../src/albums { Plan }
 import ../../src/answers
@@ -23,14 +24,23 @@ pub view AnswerPanel(plan: Plan, standing: Standing) {
     if standing.status is :asked_again(earlier) {
       <p class="muted earlier">{describe_change(earlier, @facing)}</p>
     }
+    <Request plan={plan} painting_id={@work.id}/>
     if @work.painter_id == plan.my_id { <AnswerButtons album_id={plan.id} standing={standing}/> }
   </div>
+}
+
+// The server only sends a request's words to its painter and the masters.
+pub view Request(plan: Plan, painting_id: Str) {
+  if plan.requests.get(painting_id) is some(text) {
+    <blockquote class="request" dir="auto">{text}</blockquote>
+  }
 }
 
 // If the placement changes while this is on the screen, the next press is stopped, with a notice.
 view AnswerButtons(album_id: Str, standing: Standing) {
   live title = local(standing.placement.work.title)
   live decision = calls.deciding_on(standing)
+  var is_writing = false
 
   <div class="row">
     if standing.status is not :approved {
@@ -40,6 +50,11 @@ view AnswerButtons(album_id: Str, standing: Standing) {
         on.click={await Server.answers.approve(album_id, @decision.seen)}
       >
         <Icon name={icons.check}/>{say(:approve)}
+      </button>
+    }
+    if standing.status is not :change_requested {
+      <button aria-label={say(:request_one(@title))} on.click={@is_writing = true}>
+        {say(:request)}
       </button>
     }
     if standing.is_answered() {
@@ -52,6 +67,27 @@ view AnswerButtons(album_id: Str, standing: Standing) {
       </button>
     }
   </div>
+  if @is_writing {
+    <Dialog aria-label={say(:request_one(@title))} on.close={@is_writing = false}>
+      <form
+        key={standing.placement.work.id}
+        on.submit={
+          await Server.answers.request_change(album_id, @decision.seen, form)
+          @is_writing = false
+        }
+      >
+        <h2>{say(:request_one(@title))}</h2>
+        <label>
+          {say(:what_to_change)} <textarea name="text" dir="auto" rows="4" required></textarea>
+        </label>
+        <p class="muted">{say(:who_reads)}</p>
+        <footer>
+          <button type="button" on.click={@is_writing = false}>{say(:cancel)}</button>
+          <button class="primary">{say(:send)}</button>
+        </footer>
+      </form>
+    </Dialog>
+  }
 }
 
 pub fn describe_facing(plan: Plan, facing: Facing) -> Text {
@@ -84,6 +120,12 @@ table Say                           | text: Literal? {
   approve_one(title: Text)          | `Approve {title}`
   take_back                         | `Take back`
   take_back_one(title: Text)        | `Take back your answer for {title}`
+  request                           | `Ask for a change`
+  request_one(title: Text)          | `Ask for a change to {title}`
+  what_to_change                    | `What would you like changed?`
+  who_reads                         | `Only you and the masters can read this. The album can't be released until you approve.`
+  cancel                            | `Cancel`
+  send                              | `Send to the master`
 }
 
 Say is translated

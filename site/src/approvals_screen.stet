@@ -4,7 +4,7 @@ import messages
 import ../../share/bilingual { Bilingual }
 import ../../src/albums { Plan }
 import ./album_frame { AlbumFrame }
-import ./answer_panel { AnswerPanel, describe_facing }
+import ./answer_panel { AnswerPanel, Request, describe_facing }
 import ./language { local }
 import ./layout { Shell }
 import ./opening { BothEditions }
@@ -57,6 +57,7 @@ view PainterCard(plan: Plan, painter_id: Str, name: Bilingual) {
           <div>
             <a href="/albums/{plan.id}/openings/{work.id}">{local(work.title)}</a>
             <small>{describe_facing(plan, standing.placement.facing)}</small>
+            <Request plan={plan} painting_id={work.id}/>
           </div>
           <StatusBadge status={standing.status}/>
         </li>

@@ -18,6 +18,7 @@ import ./layout { Shell }
 import ./painting_forms { NewPaintingForm, PaintingEditor, span_name }
 import ./plans { answers_lost, painter_of, preview }
 import ./warnings { describe_losses }
+import ./answer_panel { Request }
 
 view PaintingsScreen(id: Text) at "/albums/{id}/paintings" in Shell {
   live plan = await Server.albums.plan(id)
@@ -118,6 +119,7 @@ view PaintingRow(plan: Plan, painting: Painting, on.change) {
         {painter_of(plan, painting.work)}
         if painting.span is not :one_page { " · {span_name(painting.span)}" }
       </small>
+      <Request plan={plan} painting_id={painting.work.id}/>
     </div>
     <button class="ghost icon" aria-label={say(:edit_one(@title))} on.click={on.change()}>
       <Icon name={icons.pencil}/>

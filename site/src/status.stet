@@ -26,13 +26,15 @@ view StatusIcon(status: Status) {
     :waiting => <Icon name={icons.hourglass}/>
     :asked_again(_) => <Icon name={icons.rotate_ccw}/>
     :approved => <Icon name={icons.check}/>
+    :change_requested => <Icon name={icons.message_square}/>
   }
 }
 
 table tone(status: Status) -> Literal {
-  :waiting        => "neutral"
-  :asked_again(_) => "warning"
-  :approved       => "success"
+  :waiting          => "neutral"
+  :asked_again(_)   => "warning"
+  :approved         => "success"
+  :change_requested => "danger"
 }
 
 pub fn status_name(status: Status) -> Text {
@@ -40,6 +42,7 @@ pub fn status_name(status: Status) -> Text {
     :waiting => say(:waiting)
     :asked_again(_) => say(:asked_again)
     :approved => say(:approved)
+    :change_requested => say(:change_requested)
   }
 }
 
@@ -48,6 +51,7 @@ table Say                             | text: Literal? {
   asked_again                         | `Asked again`
   approved                            | `Approved`
   progress(approved: Int, total: Int) | `{approved, number} of {total, number} approved`
+  change_requested                    | `Change requested`
 }
 
 Say is translated
