@@ -12,9 +12,9 @@ pub fn is_master(user: User) -> Bool { user.role >= Role.master.rank() }
 
 pub fn album_to_read(db: State, _user: User, id: Str) -> Album { find_album(db, id) }
 
-pub fn album_to_plan(db: State, _master: Staff, id: Str) -> Album { find_album(db, id) }
+pub fn album_to_plan(db: State, _master: Staff, id: Str) -> Album { unreleased_album(db, id) }
 
-pub fn album_to_answer(db: State, id: Str) -> Album { find_album(db, id) }
+pub fn album_to_answer(db: State, id: Str) -> Album { unreleased_album(db, id) }
 
 // Being a master makes no difference here.
 pub fn own_placement(album: Album, user_id: Str, painting_id: Str) -> Placement {
@@ -33,6 +33,15 @@ pub fn note_text(user: User, stored: Private<Note>) -> Text? {
 
   reader = private_rows.read_as(if is_master(user) { stored.owner } else { user.id })
   stored.read(reader)?.text
+}
+
+fn unreleased_album(db: State, id: Str) -> Album {
+  album = find_album(db, id)
+  if album.release is not none {
+    fail calls.invalid("This album has been released, so it can't be changed.")
+  }
+
+  album
 }
 
 fn find_album(db: State, id: Str) -> Album {

@@ -63,7 +63,10 @@ fn set_up_users(name: Str) -> Customer {
   Customer {
     people: [painter],
     staff: [copy master],
-    staff_only: ["/_calls/people/*", "/_calls/albums/begin", "/_calls/paintings/*"],
+    staff_only: [
+      "/_calls/people/*", "/_calls/paintings/*", "/_calls/albums/begin", "/_calls/albums/rename",
+      "/_calls/albums/release", "/_calls/albums/delete",
+    ],
     refused: [(signed_out, only_for_members), (leaver, only_for_members)],
   }
 }

@@ -11,10 +11,14 @@ pub type Verdict = approved | change_requested(note_id: Text)
 // else.
 pub data Answer { placement: Placement, verdict: Verdict }
 
+// `painters` has their names by id, so that what was released stays as it was if one is changed.
+pub data Release { at: Moment, painters: Map<Text, Bilingual> }
+
 pub data Album {
   title: Bilingual,
   paintings: List<Painting> = [],  // in the master's order
   answers: List<Answer> = [],
+  release: Release? = none,
 
   // By painting id, the placement that had been answered before it changed. This only explains to a
   // painter why they're asked again.
@@ -62,4 +66,23 @@ pub fn Album.set_answer(edit self, placement: Placement, verdict: Verdict?) {
   @answers = @answers.filter(answer => answer.placement != placement)
   if verdict is some(given) { @answers.push(Answer { placement, verdict: given }) }
   _ = @lapsed.swap_remove(placement.work.id)
+}
+
+// Fails, with the reason, unless everyone has agreed.
+pub fn Album.check_agreed(self) {
+  // The rules would all hold if no album could ever be released, so this says exactly when one can.
+  claim succeeds
+    == (not @paintings.is_empty() and every placement in placements(@paintings) {
+      @answers.has(Answer { placement, verdict: :approved })
+    })
+
+  if @paintings.is_empty() {
+    fail calls.invalid("An album can't be released with no paintings.")
+  }
+
+  for placement in placements(@paintings) {
+    if not @answers.has(Answer { placement, verdict: :approved }) {
+      fail calls.invalid("The album can't be released until every painting is approved.")
+    }
+  }
 }

@@ -8,6 +8,7 @@ pub fn has_same_plan(was: Album?, now: Album?) -> Bool {
     and now is some(later)
     and earlier.title == later.title
     and earlier.paintings == later.paintings
+    and earlier.release == later.release
 }
 
 pub fn new_answers_are_own(was: Album?, now: Album?, user_id: Str) -> Bool {
@@ -31,6 +32,14 @@ pub fn others_answers_stand(was: Album?, now: Album?, user_id: Str) -> Bool {
   earlier.answers.all(answer => {
     later.answers.has(answer) or is_by(answer, user_id) or not current.has(answer.placement)
   })
+}
+
+pub fn is_agreed_if_released(now: Album?) -> Bool {
+  album = now else return true
+  if album.release is none { return true }
+  not album.paintings.is_empty()
+    and placements(album.paintings)
+      .all(placement => album.answers.has(Answer { placement, verdict: :approved }))
 }
 
 fn is_by(answer: Answer, user_id: Str) -> Bool { answer.placement.work.painter_id == user_id }

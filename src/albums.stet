@@ -1,7 +1,8 @@
 // The atelier's shelf of albums.
+import calls { Edit, Seen }
 import server/backend { Staff, Tx, User }
 import ../share/bilingual { Bilingual }
-import ./album { Album }
+import ./album { Album, Release }
 import ./state { State }
 import ../share/painting { Painting }
 import ./access
@@ -14,6 +15,7 @@ pub data Summary {
   painting_count: Int,
   approved_count: Int,
   awaited_count: Int,  // the user's own paintings that they haven't answered for
+  released_at: Moment?,
 }
 
 // All that an album's screens draw. The page lays out the editions itself, by the code in share/.
@@ -24,9 +26,13 @@ pub data Plan {
   standings: List<Standing>,       // in the same order
   painters: Map<Text, Bilingual>,  // their names, by id
   requests: Map<Text, Text>,       // the notes that this user may read, by painting id
+  released_at: Moment?,
   my_id: Text,
   may_plan: Bool,
 }
+
+// An album as the master saw it when they chose to release or delete it.
+pub data Contents { id: Text, title: Bilingual, paintings: List<Painting> }
 
 // The newest comes first.
 export query list(user: User, db: State) -> List<Summary> {
@@ -41,6 +47,7 @@ fn summarize(id: Str, album: Album, user: User) -> Summary {
     painting_count: standings.size,
     approved_count: count_approved(standings),
     awaited_count: count_awaited(standings, user.id),
+    released_at: album.release?.at,
   }
 }
 
@@ -53,12 +60,14 @@ export query plan(user: User, db: State, id: Text) -> Plan {
     standings: album.standings(),
     painters: painters_of(db, album),
     requests: open_requests(db, user, id, album),
+    released_at: album.release?.at,
     my_id: user.id,
-    may_plan: access.is_master(user),
+    may_plan: access.is_master(user) and album.release is none,
   }
 }
 
 fn painters_of(db: State, album: Album) -> Map<Text, Bilingual> {
+  if album.release is some(release) { return release.painters }
   ids = album.paintings.map(painting => painting.work.painter_id)
   Map.of(ids, id => (id, account.name_of(db, id)))
 }
@@ -78,4 +87,37 @@ export mutation begin(_: Staff, edit db: State, edit tx: Tx, title: Bilingual) -
   id = tx.new_id()
   db.albums.insert(id, Album { title })
   id
+}
+
+export mutation rename(
+  master: Staff,
+  edit db: State,
+  id: Text,
+  change: Edit<Bilingual>,
+) -> Bilingual {
+  var album = access.album_to_plan(db, master, id)
+  album.title = change.over(album.title)
+  db.albums.put(id, album)
+  album.title
+}
+
+export mutation release(master: Staff, edit db: State, edit tx: Tx, seen: Seen<Contents>) {
+  var album = album_as_seen(db, master, seen)
+  album.check_agreed()
+  album.release = Release { at: tx.now, painters: painters_of(db, album) }
+  db.albums.put(seen.value.id, album)
+}
+
+export mutation delete(master: Staff, edit db: State, seen: Seen<Contents>) {
+  id = seen.value.id
+  _ = album_as_seen(db, master, seen)
+  db.albums.remove(id)
+  for key in db.notes.all().under(id).keys() { db.notes.remove(key) }
+}
+
+fn album_as_seen(db: State, master: Staff, seen: Seen<Contents>) -> Album {
+  id = seen.value.id
+  album = access.album_to_plan(db, master, id)
+  seen.check_unchanged(Contents { id, title: album.title, paintings: album.paintings })
+  album
 }

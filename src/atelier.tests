@@ -5,7 +5,7 @@ import server/scenarios { TestClient }
 import ../share/bilingual { Bilingual }
 import ../share/painting { Painting, Span, ids_of }
 import ./account { signed_in }
-import ./albums { Plan }
+import ./albums { Contents, Plan }
 import ./paintings { Details }
 import ./people { invited }
 import ../share/placement { Standing }
@@ -107,3 +107,10 @@ pub fn Atelier.approved(self) -> Text {
   standings = @plan().standings.filter(it => it.status is :approved)
   standings.map(it => it.placement.work.title.english).join(" ")
 }
+
+pub fn Atelier.contents(self) -> Seen<Contents> {
+  plan = @plan()
+  Seen.of(Contents { id: @album_id, title: plan.title, paintings: plan.paintings })
+}
+
+pub fn Atelier.releasing(self) -> ExportCall<()> { Server.albums.release(@contents()) }

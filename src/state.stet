@@ -6,7 +6,8 @@ import ../share/bilingual { Bilingual }
 import ./album { Album }
 import ./roles { Role }
 import ./album_rules {
-  answers_fit_placements, has_same_plan, new_answers_are_own, others_answers_stand,
+  answers_fit_placements, has_same_plan, is_agreed_if_released, new_answers_are_own,
+  others_answers_stand,
 }
 import server/private_rows { Private }
 
@@ -73,8 +74,20 @@ pub State is saved_state.Stored {
     kept_answers = tx.keeps_rule("only its painter takes an answer back", answers_stand)
     proved require kept_answers
 
-    own_notes =
-      notes.all_changes(before.notes, (_, was, now) => was is none and now?.owner == tx.user_id)
+    is_agreed = albums.all_changes(before.albums, (_, _, now) => is_agreed_if_released(now))
+    kept_agreed = tx.keeps_rule("an album is released only once everyone has agreed", is_agreed)
+    proved require kept_agreed
+
+    is_final = albums.all_old_rows(before.albums, album => album.release is none)
+    kept_final = tx.keeps_rule("a released album never changes", is_final)
+    proved require kept_final
+
+    own_notes = notes.all_changes(before.notes, (key, was, now) => match (was, now) {
+      (none, some(note)) => note.owner == tx.user_id
+      (_, none) => not albums.has(key.0)
+      else => false
+    })
+
     tx.guard_rule("a note is its writer's, and is never rewritten", own_notes)
   }
 }

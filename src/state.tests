@@ -3,7 +3,7 @@
 
 import ../share/painting { Painting, Work }
 import ../share/placement { Placement }
-import ./album { Answer }
+import ./album { Answer, Release }
 
 const title = Bilingual { english: "Roses" }
 
@@ -82,4 +82,28 @@ test "a note is its writer's, and is never rewritten" {
   expect not is_allowed(each("bo", "master"), current => current.notes.put(("1", "new"), note))
   expect not is_allowed(each("ann", "master"), current => current.notes.put(("1", "old"), note))
   expect not is_allowed(each("ann", "master"), current => current.notes.remove(("1", "old")))
+}
+
+const agreed = Album { ..sample, answers: [approval(rose, lion), approval(lion, rose)] }
+
+fn released(album: Album) -> Album {
+  Album { ..album, release: Release { at: Moment.epoch(), painters: Map() } }
+}
+
+test "an album is released only by a master, once everyone has agreed" {
+  expect may_change("master", agreed, released(agreed))
+  expect not may_change("ann", agreed, released(agreed))
+  expect not may_change("master", sample, released(sample))
+  expect not may_change("master", Album { title }, released(Album { title }))
+
+  request = Answer { ..approval(lion, rose), verdict: :change_requested("old") }
+  disputed = Album { ..sample, answers: [approval(rose, lion), request] }
+  expect not may_change("master", disputed, released(disputed))
+}
+
+test "a released album never changes" {
+  final = released(agreed)
+  expect not may_change("master", final, agreed)
+  expect not may_change("master", final, Album { ..final, paintings: [lion, rose] })
+  expect not is_allowed("master", final, current => current.albums.remove("1"))
 }

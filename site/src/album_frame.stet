@@ -5,7 +5,8 @@ import ../../share/editions { Face, book }
 import ../../src/albums { Plan }
 import ./language { OtherLanguage, local }
 import ../../share/placement { count_approved }
-import ./status { Progress }
+import ./status { Progress, ReleasedBadge }
+import ./album_actions { AlbumActions }
 
 pub view AlbumFrame(plan: Plan, children: view()) {
   <title>{local(plan.title)}</title>
@@ -17,9 +18,14 @@ pub view AlbumFrame(plan: Plan, children: view()) {
         </h1>
         <Extent plan={plan}/>
       </hgroup>
-      if not plan.paintings.is_empty() {
-        <Progress approved={count_approved(plan.standings)} total={plan.paintings.size}/>
-      }
+      <div class="row state">
+        if plan.released_at is some(at) {
+          <ReleasedBadge at={at}/>
+        } else if not plan.paintings.is_empty() {
+          <Progress approved={count_approved(plan.standings)} total={plan.paintings.size}/>
+        }
+        if plan.may_plan { <AlbumActions plan={plan}/> }
+      </div>
     </header>
     <nav class="screens" aria-label={say(:screens)}>
       <ScreenLink to="/albums/{plan.id}" screen="">{say(:editions)}</ScreenLink>

@@ -25,7 +25,9 @@ pub view AnswerPanel(plan: Plan, standing: Standing) {
       <p class="muted earlier">{describe_change(earlier, @facing)}</p>
     }
     <Request plan={plan} painting_id={@work.id}/>
-    if @work.painter_id == plan.my_id { <AnswerButtons album_id={plan.id} standing={standing}/> }
+    if @work.painter_id == plan.my_id and plan.released_at is none {
+      <AnswerButtons album_id={plan.id} standing={standing}/>
+    }
   </div>
 }
 

@@ -25,11 +25,15 @@ view PaintingsScreen(id: Text) at "/albums/{id}/paintings" in Shell {
   live everyone = await Server.people.list()
 
   <AlbumFrame plan={@plan}>
-    <NewPaintingForm plan={@plan} people={@everyone}/>
-    if @plan.paintings.is_empty() {
-      <p class="empty">{say(:none_yet)}</p>
+    if @plan.may_plan {
+      <NewPaintingForm plan={@plan} people={@everyone}/>
+      if @plan.paintings.is_empty() {
+        <p class="empty">{say(:none_yet)}</p>
+      } else {
+        <Arranger plan={@plan} people={@everyone}/>
+      }
     } else {
-      <Arranger plan={@plan} people={@everyone}/>
+      <p class="empty">{say(:released)}</p>
     }
   </AlbumFrame>
 }
@@ -143,6 +147,7 @@ table Say                    | text: Literal? {
   remove_one(title: Text)    | `Remove {title}`
   really_remove(title: Text) | `Remove “{title}” from the album?`
   remove                     | `Remove`
+  released                   | `This album has been released, so it can't be changed.`
 }
 
 Say is translated

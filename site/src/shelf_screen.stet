@@ -11,7 +11,7 @@ import ./fields { TitleFields }
 import ./language { OtherLanguage, local }
 import ./layout { Shell }
 import ./ornaments { Rosette }
-import ./status { Progress }
+import ./status { Progress, ReleasedBadge }
 
 view ShelfScreen() at "/" in Shell {
   live me = await Server.account.me()
@@ -47,7 +47,9 @@ view AlbumCard(album: Summary) {
       <div class="stack">
         <h2>{local(album.title)}</h2>
         <p class="muted"><OtherLanguage words={album.title}/></p>
-        if album.painting_count == 0 {
+        if album.released_at is some(at) {
+          <ReleasedBadge at={at}/>
+        } else if album.painting_count == 0 {
           <p class="muted">{say(:no_paintings)}</p>
         } else {
           <Progress approved={album.approved_count} total={album.painting_count}/>

@@ -62,7 +62,9 @@ view Plate(plan: Plan, painting: Painting, part: Part, edition: Edition) {
     <div class="frame">
       // Each half holds the whole picture, and the frame shows only its own side of it.
       <div class="art"><Sketch id={@work.id} is_wide={part is not :whole}/></div>
-      if part is not :left and standing_of(plan, @work.id) is some(standing) {
+      if part is not :left
+          and plan.released_at is none
+          and standing_of(plan, @work.id) is some(standing) {
         <Seal status={standing.status}/>
       }
       match part {

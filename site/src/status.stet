@@ -1,5 +1,6 @@
 // How a painting's status is shown. Each has an icon and words as well as a color.
 import icons { Icon }
+import locale
 import messages
 import ../../share/placement { Status }
 
@@ -19,6 +20,12 @@ pub view Progress(approved: Int, total: Int) {
     {say(:progress(approved, total))}
     <progress value={approved} max={total}></progress>
   </label>
+}
+
+pub view ReleasedBadge(at: Moment) {
+  <span class="badge success">
+    <Icon name={icons.stamp}/>{say(:released(locale.moment_date(at, :long)))}
+  </span>
 }
 
 view StatusIcon(status: Status) {
@@ -52,6 +59,7 @@ table Say                             | text: Literal? {
   approved                            | `Approved`
   progress(approved: Int, total: Int) | `{approved, number} of {total, number} approved`
   change_requested                    | `Change requested`
+  released(date: Text)                | `Released on {date}`
 }
 
 Say is translated
