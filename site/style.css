@@ -29,3 +29,13 @@ h2 { font-size: 1.25rem }
 
 /* An icon that points forward or back. */
 [dir=rtl] .mirrored { scale: -1 1 }
+
+/* What a painter wrote when they asked for a change. */
+.request {
+  margin: 0.25rem 0 0;
+  padding: 0.15rem 0.75rem;
+  border-inline-start: 3px solid var(--destructive);
+  color: var(--foreground);
+  white-space: pre-wrap;
+  overflow-wrap: anywhere;
+}

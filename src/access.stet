@@ -27,6 +27,10 @@ pub fn own_placement(album: Album, user_id: Str, painting_id: Str) -> Placement 
   placement
 }
 
+pub fn note(db: State, user: User, album_id: Str, id: Str) -> Text? {
+  note_text(user, db.notes.get((album_id, id)) else panic("a request is saved with its note"))
+}
+
 // A request for a change is between its painter and the masters.
 pub fn note_text(user: User, stored: Private<Note>) -> Text? {
   claim (result is not none) == (stored.owner == user.id or user.role >= Role.master.rank())

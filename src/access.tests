@@ -17,6 +17,7 @@ test "each route keeps users apart" with scenarios {
     :shared("/_calls/reset/*"),
     :shared("/_calls/albums/list"),
     :shared("/_calls/albums/plan"),
+    :shared("/_calls/history/list"),
   ])
 }
 

@@ -1,7 +1,7 @@
 // An album as it's saved, and what happens to its painters' answers as it changes.
 import calls
 import ../share/bilingual { Bilingual }
-import ../share/painting { Painting }
+import ../share/painting { Painting, Work }
 import ../share/placement { Placement, Standing, Status, placements }
 
 // The words of a request are private, so they're kept apart from the album.
@@ -50,15 +50,21 @@ pub fn Album.status_of(self, placement: Placement) -> Status {
 }
 
 // An answer about a placement that has gone is thrown away, so it can't come back if that does.
-pub fn Album.replan(edit self, take paintings: List<Painting>) {
+// This returns the paintings that had one, and are still in the album.
+pub fn Album.replan(edit self, take paintings: List<Painting>) -> List<Work> {
   current = placements(paintings)
-  for answer in @answers {
-    if not current.has(answer.placement) { @lapsed[answer.placement.work.id] = answer.placement }
+  var asked_again = List<Work>()
+  for Placement { work, .. } in current {
+    answer = @answers.first_where(it => it.placement.work.id == work.id) else continue
+    if current.has(answer.placement) { continue }
+    @lapsed[work.id] = answer.placement
+    asked_again.push(work)
   }
 
   @lapsed.retain((id, _) => paintings.any(painting => painting.work.id == id))
   @answers = @answers.filter(answer => current.has(answer.placement))
   @paintings = paintings
+  asked_again
 }
 
 // With no verdict, this takes the painter's answer back.

@@ -8,6 +8,8 @@ import ../share/painting { Painting }
 import ./access
 import ./account
 import ../share/placement { Standing, count_approved, count_awaited }
+import ./events { Event }
+import ./history
 
 pub data Summary {
   key id: Text,
@@ -76,8 +78,9 @@ fn open_requests(db: State, user: User, album_id: Str, album: Album) -> Map<Text
   var requests = Map<Text, Text>()
   for answer in album.answers {
     :change_requested(note_id) = answer.verdict else continue
-    note = db.notes.get((album_id, note_id)) else panic("a request is saved with its note")
-    if access.note_text(user, note) is some(text) { requests[answer.placement.work.id] = text }
+    if access.note(db, user, album_id, note_id) is some(text) {
+      requests[answer.placement.work.id] = text
+    }
   }
 
   requests
@@ -86,19 +89,25 @@ fn open_requests(db: State, user: User, album_id: Str, album: Album) -> Map<Text
 export mutation begin(_: Staff, edit db: State, edit tx: Tx, title: Bilingual) -> Text {
   id = tx.new_id()
   db.albums.insert(id, Album { title })
+  history.record(edit db, edit tx, id, Event { deed: :began, title })
   id
 }
 
 export mutation rename(
   master: Staff,
   edit db: State,
+  edit tx: Tx,
   id: Text,
   change: Edit<Bilingual>,
 ) -> Bilingual {
-  var album = access.album_to_plan(db, master, id)
-  album.title = change.over(album.title)
-  db.albums.put(id, album)
-  album.title
+  album = access.album_to_plan(db, master, id)
+  title = change.over(album.title)
+  if title != album.title {
+    db.albums.put(id, Album { ..album, title })
+    history.record(edit db, edit tx, id, Event { deed: :renamed, title })
+  }
+
+  title
 }
 
 export mutation release(master: Staff, edit db: State, edit tx: Tx, seen: Seen<Contents>) {
@@ -106,12 +115,14 @@ export mutation release(master: Staff, edit db: State, edit tx: Tx, seen: Seen<C
   album.check_agreed()
   album.release = Release { at: tx.now, painters: painters_of(db, album) }
   db.albums.put(seen.value.id, album)
+  history.record(edit db, edit tx, seen.value.id, Event { deed: :released, title: album.title })
 }
 
 export mutation delete(master: Staff, edit db: State, seen: Seen<Contents>) {
   id = seen.value.id
   _ = album_as_seen(db, master, seen)
   db.albums.remove(id)
+  for key in db.history.all().under(id).keys() { db.history.remove(key) }
   for key in db.notes.all().under(id).keys() { db.notes.remove(key) }
 }
 

@@ -7,9 +7,12 @@ import ../share/placement { Standing }
 import ./access
 import ./album { Verdict }
 import ./state { Note, NoteText, State }
+import ./events { Event }
+import ./history
+import ../share/bilingual { Bilingual }
 
 export mutation approve(edit db: State, edit tx: Tx, album_id: Text, seen: Seen<Standing>) {
-  answer(edit db, tx, album_id, seen, :approved)
+  answer(edit db, edit tx, album_id, seen, :approved)
 }
 
 export mutation request_change(
@@ -20,15 +23,15 @@ export mutation request_change(
   text: NoteText,
 ) {
   note_id = tx.new_id()
-  answer(edit db, tx, album_id, seen, :change_requested(note_id))
+  answer(edit db, edit tx, album_id, seen, :change_requested(note_id))
   db.notes.insert((album_id, note_id), Private(tx.user_id, Note { text }))
 }
 
 export mutation take_back(edit db: State, edit tx: Tx, album_id: Text, seen: Seen<Standing>) {
-  answer(edit db, tx, album_id, seen, none)
+  answer(edit db, edit tx, album_id, seen, none)
 }
 
-fn answer(edit db: State, tx: Tx, album_id: Str, seen: Seen<Standing>, verdict: Verdict?) {
+fn answer(edit db: State, edit tx: Tx, album_id: Str, seen: Seen<Standing>, verdict: Verdict?) {
   var album = access.album_to_answer(db, album_id)
   placement = access.own_placement(album, tx.user_id, seen.value.placement.work.id)
   seen.check_unchanged(
@@ -38,4 +41,13 @@ fn answer(edit db: State, tx: Tx, album_id: Str, seen: Seen<Standing>, verdict: 
 
   album.set_answer(placement, verdict)
   db.albums.put(album_id, album)
+  history.record(edit db, edit tx, album_id, event_for(verdict, placement.work.title))
+}
+
+fn event_for(verdict: Verdict?, title: Bilingual) -> Event {
+  match verdict {
+    some(:approved) => Event { deed: :approved, title }
+    some(:change_requested(note_id)) => Event { deed: :requested_change, title, note_id }
+    none => Event { deed: :took_back, title }
+  }
 }

@@ -5,6 +5,8 @@ import ../share/bilingual { Bilingual }
 import ../share/painting { Painting, Span, Work, ids_of, in_order }
 import ./access
 import ./state { State }
+import ./events { Event }
+import ./history
 
 // An album is saved and sent whole, so it can't be allowed to grow without end.
 const max_paintings = 300
@@ -28,7 +30,7 @@ export mutation add(
   check_painter(tx, details.painter_id)
   work = Work { id: tx.new_id(), title: details.title, painter_id: details.painter_id }
   paintings.push(Painting { work, span: details.span })
-  replan(edit db, master, album_id, paintings)
+  replan(edit db, edit tx, master, album_id, paintings, Event { deed: :added, title: work.title })
   work.id
 }
 
@@ -49,41 +51,58 @@ export mutation update(
   var paintings = album.paintings
   work = Work { ..saved.work, title: details.title, painter_id: details.painter_id }
   paintings[at] = Painting { work, span: details.span }
-  replan(edit db, master, album_id, paintings)
+  replan(edit db, edit tx, master, album_id, paintings, Event { deed: :edited, title: work.title })
   details
 }
 
-export mutation remove(master: Staff, edit db: State, album_id: Text, seen: Seen<Painting>) {
+export mutation remove(
+  master: Staff,
+  edit db: State,
+  edit tx: Tx,
+  album_id: Text,
+  seen: Seen<Painting>,
+) {
   album = access.album_to_plan(db, master, album_id)
   at = album.position_of(seen.value.work.id)
   seen.check_unchanged(album.paintings[at])
   var paintings = album.paintings
-  _ = paintings.remove(at)
-  replan(edit db, master, album_id, paintings)
+  work = paintings.remove(at).work
+  replan(edit db, edit tx, master, album_id, paintings, Event { deed: :removed, title: work.title })
 }
 
 // Both lists are of ids. `seen` is the order that the master means to replace.
 export mutation reorder(
   master: Staff,
   edit db: State,
+  edit tx: Tx,
   album_id: Text,
   seen: Seen<List<Text>>,
   order: List<Text>,
 ) {
-  paintings = access.album_to_plan(db, master, album_id).paintings
-  seen.check_unchanged(ids_of(paintings))
+  album = access.album_to_plan(db, master, album_id)
+  seen.check_unchanged(ids_of(album.paintings))
   if order.sorted() != seen.value.sorted() {
     fail calls.invalid("The new order has to have each of the album's paintings once.")
   }
 
-  replan(edit db, master, album_id, in_order(paintings, order))
+  event = Event { deed: :reordered, title: album.title }
+  replan(edit db, edit tx, master, album_id, in_order(album.paintings, order), event)
 }
 
 // Every change to an album's paintings is saved here.
-fn replan(edit db: State, master: Staff, album_id: Str, take paintings: List<Painting>) {
+pub fn replan(
+  edit db: State,
+  edit tx: Tx,
+  master: Staff,
+  album_id: Str,
+  take paintings: List<Painting>,
+  event: Event,
+) {
   var album = access.album_to_plan(db, master, album_id)
-  album.replan(paintings)
+  if paintings == album.paintings { return }
+  asked_again = album.replan(paintings).map(work => work.title)
   db.albums.put(album_id, album)
+  history.record(edit db, edit tx, album_id, Event { ..event, asked_again })
 }
 
 // A painting by someone who can't sign in could never be approved.

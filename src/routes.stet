@@ -5,6 +5,7 @@ import ./account
 import ./account_mail
 import ./albums
 import ./answers
+import ./history
 import ./paintings
 import ./people
 import ./reset
@@ -22,6 +23,7 @@ pub fn add(edit router: backend.Router) {
   account.add_routes(edit router)
   albums.add_routes(edit router)
   answers.add_routes(edit router)
+  history.add_routes(edit router)
   paintings.add_routes(edit router)
   people.add_routes(edit router)
   reset.add_routes(edit router)

@@ -10,6 +10,7 @@ import ./album_rules {
   others_answers_stand,
 }
 import server/private_rows { Private }
+import ./events { RecordedEvent }
 
 // What others are shown of someone. Their email address is kept with their account.
 pub data Profile { name: Bilingual }
@@ -22,9 +23,12 @@ pub type NoteText = Text
 pub data Note { text: NoteText }
 
 pub type State {
-  pub profiles: store.Table<Text, Profile> = store.Table(),             // by user id
-  pub albums: store.Table<Text, Album> = store.Table(),                 // by id
-  pub notes: store.Table<(Text, Text), Private<Note>> = store.Table(),  // by album id and id
+  pub profiles: store.Table<Text, Profile> = store.Table(),  // by user id
+  pub albums: store.Table<Text, Album> = store.Table(),      // by id
+
+  // The rest belong to an album, so each key is its id and then the row's.
+  pub history: store.Table<(Text, Text), RecordedEvent> = store.Table(),
+  pub notes: store.Table<(Text, Text), Private<Note>> = store.Table(),
 }
 
 pub State is store.Tables
@@ -48,7 +52,7 @@ pub State is saved_state.Stored {
   // This runs after every change, whichever mutation made it. If a rule is broken, nothing is
   // saved.
   fn rules(before: State, after: State, edit tx: saved_state.Tx) {
-    State { profiles, albums, notes } = after
+    State { profiles, albums, history, notes } = after
     is_master = tx.role >= Role.master.rank()
 
     only_own_name =
@@ -81,6 +85,14 @@ pub State is saved_state.Stored {
     is_final = albums.all_old_rows(before.albums, album => album.release is none)
     kept_final = tx.keeps_rule("a released album never changes", is_final)
     proved require kept_final
+
+    true_history = history.all_changes(before.history, (key, was, now) => match (was, now) {
+      (none, some(recorded)) => recorded.actor_id == tx.user_id
+      (_, none) => not albums.has(key.0)
+      else => false
+    })
+
+    tx.guard_rule("the history says who did it, and is never rewritten", true_history)
 
     own_notes = notes.all_changes(before.notes, (key, was, now) => match (was, now) {
       (none, some(note)) => note.owner == tx.user_id

@@ -4,6 +4,7 @@
 import ../share/painting { Painting, Work }
 import ../share/placement { Placement }
 import ./album { Answer, Release }
+import ./events { Event }
 
 const title = Bilingual { english: "Roses" }
 
@@ -25,10 +26,15 @@ const owl = by("bo", "owl")
 // Ann's rose faces Bo's lion, and only Ann has approved.
 const sample = Album { title, paintings: [rose, lion], answers: [approval(rose, lion)] }
 
+fn done_by(actor_id: Str) -> RecordedEvent {
+  RecordedEvent { at: Moment.epoch(), actor_id, event: Event { deed: :approved, title } }
+}
+
 // Returns whether the rules let `user_id` make this edit. The one called "master" has that role.
 fn is_allowed(user_id: Str, album: Album = sample, make_edit: fn(edit State)) -> Bool {
   var before = State {}
   before.albums.insert("1", album)
+  before.history.insert(("1", "old"), done_by("ann"))
   before.notes.insert(("1", "old"), Private("ann", Note { text: "Further back." }))
   role = if user_id == "master" { Role.master } else { Role.painter }
   var after = copy before, tx = saved_state.fake_tx(user_id, Moment.epoch(), role.rank())
@@ -106,4 +112,11 @@ test "a released album never changes" {
   expect not may_change("master", final, agreed)
   expect not may_change("master", final, Album { ..final, paintings: [lion, rose] })
   expect not is_allowed("master", final, current => current.albums.remove("1"))
+}
+
+test "the history says who did it, and is never rewritten" {
+  expect is_allowed("bo", current => current.history.put(("1", "new"), done_by("bo")))
+  expect not is_allowed("master", current => current.history.put(("1", "new"), done_by("bo")))
+  expect not is_allowed("master", current => current.history.put(("1", "old"), done_by("master")))
+  expect not is_allowed("master", current => current.history.remove(("1", "old")))
 }

@@ -35,6 +35,7 @@ pub view AlbumFrame(plan: Plan, children: view()) {
         </ScreenLink>
       }
       <ScreenLink to="/albums/{plan.id}/approvals" screen="approvals">{say(:approvals)}</ScreenLink>
+      <ScreenLink to="/albums/{plan.id}/history" screen="history">{say(:history)}</ScreenLink>
     </nav>
     children()
   </main>
@@ -61,6 +62,7 @@ table Say                                         | text: Literal? {
   editions                                        | `Both editions`
   paintings                                       | `Paintings`
   approvals                                       | `Approvals`
+  history                                         | `History`
 }
 
 Say is translated

@@ -6,6 +6,7 @@ import ./layout { Door, Layout }
 import ./account_screen
 import ./approvals_screen
 import ./editions_screen
+import ./history_screen
 import ./opening_screen
 import ./paintings_screen
 import ./people_screen

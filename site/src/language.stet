@@ -1,5 +1,6 @@
 // Shows titles and names in the language that the app is being read in, or that an edition is in.
 import locale
+import messages
 import ../../share/bilingual { Bilingual }
 import ../../share/editions { Edition }
 
@@ -19,6 +20,11 @@ pub view OtherLanguage(words: Bilingual) {
   }
 }
 
+// As in “Rose”, “Lion”, and “Owl”.
+pub fn quoted_list(titles: [Bilingual]) -> Text {
+  locale.list(titles.map(title => say(:quoted(local(title)))))
+}
+
 pub fn printed(words: Bilingual, edition: Edition) -> Text {
   if edition is :persian { words.in_persian() } else { words.english }
 }
@@ -35,3 +41,9 @@ pub fn printed_number(number: Int, edition: Edition) -> Text {
 const persian_digits = ["۰", "۱", "۲", "۳", "۴", "۵", "۶", "۷", "۸", "۹"]
 
 expect printed_number(1209, :persian) == "۱۲۰۹"
+
+table Say             | text: Literal? {
+  quoted(title: Text) | `“{title}”`
+}
+
+Say is translated

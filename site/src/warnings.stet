@@ -1,10 +1,9 @@
 // Tells the master which answers a change would undo, before it's made.
-import locale
 import messages
 import widgets/dialog
 import ../../share/painting { Painting, Work }
 import ../../src/albums { Plan }
-import ./language { local }
+import ./language { quoted_list }
 import ./plans { answers_lost }
 
 // This only asks if the album's having these paintings would undo an answer.
@@ -16,13 +15,12 @@ pub fn accepts_losses(plan: Plan, paintings: [Painting]) -> Bool {
 
 pub fn describe_losses(lost: [Work]) -> Text {
   if lost.is_empty() { return say(:nothing_lost) }
-  say(:losses(lost.size, locale.list(lost.map(work => say(:quoted(local(work.title)))))))
+  say(:losses(lost.size, quoted_list(lost.map(work => work.title))))
 }
 
 table Say                          | text: Literal? {
   ask_again                        | `Ask the painters again?`
   go_ahead                         | `Go ahead`
-  quoted(title: Text)              | `“{title}”`
   nothing_lost                     | `No painter will have to answer again.`
   losses(count: Int, titles: Text) | `{count, plural, one {# painting} other {# paintings}} will have to be approved again: {titles}.`
 }

@@ -1,0 +1,50 @@
+// Who did what to an album, and when.
+import server/backend { Tx, User }
+import ../share/bilingual { Bilingual }
+import ./access
+import ./account
+import ./events { Deed, Event, RecordedEvent }
+import ./state { State }
+
+pub data Entry {
+  key id: Text,
+  at: Moment,
+  actor: Bilingual,
+  deed: Deed,
+  title: Bilingual,
+  asked_again: List<Bilingual>,
+  note: Text?,  // if there is one that this user may read
+}
+
+// `next` is what to pass as `before` for the following page, if there is one.
+pub data HistoryPage { entries: List<Entry>, next: Text? }
+
+const page_size = 50
+
+pub fn record(edit db: State, edit tx: Tx, album_id: Str, take event: Event) {
+  db.history.insert((album_id, tx.new_id()), RecordedEvent {
+    at: tx.now,
+    actor_id: tx.user_id,
+    event,
+  })
+}
+
+// The newest comes first.
+export query list(user: User, db: State, album_id: Text, before: Text?) -> HistoryPage {
+  _ = access.album_to_read(db, user, album_id)
+  newest_first = db.history.all().under(album_id).reversed()
+  page = newest_first.page(before else "", page_size, (key, recorded) => {
+    event = recorded.event
+    Entry {
+      id: key.1,
+      at: recorded.at,
+      actor: account.name_of(db, recorded.actor_id),
+      deed: event.deed,
+      title: event.title,
+      asked_again: event.asked_again,
+      note: if event.note_id is some(id) { access.note(db, user, album_id, id) } else { none },
+    }
+  })
+
+  HistoryPage { entries: page.items, next: page.next }
+}
