@@ -2,7 +2,7 @@
 import ./bilingual { Bilingual }
 
 // What a painting is, wherever it's put.
-pub data Work { id: Text, title: Bilingual, painter_id: Text }
+pub data Work { id: Text, title: Bilingual, painter_id: Text, picture_id: Text? = none }
 
 // How much of the album a painting takes. One that has its `own_opening` is on one page, and the
 // master wants nothing opposite it.

@@ -2,6 +2,7 @@
 // An export that only a master may call takes `Staff`.
 import calls
 import server/backend { Staff, User }
+import server/backend_uploads { SavedFile }
 import server/private_rows { Private }
 import ./album { Album }
 import ./roles { Role }
@@ -25,6 +26,10 @@ pub fn own_placement(album: Album, user_id: Str, painting_id: Str) -> Placement 
   }
 
   placement
+}
+
+pub fn picture(db: State, _user: User, album_id: Str, id: Str) -> SavedFile {
+  db.pictures.get((album_id, id)) else fail calls.not_found()
 }
 
 pub fn note(db: State, user: User, album_id: Str, id: Str) -> Text? {

@@ -1,5 +1,5 @@
 import server/access_test { Customer }
-import server/scenarios { anonymous }
+import server/scenarios { TestClient, anonymous }
 import server/two_worlds
 import ../share/bilingual { Bilingual }
 import ./account { signed_in }
@@ -8,6 +8,7 @@ import ./people { id_of, invited }
 import ./albums
 import ./paintings { Details }
 import ./atelier { with_five_paintings }
+import ./pictures { red_and_blue, upload_of }
 
 // This fails if a painter can see or change what's another's, or use what's only for masters. It
 // finds each export by itself.
@@ -18,6 +19,7 @@ test "each route keeps users apart" with scenarios {
     :shared("/_calls/albums/list"),
     :shared("/_calls/albums/plan"),
     :shared("/_calls/history/list"),
+    :shared("GET /pictures/:album_id/:id"),
   ])
 }
 
@@ -33,6 +35,7 @@ test "only a master can tell what a painter's email address is" with scenarios {
       () => master.post_call(Server.people.invite(name, "ann@example.com")),
       () => master.post_call(Server.people.invite(name, "amy@example.com")),
     )
+    try_an_upload([bo, anonymous()], "album", "painting")
   })
 }
 
@@ -46,7 +49,15 @@ test "other painters can't tell what a request for a change says" with scenarios
       () => atelier.reza.post_call(atelier.requesting("Rose", "That lion is clumsy.")),
       () => atelier.reza.post_call(atelier.requesting("Rose", "Too near the front.")),
     )
+    try_an_upload([atelier.sadiq, anonymous()], atelier.album_id, atelier.painting("Rose").work.id)
   })
+}
+
+// two_worlds can't make up a file, so each outsider sends one in the scene.
+fn try_an_upload(outsiders: [TestClient], album_id: Str, painting_id: Str) {
+  for outsider in outsiders {
+    _ = outsider.post_call(Server.pictures.set(album_id, painting_id, upload_of(red_and_blue)))
+  }
 }
 
 // This is called for each of two painters, on one server.
@@ -60,13 +71,14 @@ fn set_up_users(name: Str) -> Customer {
   master.send(Server.people.withdraw(id_of(master, "new-{name}")))
   album_id = master.send(Server.albums.begin(Bilingual { english: "The album of {name}" }))
   details = Details { title: Bilingual { english: "A painting by {name}" }, painter_id }
-  _ = master.send(Server.paintings.add(album_id, details))
+  painting_id = master.send(Server.paintings.add(album_id, details))
+  master.send(Server.pictures.set(album_id, painting_id, upload_of(red_and_blue)))
   Customer {
     people: [painter],
     staff: [copy master],
     staff_only: [
-      "/_calls/people/*", "/_calls/paintings/*", "/_calls/albums/begin", "/_calls/albums/rename",
-      "/_calls/albums/release", "/_calls/albums/delete",
+      "/_calls/people/*", "/_calls/paintings/*", "/_calls/pictures/*", "/_calls/albums/begin",
+      "/_calls/albums/rename", "/_calls/albums/release", "/_calls/albums/delete",
     ],
     refused: [(signed_out, only_for_members), (leaver, only_for_members)],
   }

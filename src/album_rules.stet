@@ -42,6 +42,10 @@ pub fn is_agreed_if_released(now: Album?) -> Bool {
       .all(placement => album.answers.has(Answer { placement, verdict: :approved }))
 }
 
+pub fn shows_picture(album: Album?, picture_id: Str) -> Bool {
+  album is some(found) and found.paintings.any(painting => painting.work.picture_id == picture_id)
+}
+
 fn is_by(answer: Answer, user_id: Str) -> Bool { answer.placement.work.painter_id == user_id }
 
 fn has_answer(album: Album?, answer: Answer) -> Bool {

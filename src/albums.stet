@@ -123,6 +123,7 @@ export mutation delete(master: Staff, edit db: State, seen: Seen<Contents>) {
   _ = album_as_seen(db, master, seen)
   db.albums.remove(id)
   for key in db.history.all().under(id).keys() { db.history.remove(key) }
+  for key in db.pictures.all().under(id).keys() { db.pictures.remove(key) }
   for key in db.notes.all().under(id).keys() { db.notes.remove(key) }
 }
 

@@ -6,6 +6,7 @@ pub type Deed =
   | renamed
   | added
   | edited
+  | changed_picture
   | removed
   | reordered
   | approved

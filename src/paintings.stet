@@ -103,6 +103,9 @@ pub fn replan(
   asked_again = album.replan(paintings).map(work => work.title)
   db.albums.put(album_id, album)
   history.record(edit db, edit tx, album_id, Event { ..event, asked_again })
+  for key in db.pictures.all().under(album_id).keys() {
+    if not album.paintings.any(it => it.work.picture_id == key.1) { db.pictures.remove(key) }
+  }
 }
 
 // A painting by someone who can't sign in could never be approved.

@@ -1,6 +1,7 @@
 // The server's routes.
 import server/backend
 import server/http
+import server/verbs { Verbs }
 import ./account
 import ./account_mail
 import ./albums
@@ -10,6 +11,7 @@ import ./paintings
 import ./people
 import ./reset
 import ./state { database }
+import ./pictures
 
 // To keep one user from filling the server, add `calls_per_tenant` (`stet doc OVERLOAD`).
 pub fn config() -> http.Config {
@@ -26,6 +28,8 @@ pub fn add(edit router: backend.Router) {
   history.add_routes(edit router)
   paintings.add_routes(edit router)
   people.add_routes(edit router)
+  pictures.add_routes(edit router)
+  router.stream("GET /pictures/:album_id/:id", pictures.send)
   reset.add_routes(edit router)
   backend.add_sign_out(edit router, database)
   router.background(() => account_mail.send_links(database))

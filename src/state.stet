@@ -7,8 +7,9 @@ import ./album { Album }
 import ./roles { Role }
 import ./album_rules {
   answers_fit_placements, has_same_plan, is_agreed_if_released, new_answers_are_own,
-  others_answers_stand,
+  others_answers_stand, shows_picture,
 }
+import server/backend_uploads { SavedFile }
 import server/private_rows { Private }
 import ./events { RecordedEvent }
 
@@ -28,6 +29,7 @@ pub type State {
 
   // The rest belong to an album, so each key is its id and then the row's.
   pub history: store.Table<(Text, Text), RecordedEvent> = store.Table(),
+  pub pictures: store.Table<(Text, Text), SavedFile> = store.Table(),
   pub notes: store.Table<(Text, Text), Private<Note>> = store.Table(),
 }
 
@@ -47,12 +49,13 @@ pub const store_options: saved_state.Options = saved_state.Options {
 pub State is saved_state.Stored {
   keeps_members = true
   keeps_jobs = true
+  keeps_files = true
   staff_role = Role.master.rank()
 
   // This runs after every change, whichever mutation made it. If a rule is broken, nothing is
   // saved.
   fn rules(before: State, after: State, edit tx: saved_state.Tx) {
-    State { profiles, albums, history, notes } = after
+    State { profiles, albums, history, pictures, notes } = after
     is_master = tx.role >= Role.master.rank()
 
     only_own_name =
@@ -93,6 +96,12 @@ pub State is saved_state.Stored {
     })
 
     tx.guard_rule("the history says who did it, and is never rewritten", true_history)
+
+    same_pictures = pictures.all_changes(
+      before.pictures,
+      (key, was, _) => was is none or not shows_picture(albums.get(key.0), key.1),
+    )
+    tx.guard_rule("a picture that's in an album is never replaced", same_pictures)
 
     own_notes = notes.all_changes(before.notes, (key, was, now) => match (was, now) {
       (none, some(note)) => note.owner == tx.user_id

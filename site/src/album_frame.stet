@@ -1,6 +1,7 @@
 // What goes around each of an album's screens: its title, its size, and links to the others.
 import messages
 import router
+import uploads
 import ../../share/editions { Face, book }
 import ../../src/albums { Plan }
 import ./language { OtherLanguage, local }
@@ -37,6 +38,7 @@ pub view AlbumFrame(plan: Plan, children: view()) {
       <ScreenLink to="/albums/{plan.id}/approvals" screen="approvals">{say(:approvals)}</ScreenLink>
       <ScreenLink to="/albums/{plan.id}/history" screen="history">{say(:history)}</ScreenLink>
     </nav>
+    if not uploads.queue.is_empty() { <uploads.UploadList/> }
     children()
   </main>
 }

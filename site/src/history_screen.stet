@@ -46,6 +46,7 @@ fn describe(entry: Entry) -> Text {
     :renamed => :renamed(who, title)
     :added => :added(who, title)
     :edited => :edited(who, title)
+    :changed_picture => :changed_picture(who, title)
     :removed => :removed(who, title)
     :reordered => :reordered(who)
     :approved => :approved(who, title)
@@ -70,6 +71,7 @@ table Say                                  | text: Literal? {
   more                                     | `More history`
   newest                                   | `Newest`
   older                                    | `Older`
+  changed_picture(who: Text, title: Text)  | `{who} changed the picture of “{title}”.`
 }
 
 Say is translated

@@ -8,6 +8,7 @@ import ./answer_panel { AnswerPanel }
 import ./layout { Shell }
 import ./opening { BothEditions, find_opening }
 import ./plans { standing_of }
+import ./pictures { PictureControls }
 
 view OpeningScreen(id: Text, painting_id: Text) at "/albums/{id}/openings/{painting_id}" in Shell {
   live plan = await Server.albums.plan(id)
@@ -47,7 +48,10 @@ view Answers(plan: Plan, opening: Opening) {
   <div class="columns">
     for painting in opening.paintings() key painting.work.id {
       standing = standing_of(plan, painting.work.id) else continue
-      <article class="card"><AnswerPanel plan={plan} standing={standing}/></article>
+      <article class="card stack">
+        <AnswerPanel plan={plan} standing={standing}/>
+        <PictureControls plan={plan} painting={painting}/>
+      </article>
     }
   </div>
 }

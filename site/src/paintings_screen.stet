@@ -19,6 +19,7 @@ import ./painting_forms { NewPaintingForm, PaintingEditor, span_name }
 import ./plans { answers_lost, painter_of, preview }
 import ./warnings { describe_losses }
 import ./answer_panel { Request }
+import ./pictures { PictureButton }
 
 view PaintingsScreen(id: Text) at "/albums/{id}/paintings" in Shell {
   live plan = await Server.albums.plan(id)
@@ -125,6 +126,14 @@ view PaintingRow(plan: Plan, painting: Painting, on.change) {
       </small>
       <Request plan={plan} painting_id={painting.work.id}/>
     </div>
+    <PictureButton
+      plan={plan}
+      work={painting.work}
+      class="ghost icon"
+      aria-label={say(:picture_of(@title))}
+    >
+      <Icon name={icons.image_plus}/>
+    </PictureButton>
     <button class="ghost icon" aria-label={say(:edit_one(@title))} on.click={on.change()}>
       <Icon name={icons.pencil}/>
     </button>
@@ -148,6 +157,7 @@ table Say                    | text: Literal? {
   really_remove(title: Text) | `Remove “{title}” from the album?`
   remove                     | `Remove`
   released                   | `This album has been released, so it can't be changed.`
+  picture_of(title: Text)    | `Choose a picture of {title}`
 }
 
 Say is translated

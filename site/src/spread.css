@@ -55,7 +55,8 @@
 
 .frame { position: relative; overflow: hidden; margin-inline: 5cqw; border: 0.9cqw solid var(--gold) }
 .art { position: absolute; inset-block: 0; left: 0; width: 100% }
-.art :global(svg) { display: block; width: 100%; height: 100% }
+.art > :global(*) { display: block; width: 100%; height: 100% }
+.art img { background: #e6d6ae; object-fit: contain }
 
 /* The two halves meet in the gutter. */
 .part-left .frame { margin-right: 0; border-right: 0 }

@@ -61,7 +61,13 @@ view Plate(plan: Plan, painting: Painting, part: Part, edition: Edition) {
   <a class="plate part-{part.name}" href="/albums/{plan.id}/openings/{@work.id}">
     <div class="frame">
       // Each half holds the whole picture, and the frame shows only its own side of it.
-      <div class="art"><Sketch id={@work.id} is_wide={part is not :whole}/></div>
+      <div class="art">
+        if @work.picture_id is some(id) {
+          <img src="/pictures/{plan.id}/{id}" alt="" loading="lazy"/>
+        } else {
+          <Sketch id={@work.id} is_wide={part is not :whole}/>
+        }
+      </div>
       if part is not :left
           and plan.released_at is none
           and standing_of(plan, @work.id) is some(standing) {

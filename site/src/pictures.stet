@@ -1,0 +1,109 @@
+// Choosing a painting's picture, and looking at it closely.
+import browser
+import calls
+import icons { Icon }
+import messages
+import uploads
+import extra/zoomable { Zoomable }
+import widgets/dialog { Dialog }
+import ../../share/painting { Painting, Work }
+import ../../src/albums { Plan }
+import ../../src/pictures
+import ./language { local }
+import ./warnings { accepts_losses }
+
+// In pixels. That's plenty for planning, and a scan for the press would make every screen slow.
+const longest_side = 2000
+
+pub view PictureButton(plan: Plan, work: Work, children: view(), ...button) {
+  <uploads.FileButton
+    accept="image/*"
+    multiple={false}
+    on.files={for file in value { attach(plan, work.id, file) }}
+    ...
+  >
+    children()
+  </uploads.FileButton>
+}
+
+pub view PictureControls(plan: Plan, painting: Painting) {
+  live work = painting.work
+  live decision = calls.deciding_on(painting)
+  var is_zooming = false
+
+  fn clear() {
+    if await accepts_losses(plan, with_picture(plan.paintings, @work.id, none)) {
+      await Server.pictures.clear(plan.id, @decision.seen)
+    }
+  }
+
+  <div class="row picture-controls">
+    if @work.picture_id is some(id) {
+      <button class="ghost" on.click={@is_zooming = true}>
+        <Icon name={icons.zoom_in}/>{say(:look)}
+      </button>
+      if @is_zooming {
+        <Dialog class="close-up" aria-label={local(@work.title)} on.close={@is_zooming = false}>
+          <Zoomable label={local(@work.title)} fills={true} wheel_zooms={true}>
+            <img src="/pictures/{plan.id}/{id}" alt={local(@work.title)}/>
+          </Zoomable>
+          <button on.click={@is_zooming = false}>{say(:close)}</button>
+        </Dialog>
+      }
+    }
+    if plan.may_plan {
+      <PictureButton plan={plan} work={@work} class="ghost">
+        <Icon name={icons.image_plus}/>
+        if @work.picture_id is none { {say(:add)} } else { {say(:replace)} }
+      </PictureButton>
+      if @work.picture_id is not none {
+        <button class="ghost" on.click={await clear()}>{say(:clear)}</button>
+      }
+    }
+  </div>
+}
+
+action attach(plan: Plan, painting_id: Text, file: File) {
+  overlap if running
+
+  if not await accepts_losses(plan, with_picture(plan.paintings, painting_id, "new")) { return }
+  _ = await uploads.send(file, () => {
+    smaller = await shrink(file) catch _ { fail calls.invalid(say(:unreadable)) }
+    await Server.pictures.set(plan.id, painting_id, smaller)
+  })
+}
+
+// Drawing it afresh also drops whatever the camera recorded, such as where it was taken.
+fn shrink(file: File) -> File {
+  bitmap = await window.create_image_bitmap(file)
+  longest = max(longest_side, max(bitmap.width, bitmap.height))
+  width = max(1, bitmap.width * longest_side / longest)
+  height = max(1, bitmap.height * longest_side / longest)
+  canvas = OffscreenCanvas(width, height)
+  pen = canvas.get_context("2d") else panic("a new canvas has a 2D context")
+
+  // A JPEG has no transparent parts, and would show them as black.
+  pen.fill_style = "white"
+  pen.fill_rect(0, 0, width, height)
+  pen.draw_image(bitmap, 0, 0, width, height)
+  File([await canvas.convert_to_blob(quality: 0.85, type: "image/jpeg")], "picture.jpg")
+}
+
+fn with_picture(paintings: [Painting], id: Str, picture_id: Text?) -> List<Painting> {
+  paintings.map(it => if it.work.id == id {
+    Painting { ..it, work: Work { ..it.work, picture_id } }
+  } else {
+    it
+  })
+}
+
+table Say    | text: Literal? {
+  look       | `Look closely`
+  close      | `Close`
+  add        | `Add a picture`
+  replace    | `Replace the picture`
+  clear      | `Remove the picture`
+  unreadable | `That file can't be read as a picture. Choose a JPEG, PNG or WebP.`
+}
+
+Say is translated

@@ -1,0 +1,96 @@
+import calls { Seen }
+import test_tabs { BrowserTab, css }
+import server/scenarios { anonymous, becomes_true }
+import ./atelier { Atelier, with_five_paintings }
+import ./main { play }
+import ./pictures
+import ./albums
+
+with scenarios
+
+pub const red_and_blue: [u8] = embed "fixtures/red_and_blue.png"
+
+pub fn upload_of(bytes: [u8]) -> calls.Upload<5_000_000> {
+  calls.Upload { client_file_name: "a.png", client_content_type: "image/png", bytes }
+}
+
+// Returns the picture's address.
+pub fn give_picture(atelier: Atelier, title: Str) -> Text {
+  id = atelier.painting(title).work.id
+  atelier.master.send(Server.pictures.set(atelier.album_id, id, upload_of(red_and_blue)))
+  "/pictures/{atelier.album_id}/{atelier.painting(title).work.picture_id else ""}"
+}
+
+// Measures, in a real browser, that each page's frame shows its own side of a two-page picture.
+pub fn has_halves_in_place(tab: BrowserTab, edition: Str) -> Bool {
+  [left, left_picture, right, right_picture] = [
+    ".left .frame", ".left img", ".right .frame", ".right img",
+  ].map(part => tab.bounding_box(css(".{edition} {part}"))) else return false
+  gutter = right.x
+  is_near(left.x + left.width, gutter)
+    and is_near(left_picture.x + left_picture.width / 2.0, gutter)
+    and is_near(right_picture.x + right_picture.width / 2.0, gutter)
+}
+
+// A line is drawn down the gutter, which takes a pixel.
+fn is_near(x: F64, other: F64) -> Bool { (x - other).abs() < 2.0 }
+
+test "an uploaded picture has its left half on the left in both editions" with test_tabs {
+  play(() => {
+    atelier = with_five_paintings()
+    tab = atelier.open(atelier.master, "/openings/{atelier.painting("Hunt").work.id}")
+    tab.add_file("hunt.png", "image/png", red_and_blue)
+    tab.type(css("input[type=file]"), "hunt.png")
+    expect becomes_true(10s, () => tab.is_visible("Look closely"))
+    expect has_halves_in_place(tab, "english") and has_halves_in_place(tab, "persian")
+    tab.click("Remove the picture")
+    expect atelier.painting("Hunt").work.picture_id is none
+  })
+}
+
+test "a new picture asks its painter and its neighbor again, and the old one is deleted" {
+  play(() => {
+    atelier = with_five_paintings()
+    first = give_picture(atelier, "Rose")
+    atelier.approve_all()
+    second = give_picture(atelier, "Rose")
+    expect atelier.approved() == "Youth Hunt Owl"
+    expect atelier.sadiq.get(first).status() == 404 and atelier.sadiq.get(second).status() == 200
+    expect anonymous().get(second).status() == 401
+
+    if each(true, false) {
+      atelier.master.send(atelier.removing("Rose"))
+    } else {
+      atelier.master.send(Server.albums.delete(atelier.contents()))
+    }
+
+    expect atelier.sadiq.get(second).status() == 404
+  })
+}
+
+test "only a master changes a picture, only to a picture, and only before the release" {
+  play(() => {
+    atelier = with_five_paintings()
+    _ = give_picture(atelier, "Rose")
+    (master, album_id, rose) = (atelier.master, atelier.album_id, atelier.painting("Rose"))
+    setting = Server.pictures.set(album_id, rose.work.id, upload_of(red_and_blue))
+    clearing = Server.pictures.clear(album_id, Seen.of(rose))
+    not_a_picture = Server.pictures.set(album_id, rose.work.id, upload_of("<script>"))
+    expect atelier.reza.send(each(setting, clearing)) fails e and e.kind is :forbidden
+    expect master.send(not_a_picture) fails e and e.message == "Choose a JPEG, PNG or WebP picture."
+
+    atelier.approve_all()
+    master.send(atelier.releasing())
+    expect master.send(each(setting, clearing)) fails e and e.message.contains("has been released")
+  })
+}
+
+test "a file that isn't a picture is explained" with test_tabs {
+  play(() => {
+    atelier = with_five_paintings()
+    tab = atelier.open(atelier.master, "/openings/{atelier.painting("Hunt").work.id}")
+    tab.add_file("hunt.png", "image/png", "not really")
+    tab.type(css("input[type=file]"), "hunt.png")
+    expect becomes_true(10s, () => tab.has_text(css("body"), "can't be read as a picture"))
+  })
+}
