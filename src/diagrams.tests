@@ -3,6 +3,7 @@ import test_tabs { css }
 import server/scenarios
 import ./atelier { with_empty_album, with_five_paintings }
 import ./main { play }
+import ../share/bilingual { Bilingual }
 
 with scenarios, test_tabs
 
@@ -40,5 +41,39 @@ test "an album with no paintings has a title page and a colophon" {
     tab = atelier.open(atelier.reza)
     expect tab.texts(css(".extent")) == ["No paintings · 2 pages · no blanks"]
     expect tab.texts(css(".english .title")) == ["Garden", "Colophon"]
+  })
+}
+
+test "the printer's list has each page's side and contents in both editions" {
+  play(() => {
+    atelier = with_five_paintings()
+    _ = atelier.master.send(atelier.updating("Hunt", (edit it) => it.title = Bilingual {
+      english: "Hunt",
+      persian: "شکار",
+    }))
+
+    tab = atelier.open(atelier.master, "/pages")
+    tab.click("Download a spreadsheet")
+    expect tab.downloads()[0].name == "draft-pages.csv"
+    lines = tab.downloads()[0].text().lines().map(line => Text(line))
+    expect lines[1..] == [
+      "1,Right,Title page,Left,Title page",
+      "2,Left,Rose · Reza,Right,Rose · Reza",
+      "3,Right,Lion · Sadiq,Left,Lion · Sadiq",
+      "4,Left,Youth · Reza,Right,Youth · Reza",
+      "5,Right,Blank,Left,Blank",
+      "6,Left,Left half of Hunt · Sadiq,Right,Right half of شکار · Sadiq",
+      "7,Right,Right half of Hunt · Sadiq,Left,Left half of شکار · Sadiq",
+      "8,Left,Owl · Reza,Right,Owl · Reza",
+      "9,Right,Blank,Left,Blank",
+      "10,Left,Colophon,Right,Colophon",
+    ]
+    expect tab.texts(css("tbody td")).chunks(5).map(cells => cells.join(",")) == lines[1..]
+
+    atelier.approve_all()
+    atelier.master.send(atelier.releasing())
+    tab.reload()
+    tab.click("Download a spreadsheet")
+    expect tab.downloads()[1].name == "released-pages.csv"
   })
 }

@@ -36,6 +36,7 @@ pub view AlbumFrame(plan: Plan, children: view()) {
         </ScreenLink>
       }
       <ScreenLink to="/albums/{plan.id}/approvals" screen="approvals">{say(:approvals)}</ScreenLink>
+      <ScreenLink to="/albums/{plan.id}/pages" screen="pages">{say(:pages)}</ScreenLink>
       <ScreenLink to="/albums/{plan.id}/history" screen="history">{say(:history)}</ScreenLink>
     </nav>
     if not uploads.queue.is_empty() { <uploads.UploadList/> }
@@ -58,13 +59,14 @@ view Extent(plan: Plan) {
   <p class="extent">{say(:extent(plan.paintings.size, 2 * @spreads.size - 2, @blanks))}</p>
 }
 
-table Say                                         | text: Literal? {
+table Say   | text: Literal? {
   extent(paintings: Int, pages: Int, blanks: Int) | `{paintings, plural, =0 {No paintings} one {# painting} other {# paintings}} · {pages, plural, other {# pages}} · {blanks, plural, =0 {no blanks} one {# blank} other {# blanks}}`
-  screens                                         | `This album`
-  editions                                        | `Both editions`
-  paintings                                       | `Paintings`
-  approvals                                       | `Approvals`
-  history                                         | `History`
+  screens   | `This album`
+  editions  | `Both editions`
+  paintings | `Paintings`
+  approvals | `Approvals`
+  history   | `History`
+  pages     | `Page list`
 }
 
 Say is translated

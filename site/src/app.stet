@@ -8,6 +8,7 @@ import ./approvals_screen
 import ./editions_screen
 import ./history_screen
 import ./opening_screen
+import ./pages_screen
 import ./paintings_screen
 import ./people_screen
 import ./reset_screens

@@ -1,0 +1,101 @@
+// What goes on each page of both editions, in words, for the printer.
+import csv
+import fields
+import messages
+import ../../share/editions { Edition, Face, book }
+import ../../src/albums { Plan }
+import ./language { printed }
+import ../../share/painting { Work }
+
+pub data PageRow {
+  number: Int,
+  english_side: Text,
+  english: Text,
+  persian_side: Text,
+  persian: Text,
+}
+
+pub PageRow is fields.Fields
+
+pub fn page_rows(plan: Plan) -> List<PageRow> {
+  (english, persian) = (pages_of(plan, :english), pages_of(plan, :persian))
+  List.filled_by(english.size, i => PageRow {
+    number: english[i].number,
+    english_side: english[i].side,
+    english: english[i].contents,
+    persian_side: persian[i].side,
+    persian: persian[i].contents,
+  })
+}
+
+data ListedPage { number: Int, side: Text, contents: Text }
+
+// These are in the order of their numbers.
+fn pages_of(plan: Plan, edition: Edition) -> List<ListedPage> {
+  var pages = List<ListedPage>()
+  for spread in book(plan.paintings, edition) {
+    for (page, side) in [(spread.left, say(:left)), (spread.right, say(:right))] {
+      contents = describe(plan, page.face, edition) else continue
+      pages.push(ListedPage { number: page.number, side, contents })
+    }
+  }
+
+  pages.sorted_by(page => page.number)
+}
+
+// The inside of a cover isn't a page, so it gets none.
+fn describe(plan: Plan, face: Face, edition: Edition) -> Text? {
+  match face {
+    :inside_cover => none
+    :title_page => say(:title_page)
+    :colophon => say(:colophon)
+    :blank => say(:blank)
+    :whole(painting) => caption(plan, painting.work, edition)
+    :left_half(painting) => say(:left_half(caption(plan, painting.work, edition)))
+    :right_half(painting) => say(:right_half(caption(plan, painting.work, edition)))
+  }
+}
+
+fn caption(plan: Plan, work: Work, edition: Edition) -> Text {
+  painter = plan.painters.get(work.painter_id) else panic("a plan names each of its painters")
+  "{printed(work.title, edition)} · {printed(painter, edition)}"
+}
+
+// Each column's field and heading.
+pub fn headings() -> List<(Text, Text)> {
+  [
+    ("number", say(:page)),
+    ("english_side", say(:english_side)),
+    ("english", say(:english)),
+    ("persian_side", say(:persian_side)),
+    ("persian", say(:persian)),
+  ]
+}
+
+// Without the mark at its start, Excel would garble the Persian.
+pub fn as_spreadsheet(rows: [PageRow]) -> Text {
+  var sheet = csv.Writer.for_people(',')
+  sheet.write_row(headings().map(((_, heading)) => heading))
+  for row in rows {
+    sheet.write_row(["{row.number}", row.english_side, row.english, row.persian_side, row.persian])
+  }
+
+  "\u{feff}{sheet.take_text()}"
+}
+
+table Say                   | text: Literal? {
+  page                      | `Page`
+  english_side              | `Side in English`
+  english                   | `English edition`
+  persian_side              | `Side in Persian`
+  persian                   | `Persian edition`
+  left                      | `Left`
+  right                     | `Right`
+  title_page                | `Title page`
+  colophon                  | `Colophon`
+  blank                     | `Blank`
+  left_half(caption: Text)  | `Left half of {caption}`
+  right_half(caption: Text) | `Right half of {caption}`
+}
+
+Say is translated
