@@ -19,6 +19,7 @@
 :lang(fa) { font-family: var(--font-persian) }
 h1, h2, h3 { font-family: var(--font-heading); overflow-wrap: anywhere }
 h2 { font-size: 1.25rem }
+.list small { white-space: normal }
 .brand { font-family: var(--font-heading) }
 
 .signed-out { visibility: hidden }

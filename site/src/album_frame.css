@@ -1,6 +1,6 @@
 .other { margin-inline-start: 0.4em; color: var(--muted-foreground); font-size: 0.8em; font-weight: 400 }
 
-.screens { display: flex; gap: 1.5rem; overflow-x: auto; box-shadow: inset 0 -1px var(--border) }
+.screens { display: flex; gap: clamp(0.7rem, 2.8vw, 1.5rem); overflow-x: auto; box-shadow: inset 0 -1px var(--border) }
 
 .screens a {
   display: flex;
@@ -16,3 +16,5 @@
 
 .screens a:hover { color: var(--foreground) }
 .screens a[aria-current] { border-color: var(--gold); color: var(--foreground) }
+
+.state { --gap: 0.75rem }

@@ -18,7 +18,8 @@ pub view AnswerPanel(plan: Plan, standing: Standing) {
     <StatusBadge status={standing.status}/>
     <hgroup>
       <h3>{local(@work.title)}</h3>
-      <p>{painter_of(plan, @work)} " " <OtherLanguage words={@work.title}/></p>
+      <p><OtherLanguage words={@work.title}/></p>
+      <p>{say(:painted_by(painter_of(plan, @work)))}</p>
     </hgroup>
     <p class="facing">{describe_facing(plan, @facing)}</p>
     if standing.status is :asked_again(earlier) {
@@ -128,6 +129,7 @@ table Say                           | text: Literal? {
   who_reads                         | `Only you and the masters can read this. The album can't be released until you approve.`
   cancel                            | `Cancel`
   send                              | `Send to the master`
+  painted_by(painter: Text)         | `by {painter}`
 }
 
 Say is translated

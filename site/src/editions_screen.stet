@@ -5,6 +5,7 @@ import ./album_frame { AlbumFrame }
 import ./books { Books }
 import ./layout { Shell }
 import ../../share/placement { count_awaited }
+import ./status { Legend }
 
 view EditionsScreen(id: Text) at "/albums/{id}" in Shell {
   live plan = await Server.albums.plan(id)
@@ -17,6 +18,12 @@ view EditionsScreen(id: Text) at "/albums/{id}" in Shell {
         <a class="button primary end" href="/albums/{id}/approvals">{say(:review)}</a>
       </div>
     }
+    if not @plan.paintings.is_empty() and @plan.released_at is none {
+      <div class="row">
+        <p class="muted">{say(:hint)}</p>
+        <div class="end"><Legend/></div>
+      </div>
+    }
     <Books plan={@plan}/>
   </AlbumFrame>
 }
@@ -24,6 +31,7 @@ view EditionsScreen(id: Text) at "/albums/{id}" in Shell {
 table Say             | text: Literal? {
   awaited(count: Int) | `{count, plural, one {# of your paintings is} other {# of your paintings are}} waiting for your answer.`
   review              | `Review`
+  hint                | `Choose a painting to see its opening at full size.`
 }
 
 Say is translated

@@ -35,7 +35,7 @@ table Mood | sky: Literal | hills: Literal | meadow: Literal {
 pub view Sketch(id: Str, is_wide: Bool) {
   live number = id.bytes.sum(byte => Int(byte))
   live mood = Mood.all[@number % Mood.all.size]
-  live left_edge = if is_wide { 0 } else { [0, 44, 100][@number / Mood.all.size % 3] }
+  live left_edge = if is_wide { 0 } else { [0, 46, 100][@number / Mood.all.size % 3] }
   live width = if is_wide { 200 } else { 100 }
 
   <svg

@@ -2,6 +2,7 @@
 import csv
 import fields
 import messages
+import extra/data_table
 import ../../share/editions { Edition, Face, book }
 import ../../src/albums { Plan }
 import ./language { printed }
@@ -61,21 +62,20 @@ fn caption(plan: Plan, work: Work, edition: Edition) -> Text {
   "{printed(work.title, edition)} · {printed(painter, edition)}"
 }
 
-// Each column's field and heading.
-pub fn headings() -> List<(Text, Text)> {
+pub fn columns() -> List<data_table.Column> {
   [
-    ("number", say(:page)),
-    ("english_side", say(:english_side)),
-    ("english", say(:english)),
-    ("persian_side", say(:persian_side)),
-    ("persian", say(:persian)),
+    data_table.column("number", say(:page), sortable: false, width: 72),
+    data_table.column("english_side", say(:english_side), sortable: false, width: 140),
+    data_table.column("english", say(:english), sortable: false, cell_class: "wrap"),
+    data_table.column("persian_side", say(:persian_side), sortable: false, width: 140),
+    data_table.column("persian", say(:persian), sortable: false, cell_class: "wrap"),
   ]
 }
 
 // Without the mark at its start, Excel would garble the Persian.
 pub fn as_spreadsheet(rows: [PageRow]) -> Text {
   var sheet = csv.Writer.for_people(',')
-  sheet.write_row(headings().map(((_, heading)) => heading))
+  sheet.write_row(columns().map(column => column.label))
   for row in rows {
     sheet.write_row(["{row.number}", row.english_side, row.english, row.persian_side, row.persian])
   }

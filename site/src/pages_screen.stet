@@ -6,16 +6,13 @@ import extra/data_table
 import ../../src/albums
 import ./album_frame { AlbumFrame }
 import ./layout { Shell }
-import ./page_list { as_spreadsheet, headings, page_rows }
+import ./page_list { as_spreadsheet, columns, page_rows }
 
 view PagesScreen(id: Text) at "/albums/{id}/pages" in Shell {
   live plan = await Server.albums.plan(id)
   live rows = page_rows(@plan)
   live is_draft = @plan.released_at is none
-  live columns = headings().map(
-    ((field, heading)) => data_table.column(field, heading, sortable: false, cell_class: "wrap")
-  )
-  live table = data_table.table(@rows, row => "{row.number}", @columns, is_paged: false)
+  live table = data_table.table(@rows, row => "{row.number}", columns(), is_paged: false)
 
   fn download() {
     name = if @is_draft { "draft-pages.csv" } else { "released-pages.csv" }

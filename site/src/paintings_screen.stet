@@ -124,7 +124,6 @@ view PaintingRow(plan: Plan, painting: Painting, on.change) {
         {painter_of(plan, painting.work)}
         if painting.span is not :one_page { " · {span_name(painting.span)}" }
       </small>
-      <Request plan={plan} painting_id={painting.work.id}/>
     </div>
     <PictureButton
       plan={plan}
@@ -140,6 +139,7 @@ view PaintingRow(plan: Plan, painting: Painting, on.change) {
     <button class="ghost icon" aria-label={say(:remove_one(@title))} on.click={await remove()}>
       <Icon name={icons.trash_2}/>
     </button>
+    <Request plan={plan} painting_id={painting.work.id}/>
   </div>
 }
 

@@ -1,6 +1,6 @@
 .shelf {
   display: grid;
-  grid-template-columns: repeat(auto-fill, minmax(min(20rem, 100%), 1fr));
+  grid-template-columns: repeat(auto-fill, minmax(min(24rem, 100%), 1fr));
   gap: 1.25rem;
   padding: 0;
   list-style: none;
@@ -8,7 +8,7 @@
 
 .album { display: flex; gap: 1.25rem; height: 100%; color: inherit; text-decoration: none }
 .album:hover { border-color: var(--gold) }
-.album > .stack { --gap: 0.35rem; flex: 1; min-width: 0; align-content: center; justify-items: start }
+.album > .stack { --gap: 0.35rem; flex: 1; min-width: 0; justify-content: center; align-items: start }
 .album h2 { font-size: 1.3rem }
 
 .binding {

@@ -13,7 +13,7 @@
   position: relative;
   display: grid;
   min-width: 0;
-  height: 72cqw;
+  height: calc(54cqw + 4.8em);
   background: var(--paper);
   font-size: clamp(0.66rem, 4.3cqw, 1.05rem);
   line-height: 1.25;
@@ -39,6 +39,7 @@
 .plate { display: grid; grid-template-rows: 48cqw auto auto; align-content: start; min-width: 0; padding-top: 4cqw; color: inherit; text-decoration: none }
 .plate:hover .title { text-decoration: underline }
 .title, .credit { overflow: hidden; margin-inline: 3cqw }
+.frontispiece .title { margin: 0; -webkit-line-clamp: 3 }
 
 .title {
   display: -webkit-box;
@@ -50,7 +51,7 @@
   overflow-wrap: anywhere;
 }
 
-.credit { margin-inline: 6cqw; color: #6b5a3e; font-size: 0.85em; white-space: nowrap; text-overflow: ellipsis }
+.credit { color: #6b5a3e; font-size: 0.85em; white-space: nowrap; text-overflow: ellipsis }
 .title:lang(fa) { font-family: var(--font-persian); font-size: 0.92em; line-height: 1.35 }
 
 .frame { position: relative; overflow: hidden; margin-inline: 5cqw; border: 0.9cqw solid var(--gold) }

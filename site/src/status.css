@@ -20,3 +20,4 @@
 .seal-danger { background: #b3261e }
 
 .progress { gap: 0.3rem; width: 10rem; color: var(--muted-foreground); font-weight: 400 }
+.legend { --gap: 0.4rem }

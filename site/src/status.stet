@@ -28,6 +28,15 @@ pub view ReleasedBadge(at: Moment) {
   </span>
 }
 
+// Says what each seal means.
+pub view Legend() {
+  live statuses: List<Status> = [:approved, :waiting, :asked_again(:blank), :change_requested]
+
+  <div class="row legend">
+    for i, status in @statuses key i { <StatusBadge status={status}/> }
+  </div>
+}
+
 view StatusIcon(status: Status) {
   match status {
     :waiting => <Icon name={icons.hourglass}/>

@@ -1,0 +1,2 @@
+.history { max-width: 48rem }
+.history li { align-items: center }
