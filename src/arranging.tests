@@ -74,6 +74,18 @@ test "a new order is previewed with what it would cost, and costs nothing until 
   })
 }
 
+test "an album can't be released from a screen that shows an unsaved order" {
+  play(() => {
+    atelier = with_five_paintings()
+    atelier.approve_all()
+    tab = atelier.open(atelier.master, "/paintings")
+    move_down(tab, "Rose")
+    expect tab.is_disabled("Release")
+    tab.click("Save order")
+    expect tab.is_enabled("Release")
+  })
+}
+
 test "a draft doesn't replace an order that was saved elsewhere until the master is told" {
   play(() => {
     atelier = with_five_paintings()

@@ -13,11 +13,19 @@ import ../../src/albums { Contents, Plan }
 import ./fields { TitleFields }
 import ./language { local }
 
-pub view AlbumActions(plan: Plan) {
+pub view AlbumActions(plan: Plan, has_draft: Bool) {
   live title = local(plan.title)
   live decision =
     calls.deciding_on(Contents { id: plan.id, title: plan.title, paintings: plan.paintings })
   live is_agreed = 0 < count_approved(plan.standings) == plan.paintings.size
+  live obstacle: Text? = if has_draft {
+    say(:has_draft)
+  } else if not @is_agreed {
+    say(:not_agreed)
+  } else {
+    none
+  }
+
   var is_renaming = false
 
   fn release() {
@@ -44,9 +52,9 @@ pub view AlbumActions(plan: Plan) {
   }
 
   <button
-    class.primary={@is_agreed}
-    disabled={not @is_agreed}
-    title={if not @is_agreed { say(:not_agreed) }}
+    class.primary={@obstacle is none}
+    disabled={@obstacle is not none}
+    title={@obstacle}
     on.click={await release()}
   >
     <Icon name={icons.stamp}/>{say(:release)}
@@ -98,6 +106,7 @@ table Say                     | text: Literal? {
   delete_it                   | `Delete`
   cancel                      | `Cancel`
   save                        | `Save`
+  has_draft                   | `Save or discard the new order first.`
 }
 
 Say is translated

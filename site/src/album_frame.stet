@@ -9,7 +9,8 @@ import ../../share/placement { count_approved }
 import ./status { Progress, ReleasedBadge }
 import ./album_actions { AlbumActions }
 
-pub view AlbumFrame(plan: Plan, children: view()) {
+// `has_draft` says that the screen is showing an order that isn't saved.
+pub view AlbumFrame(plan: Plan, has_draft: Bool = false, children: view()) {
   <title>{local(plan.title)}</title>
   <main class="flow">
     <header>
@@ -25,7 +26,7 @@ pub view AlbumFrame(plan: Plan, children: view()) {
         } else if not plan.paintings.is_empty() {
           <Progress approved={count_approved(plan.standings)} total={plan.paintings.size}/>
         }
-        if plan.may_plan { <AlbumActions plan={plan}/> }
+        if plan.may_plan { <AlbumActions plan={plan} has_draft={has_draft}/> }
       </div>
     </header>
     <nav class="screens" aria-label={say(:screens)}>

@@ -24,14 +24,16 @@ import ./pictures { PictureButton }
 view PaintingsScreen(id: Text) at "/albums/{id}/paintings" in Shell {
   live plan = await Server.albums.plan(id)
   live everyone = await Server.people.list()
+  var order: List<Text>? = none  // the draft, as ids
+  live has_draft = @order is some(ids) and in_order(@plan.paintings, ids) != @plan.paintings
 
-  <AlbumFrame plan={@plan}>
+  <AlbumFrame plan={@plan} has_draft={@has_draft}>
     if @plan.may_plan {
       <NewPaintingForm plan={@plan} people={@everyone}/>
       if @plan.paintings.is_empty() {
         <p class="empty">{say(:none_yet)}</p>
       } else {
-        <Arranger plan={@plan} people={@everyone}/>
+        <Arranger plan={@plan} people={@everyone} order={edit @order} is_unsaved={@has_draft}/>
       }
     } else {
       <p class="empty">{say(:released)}</p>
@@ -39,16 +41,14 @@ view PaintingsScreen(id: Text) at "/albums/{id}/paintings" in Shell {
   </AlbumFrame>
 }
 
-view Arranger(plan: Plan, people: [Person]) {
-  var order: List<Text>? = none  // the draft, as ids
+view Arranger(plan: Plan, people: [Person], edit order: List<Text>?, is_unsaved: Bool) {
   var editing_id: Text? = none
   live saved_order = ids_of(plan.paintings)
   live decision = calls.deciding_on(@saved_order)
   live arranged = in_order(plan.paintings, @order else @saved_order)
-  live is_unsaved = @arranged != plan.paintings
 
   task guard_draft {
-    run while @is_unsaved
+    run while is_unsaved
 
     await router.ask_before_leaving(say(:leave_unsaved))
   }
@@ -85,7 +85,7 @@ view Arranger(plan: Plan, people: [Person]) {
     </div>
     <div class="preview"><Books plan={preview(plan, @arranged)}/></div>
   </div>
-  if @is_unsaved {
+  if is_unsaved {
     <div class="draft-bar">
       <p role="status">
         <strong>{say(:unsaved)}</strong> " " {describe_losses(answers_lost(plan, @arranged))}
