@@ -77,8 +77,9 @@ fn set_up_users(name: Str) -> Customer {
     people: [painter],
     staff: [copy master],
     staff_only: [
-      "/_calls/people/*", "/_calls/paintings/*", "/_calls/pictures/*", "/_calls/albums/begin",
-      "/_calls/albums/rename", "/_calls/albums/release", "/_calls/albums/delete",
+      "/_calls/people/*", "/_calls/paintings/*", "/_calls/pictures/*", "/_calls/reminders/*",
+      "/_calls/albums/begin", "/_calls/albums/rename", "/_calls/albums/release",
+      "/_calls/albums/delete",
     ],
     refused: [(signed_out, only_for_members), (leaver, only_for_members)],
   }

@@ -12,6 +12,7 @@ pub type Deed =
   | approved
   | requested_change
   | took_back
+  | reminded
   | released
 
 pub data Event {

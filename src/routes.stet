@@ -12,6 +12,7 @@ import ./people
 import ./reset
 import ./state { database }
 import ./pictures
+import ./reminders
 
 // To keep one user from filling the server, add `calls_per_tenant` (`stet doc OVERLOAD`).
 pub fn config() -> http.Config {
@@ -30,9 +31,11 @@ pub fn add(edit router: backend.Router) {
   people.add_routes(edit router)
   pictures.add_routes(edit router)
   router.stream("GET /pictures/:album_id/:id", pictures.send)
+  reminders.add_routes(edit router)
   reset.add_routes(edit router)
   backend.add_sign_out(edit router, database)
   router.background(() => account_mail.send_links(database))
+  router.background(() => reminders.deliver_queued())
 }
 
 // Says who sent each request.

@@ -1,5 +1,7 @@
 .own { display: grid; grid-template-columns: minmax(0, 2fr) minmax(0, 3fr); gap: 1.5rem }
 
+.own + .everyone { margin-top: 2rem }
+
 .painters {
   display: grid;
   grid-template-columns: repeat(auto-fill, minmax(min(26rem, 100%), 1fr));

@@ -1,6 +1,8 @@
 // A painter's own paintings to answer for, and then where everyone's stand.
 import avatar { Avatar }
+import icons { Icon }
 import messages
+import widgets/toasts
 import ../../share/bilingual { Bilingual }
 import ../../src/albums { Plan }
 import ./album_frame { AlbumFrame }
@@ -11,6 +13,7 @@ import ./opening { BothEditions }
 import ../../share/placement { count_approved }
 import ./plans { standings_by }
 import ./status { StatusBadge }
+import ../../src/reminders
 
 view ApprovalsScreen(id: Text) at "/albums/{id}/approvals" in Shell {
   live plan = await Server.albums.plan(id)
@@ -29,7 +32,20 @@ view ApprovalsScreen(id: Text) at "/albums/{id}/approvals" in Shell {
     if @plan.paintings.is_empty() {
       <p class="empty">{say(:none_yet)}</p>
     } else {
-      <h2>{say(:everyone)}</h2>
+      <div class="row everyone">
+        <h2>{say(:everyone)}</h2>
+        if @plan.may_plan and @plan.standings.any(standing => not standing.is_answered()) {
+          <button
+            class="end"
+            on.click={
+              count = await Server.reminders.send(id)
+              toasts.show(say(:reminded(count)), kind: :success)
+            }
+          >
+            <Icon name={icons.mail}/>{say(:remind)}
+          </button>
+        }
+      </div>
       <div class="painters">
         for painter_id, name in @plan.painters key painter_id {
           <PainterCard plan={@plan} painter_id={painter_id} name={name}/>
@@ -71,6 +87,8 @@ table Say                          | text: Literal? {
   everyone                         | `Every painter`
   none_yet                         | `There's nothing to approve until the master lists some paintings.`
   tally(approved: Int, total: Int) | `{approved, number} of {total, number}`
+  remind                           | `Remind by email`
+  reminded(count: Int)             | `A reminder is on its way to {count, plural, one {# painter} other {# painters}}.`
 }
 
 Say is translated

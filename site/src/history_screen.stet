@@ -52,6 +52,7 @@ fn describe(entry: Entry) -> Text {
     :approved => :approved(who, title)
     :requested_change => :requested_change(who, title)
     :took_back => :took_back(who, title)
+    :reminded => :reminded(who)
     :released => :released(who)
   })
 }
@@ -72,6 +73,7 @@ table Say                                  | text: Literal? {
   newest                                   | `Newest`
   older                                    | `Older`
   changed_picture(who: Text, title: Text)  | `{who} changed the picture of “{title}”.`
+  reminded(who: Text)                      | `{who} sent reminders.`
 }
 
 Say is translated

@@ -1,0 +1,40 @@
+import test_tabs { css }
+import server/scenarios { checkpoint, last_as_reply, wait }
+import ./atelier { with_five_paintings }
+import ./main { play }
+import ./reminders
+import ./people
+
+with scenarios
+
+test "a reminder goes once to each painter who hasn't answered, and to no other" with test_tabs {
+  play(() => {
+    atelier = with_five_paintings()
+    atelier.sadiq.send(atelier.approving("Lion"))
+    atelier.sadiq.send(atelier.requesting("Hunt", "Nearer the front."))
+    (tab, since) = (atelier.open(atelier.master, "/approvals"), checkpoint())
+    tab.click("Remind by email")
+    expect tab.is_visible("A reminder is on its way to 1 painter.")
+    wait(30s)
+    expect since.outgoing_calls("MAIL sadiq@example.com").is_empty()
+    to_reza = since.outgoing_calls("MAIL reza@example.com")
+    expect to_reza.size == 1
+    expect last_as_reply(to_reza).body.lines()[0]
+      == "https://app.example/albums/{atelier.album_id}/approvals"
+
+    tab.click("History")
+    expect tab.texts(css(".deed"))[0] == "The master sent reminders."
+  })
+}
+
+test "only a master sends reminders, and only if someone can still answer" with test_tabs {
+  play(() => {
+    atelier = with_five_paintings()
+    reminding = Server.reminders.send(atelier.album_id)
+    expect not atelier.open(atelier.reza, "/approvals").is_visible("Remind by email")
+    expect atelier.reza.send(reminding) fails e and e.kind is :forbidden
+    atelier.master.send(Server.people.set_disabled(atelier.sadiq_id, true))
+    for title in ["Rose", "Youth", "Owl"] { atelier.reza.send(atelier.approving(title)) }
+    expect atelier.master.send(reminding) fails e and e.message == "There's nobody left to remind."
+  })
+}
