@@ -1,4 +1,5 @@
-.other { margin-inline-start: 0.4em; color: var(--muted-foreground); font-size: 0.8em; font-weight: 400 }
+h1 { display: flex; flex-wrap: wrap; align-items: baseline; gap: 0 0.6em }
+.other { color: var(--muted-foreground); font-size: 0.8em; font-weight: 400 }
 
 .screens { display: flex; gap: clamp(0.7rem, 2.8vw, 1.5rem); overflow-x: auto; box-shadow: inset 0 -1px var(--border) }
 

@@ -16,7 +16,7 @@ pub view AlbumFrame(plan: Plan, has_draft: Bool = false, children: view()) {
     <header>
       <hgroup>
         <h1>
-          {local(plan.title)} " " <span class="other"><OtherLanguage words={plan.title}/></span>
+          {local(plan.title)} <span class="other"><OtherLanguage words={plan.title}/></span>
         </h1>
         <Extent plan={plan}/>
       </hgroup>

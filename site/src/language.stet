@@ -1,6 +1,7 @@
 // Shows titles and names in the language that the app is being read in, or that an edition is in.
 import locale
 import messages
+import router
 import ../../share/bilingual { Bilingual }
 import ../../share/editions { Edition }
 
@@ -8,6 +9,17 @@ pub fn is_persian() -> Bool { locale.language().starts_with("fa") }
 
 pub fn local(words: Bilingual) -> Text {
   if is_persian() { words.in_persian() } else { words.english }
+}
+
+// Each language is offered in its own script, so that it can be found by someone who reads no
+// other.
+// The fragment is kept, since an invitation's code is in it.
+pub view LanguageSwitch() {
+  if is_persian() {
+    <a class="button ghost" href="?lang=en#{router.fragment()}" lang="en">"English"</a>
+  } else {
+    <a class="button ghost" href="?lang=fa#{router.fragment()}" lang="fa">"فارسی"</a>
+  }
 }
 
 // The form that `local` leaves out, if there's more than one.

@@ -6,7 +6,7 @@ import router
 import widgets/dialog
 import widgets/toasts
 import ../../src/account
-import ./language { local }
+import ./language { LanguageSwitch, local }
 import ./sign_in { SignInAgain }
 import ./ornaments { Rosette }
 
@@ -45,6 +45,7 @@ pub view Shell(children: view()) in Layout {
         }
       </nav>
       <div class="row">
+        <LanguageSwitch/>
         <a class="account" href="/account" aria-label={say(:account)}>
           <Avatar name={local(@me.name)}/>
           <span class="wide-only">{local(@me.name)}</span>
@@ -66,7 +67,10 @@ pub view Door(children: view()) {
       <p class="name">{say(:app_name)}</p>
       <p>{say(:tagline)}</p>
     </aside>
-    <main class="stack">children()</main>
+    <main class="stack">
+      children()
+      <div class="row"><LanguageSwitch/></div>
+    </main>
   </div>
 }
 
