@@ -26,6 +26,9 @@ pub fn book(paintings: [Painting], edition: Edition) -> List<Spread> {
   spec openings = lay_out(paintings)
   claim result.size == openings.size + 2
   claim every i in 0..openings.size { result[i + 1] == spread_of(openings[i], edition, i + 1) }
+  claim result[0] == in_reading_order(edition, 0, :inside_cover, :title_page)
+  claim result[openings.size + 1]
+    == in_reading_order(edition, openings.size + 1, :colophon, :inside_cover)
   claim every spread in result { spread.keeps_halves_together() }
 
   // A two-page painting is really there, with each half on its own side.
@@ -51,6 +54,11 @@ pub fn book(paintings: [Painting], edition: Edition) -> List<Spread> {
 
 // `position` counts spreads from the front cover, so the first opening of paintings has 1.
 pub fn spread_of(opening: Opening, edition: Edition, position: Size) -> Spread {
+  // The side that a reader comes to first has the painting that the master put first.
+  claim if opening is not :across(_) {
+    (if edition is :english { result.left } else { result.right }).face == :whole(opening.first())
+  }
+
   match opening {
     :pair(first, second) => in_reading_order(edition, position, :whole(first), :whole(second))
     :beside_blank(painting) => in_reading_order(edition, position, :whole(painting), :blank)

@@ -1,5 +1,5 @@
 // What a painter approves: their painting, and what it faces.
-import ./editions { Edition, Face, spread_of }
+import ./editions { Edition, Face, Spread, book }
 import ./openings { Opening, lay_out }
 import ./painting { Painting, Work }
 
@@ -54,12 +54,15 @@ fn placements_in(opening: Opening) -> List<Placement> {
 }
 
 // What a painter is asked to approve is what each edition really has opposite their painting.
-pub proof fn placements_are_as_printed(opening: Opening, edition: Edition, position: Size) {
-  spec spread = spread_of(opening, edition, position)
-  claim every placement in placements_in(opening) {
-    shows(spread.left.face, spread.right.face, placement)
-      or shows(spread.right.face, spread.left.face, placement)
+pub proof fn placements_are_as_printed(paintings: [Painting], edition: Edition) {
+  claim every placement in placements(paintings) {
+    any spread in book(paintings, edition) { is_printed_in(spread, placement) }
   }
+}
+
+spec fn is_printed_in(spread: Spread, placement: Placement) -> Bool {
+  shows(spread.left.face, spread.right.face, placement)
+    or shows(spread.right.face, spread.left.face, placement)
 }
 
 spec fn shows(face: Face, opposite: Face, placement: Placement) -> Bool {

@@ -137,3 +137,14 @@ test "approvals that race with a new order count only where the neighbor stays" 
     })
   })
 }
+
+test "a new order and the approvals that it undoes are saved together, even in a crash" {
+  play(() => {
+    atelier = with_five_paintings()
+    atelier.approve_all()
+    reordering = atelier.reordering("Rose Youth Lion Hunt Owl")
+    _ = simulate(() => atelier.master.post_call(reordering))
+    is_saved = atelier.titles()[1] == "Youth"
+    expect atelier.approved() == if is_saved { "Hunt Owl" } else { "Rose Lion Youth Hunt Owl" }
+  })
+}
