@@ -3,6 +3,7 @@ import test_tabs { BrowserTab, css }
 import server/scenarios { wait }
 import ./atelier { with_empty_album, with_five_paintings }
 import ./main { play }
+import ./people
 
 with scenarios, test_tabs
 
@@ -33,6 +34,15 @@ test "the master lists paintings, and a blank is added before a two-page one" {
     add_by_form(tab, " ", "Reza", "One page")
     expect tab.is_visible("Enter this in English, in up to 100 characters.")
     expect atelier.titles() == ["Rose", "Hunt"]
+  })
+}
+
+test "someone who has left isn't offered as a painter" {
+  play(() => {
+    atelier = with_empty_album()
+    atelier.master.send(Server.people.set_disabled(atelier.sadiq_id, true))
+    offered = atelier.open(atelier.master, "/paintings").texts(css("option"))
+    expect offered.has("Reza") and not offered.has("Sadiq")
   })
 }
 

@@ -1,5 +1,5 @@
 import test_tabs { css }
-import server/scenarios { checkpoint, last_as_reply, wait }
+import server/scenarios { checkpoint, last_as_reply, set_peer, wait }
 import ./atelier { with_five_paintings }
 import ./main { play }
 import ./reminders
@@ -36,5 +36,20 @@ test "only a master sends reminders, and only if someone can still answer" with 
     atelier.master.send(Server.people.set_disabled(atelier.sadiq_id, true))
     for title in ["Rose", "Youth", "Owl"] { atelier.reza.send(atelier.approving(title)) }
     expect atelier.master.send(reminding) fails e and e.message == "There's nobody left to remind."
+  })
+}
+
+test "a reminder that's held up is sent later, but not to a painter who has answered meanwhile" {
+  play(() => {
+    atelier = with_five_paintings()
+    set_peer("smtp", :down)
+    expect atelier.master.send(Server.reminders.send(atelier.album_id)) == 2
+    wait(5s)
+    for title in ["Lion", "Hunt"] { atelier.sadiq.send(atelier.approving(title)) }
+    since = checkpoint()
+    set_peer("smtp", :ok)
+    wait(15m)
+    expect since.outgoing_calls("MAIL reza@example.com").size == 1
+    expect since.outgoing_calls("MAIL sadiq@example.com").is_empty()
   })
 }

@@ -18,6 +18,9 @@ test "the master reads a request, and other painters only see that there is one"
     tab.click("Send to the master")
     expect tab.texts(css(".own .request")) == ["The lion frightens it."]
 
+    tab.click("Albums")
+    expect tab.is_visible("2 waiting for you")
+
     office = atelier.open(atelier.master, each("/approvals", "/paintings"))
     expect office.texts(css(".request")) == ["The lion frightens it."]
     rival = atelier.open(atelier.sadiq, "/approvals")

@@ -120,3 +120,11 @@ test "the history says who did it, and is never rewritten" {
   expect not is_allowed("master", current => current.history.put(("1", "old"), done_by("master")))
   expect not is_allowed("master", current => current.history.remove(("1", "old")))
 }
+
+// A test can't make a saved file, so this tries the rule's condition and not the rule.
+test "a picture is in an album while one of its paintings has it" {
+  pictured = Painting { ..rose, work: Work { ..rose.work, picture_id: "scan" } }
+  expect shows_picture(Album { title, paintings: [lion, pictured] }, "scan")
+  expect not shows_picture(Album { title, paintings: [lion, pictured] }, "other")
+  expect not shows_picture(none, "scan")
+}
