@@ -4,10 +4,10 @@ import calls
 import server/backend { Staff, User }
 import server/backend_uploads { SavedFile }
 import server/private_rows { Private }
+import ../share/placement { Placement, placements }
 import ./album { Album }
 import ./roles { Role }
 import ./state { Note, State }
-import ../share/placement { Placement, placements }
 
 pub fn is_master(user: User) -> Bool { user.role >= Role.master.rank() }
 

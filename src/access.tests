@@ -3,11 +3,11 @@ import server/scenarios { TestClient, anonymous }
 import server/two_worlds
 import ../share/bilingual { Bilingual }
 import ./account { signed_in }
-import ./main { play }
-import ./people { id_of, invited }
 import ./albums
-import ./paintings { Details }
 import ./atelier { with_five_paintings }
+import ./main { play }
+import ./paintings { Details }
+import ./people { id_of, invited }
 import ./pictures { red_and_blue, upload_of }
 
 // This fails if a painter can see or change what's another's, or use what's only for masters. It

@@ -2,14 +2,14 @@
 import calls { Edit, Seen }
 import server/backend { Staff, Tx, User }
 import ../share/bilingual { Bilingual }
-import ./album { Album, Release }
-import ./state { State }
 import ../share/painting { Painting }
+import ../share/placement { Standing, count_approved, count_awaited }
 import ./access
 import ./account
-import ../share/placement { Standing, count_approved, count_awaited }
+import ./album { Album, Release }
 import ./events { Event }
 import ./history
+import ./state { State }
 
 pub data Summary {
   key id: Text,

@@ -3,13 +3,13 @@
 import calls { Seen }
 import server/backend { Tx }
 import server/private_rows { Private }
+import ../share/bilingual { Bilingual }
 import ../share/placement { Standing }
 import ./access
 import ./album { Verdict }
-import ./state { Note, NoteText, State }
 import ./events { Event }
 import ./history
-import ../share/bilingual { Bilingual }
+import ./state { Note, NoteText, State }
 
 export mutation approve(edit db: State, edit tx: Tx, album_id: Text, seen: Seen<Standing>) {
   answer(edit db, edit tx, album_id, seen, :approved)

@@ -4,12 +4,12 @@ import test_tabs { BrowserTab }
 import server/scenarios { TestClient }
 import ../share/bilingual { Bilingual }
 import ../share/painting { Painting, Span, ids_of }
+import ../share/placement { Standing }
 import ./account { signed_in }
 import ./albums { Contents, Plan }
+import ./answers
 import ./paintings { Details }
 import ./people { invited }
-import ../share/placement { Standing }
-import ./answers
 
 pub data Atelier {
   master: TestClient,

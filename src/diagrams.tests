@@ -1,9 +1,9 @@
 // Reads back the diagrams of both editions, and compares them with pages worked out by hand.
 import test_tabs { css }
 import server/scenarios
+import ../share/bilingual { Bilingual }
 import ./atelier { with_empty_album, with_five_paintings }
 import ./main { play }
-import ../share/bilingual { Bilingual }
 
 with scenarios, test_tabs
 

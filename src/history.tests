@@ -1,10 +1,10 @@
 import calls { Edit, Seen }
 import test_tabs { css }
 import server/scenarios
+import ./albums
+import ./answers
 import ./atelier { with_empty_album, with_five_paintings }
 import ./main { play }
-import ./answers
-import ./albums
 
 with scenarios, test_tabs
 

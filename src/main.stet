@@ -12,10 +12,10 @@ import server/earlier_pages
 import server/http
 import server/private_rows
 import server/saved_state
+import ./access
 import ./people
 import ./routes
 import ./state { database }
-import ./access
 
 // Only access.note_text can look inside a painter's note.
 claim never uses private_rows.read_as except [access.note_text]

@@ -4,9 +4,9 @@ import server/backend { Staff, Tx }
 import ../share/bilingual { Bilingual }
 import ../share/painting { Painting, Span, Work, ids_of, in_order }
 import ./access
-import ./state { State }
 import ./events { Event }
 import ./history
+import ./state { State }
 
 // An album is saved and sent whole, so it can't be allowed to grow without end.
 const max_paintings = 300

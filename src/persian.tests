@@ -1,12 +1,12 @@
 // The app itself can be read in Persian, from right to left. That mustn't flip the diagrams.
 import test_tabs { css, open_tab }
 import server/scenarios { becomes_true, checkpoint }
+import ../share/bilingual { Bilingual }
+import ./account { mailed_code, signed_in }
 import ./atelier { with_five_paintings }
 import ./main { play }
-import ./pictures { give_picture, has_halves_in_place }
-import ./account { mailed_code, signed_in }
-import ../share/bilingual { Bilingual }
 import ./people
+import ./pictures { give_picture, has_halves_in_place }
 
 with scenarios, test_tabs
 

@@ -1,10 +1,10 @@
 import calls { Seen }
 import test_tabs { BrowserTab, css }
 import server/scenarios { anonymous, becomes_true }
+import ./albums
 import ./atelier { Atelier, with_five_paintings }
 import ./main { play }
 import ./pictures
-import ./albums
 
 with scenarios
 

@@ -4,11 +4,11 @@ import tasks
 import test_tabs { css }
 import server/scenarios { becomes_true, kill, start }
 import ../share/bilingual { Bilingual }
-import ./atelier { with_empty_album, with_five_paintings }
-import ./main { play }
+import ./account
 import ./albums
 import ./answers
-import ./account
+import ./atelier { with_empty_album, with_five_paintings }
+import ./main { play }
 
 with scenarios
 

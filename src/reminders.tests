@@ -2,8 +2,8 @@ import test_tabs { css }
 import server/scenarios { checkpoint, last_as_reply, set_peer, wait }
 import ./atelier { with_five_paintings }
 import ./main { play }
-import ./reminders
 import ./people
+import ./reminders
 
 with scenarios
 

@@ -9,10 +9,10 @@ import ./answers
 import ./history
 import ./paintings
 import ./people
-import ./reset
-import ./state { database }
 import ./pictures
 import ./reminders
+import ./reset
+import ./state { database }
 
 // To keep one user from filling the server, add `calls_per_tenant` (`stet doc OVERLOAD`).
 pub fn config() -> http.Config {

@@ -1,17 +1,17 @@
 // What the server saves, and the rules that every change has to follow.
+import server/backend_uploads { SavedFile }
 import server/members
+import server/private_rows { Private }
 import server/saved_state
 import server/store
 import ../share/bilingual { Bilingual }
 import ./album { Album }
-import ./roles { Role }
 import ./album_rules {
   answers_fit_placements, has_same_plan, is_agreed_if_released, new_answers_are_own,
   others_answers_stand, shows_picture,
 }
-import server/backend_uploads { SavedFile }
-import server/private_rows { Private }
 import ./events { RecordedEvent }
+import ./roles { Role }
 
 // What others are shown of someone. Their email address is kept with their account.
 pub data Profile { name: Bilingual }

@@ -2,12 +2,12 @@
 import messages
 import router
 import uploads
-import ../../share/editions { Face, book }
-import ../../src/albums { Plan }
-import ./language { OtherLanguage, local }
+import ../../share/editions { book }
 import ../../share/placement { count_approved }
-import ./status { Progress, ReleasedBadge }
+import ../../src/albums { Plan }
 import ./album_actions { AlbumActions }
+import ./language { OtherLanguage, local }
+import ./status { Progress, ReleasedBadge }
 
 // `has_draft` says that the screen is showing an order that isn't saved.
 pub view AlbumFrame(plan: Plan, has_draft: Bool = false, children: view()) {

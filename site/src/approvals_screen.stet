@@ -4,16 +4,16 @@ import icons { Icon }
 import messages
 import widgets/toasts
 import ../../share/bilingual { Bilingual }
+import ../../share/placement { count_approved }
 import ../../src/albums { Plan }
+import ../../src/reminders
 import ./album_frame { AlbumFrame }
 import ./answer_panel { AnswerPanel, Request, describe_facing }
 import ./language { local }
 import ./layout { Shell }
 import ./opening { BothEditions }
-import ../../share/placement { count_approved }
 import ./plans { standings_by }
 import ./status { StatusBadge }
-import ../../src/reminders
 
 view ApprovalsScreen(id: Text) at "/albums/{id}/approvals" in Shell {
   live plan = await Server.albums.plan(id)

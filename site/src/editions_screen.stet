@@ -1,10 +1,10 @@
 // An album's first screen, which has both of its editions.
 import messages
+import ../../share/placement { count_awaited }
 import ../../src/albums
 import ./album_frame { AlbumFrame }
 import ./books { Books }
 import ./layout { Shell }
-import ../../share/placement { count_awaited }
 import ./status { Legend }
 
 view EditionsScreen(id: Text) at "/albums/{id}" in Shell {

@@ -7,8 +7,8 @@ import widgets/dialog
 import widgets/toasts
 import ../../src/account
 import ./language { LanguageSwitch, local }
-import ./sign_in { SignInAgain }
 import ./ornaments { Rosette }
+import ./sign_in { SignInAgain }
 
 // Goes around every screen.
 pub view Layout(children: view()) {

@@ -7,8 +7,8 @@ import ./album_frame { AlbumFrame }
 import ./answer_panel { AnswerPanel }
 import ./layout { Shell }
 import ./opening { BothEditions, find_opening }
-import ./plans { standing_of }
 import ./pictures { PictureControls }
+import ./plans { standing_of }
 
 view OpeningScreen(id: Text, painting_id: Text) at "/albums/{id}/openings/{painting_id}" in Shell {
   live plan = await Server.albums.plan(id)

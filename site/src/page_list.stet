@@ -4,9 +4,9 @@ import fields
 import messages
 import extra/data_table
 import ../../share/editions { Edition, Face, book }
+import ../../share/painting { Work }
 import ../../src/albums { Plan }
 import ./language { printed }
-import ../../share/painting { Work }
 
 pub data PageRow {
   number: Int,

@@ -12,14 +12,14 @@ import ../../src/albums { Plan }
 import ../../src/paintings
 import ../../src/people { Person }
 import ./album_frame { AlbumFrame }
+import ./answer_panel { Request }
 import ./books { Books }
 import ./language { local }
 import ./layout { Shell }
 import ./painting_forms { NewPaintingForm, PaintingEditor, span_name }
+import ./pictures { PictureButton }
 import ./plans { answers_lost, painter_of, preview }
 import ./warnings { describe_losses }
-import ./answer_panel { Request }
-import ./pictures { PictureButton }
 
 view PaintingsScreen(id: Text) at "/albums/{id}/paintings" in Shell {
   live plan = await Server.albums.plan(id)

@@ -2,7 +2,7 @@
 import messages
 import ../../share/bilingual { Bilingual }
 import ../../share/editions { Edition, Page, Spread }
-import ../../share/painting { Painting, Work }
+import ../../share/painting { Painting }
 import ../../src/albums { Plan }
 import ./language { printed, printed_number }
 import ./ornaments { Rosette, Sketch }
