@@ -36,3 +36,7 @@
 - A released album keeps its painters' names as they were at the release.
 - A painting can be listed under someone who hasn't yet accepted their invitation. That invitation can't then be withdrawn.
 - An album holds up to 300 paintings.
+- A picture is optional, and a sketch stands in for it. It's shrunk to 2,000 pixels, so it's for planning and not for the press. A two-page picture is split down its middle.
+- Painters are mailed only when a master sends reminders, and only if they still have something to answer.
+- A closed request stays in the album's history, for its painter and the masters.
+- Renaming an album undoes no approvals.
