@@ -1,4 +1,5 @@
 // The app itself can be read in Persian, from right to left. That mustn't flip the diagrams.
+import json
 import test_tabs { css, open_tab }
 import server/scenarios { becomes_true, checkpoint }
 import ../share/bilingual { Bilingual }
@@ -9,6 +10,12 @@ import ./people
 import ./pictures { give_picture, has_halves_in_place }
 
 with scenarios, test_tabs
+
+// These are from a dictionary, and not from the catalog that they check.
+const left: Text = "چپ"
+const right: Text = "راست"
+const in_english: Text = "انگلیسی"
+const in_persian: Text = "فارسی"
 
 test "in either language, halves keep their sides and each edition runs its own way" {
   play(() => {
@@ -26,6 +33,60 @@ test "in either language, halves keep their sides and each edition runs its own 
     tab.visit("/albums/{atelier.album_id}/openings/{atelier.painting("Hunt").work.id}")
     expect has_halves_in_place(tab, "english") and has_halves_in_place(tab, "persian")
   })
+}
+
+test "in Persian, each half and each edition is labeled with its own side" {
+  play(() => {
+    atelier = with_five_paintings()
+    tab = atelier.open(atelier.reza, "?lang=fa")
+    expect tab.texts(css(".left .half")) == ["نیمهٔ {left}", "نیمهٔ {left}"]
+    expect tab.texts(css(".right .half")) == ["نیمهٔ {right}", "نیمهٔ {right}"]
+    expect tab.texts(css(".english .heading :is(h2, p)"))
+      == ["نسخهٔ {in_english}", "از {left} خوانده می‌شود"]
+    expect tab.texts(css(".persian .heading :is(h2, p)"))
+      == ["نسخهٔ {in_persian}", "از {right} خوانده می‌شود"]
+  })
+}
+
+test "in Persian, the printer's list has each page and each half on its own side" {
+  play(() => {
+    atelier = with_five_paintings()
+    tab = atelier.open(atelier.master, "/pages?lang=fa")
+    tab.click("دریافت جدول")
+    rows = tab.downloads()[0].text().lines().map(line => line.split(',').list().map(it => Text(it)))
+    (left_half, right_half) = ("نیمهٔ {left} Hunt · Sadiq", "نیمهٔ {right} Hunt · Sadiq")
+    expect rows.map(row => row[1]) == ["سمت در {in_english}"] + [right, left].repeat(5)
+    expect rows.map(row => row[3]) == ["سمت در {in_persian}"] + [left, right].repeat(5)
+    expect [0, 6, 7].map(page => rows[page][2]) == ["نسخهٔ {in_english}", left_half, right_half]
+    expect [0, 6, 7].map(page => rows[page][4]) == ["نسخهٔ {in_persian}", right_half, left_half]
+    expect tab.texts(css("tbody td")).chunks(5).map(cells => cells[1..].join(","))
+      == rows[1..].map(row => row[1..].join(","))
+  })
+}
+
+const catalog: Str = embed "../site/catalogs/fa.json"
+
+// This covers wording that no scene reads, and whatever is added later.
+test "every translation names the same sides as its English, and the same languages, in order" {
+  dictionary: List<(Text, Text)> =
+    each([("left", left), ("right", right)], [("english", in_english), ("persian", in_persian)])
+  to_persian = Map.of(dictionary, pair => pair)
+  var checked_count = 0
+  for key, persian in json.decode<Map<Text, Text>>(catalog) {
+    // In Stet's own messages, "left" means "remaining" or "gone".
+    if not key.starts_with("site/") { continue }
+    english = key.cut_text(": ").1 else panic("a key is a name, and then its English")
+    expected = words_of(english.lower_ascii()).filter_map(word => copy to_persian.get(word))
+    found = words_of(persian).filter(word => to_persian.values().has(word))
+    expect (key, found) == (key, expected)
+    checked_count += found.size
+  }
+
+  expect checked_count > 0
+}
+
+fn words_of(sentence: Str) -> List<Text> {
+  sentence.replace(".", " ").replace(",", " ").replace("،", " ").words().list().map(it => Text(it))
 }
 
 test "a painter switches to Persian, approves, and is refused in Persian too" {
