@@ -1,9 +1,10 @@
 // Reads back the diagrams of both editions, and compares them with pages worked out by hand.
-import test_tabs { css }
+import test_tabs { BrowserTab, css }
 import server/scenarios
 import ../share/bilingual { Bilingual }
 import ./atelier { with_empty_album, with_five_paintings }
 import ./main { play }
+import ./people
 
 with scenarios, test_tabs
 
@@ -33,6 +34,33 @@ test "single pages change sides between the editions, and halves stay where they
     expect tab.texts(css(".left .half")) == ["Left half", "Left half"]
     expect tab.texts(css(".right .half")) == ["Right half", "Right half"]
   })
+}
+
+// A mirror leaves a picture's box where it was, so this looks at what's drawn inside it. A scene
+// doesn't load uploads, and test/pictures_on_screen.py looks at those.
+test "a two-page sketch has its sun on the left and its pavilion on the right, on every screen" {
+  set_time_limit(2m)
+  play(() => {
+    atelier = with_empty_album()
+    atelier.add("Hunt", atelier.sadiq_id, :two_pages)
+    atelier.master.send(Server.people.set_role(atelier.sadiq_id, :master))
+    tab = atelier.open(atelier.sadiq, "?lang={each("en", "fa")}")
+    for screen in ["", "/paintings", "/approvals", "/openings/{atelier.painting("Hunt").work.id}"] {
+      tab.visit("/albums/{atelier.album_id}{screen}")
+      for edition in ["english", "persian"] {
+        (left, right) = (".{edition} .left .plate", ".{edition} .right .plate")
+        expect tab.bounding_box(css(left)).x < tab.bounding_box(css(right)).x
+        expect is_in_frame(tab, left, "sun") and not is_in_frame(tab, left, "pavilion")
+        expect is_in_frame(tab, right, "pavilion") and not is_in_frame(tab, right, "sun")
+      }
+    }
+  })
+}
+
+fn is_in_frame(tab: BrowserTab, plate: Str, landmark: Str) -> Bool {
+  frame = tab.bounding_box(css("{plate} .frame"))
+  drawn = tab.bounding_box(css("{plate} .{landmark}"))
+  frame.x < drawn.x + drawn.width / 2.0 < frame.x + frame.width
 }
 
 test "an album with no paintings has a title page and a colophon" {

@@ -44,7 +44,7 @@ pub view Sketch(id: Str, is_wide: Bool) {
     aria-hidden="true"
   >
     <rect width="200" height="120" fill={@mood.sky}/>
-    <circle cx="34" cy="24" r="11" fill="#fbeab0"/>
+    <circle class="sun" cx="34" cy="24" r="11" fill="#fbeab0"/>
     <path d="M108 22q6-8 13-3q8-6 13 2q-12 6-26 1" fill="#fff8e6" opacity="0.85"/>
     <path d="M0 70Q18 44 38 58Q60 24 86 44Q104 30 124 56Q160 40 200 66V120H0" fill={@mood.hills}/>
     <path d="M0 86Q50 70 100 82T200 78V120H0" fill={@mood.meadow}/>
@@ -53,7 +53,7 @@ pub view Sketch(id: Str, is_wide: Bool) {
       <path d="M{x} 92q-13-16 0-46q13 30 0 46v6" fill="#1f4d3a" stroke="#1f4d3a"/>
     }
     <path d="M152 52q-4-14 16-26q20 12 16 26" fill="#3aa6a6"/>
-    <path d="M148 52h40v44h-40" fill="#f3e2bd"/>
+    <path class="pavilion" d="M148 52h40v44h-40" fill="#f3e2bd"/>
     <path d="M159 96V72q0-7 9-12q9 5 9 12v24" fill="#b5432e"/>
     for x in [8, 44, 54, 92, 108, 140] {
       <circle cx={x} cy={90 + x % 7} r="1.8" fill="#fff3d6"/>
