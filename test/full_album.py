@@ -1,33 +1,9 @@
 #!/usr/bin/env python3
 # Takes the largest album, with the longest titles, through the built server: it's filled, approved,
 # reordered, approved again and released.
-import json
-import os
-import subprocess
-import tempfile
-import time
-import urllib.request
+from built_server import call, running_server
 
-URL = os.environ["URL"]
 PAINTINGS = 300
-browser = urllib.request.build_opener(
-    urllib.request.ProxyHandler({}), urllib.request.HTTPCookieProcessor()
-)
-
-
-def call(export, **arguments):
-    headers = {"content-type": "application/json", "origin": URL}
-    request = urllib.request.Request(f"{URL}/_calls/{export}", json.dumps(arguments).encode(), headers)
-    return json.loads(browser.open(request, timeout=30).read() or "null")
-
-
-def wait_for_server():
-    for _ in range(300):
-        try:
-            return browser.open(f"{URL}/healthz")
-        except OSError:
-            time.sleep(0.1)
-    raise SystemExit("the server didn't start")
 
 
 def approve_the_rest(album):
@@ -39,7 +15,6 @@ def approve_the_rest(album):
 
 
 def publish():
-    call("account/sign_in", email="master@example.com", password="a-long-password")
     painter = call("account/me")["id"]
     title = {"english": "e" * 100, "persian": "پ" * 100}
     album = call("albums/begin", title=title)
@@ -56,16 +31,5 @@ def publish():
     assert call("albums/plan", id=album)["released_at"]
 
 
-with tempfile.TemporaryDirectory() as folder:
-    settings = {
-        "DATA": f"{folder}/data",
-        "ADMIN_EMAIL": "master@example.com",
-        "ADMIN_PASSWORD": "a-long-password",
-    }
-    server = subprocess.Popen([os.environ["PROGRAM"]], env={**os.environ, **settings})
-    try:
-        wait_for_server()
-        publish()
-    finally:
-        server.terminate()
-        server.wait()
+with running_server():
+    publish()

@@ -1,0 +1,67 @@
+#!/usr/bin/env python3
+# Uploads a picture that's red on the left and blue on the right, through the built page, and reads
+# the screen's pixels wherever it's drawn. A scene can't do this, since it doesn't load uploads.
+import pathlib
+
+import chromium
+from built_server import URL, call, cookies, running_server
+
+PICTURE = str(pathlib.Path(__file__).resolve().parent.parent / "src/fixtures/red_and_blue.png")
+
+# What each edition's frames show, from the screen's left to its right. A frame is looked at on both
+# sides of its middle.
+TWO_PAGES = ["red", "red", "blue", "blue"]
+ONE_PAGE = ["red", "blue"]
+
+
+def name_of(color):
+    red, green, blue = color
+    if red > 1.5 * max(green, blue):
+        return "red"
+    return "blue" if blue > 1.5 * max(red, green) else f"neither, but {color}"
+
+
+# Waits for `count` boxes that match, with their pictures loaded, and goes by where they're drawn.
+def colors_across(tab, selector, count):
+    boxes = tab.wait_until(f"""(() => {{
+        const found = [...document.querySelectorAll('{selector}')];
+        const pictures = found.map(box => box.querySelector('img') ?? box);
+        const isReady = found.length == {count} && pictures.every(it => it.complete && it.naturalWidth)
+          && document.getAnimations().every(it => it.playState != 'running');
+        return isReady && found.map(box => box.getBoundingClientRect().toJSON());
+    }})()""")
+    points = [
+        (box["x"] + box["width"] * share, box["y"] + box["height"] / 2)
+        for box in boxes
+        for share in (0.3, 0.7)
+    ]
+    return [name_of(tab.color_at(x, y)) for x, y in sorted(points)]
+
+
+def check(tab, span, expected):
+    album = call("albums/begin", title={"english": "Garden"})
+    details = {"title": {"english": "Hunt"}, "painter_id": call("account/me")["id"], "span": span}
+    opening = f"/openings/{call('paintings/add', album_id=album, details=details)}"
+    tab.visit(f"{URL}/albums/{album}{opening}")
+    tab.choose_file(PICTURE)
+    tab.wait_until("!!document.querySelector('.art img')")
+
+    for language in ["en", "fa"]:
+        for screen in ["", "/paintings", "/approvals", opening]:
+            tab.visit(f"{URL}/albums/{album}{screen}?lang={language}")
+            tab.wait_until(f"document.documentElement?.lang == '{language}'")
+            for edition in ["english", "persian"]:
+                shown = colors_across(tab, f".{edition} .frame", len(expected) // 2)
+                assert shown == expected, (span, language, screen, edition, shown)
+
+        tab.click(".picture-controls button:first-child")
+        shown = colors_across(tab, ".close-up img", 1)
+        assert shown == ["red", "blue"], (span, language, "close up", shown)
+
+
+# The window is tall enough that no screen scrolls.
+with running_server(), chromium.open_tab(1280, 2000) as tab:
+    for cookie in cookies:
+        tab.send("Network.setCookie", name=cookie.name, value=cookie.value, url=URL)
+    check(tab, "two_pages", TWO_PAGES)
+    check(tab, "one_page", ONE_PAGE)
