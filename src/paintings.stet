@@ -104,6 +104,7 @@ pub fn replan(
   db.albums.put(album_id, album)
   history.record(edit db, edit tx, album_id, Event { ..event, asked_again })
   for key in db.pictures.all().under(album_id).keys() {
+    prove key.0 == album_id
     if not album.paintings.any(it => it.work.picture_id == key.1) { db.pictures.remove(key) }
   }
 }

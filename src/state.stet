@@ -95,13 +95,16 @@ pub State is saved_state.Stored {
       else => false
     })
 
-    tx.guard_rule("the history says who did it, and is never rewritten", true_history)
+    kept_history =
+      tx.keeps_rule("the history says who did it, and is never rewritten", true_history)
+    proved require kept_history
 
     same_pictures = pictures.all_changes(
       before.pictures,
       (key, was, _) => was is none or not shows_picture(albums.get(key.0), key.1),
     )
-    tx.guard_rule("a picture that's in an album is never replaced", same_pictures)
+    kept_pictures = tx.keeps_rule("a picture that's in an album is never replaced", same_pictures)
+    proved require kept_pictures
 
     own_notes = notes.all_changes(before.notes, (key, was, now) => match (was, now) {
       (none, some(note)) => note.owner == tx.user_id
@@ -109,6 +112,7 @@ pub State is saved_state.Stored {
       else => false
     })
 
-    tx.guard_rule("a note is its writer's, and is never rewritten", own_notes)
+    kept_notes = tx.keeps_rule("a note is its writer's, and is never rewritten", own_notes)
+    proved require kept_notes
   }
 }

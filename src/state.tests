@@ -1,6 +1,7 @@
 // These tests break each rule in `State.rules` on purpose. The mutations never do, so nothing else
 // would notice if a rule were weakened or removed.
 
+import server/attachments { fake_file }
 import ../share/painting { Painting, Work }
 import ../share/placement { Placement }
 import ./album { Answer, Release }
@@ -30,11 +31,16 @@ fn done_by(actor_id: Str) -> RecordedEvent {
   RecordedEvent { at: Moment.epoch(), actor_id, event: Event { deed: :approved, title } }
 }
 
+fn file_of(contents: Str) -> SavedFile {
+  SavedFile { file: fake_file(contents), name: "picture.jpg", media_type: "image/jpeg" }
+}
+
 // Returns whether the rules let `user_id` make this edit. The one called "master" has that role.
 fn is_allowed(user_id: Str, album: Album = sample, make_edit: fn(edit State)) -> Bool {
   var before = State {}
   before.albums.insert("1", album)
   before.history.insert(("1", "old"), done_by("ann"))
+  before.pictures.insert(("1", "scan"), file_of("a rose"))
   before.notes.insert(("1", "old"), Private("ann", Note { text: "Further back." }))
   role = if user_id == "master" { Role.master } else { Role.painter }
   var after = copy before, tx = saved_state.fake_tx(user_id, Moment.epoch(), role.rank())
@@ -121,10 +127,30 @@ test "the history says who did it, and is never rewritten" {
   expect not is_allowed("master", current => current.history.remove(("1", "old")))
 }
 
-// A test can't make a saved file, so this tries the rule's condition and not the rule.
-test "a picture is in an album while one of its paintings has it" {
-  pictured = Painting { ..rose, work: Work { ..rose.work, picture_id: "scan" } }
-  expect shows_picture(Album { title, paintings: [lion, pictured] }, "scan")
-  expect not shows_picture(Album { title, paintings: [lion, pictured] }, "other")
-  expect not shows_picture(none, "scan")
+const pictured_rose = Painting { ..rose, work: Work { ..rose.work, picture_id: "scan" } }
+
+const pictured = Album {
+  title,
+  paintings: [lion, pictured_rose],
+  answers: [approval(lion, pictured_rose), approval(pictured_rose, lion)],
+}
+
+test "a picture that's in an album is never replaced or removed" {
+  (user_id, album) = (each("master", "ann"), each(pictured, released(pictured)))
+  expect not is_allowed(user_id, album, it => it.pictures.put(("1", "scan"), file_of("a weed")))
+  expect not is_allowed(user_id, album, it => it.pictures.remove(("1", "scan")))
+}
+
+test "a picture goes when its painting gets another, or its album is deleted" {
+  repainted = Painting { ..rose, work: Work { ..rose.work, picture_id: "new" } }
+  expect is_allowed("master", pictured, current => {
+    current.pictures.remove(("1", "scan"))
+    current.pictures.insert(("1", "new"), file_of("a better rose"))
+    current.albums.put("1", Album { title, paintings: [lion, repainted] })
+  })
+
+  expect is_allowed("master", pictured, current => {
+    current.pictures.remove(("1", "scan"))
+    current.albums.remove("1")
+  })
 }
