@@ -1,5 +1,6 @@
 // What any change to an album has to respect. `State.rules` applies these to every mutation.
 // `was` is none for an album that's being added, and `now` for one that's being deleted.
+import ../share/painting { have_distinct_ids }
 import ../share/placement { placements }
 import ./album { Album, Answer }
 
@@ -40,6 +41,11 @@ pub fn is_agreed_if_released(now: Album?) -> Bool {
   not album.paintings.is_empty()
     and placements(album.paintings)
       .all(placement => album.answers.has(Answer { placement, verdict: :approved }))
+}
+
+pub fn has_distinct_paintings(album: Album?) -> Bool {
+  found = album else return true
+  have_distinct_ids(found.paintings)
 }
 
 pub fn shows_picture(album: Album?, picture_id: Str) -> Bool {

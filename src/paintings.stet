@@ -29,6 +29,7 @@ export mutation add(
   if paintings.size >= max_paintings { fail calls.invalid("This album is full.") }
   check_painter(tx, details.painter_id)
   work = Work { id: tx.new_id(), title: details.title, painter_id: details.painter_id }
+  if ids_of(paintings).has(work.id) { panic("a new id has never been used") }
   paintings.push(Painting { work, span: details.span })
   replan(edit db, edit tx, master, album_id, paintings, Event { deed: :added, title: work.title })
   work.id

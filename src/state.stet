@@ -7,8 +7,8 @@ import server/store
 import ../share/bilingual { Bilingual }
 import ./album { Album }
 import ./album_rules {
-  answers_fit_placements, has_same_plan, is_agreed_if_released, new_answers_are_own,
-  others_answers_stand, shows_picture,
+  answers_fit_placements, has_distinct_paintings, has_same_plan, is_agreed_if_released,
+  new_answers_are_own, others_answers_stand, shows_picture,
 }
 import ./events { RecordedEvent }
 import ./roles { Role }
@@ -114,5 +114,19 @@ pub State is saved_state.Stored {
 
     kept_notes = tx.keeps_rule("a note is its writer's, and is never rewritten", own_notes)
     proved require kept_notes
+  }
+
+  // These run after every change too, and on all the albums when a new release starts. A proof
+  // begins from any rows at all, so each says that an album stays sound if it was. At a start,
+  // every album counts as new, and so has to be sound.
+  fn invariants(before: State, after: State, edit checks: saved_state.Checks) {
+    State { albums, .. } = after
+
+    distinct_paintings = albums.all_changes(before.albums, (_, was, now) => {
+      has_distinct_paintings(now) or not has_distinct_paintings(was)
+    })
+
+    kept_distinct = checks.keeps_rule("an album's paintings have different ids", distinct_paintings)
+    proved require kept_distinct
   }
 }

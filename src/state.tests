@@ -154,3 +154,19 @@ test "a picture goes when its painting gets another, or its album is deleted" {
     current.albums.remove("1")
   })
 }
+
+test "an album's paintings have different ids" {
+  plain = Album { title, paintings: [rose, lion] }
+  namesake = each(rose, by("bo", "rose"), Painting { ..rose, span: :two_pages })
+  expect may_change("master", plain, Album { title, paintings: [rose, lion, owl] })
+  expect not may_change("master", plain, Album { title, paintings: [rose, lion, namesake] })
+  expect not is_allowed("master", it => it.albums.put("2", Album {
+    title,
+    paintings: [rose, namesake],
+  }))
+}
+
+// Otherwise Ann's one approval would count for both openings, since they're equal as values.
+test "an approved opening can't be repeated" {
+  expect not may_change("master", agreed, Album { ..agreed, paintings: [rose, lion, rose, lion] })
+}
