@@ -12,23 +12,6 @@ pub data Painting { work: Work, span: Span }
 
 pub fn ids_of(paintings: [Painting]) -> List<Text> { paintings.map(painting => painting.work.id) }
 
-// Approvals, orders and links all name a painting by its id.
-pub fn have_distinct_ids(paintings: [Painting]) -> Bool {
-  claim result == paintings.all_distinct(painting => painting.work.id)
-
-  var seen = Set<Text>()
-  for at, painting in paintings {
-    invariant every id in seen {
-      any i in 0..at { paintings[i].work.id == id }
-    }
-
-    if seen.has(painting.work.id) { return false }
-    seen.add(painting.work.id)
-  }
-
-  true
-}
-
 // Any painting that `order` leaves out goes last, so none is ever lost or repeated.
 pub fn in_order(paintings: [Painting], order: [Text]) -> List<Painting> {
   claim is_permutation(result, paintings)

@@ -1,6 +1,5 @@
 // What any change to an album has to respect. `State.rules` applies these to every mutation.
 // `was` is none for an album that's being added, and `now` for one that's being deleted.
-import ../share/painting { have_distinct_ids }
 import ../share/placement { placements }
 import ./album { Album, Answer }
 
@@ -43,9 +42,24 @@ pub fn is_agreed_if_released(now: Album?) -> Bool {
       .all(placement => album.answers.has(Answer { placement, verdict: :approved }))
 }
 
+// Approvals, orders and links all name a painting by its id.
 pub fn has_distinct_paintings(album: Album?) -> Bool {
   found = album else return true
-  have_distinct_ids(found.paintings)
+  are_distinct(found.paintings, painting => painting.work.id)
+}
+
+// An approval that sat beside a request for a change would be enough for a release.
+pub fn has_single_answers(album: Album?) -> Bool {
+  found = album else return true
+  are_distinct(found.answers, answer => answer.placement)
+}
+
+pub fn new_pictures_are_saved(was: Album?, now: Album?, is_saved: fn(Str) -> Bool) -> Bool {
+  album = now else return true
+  album.paintings.all(painting => {
+    picture_id = painting.work.picture_id else return true
+    is_saved(picture_id) or shows_picture(was, picture_id)
+  })
 }
 
 pub fn shows_picture(album: Album?, picture_id: Str) -> Bool {
@@ -56,4 +70,20 @@ fn is_by(answer: Answer, user_id: Str) -> Bool { answer.placement.work.painter_i
 
 fn has_answer(album: Album?, answer: Answer) -> Bool {
   album is some(found) and found.answers.has(answer)
+}
+
+fn are_distinct<T, K: Key + Copy>(items: [T], key: pure fn(T) -> K) -> Bool {
+  claim result == items.all_distinct(key)
+
+  var seen = Set<K>()
+  for at, item in items {
+    invariant every earlier in seen {
+      any i in 0..at { key(items[i]) == earlier }
+    }
+
+    if seen.has(key(item)) { return false }
+    seen.add(key(item))
+  }
+
+  true
 }

@@ -7,8 +7,9 @@ import server/store
 import ../share/bilingual { Bilingual }
 import ./album { Album }
 import ./album_rules {
-  answers_fit_placements, has_distinct_paintings, has_same_plan, is_agreed_if_released,
-  new_answers_are_own, others_answers_stand, shows_picture,
+  answers_fit_placements, has_distinct_paintings, has_same_plan, has_single_answers,
+  new_pictures_are_saved, is_agreed_if_released, new_answers_are_own, others_answers_stand,
+  shows_picture,
 }
 import ./events { RecordedEvent }
 import ./roles { Role }
@@ -120,7 +121,7 @@ pub State is saved_state.Stored {
   // begins from any rows at all, so each says that an album stays sound if it was. At a start,
   // every album counts as new, and so has to be sound.
   fn invariants(before: State, after: State, edit checks: saved_state.Checks) {
-    State { albums, .. } = after
+    State { albums, pictures, .. } = after
 
     distinct_paintings = albums.all_changes(before.albums, (_, was, now) => {
       has_distinct_paintings(now) or not has_distinct_paintings(was)
@@ -128,5 +129,20 @@ pub State is saved_state.Stored {
 
     kept_distinct = checks.keeps_rule("an album's paintings have different ids", distinct_paintings)
     proved require kept_distinct
+
+    single_answers = albums.all_changes(before.albums, (_, was, now) => {
+      has_single_answers(now) or not has_single_answers(was)
+    })
+
+    kept_single = checks.keeps_rule("a placement has at most one answer", single_answers)
+    proved require kept_single
+
+    // Otherwise a file could be put under that id later, even after the release.
+    saved_pictures = albums.all_changes(before.albums, (album_id, was, now) => {
+      new_pictures_are_saved(was, now, id => pictures.has((album_id, id)))
+    })
+
+    kept_saved = checks.keeps_rule("a painting's picture is saved with its album", saved_pictures)
+    proved require kept_saved
   }
 }

@@ -170,3 +170,19 @@ test "an album's paintings have different ids" {
 test "an approved opening can't be repeated" {
   expect not may_change("master", agreed, Album { ..agreed, paintings: [rose, lion, rose, lion] })
 }
+
+test "a placement has at most one answer" {
+  request = Answer { ..approval(rose, lion), verdict: :change_requested("old") }
+  expect may_change("ann", now: Album { ..sample, answers: [request] })
+  expect not may_change("ann", now: Album { ..sample, answers: [approval(rose, lion), request] })
+}
+
+test "a painting's picture is saved with its album" {
+  unsaved = Painting { ..rose, work: Work { ..rose.work, picture_id: "unsaved" } }
+  expect may_change("master", now: Album { title, paintings: [pictured_rose] })
+  expect not may_change("master", now: Album { title, paintings: [unsaved] })
+  expect not is_allowed("master", it => it.albums.put("2", Album {
+    title,
+    paintings: [pictured_rose],
+  }))
+}
