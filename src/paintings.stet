@@ -2,7 +2,7 @@
 import calls { Edit, Seen }
 import server/backend { Staff, Tx }
 import ../share/bilingual { Bilingual }
-import ../share/painting { Painting, Span, Work, ids_of, in_order }
+import ../share/painting { Painting, Span, Work, have_distinct_ids, ids_of, in_order }
 import ./access
 import ./events { Event }
 import ./history
@@ -80,6 +80,14 @@ export mutation reorder(
   seen: Seen<List<Text>>,
   order: List<Text>,
 ) {
+  // What's saved is the same paintings, in the order that the master asked for.
+  claim if succeeds {
+    (old db).albums.row(album_id) is some(was)
+      and db.albums.row(album_id) is some(now)
+      and is_permutation(now.paintings, was.paintings)
+      and (if have_distinct_ids(was.paintings) { ids_of(now.paintings) == order })
+  }
+
   album = access.album_to_plan(db, master, album_id)
   seen.check_unchanged(ids_of(album.paintings))
   if order.sorted() != seen.value.sorted() {
