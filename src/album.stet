@@ -2,7 +2,7 @@
 import calls
 import ../share/bilingual { Bilingual }
 import ../share/painting { Painting, Work }
-import ../share/placement { Placement, Standing, Status, placements }
+import ../share/placement { Placement, Standing, Status, count_approved, placements }
 
 // The words of a request are private, so they're kept apart from the album.
 pub type Verdict = approved | change_requested(note_id: Text)
@@ -33,10 +33,21 @@ pub fn Album.position_of(self, painting_id: Str) -> Size {
 
 // There's one for each painting, in the same order.
 pub fn Album.standings(self) -> List<Standing> {
+  claim result.map(standing => standing.placement) == placements(@paintings)
+  claim every standing in result { @bears_out(standing) }
+
+  // Nobody is shown a Release button that the server would refuse, or kept from one that it
+  // wouldn't.
+  claim if @has_one_answer_each() {
+    (count_approved(result) == @paintings.size) == @is_all_approved()
+  }
+
   placements(@paintings).map(placement => Standing { placement, status: @status_of(placement) })
 }
 
 pub fn Album.status_of(self, placement: Placement) -> Status {
+  claim @bears_out(Standing { placement, status: result })
+
   if @answers.first_where(answer => answer.placement == placement) is some(answer) {
     return match answer.verdict {
       :approved => :approved
@@ -47,6 +58,30 @@ pub fn Album.status_of(self, placement: Placement) -> Status {
   earlier = @lapsed.get(placement.work.id) else return :waiting
   is_same_painter = earlier.work.painter_id == placement.work.painter_id
   if is_same_painter { :asked_again(earlier.facing) } else { :waiting }
+}
+
+// Whether the saved answers say what a screen is told. With one answer for each placement, that
+// leaves no choice between approved, change requested and not answered.
+pub spec fn Album.bears_out(self, standing: Standing) -> Bool {
+  Standing { placement, status } = standing
+  match status {
+    :approved => @answers.has(Answer { placement, verdict: :approved })
+    :change_requested => any answer in @answers {
+      answer.placement == placement and answer.verdict is :change_requested(_)
+    }
+    :waiting | :asked_again(_) => every answer in @answers { answer.placement != placement }
+  }
+}
+
+// The server keeps this true of every album (`State.invariants`).
+pub spec fn Album.has_one_answer_each(self) -> Bool {
+  @answers.all_distinct(answer => answer.placement)
+}
+
+spec fn Album.is_all_approved(self) -> Bool {
+  every placement in placements(@paintings) {
+    @answers.has(Answer { placement, verdict: :approved })
+  }
 }
 
 // An answer about a placement that has gone is thrown away, so it can't come back if that does.
@@ -77,10 +112,7 @@ pub fn Album.set_answer(edit self, placement: Placement, verdict: Verdict?) {
 // Fails, with the reason, unless everyone has agreed.
 pub fn Album.check_agreed(self) {
   // The rules would all hold if no album could ever be released, so this says exactly when one can.
-  claim succeeds
-    == (not @paintings.is_empty() and every placement in placements(@paintings) {
-      @answers.has(Answer { placement, verdict: :approved })
-    })
+  claim succeeds == (not @paintings.is_empty() and @is_all_approved())
 
   if @paintings.is_empty() {
     fail calls.invalid("An album can't be released with no paintings.")

@@ -54,6 +54,14 @@ fn summarize(id: Str, album: Album, user: User) -> Summary {
 }
 
 export query plan(user: User, db: State, id: Text) -> Plan {
+  // Every screen is drawn from this, so it has to be the album as it's saved.
+  claim succeeds == (db.albums.row(id) is not none)
+  claim if succeeds and db.albums.row(id) is some(saved) {
+    result.paintings == saved.paintings
+      and result.standings == saved.standings()
+      and result.released_at == saved.release?.at
+  }
+
   album = access.album_to_read(db, user, id)
   Plan {
     id,
