@@ -1,7 +1,7 @@
 // What a painter approves: their painting, and what it faces.
 import ./editions { Edition, Face, Spread, book }
 import ./openings { Opening, lay_out }
-import ./painting { Painting, Work }
+import ./painting { Painting, Work, have_distinct_ids }
 
 pub type Facing = blank | itself | neighbor(Work)
 
@@ -40,6 +40,12 @@ proof fn each_painting_is_placed(openings: [Opening]) {
     == openings.flat_map(opening => opening.paintings()).map(painting => painting.work)
 
   if openings.size > 0 { each_painting_is_placed(openings[1..]) }
+}
+
+// So a rule that compares placements by value can't take one painting for another.
+pub proof fn each_painting_has_one_placement(paintings: [Painting]) {
+  require have_distinct_ids(paintings)
+  claim placements(paintings).all_distinct(placement => placement.work.id)
 }
 
 fn placements_in(opening: Opening) -> List<Placement> {

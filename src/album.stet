@@ -1,8 +1,13 @@
 // An album as it's saved, and what happens to its painters' answers as it changes.
+part album_claims
+
 import calls
 import ../share/bilingual { Bilingual }
-import ../share/painting { Painting, Work }
-import ../share/placement { Placement, Standing, Status, count_approved, placements }
+import ../share/forecast { answers_lost, standings_with }
+import ../share/painting { Painting, Work, have_distinct_ids }
+import ../share/placement {
+  Placement, Standing, Status, count_approved, each_painting_has_one_placement, placements,
+}
 
 // The words of a request are private, so they're kept apart from the album.
 pub type Verdict = approved | change_requested(note_id: Text)
@@ -38,7 +43,7 @@ pub fn Album.standings(self) -> List<Standing> {
 
   // Nobody is shown a Release button that the server would refuse, or kept from one that it
   // wouldn't.
-  claim if @has_one_answer_each() {
+  claim if @is_sound() {
     (count_approved(result) == @paintings.size) == @is_all_approved()
   }
 
@@ -60,33 +65,13 @@ pub fn Album.status_of(self, placement: Placement) -> Status {
   if is_same_painter { :asked_again(earlier.facing) } else { :waiting }
 }
 
-// Whether the saved answers say what a screen is told. With one answer for each placement, that
-// leaves no choice between approved, change requested and not answered.
-pub spec fn Album.bears_out(self, standing: Standing) -> Bool {
-  Standing { placement, status } = standing
-  match status {
-    :approved => @answers.has(Answer { placement, verdict: :approved })
-    :change_requested => any answer in @answers {
-      answer.placement == placement and answer.verdict is :change_requested(_)
-    }
-    :waiting | :asked_again(_) => every answer in @answers { answer.placement != placement }
-  }
-}
-
-// The server keeps this true of every album (`State.invariants`).
-pub spec fn Album.has_one_answer_each(self) -> Bool {
-  @answers.all_distinct(answer => answer.placement)
-}
-
-spec fn Album.is_all_approved(self) -> Bool {
-  every placement in placements(@paintings) {
-    @answers.has(Answer { placement, verdict: :approved })
-  }
-}
-
 // An answer about a placement that has gone is thrown away, so it can't come back if that does.
 // This returns the paintings that had one, and are still in the album.
 pub fn Album.replan(edit self, take paintings: List<Painting>) -> List<Work> {
+  claim @paintings == paintings
+  claim if (old self).is_sound() { was_forecast(old self, self) }
+
+  spec was = self
   current = placements(paintings)
   var asked_again = List<Work>()
   for Placement { work, .. } in current {
@@ -99,6 +84,7 @@ pub fn Album.replan(edit self, take paintings: List<Painting>) -> List<Work> {
   @lapsed.retain((id, _) => paintings.any(painting => painting.work.id == id))
   @answers = @answers.filter(answer => current.has(answer.placement))
   @paintings = paintings
+  proof forecast_holds(was, self)
   asked_again
 }
 

@@ -1,5 +1,5 @@
 // Compares an album's answers with a plain model, over any series of changes.
-import ../share/painting { Span }
+import ../share/painting { Span, ids_of }
 
 type Step =
   | add(Span)
@@ -42,6 +42,7 @@ test "an approval lasts until it's taken back or its painting faces something el
     approved.add(standing.placement.work.id)
   }
 
+  var answered = copy approved
   for number, step in steps {
     var paintings = copy album.paintings
     count = paintings.size
@@ -59,11 +60,26 @@ test "an approval lasts until it's taken back or its painting faces something el
       :take_back(at) => _ = approved.swap_remove(give(edit album, at, none))
     }
 
+    match step {
+      :approve(at) | :request_change(at) => answered.add(paintings[Int(at) % count].work.id)
+      :take_back(at) => _ = answered.swap_remove(paintings[Int(at) % count].work.id)
+      else => {}
+    }
+
     (was, now) = (opposites(album.paintings), opposites(paintings))
     approved.retain(id => was.get(id) == now.get(id))
-    _ = album.replan(paintings)
+    undone = ids_of(album.paintings).filter(id => answered.has(id) and was.get(id) != now.get(id))
+    answered.retain(id => not undone.has(id))
+    expect answers_lost(album.standings(), paintings).map(work => work.id) == undone
+    previewed = standings_with(album.standings(), paintings)
+
+    // The history names those that were undone, unless they've left the album.
+    asked_again = album.replan(paintings).map(work => work.id)
+    expect asked_again == ids_of(album.paintings).filter(id => undone.has(id))
+    expect album.standings() == previewed
     for standing in album.standings() {
       expect (standing.status is :approved) == approved.has(standing.placement.work.id)
+      expect standing.is_answered() == answered.has(standing.placement.work.id)
     }
 
     is_agreed = 0 < approved.size == album.paintings.size

@@ -43,15 +43,21 @@ pub fn is_agreed_if_released(now: Album?) -> Bool {
 }
 
 // Approvals, orders and links all name a painting by its id.
-pub fn has_distinct_paintings(album: Album?) -> Bool {
-  found = album else return true
-  are_distinct(found.paintings, painting => painting.work.id)
+pub fn ids_stay_distinct(was: Album?, now: Album?) -> Bool {
+  has_distinct_ids(now) or not has_distinct_ids(was)
 }
 
 // An approval that sat beside a request for a change would be enough for a release.
-pub fn has_single_answers(album: Album?) -> Bool {
-  found = album else return true
-  are_distinct(found.answers, answer => answer.placement)
+pub fn answers_stay_single(was: Album?, now: Album?) -> Bool {
+  has_single_answers(now) or not has_single_answers(was)
+}
+
+// The claims about what the screens are told assume `is_sound`, and this is why they may.
+pub proof fn albums_stay_sound(was: Album?, now: Album) {
+  require if was is some(earlier) { earlier.is_sound() }
+  require ids_stay_distinct(was, now), answers_stay_single(was, now)
+  require answers_fit_placements(was, now)
+  claim now.is_sound()
 }
 
 pub fn new_pictures_are_saved(was: Album?, now: Album?, is_saved: fn(Str) -> Bool) -> Bool {
@@ -70,6 +76,16 @@ fn is_by(answer: Answer, user_id: Str) -> Bool { answer.placement.work.painter_i
 
 fn has_answer(album: Album?, answer: Answer) -> Bool {
   album is some(found) and found.answers.has(answer)
+}
+
+fn has_distinct_ids(album: Album?) -> Bool {
+  found = album else return true
+  are_distinct(found.paintings, painting => painting.work.id)
+}
+
+fn has_single_answers(album: Album?) -> Bool {
+  found = album else return true
+  are_distinct(found.answers, answer => answer.placement)
 }
 
 fn are_distinct<T, K: Key + Copy>(items: [T], key: pure fn(T) -> K) -> Bool {

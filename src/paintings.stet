@@ -4,6 +4,7 @@ import server/backend { Staff, Tx }
 import ../share/bilingual { Bilingual }
 import ../share/painting { Painting, Span, Work, have_distinct_ids, ids_of, in_order }
 import ./access
+import ./album { forecast_holds, was_forecast }
 import ./events { Event }
 import ./history
 import ./state { State }
@@ -107,8 +108,19 @@ pub fn replan(
   take paintings: List<Painting>,
   event: Event,
 ) {
+  claim if succeeds {
+    (old db).albums.row(album_id) is some(was)
+      and db.albums.row(album_id) is some(now)
+      and now.paintings == paintings
+      and (if was.is_sound() { was_forecast(was, now) })
+  }
+
   var album = access.album_to_plan(db, master, album_id)
-  if paintings == album.paintings { return }
+  if paintings == album.paintings {
+    proof forecast_holds(album, album)
+    return
+  }
+
   asked_again = album.replan(paintings).map(work => work.title)
   db.albums.put(album_id, album)
   history.record(edit db, edit tx, album_id, Event { ..event, asked_again })

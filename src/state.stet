@@ -7,7 +7,7 @@ import server/store
 import ../share/bilingual { Bilingual }
 import ./album { Album }
 import ./album_rules {
-  answers_fit_placements, has_distinct_paintings, has_same_plan, has_single_answers,
+  answers_fit_placements, ids_stay_distinct, has_same_plan, answers_stay_single,
   new_pictures_are_saved, is_agreed_if_released, new_answers_are_own, others_answers_stand,
   shows_picture,
 }
@@ -72,11 +72,6 @@ pub State is saved_state.Stored {
     kept_own_answers = tx.keeps_rule("only a painting's own painter answers for it", own_answers)
     proved require kept_own_answers
 
-    answers_fit =
-      albums.all_changes(before.albums, (_, was, now) => answers_fit_placements(was, now))
-    kept_answers_fit = tx.keeps_rule("a different neighbor needs a new answer", answers_fit)
-    proved require kept_answers_fit
-
     answers_stand =
       albums.all_changes(before.albums, (_, was, now) => others_answers_stand(was, now, tx.user_id))
     kept_answers = tx.keeps_rule("only its painter takes an answer back", answers_stand)
@@ -123,17 +118,18 @@ pub State is saved_state.Stored {
   fn invariants(before: State, after: State, edit checks: saved_state.Checks) {
     State { albums, pictures, .. } = after
 
-    distinct_paintings = albums.all_changes(before.albums, (_, was, now) => {
-      has_distinct_paintings(now) or not has_distinct_paintings(was)
-    })
-
+    distinct_paintings =
+      albums.all_changes(before.albums, (_, was, now) => ids_stay_distinct(was, now))
     kept_distinct = checks.keeps_rule("an album's paintings have different ids", distinct_paintings)
     proved require kept_distinct
 
-    single_answers = albums.all_changes(before.albums, (_, was, now) => {
-      has_single_answers(now) or not has_single_answers(was)
-    })
+    answers_fit =
+      albums.all_changes(before.albums, (_, was, now) => answers_fit_placements(was, now))
+    kept_answers_fit = checks.keeps_rule("a different neighbor needs a new answer", answers_fit)
+    proved require kept_answers_fit
 
+    single_answers =
+      albums.all_changes(before.albums, (_, was, now) => answers_stay_single(was, now))
     kept_single = checks.keeps_rule("a placement has at most one answer", single_answers)
     proved require kept_single
 

@@ -7,6 +7,7 @@ import router
 import extra/sortable { Sortable }
 import widgets/dialog
 import widgets/toasts
+import ../../share/forecast { answers_lost }
 import ../../share/painting { Painting, ids_of, in_order }
 import ../../src/albums { Plan }
 import ../../src/paintings
@@ -18,7 +19,7 @@ import ./language { local }
 import ./layout { Shell }
 import ./painting_forms { NewPaintingForm, PaintingEditor, span_name }
 import ./pictures { PictureButton }
-import ./plans { answers_lost, painter_of, preview }
+import ./plans { painter_of, preview }
 import ./warnings { describe_losses }
 
 view PaintingsScreen(id: Text) at "/albums/{id}/paintings" in Shell {
@@ -88,7 +89,8 @@ view Arranger(plan: Plan, people: [Person], edit order: List<Text>?, is_unsaved:
   if is_unsaved {
     <div class="draft-bar">
       <p role="status">
-        <strong>{say(:unsaved)}</strong> " " {describe_losses(answers_lost(plan, @arranged))}
+        <strong>{say(:unsaved)}</strong> " "
+        {describe_losses(answers_lost(plan.standings, @arranged))}
       </p>
       <button on.click={@order = none}>{say(:discard)}</button>
       <button class="primary" on.click={await save()}>{say(:save_order)}</button>
@@ -106,7 +108,7 @@ view PaintingRow(plan: Plan, painting: Painting, on.change) {
   fn remove() {
     id = painting.work.id
     rest = plan.paintings.filter(other => other.work.id != id)
-    detail = describe_losses(answers_lost(plan, rest).filter(work => work.id != id))
+    detail = describe_losses(answers_lost(plan.standings, rest).filter(work => work.id != id))
     if await dialog.confirm(
       say(:really_remove(@title)),
       detail,

@@ -1,14 +1,14 @@
 // Tells the master which answers a change would undo, before it's made.
 import messages
 import widgets/dialog
+import ../../share/forecast { answers_lost }
 import ../../share/painting { Painting, Work }
 import ../../src/albums { Plan }
 import ./language { quoted_list }
-import ./plans { answers_lost }
 
 // This only asks if the album's having these paintings would undo an answer.
 pub fn accepts_losses(plan: Plan, paintings: [Painting]) -> Bool {
-  lost = answers_lost(plan, paintings)
+  lost = answers_lost(plan.standings, paintings)
   if lost.is_empty() { return true }
   await dialog.confirm(say(:ask_again), detail: describe_losses(lost), accept: say(:go_ahead))
 }
