@@ -1,6 +1,6 @@
 import calls { Seen }
 import test_tabs { BrowserTab, css }
-import server/scenarios { anonymous, becomes_true }
+import server/scenarios { anonymous, becomes_true, wait }
 import ./albums
 import ./atelier { Atelier, with_five_paintings }
 import ./main { play }
@@ -65,6 +65,36 @@ test "a new picture asks its painter and its neighbor again, and the old one is 
     }
 
     expect atelier.sadiq.get(second).status() == 404
+  })
+}
+
+test "the master is asked before a picture that's added or removed undoes an answer"
+    with test_tabs {
+  play(() => {
+    atelier = with_five_paintings()
+    warning = "2 paintings will have to be approved again: “Rose” and “Lion”."
+    is_adding = each(true, false)
+    if not is_adding { _ = give_picture(atelier, "Lion") }
+    atelier.approve_all()
+    atelier.reza.send(atelier.requesting("Rose", "Move it."))
+    before = atelier.plan()
+    tab = atelier.open(atelier.master, "/openings/{atelier.painting("Lion").work.id}")
+    tab.add_file("lion.png", "image/png", red_and_blue)
+    for choice in ["Cancel", "Go ahead"] {
+      expect atelier.plan() == before
+      if is_adding {
+        tab.type(css("article:last-child input[type=file]"), "lion.png")
+      } else {
+        tab.click("Remove the picture")
+      }
+
+      expect tab.is_visible(warning)
+      tab.click(choice)
+      wait(2s)
+    }
+
+    expect becomes_true(10s, () => atelier.approved() == "Youth Hunt Owl")
+    expect atelier.standing("Rose").status is :asked_again(_)
   })
 }
 

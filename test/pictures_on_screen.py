@@ -42,8 +42,12 @@ def check(tab, span, expected):
     album = call("albums/begin", title={"english": "Garden"})
     details = {"title": {"english": "Hunt"}, "painter_id": call("account/me")["id"], "span": span}
     opening = f"/openings/{call('paintings/add', album_id=album, details=details)}"
-    tab.visit(f"{URL}/albums/{album}{opening}")
+
+    # The painting is approved, so the master has to confirm that its painter is asked again.
+    call("answers/approve", album_id=album, seen=call("albums/plan", id=album)["standings"][0])
+    tab.visit(f"{URL}/albums/{album}/paintings")
     tab.choose_file(PICTURE)
+    tab.click(".confirm-buttons .primary")
     tab.wait_until("!!document.querySelector('.art img')")
 
     for language in ["en", "fa"]:

@@ -16,12 +16,19 @@ import ./warnings { accepts_losses }
 const longest_side = 2000
 
 pub view PictureButton(plan: Plan, work: Work, children: view(), ...button) {
-  <uploads.FileButton
-    accept="image/*"
-    multiple={false}
-    on.files={for file in value { attach(plan, work.id, file) }}
-    ...
-  >
+  var chosen: File? = none
+
+  // A question that's asked from the file field's own handler is withdrawn at once, as if the
+  // screen had moved on to another record. So this asks it.
+  task ask_and_attach {
+    run while @chosen is not none
+
+    is_accepted = await accepts_losses(plan, with_picture(plan.paintings, work.id, "new"))
+    if is_accepted and @chosen is some(file) { attach(plan.id, work.id, file) }
+    @chosen = none
+  }
+
+  <uploads.FileButton accept="image/*" multiple={false} on.files={@chosen = value.first()} ...>
     children()
   </uploads.FileButton>
 }
@@ -63,13 +70,12 @@ pub view PictureControls(plan: Plan, painting: Painting) {
   </div>
 }
 
-action attach(plan: Plan, painting_id: Text, file: File) {
+action attach(album_id: Text, painting_id: Text, file: File) {
   overlap if running
 
-  if not await accepts_losses(plan, with_picture(plan.paintings, painting_id, "new")) { return }
   _ = await uploads.send(file, () => {
     smaller = await shrink(file) catch _ { fail calls.invalid(say(:unreadable)) }
-    await Server.pictures.set(plan.id, painting_id, smaller)
+    await Server.pictures.set(album_id, painting_id, smaller)
   })
 }
 
