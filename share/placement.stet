@@ -66,6 +66,34 @@ pub proof fn placements_are_as_printed(paintings: [Painting], edition: Edition) 
   }
 }
 
+// And neither edition has a painting anywhere that its painter isn't asked about.
+pub proof fn all_that_is_printed_is_placed(paintings: [Painting], edition: Edition) {
+  claim every spread in book(paintings, edition) { is_placed(spread, placements(paintings)) }
+
+  openings = lay_out(paintings)
+  spreads = book(paintings, edition)
+  prove every i in 0..openings.size { is_placed(spreads[i + 1], placements_in(openings[i])) }
+  prove every i in 0..openings.size { is_placed(spreads[i + 1], placements(paintings)) }
+  prove every i in 1..openings.size + 1 { is_placed(spreads[i], placements(paintings)) }
+}
+
+pub spec fn is_placed(spread: Spread, placed: [Placement]) -> Bool {
+  (if printed_placement(spread.left.face, spread.right.face) is some(left) { placed.has(left) })
+    and (if printed_placement(spread.right.face, spread.left.face) is some(right) {
+      placed.has(right)
+    })
+}
+
+// What a reader finds on a page and opposite it, or none if the page has no painting.
+pub spec fn printed_placement(face: Face, opposite: Face) -> Placement? {
+  match (face, opposite) {
+    (:whole(own), :whole(other)) => Placement { work: own.work, facing: :neighbor(other.work) }
+    (:whole(own), _) => Placement { work: own.work, facing: :blank }
+    (:left_half(own), _) | (:right_half(own), _) => Placement { work: own.work, facing: :itself }
+    else => none
+  }
+}
+
 spec fn is_printed_in(spread: Spread, placement: Placement) -> Bool {
   shows(spread.left.face, spread.right.face, placement)
     or shows(spread.right.face, spread.left.face, placement)

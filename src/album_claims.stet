@@ -21,7 +21,7 @@ pub spec fn Album.is_sound(self) -> Bool {
     and every answer in @answers { placements(@paintings).has(answer.placement) }
 }
 
-spec fn Album.is_all_approved(self) -> Bool {
+pub spec fn Album.is_all_approved(self) -> Bool {
   every placement in placements(@paintings) {
     @answers.has(Answer { placement, verdict: :approved })
   }

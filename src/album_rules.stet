@@ -1,6 +1,7 @@
 // What any change to an album has to respect. `State.rules` applies these to every mutation.
 // `was` is none for an album that's being added, and `now` for one that's being deleted.
-import ../share/placement { placements }
+import ../share/editions { Edition, Face, book }
+import ../share/placement { all_that_is_printed_is_placed, placements, printed_placement }
 import ./album { Album, Answer }
 
 pub fn has_same_plan(was: Album?, now: Album?) -> Bool {
@@ -66,6 +67,25 @@ pub fn new_pictures_are_saved(was: Album?, now: Album?, is_saved: fn(Str) -> Boo
     picture_id = painting.work.picture_id else return true
     is_saved(picture_id) or shows_picture(was, picture_id)
   })
+}
+
+// The harm that the rules are there to stop, put in terms of the printed books: no page of either
+// edition has a painting opposite something that its painter didn't approve, or has objected to.
+pub proof fn released_pages_are_approved(album: Album, edition: Edition) {
+  require album.release is not none, is_agreed_if_released(album), album.is_sound()
+  claim every spread in book(album.paintings, edition) {
+    is_approved(album, spread.left.face, spread.right.face)
+      and is_approved(album, spread.right.face, spread.left.face)
+  }
+
+  all_that_is_printed_is_placed(album.paintings, edition)
+}
+
+spec fn is_approved(album: Album, face: Face, opposite: Face) -> Bool {
+  placement = printed_placement(face, opposite) else return true
+  album.answers.has(Answer { placement, verdict: :approved }) and every answer in album.answers {
+    if answer.placement == placement { answer.verdict is :approved }
+  }
 }
 
 pub fn shows_picture(album: Album?, picture_id: Str) -> Bool {

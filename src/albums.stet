@@ -119,6 +119,21 @@ export mutation rename(
 }
 
 export mutation release(master: Staff, edit db: State, edit tx: Tx, seen: Seen<Contents>) {
+  // It's refused only for a reason that the master can see, and what's released is what they saw.
+  claim succeeds
+    == ((old db).albums.row(seen.value.id) is some(was)
+      and was.release is none
+      and was.title == seen.value.title
+      and was.paintings == seen.value.paintings
+      and not was.paintings.is_empty()
+      and was.is_all_approved())
+  claim if succeeds {
+    db.albums.row(seen.value.id) is some(now)
+      and now.release is not none
+      and now.title == seen.value.title
+      and now.paintings == seen.value.paintings
+  }
+
   var album = album_as_seen(db, master, seen)
   album.check_agreed()
   album.release = Release { at: tx.now, painters: painters_of(db, album) }

@@ -4,7 +4,9 @@ import calls { Seen }
 import server/backend { Tx }
 import server/private_rows { Private }
 import ../share/bilingual { Bilingual }
-import ../share/placement { Standing }
+import ../share/placement {
+  Placement, Standing, Status, each_painting_has_one_placement, placements,
+}
 import ./access
 import ./album { Verdict }
 import ./events { Event }
@@ -12,6 +14,12 @@ import ./history
 import ./state { Note, NoteText, State }
 
 export mutation approve(edit db: State, edit tx: Tx, album_id: Text, seen: Seen<Standing>) {
+  claim if is_sound(old db, album_id) {
+    succeeds == may_answer(old db, old tx.user_id, album_id, seen.value)
+  }
+
+  claim if succeeds { has_status(db, album_id, seen.value.placement, :approved) }
+
   answer(edit db, edit tx, album_id, seen, :approved)
 }
 
@@ -22,17 +30,56 @@ export mutation request_change(
   seen: Seen<Standing>,
   text: NoteText,
 ) {
+  claim if is_sound(old db, album_id) {
+    succeeds == may_answer(old db, old tx.user_id, album_id, seen.value)
+  }
+
+  claim if succeeds {
+    has_status(db, album_id, seen.value.placement, :change_requested)
+  }
+
   note_id = tx.new_id()
   answer(edit db, edit tx, album_id, seen, :change_requested(note_id))
   db.notes.insert((album_id, note_id), Private(tx.user_id, Note { text }))
 }
 
 export mutation take_back(edit db: State, edit tx: Tx, album_id: Text, seen: Seen<Standing>) {
+  claim if is_sound(old db, album_id) {
+    succeeds == may_answer(old db, old tx.user_id, album_id, seen.value)
+  }
+
+  claim if succeeds { has_status(db, album_id, seen.value.placement, :waiting) }
+
   answer(edit db, edit tx, album_id, seen, none)
 }
 
+// A painter is never refused for a painting of theirs that's still as they saw it, until the
+// release.
+spec fn may_answer(db: State, user_id: Str, album_id: Str, seen: Standing) -> Bool {
+  db.albums.row(album_id) is some(album)
+    and album.release is none
+    and seen.placement.work.painter_id == user_id
+    and album.standings().has(seen)
+}
+
+spec fn is_sound(db: State, album_id: Str) -> Bool {
+  if db.albums.row(album_id) is some(album) { album.is_sound() }
+}
+
+spec fn has_status(db: State, album_id: Str, placement: Placement, status: Status) -> Bool {
+  db.albums.row(album_id) is some(album) and album.status_of(placement) == status
+}
+
 fn answer(edit db: State, edit tx: Tx, album_id: Str, seen: Seen<Standing>, verdict: Verdict?) {
+  claim if is_sound(old db, album_id) {
+    succeeds == may_answer(old db, old tx.user_id, album_id, seen.value)
+  }
+
   var album = access.album_to_answer(db, album_id)
+  prove if album.is_sound() { placements(album.paintings).all_distinct(it => it.work.id) } by {
+    each_painting_has_one_placement(album.paintings)
+  }
+
   placement = access.own_placement(album, tx.user_id, seen.value.placement.work.id)
   seen.check_unchanged(
     Standing { placement, status: album.status_of(placement) },
