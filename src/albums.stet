@@ -6,7 +6,7 @@ import ../share/painting { Painting }
 import ../share/placement { Standing, count_approved, count_awaited }
 import ./access
 import ./account
-import ./album { Album, Release }
+import ./album { Album, Answer, Release }
 import ./events { Event }
 import ./history
 import ./state { State }
@@ -79,16 +79,23 @@ export query plan(user: User, db: State, id: Text) -> Plan {
 fn painters_of(db: State, album: Album) -> Map<Text, Bilingual> {
   if album.release is some(release) { return release.painters }
   ids = album.paintings.map(painting => painting.work.painter_id)
-  Map.of(ids, id => (id, account.name_of(db, id)))
+  Map.of(ids.map(id => (id, account.name_of(db, id))), named => named)
 }
 
+// The notes are read in a list's `map`, which the proof in privacy.stet can follow.
 fn open_requests(db: State, user: User, album_id: Str, album: Album) -> Map<Text, Text> {
+  notes = album.answers.map(answer => match answer.verdict {
+    :change_requested(note_id) => access.note(db, user, album_id, note_id)
+    :approved => none
+  })
+
+  by_painting(album.answers, notes)
+}
+
+fn by_painting(answers: [Answer], notes: [Text?]) -> Map<Text, Text> {
   var requests = Map<Text, Text>()
-  for answer in album.answers {
-    :change_requested(note_id) = answer.verdict else continue
-    if access.note(db, user, album_id, note_id) is some(text) {
-      requests[answer.placement.work.id] = text
-    }
+  for i, note in notes {
+    if note is some(text) { requests[answers[i].placement.work.id] = text }
   }
 
   requests

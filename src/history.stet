@@ -1,5 +1,6 @@
 // Who did what to an album, and when.
 import server/backend { Tx, User }
+import server/store
 import ../share/bilingual { Bilingual }
 import ./access
 import ./account
@@ -32,11 +33,13 @@ pub fn record(edit db: State, edit tx: Tx, album_id: Str, take event: Event) {
 // The newest comes first.
 export query list(user: User, db: State, album_id: Text, before: Text?) -> HistoryPage {
   _ = access.album_to_read(db, user, album_id)
-  newest_first = db.history.all().under(album_id).reversed()
-  page = newest_first.page(before else "", page_size, (key, recorded) => {
+  page = page_of(db.history, album_id, before else "")
+
+  // The notes are read in a list's `map`, which the proof in privacy.stet can follow.
+  entries = page.items.map(((entry_id, recorded)) => {
     event = recorded.event
     Entry {
-      id: key.1,
+      id: entry_id,
       at: recorded.at,
       actor: account.name_of(db, recorded.actor_id),
       deed: event.deed,
@@ -46,5 +49,14 @@ export query list(user: User, db: State, album_id: Text, before: Text?) -> Histo
     }
   })
 
-  HistoryPage { entries: page.items, next: page.next }
+  HistoryPage { entries, next: page.next }
+}
+
+fn page_of(
+  history: store.Table<(Text, Text), RecordedEvent>,
+  album_id: Str,
+  cursor: Str,
+) -> store.Page<(Text, RecordedEvent)> {
+  newest_first = history.all().under(album_id).reversed()
+  newest_first.page(cursor, page_size, (key, recorded) => some((copy key.1, copy recorded)))
 }
