@@ -152,9 +152,9 @@ export mutation delete(master: Staff, edit db: State, seen: Seen<Contents>) {
   id = seen.value.id
   _ = album_as_seen(db, master, seen)
   db.albums.remove(id)
-  for key in db.history.all().under(id).keys() { db.history.remove(key) }
-  for key in db.pictures.all().under(id).keys() { db.pictures.remove(key) }
-  for key in db.notes.all().under(id).keys() { db.notes.remove(key) }
+  _ = db.history.remove_range(:under(id))
+  _ = db.pictures.remove_range(:under(id))
+  _ = db.notes.remove_range(:under(id))
 }
 
 fn album_as_seen(db: State, master: Staff, seen: Seen<Contents>) -> Album {

@@ -68,6 +68,18 @@ test "a new picture asks its painter and its neighbor again, and the old one is 
   })
 }
 
+test "an edit keeps a painting's picture, and a picture that hasn't been seen isn't removed" {
+  play(() => {
+    atelier = with_five_paintings()
+    _ = give_picture(atelier, "Rose")
+    clearing = Server.pictures.clear(atelier.album_id, Seen.of(atelier.painting("Rose")))
+    picture = give_picture(atelier, "Rose")
+    expect atelier.master.send(clearing) fails e and e.code == "changed_elsewhere"
+    _ = atelier.master.send(atelier.updating("Rose", (edit it) => it.span = :two_pages))
+    expect atelier.sadiq.get(picture).status() == 200
+  })
+}
+
 test "the master is asked before a picture that's added or removed undoes an answer"
     with test_tabs {
   play(() => {

@@ -7,8 +7,10 @@ import ../share/bilingual { Bilingual }
 import ./account
 import ./albums
 import ./answers
-import ./atelier { with_empty_album, with_five_paintings }
+import ./atelier { Atelier, with_empty_album, with_five_paintings }
+import ./history
 import ./main { play }
+import ./pictures { give_picture, red_and_blue }
 
 with scenarios
 
@@ -71,6 +73,37 @@ test "a master can't release an order that they haven't seen" {
     atelier.reorder("Hunt Rose Lion Youth Owl")
     atelier.approve_all()
     expect atelier.master.send(releasing) fails e and e.code == "changed_elsewhere"
+  })
+}
+
+test "a master can't delete an album that has a painting they haven't seen" {
+  play(() => {
+    atelier = with_five_paintings()
+    deleting = Server.albums.delete(atelier.contents())
+    atelier.add("Fox", atelier.reza_id, :one_page)
+    expect atelier.master.send(deleting) fails e and e.code == "changed_elsewhere"
+  })
+}
+
+test "a released album keeps its pictures, notes and history when others change or go" {
+  play(() => {
+    atelier = with_five_paintings()
+    master = atelier.master
+    picture = give_picture(atelier, "Hunt")
+    atelier.reza.send(atelier.requesting("Owl", "Not last, please."))
+    atelier.approve_all()
+    master.send(atelier.releasing())
+    reading_history = Server.history.list(atelier.album_id, none)
+    (plan, story) = (atelier.plan(), master.send(reading_history))
+
+    other = Atelier { ..atelier, album_id: master.send(Server.albums.begin(plan.title)) }
+    other.add("Hunt", atelier.reza_id, :two_pages)
+    _ = give_picture(other, "Hunt")
+    _ = give_picture(other, "Hunt")
+    atelier.reza.send(other.requesting("Hunt", "Further on."))
+    master.send(Server.albums.delete(other.contents()))
+    expect atelier.plan() == plan and master.send(reading_history) == story
+    expect atelier.sadiq.get(picture).bytes() == red_and_blue
   })
 }
 

@@ -110,6 +110,14 @@ pub State is saved_state.Stored {
 
     kept_notes = tx.keeps_rule("a note is its writer's, and is never rewritten", own_notes)
     proved require kept_notes
+
+    nothing_left = albums.all_changes(before.albums, (id, _, now) => {
+      now is not none
+        or history.count_under(id) + pictures.count_under(id) + notes.count_under(id) == 0
+    })
+
+    kept_nothing_left = tx.keeps_rule("a deleted album leaves nothing behind", nothing_left)
+    proved require kept_nothing_left
   }
 
   // These run after every change too, and on all the albums when a new release starts. A proof

@@ -53,6 +53,13 @@ fn may_change(user_id: Str, was: Album = sample, now: Album) -> Bool {
   is_allowed(user_id, was, current => current.albums.put("1", now))
 }
 
+fn delete_album(edit current: State) {
+  current.albums.remove("1")
+  current.history.remove(("1", "old"))
+  current.pictures.remove(("1", "scan"))
+  current.notes.remove(("1", "old"))
+}
+
 test "only a master can set someone else's name" {
   name = Bilingual { english: "Ann" }
   expect is_allowed(each("ann", "master"), current => current.profiles.put("ann", Profile { name }))
@@ -63,7 +70,7 @@ test "only a master plans an album" {
   user_id = each("master", "ann", "")
   is_master = user_id == "master"
   expect is_allowed(user_id, current => current.albums.put("2", Album { title })) == is_master
-  expect is_allowed(user_id, current => current.albums.remove("1")) == is_master
+  expect is_allowed(user_id, current => delete_album(edit current)) == is_master
   expect may_change(user_id, now: Album { ..sample, paintings: [lion, rose] }) == is_master
   expect may_change(user_id, now: Album { ..sample, title: Bilingual { english: "Mine" } })
     == is_master
@@ -117,7 +124,7 @@ test "a released album never changes" {
   final = released(agreed)
   expect not may_change("master", final, agreed)
   expect not may_change("master", final, Album { ..final, paintings: [lion, rose] })
-  expect not is_allowed("master", final, current => current.albums.remove("1"))
+  expect not is_allowed("master", final, current => delete_album(edit current))
 }
 
 test "the history says who did it, and is never rewritten" {
@@ -149,10 +156,7 @@ test "a picture goes when its painting gets another, or its album is deleted" {
     current.albums.put("1", Album { title, paintings: [lion, repainted] })
   })
 
-  expect is_allowed("master", pictured, current => {
-    current.pictures.remove(("1", "scan"))
-    current.albums.remove("1")
-  })
+  expect is_allowed("master", pictured, current => delete_album(edit current))
 }
 
 test "an album's paintings have different ids" {
@@ -185,4 +189,14 @@ test "a painting's picture is saved with its album" {
     title,
     paintings: [pictured_rose],
   }))
+}
+
+test "a deleted album leaves nothing behind" {
+  left_behind = each(0..3)
+  expect not is_allowed("master", current => {
+    current.albums.remove("1")
+    if left_behind != 0 { current.history.remove(("1", "old")) }
+    if left_behind != 1 { current.pictures.remove(("1", "scan")) }
+    if left_behind != 2 { current.notes.remove(("1", "old")) }
+  })
 }
