@@ -4,6 +4,7 @@ import server/scenarios { wait }
 import ./atelier { with_empty_album, with_five_paintings }
 import ./main { play }
 import ./people
+import ./pictures { give_picture }
 
 with scenarios, test_tabs
 
@@ -131,6 +132,42 @@ test "the master is asked before an addition, an edit or a removal undoes an app
     expect tab.is_visible("2 paintings will have to be approved again: “Lion” and “Youth”.")
     tab.click("Remove")
     expect listed(tab) == "Lion Youth Polo Owl" and atelier.approved() == "Owl"
+  })
+}
+
+// The server's claims cover the warning for a list of paintings, but each form makes that list.
+test "each edit is warned of by just the approvals that it then undoes" {
+  set_time_limit(2m)
+  play(() => {
+    atelier = with_five_paintings()
+    _ = give_picture(atelier, "Owl")
+    atelier.approve_all()
+    (painter, size) = ("dialog select[required]", "dialog select:not([required])")
+    (title, field, choice, undone, kept) = each(
+      ("Lion", painter, "Reza", "“Rose” and “Lion”", "Youth Hunt Owl"),
+      ("Lion", size, "Two pages", "“Rose” and “Lion”", "Youth Hunt Owl"),
+      ("Hunt", size, "One page", "“Youth” and “Hunt”", "Rose Lion Owl"),
+      ("Owl", size, "One page, facing a blank", "", "Rose Lion Youth Hunt Owl"),
+    )
+    tab = atelier.open(atelier.master, "/paintings")
+    tab.click("Edit {title}")
+    tab.type(css(field), choice)
+    tab.click("Save")
+    if undone != "" {
+      expect tab.is_visible("2 paintings will have to be approved again: {undone}.")
+      tab.click("Go ahead")
+    }
+
+    expect not tab.is_visible("Edit a painting") and atelier.approved() == kept
+  })
+}
+
+test "a new painting that gives nobody a new neighbor is added with no warning" {
+  play(() => {
+    atelier = with_five_paintings()
+    atelier.approve_all()
+    add_by_form(atelier.open(atelier.master, "/paintings"), "Polo", "Reza", "Two pages")
+    expect atelier.titles().last() == "Polo" and atelier.approved() == "Rose Lion Youth Hunt Owl"
   })
 }
 

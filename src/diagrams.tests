@@ -1,7 +1,9 @@
 // Reads back the diagrams of both editions, and compares them with pages worked out by hand.
+import calls { Edit }
 import test_tabs { BrowserTab, css }
 import server/scenarios
 import ../share/bilingual { Bilingual }
+import ./account
 import ./atelier { with_empty_album, with_five_paintings }
 import ./main { play }
 import ./people
@@ -72,6 +74,27 @@ test "an album with no paintings has a title page and a colophon" {
   })
 }
 
+test "each edition prints titles and painters' names in its own language, whatever the app's" {
+  play(() => {
+    atelier = with_empty_album()
+    atelier.add("Rose", atelier.reza_id, :one_page)
+    _ = atelier.master.send(atelier.updating("Rose", (edit it) => it.title.persian = "گل"))
+    name = Bilingual { english: "Reza" }
+    _ = atelier.reza.send(Server.account.rename(Edit.of(name, Bilingual {
+      ..name,
+      persian: "رضا",
+    })))
+
+    tab = atelier.open(atelier.sadiq, "?lang={each("en", "fa")}")
+    expect tab.texts(css(".english .plate bdi")) == ["Rose", "Reza"]
+    expect tab.texts(css(".persian .plate bdi")) == ["گل", "رضا"]
+
+    tab.visit("/albums/{atelier.album_id}/pages")
+    second_page = tab.texts(css("tbody td"))[5..10]
+    expect second_page[2] == "Rose · Reza" and second_page[4] == "گل · رضا"
+  })
+}
+
 test "the printer's list has each page's side and contents in both editions" {
   play(() => {
     atelier = with_five_paintings()
@@ -83,6 +106,8 @@ test "the printer's list has each page's side and contents in both editions" {
     tab = atelier.open(atelier.master, "/pages")
     tab.click("Download a spreadsheet")
     expect tab.downloads()[0].name == "draft-pages.csv"
+    expect tab.has_text(css("main"), "This is a draft.")
+      and not tab.has_text(css("main"), "ready for")
     lines = tab.downloads()[0].text().lines().map(line => Text(line))
     expect lines[1..] == [
       "1,Right,Title page,Left,Title page",
@@ -103,5 +128,7 @@ test "the printer's list has each page's side and contents in both editions" {
     tab.reload()
     tab.click("Download a spreadsheet")
     expect tab.downloads()[1].name == "released-pages.csv"
+    expect tab.has_text(css("main"), "ready for the printer")
+      and not tab.has_text(css("main"), "draft")
   })
 }

@@ -89,6 +89,20 @@ fn words_of(sentence: Str) -> List<Text> {
   sentence.replace(".", " ").replace(",", " ").replace("،", " ").words().list().map(it => Text(it))
 }
 
+test "in Persian, only an approved painting is called approved" {
+  play(() => {
+    atelier = with_five_paintings()
+    atelier.reza.send(atelier.approving("Owl"))
+    atelier.add("Fox", atelier.sadiq_id, :one_page)
+    atelier.reza.send(atelier.approving("Rose"))
+    atelier.reza.send(atelier.requesting("Youth", "Move it."))
+    tab = atelier.open(atelier.master, "/approvals?lang=fa")
+    expect tab.texts(css(".painter a"))[..4] == ["Rose", "Youth", "Owl", "Lion"]
+    expect tab.texts(css(".painter .badge"))[..4]
+      == ["تأییدشده", "درخواست تغییر", "نیازمند تأیید دوباره", "در انتظار"]
+  })
+}
+
 test "a painter switches to Persian, approves, and is refused in Persian too" {
   play(() => {
     atelier = with_five_paintings()
