@@ -19,6 +19,10 @@
 10. A released album never changes, and is never deleted.
 11. Only the masters and the painter who wrote it can read a request for a change.
 12. Nobody outside the atelier sees anything.
+13. An album's paintings have different ids, and each has at most one answer.
+14. A picture is never replaced or removed while a painting has it. A new picture gets a new id.
+15. The screens show each painting's answer as it's saved, and the master is warned of just the answers that a change would undo.
+16. An album's history and its requests are never rewritten. They go when it's deleted, and so do its pictures.
 
 ## Who may do what
 - **A visitor** can sign in, or choose a password by a mailed link. Nobody joins without an invitation.
@@ -32,6 +36,7 @@
 - Facing a blank is a placement like any other. Gaining a neighbor, or losing one, needs approval again.
 - A request for a change holds up the release until its painter approves. It's closed if the placement changes, and the painter is asked afresh.
 - A new order is a draft until the master saves it, so trying one out costs no approvals.
+- A warning counts the answers that are on the master's screen. One that arrives after the warning can be undone without being named in it, and the history then lists it.
 - A title or a name needs its English form. If it has no Persian form, the Persian edition uses the English.
 - A released album keeps its painters' names as they were at the release.
 - A painting can be listed under someone who hasn't yet accepted their invitation. That invitation can't then be withdrawn.

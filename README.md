@@ -13,26 +13,44 @@ For any list of paintings (share/):
 - A two-page painting faces itself, with its left half on the left and its right half on the right, in both editions.
 - Each edition has every painting once, in the master's order and in its own direction. A painting faces the same thing in both.
 - A one-page painting faces a blank only if it's last, the next painting can't share its opening, or the master asked for that.
-- The neighbor that a painter is asked about is the one that both editions have.
+- The neighbor that a painter is asked about is the one that both editions have, and neither edition has a painting anywhere else.
+
+These stop at which face is on which page. Drawing the faces is only tested.
 
 For every mutation, and also checked on every write (src/state.stet):
 - Only a painting's own painter can answer for it, and nobody else can remove that answer while the placement stands, short of deleting the album.
-- An answer is dropped as soon as its painting faces something else.
 - Only a master changes an album's title or paintings, releases it or deletes it.
-- An album is released only if it has paintings and each is approved where it is, and its title, paintings and answers never change after that.
+- An album is released only if it has paintings and each is approved where it is, and its title, paintings and answers never change after that. So no page of either edition has a painting opposite something that its painter didn't approve, or has objected to.
+- A picture isn't replaced or removed while a painting has it, so a released album keeps its pictures.
+- The history and the requests are saved under their real authors, and are never rewritten. They go only with their album, which leaves no rows behind.
 
-It's also proved that the one function that can open a request for a change does so only for its painter or a master. That the queries pass it the real caller is only tested.
+The same goes for these, which a new release also checks on all the saved albums before it starts:
+- An album's paintings have different ids. That a new painting's id is unused isn't proved, but checked each time that one is added.
+- An answer is dropped as soon as its painting faces something else, and a painting has at most one.
+- A picture that a painting is given is saved with its album.
+
+For particular calls. Some of these assume the checks on ids and answers just above:
+- The plan that an album's screens are sent has its saved paintings. It calls a painting approved, disputed or unanswered just as the saved answers do (src/album.stet). Which of the unanswered ones are "asked again" is only tested.
+- For any new list of paintings, the master's warning names just the answers that saving it drops, and the preview shows the answers that are left (share/forecast.stet, src/album_claims.stet). That holds if nobody answers in between. That each form warns about the list that it then saves is only tested.
+- A new order is saved with the same paintings, in the order that was asked for. That a fair one is accepted is only tested.
+- A painter's answer is accepted exactly when the painting is theirs, it stands as they saw it, and the album isn't released. It's then saved as they gave it.
+- A master's release is accepted exactly when the album is as they saw it, has paintings, is all approved and isn't released yet.
+- Only one function can open a request for a change, and only for its painter or a master. A request's words make no difference to the plan or the history that anyone else is sent, or to a refusal (src/privacy.stet). That says nothing of timing, and the other routes are only tested.
+
+The proofs take Stet's store and sign-in on trust. They're about calls that return, so they don't rule out a panic or a full disk.
 
 ## What's only tested
-- All that the page draws, including the diagrams, the warnings and the page list. Chromium measures where the halves are, in both languages.
-- That a fair change succeeds and does what was asked, and that one from an out-of-date screen is refused.
-- Races, lost replies, crashes, reminders, pictures, and that outsiders see nothing.
-- That the history and the notes are never rewritten, which is also checked on every write. So is a rule that a picture in use isn't replaced, though no test breaks that one on purpose.
+- All that the page draws, including the diagrams, the wording of warnings and the page list.
+- Which half of a picture each page shows. A script uploads a red and blue one, and reads the pixels of both editions on each screen, in both languages. A scene does the like for the sketches. Nothing looks at a printout.
+- That the Persian wording has left and right, and the two editions, the right way round.
+- That adding, editing, removing and renaming succeed and do what was asked, and that a change from an out-of-date screen is refused.
+- The counts on the shelf, what each history entry says, races, lost replies, crashes, reminders, and that outsiders see nothing.
+- That only a master can set someone else's name, which is also checked on every write.
 
 A master says who painted what and who is invited, so the app can't stop one from crediting a painting to the wrong account. No native speaker has reviewed the Persian in site/catalogs/fa.json, and the mail for invitations and passwords is in English only.
 
 ## Reading the code
-Start with share/openings.stet and share/editions.stet, which lay out the books for both the server and the page. src/album.stet has what happens to answers, src/album_rules.stet the rules, and src/access.stet who may see what. The screens are in site/src/, each with its own table of wording.
+Start with share/openings.stet and share/editions.stet, which lay out the books for both the server and the page. src/album.stet has what happens to answers, src/album_rules.stet the rules, src/album_claims.stet the terms that the claims use, and src/access.stet who may see what. The screens are in site/src/, each with its own table of wording.
 
 The page uses Stet's sortable list, data table, zoomable picture, uploads, dialogs, menus and toasts. It leaves out tabs, since an album's screens are links with their own addresses; the combobox, since a plain select holds an atelier's painters; panes, since the list and its preview scroll together; and undo, since a draft order has Discard.
 

@@ -41,8 +41,7 @@ pub fn Album.standings(self) -> List<Standing> {
   claim result.map(standing => standing.placement) == placements(@paintings)
   claim every standing in result { @bears_out(standing) }
 
-  // Nobody is shown a Release button that the server would refuse, or kept from one that it
-  // wouldn't.
+  // The page offers Release by this count, so it has to agree with `check_agreed`.
   claim if @is_sound() {
     (count_approved(result) == @paintings.size) == @is_all_approved()
   }
