@@ -2,7 +2,7 @@
 import calls { Edit, Seen }
 import tasks
 import test_tabs { css }
-import server/scenarios { becomes_true, kill, start }
+import server/scenarios { becomes_true, kill, start, wait }
 import ../share/bilingual { Bilingual }
 import ./account
 import ./albums
@@ -73,6 +73,33 @@ test "a master can't release an order that they haven't seen" {
     atelier.reorder("Hunt Rose Lion Youth Owl")
     atelier.approve_all()
     expect atelier.master.send(releasing) fails e and e.code == "changed_elsewhere"
+  })
+}
+
+test "a master can't release a painter's name that they haven't seen" with test_tabs {
+  play(() => {
+    atelier = with_five_paintings()
+    atelier.approve_all()
+    (was, now) = (Bilingual { english: "Reza" }, Bilingual { english: "Reza, Sadiq's better" })
+    tab = atelier.open(atelier.master)
+    tab.click("Release")
+
+    // The name changes behind the question, or else while the release is on its way.
+    is_on_its_way = each(false, true)
+    if is_on_its_way {
+      tab.set_network(:late_request(2s))
+      tab.click("Release both editions")
+    }
+
+    _ = atelier.reza.send(Server.account.rename(Edit.of(was, now)))
+    wait(15s)
+    if not is_on_its_way { tab.click("Release both editions") }
+    expect atelier.plan().released_at is none and tab.has_text(css("body"), "changed since")
+
+    tab.click("Release")
+    tab.click("Release both editions")
+    expect atelier.plan().released_at is not none
+    expect atelier.plan().painters.get(atelier.reza_id) == now
   })
 }
 
