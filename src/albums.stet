@@ -33,8 +33,13 @@ pub data Plan {
   may_plan: Bool,
 }
 
-// An album as the master saw it when they chose to release or delete it.
-pub data Contents { id: Text, title: Bilingual, paintings: List<Painting> }
+// All that an album prints, as the master saw it when they chose to release or delete it.
+pub data Contents {
+  id: Text,
+  title: Bilingual,
+  paintings: List<Painting>,
+  painters: Map<Text, Bilingual>,
+}
 
 // The newest comes first.
 export query list(user: User, db: State) -> List<Summary> {
@@ -57,7 +62,9 @@ export query plan(user: User, db: State, id: Text) -> Plan {
   // Every screen is drawn from this, so it has to be the album as it's saved.
   claim succeeds == (db.albums.row(id) is not none)
   claim if succeeds and db.albums.row(id) is some(saved) {
-    result.paintings == saved.paintings
+    result.title == saved.title
+      and result.paintings == saved.paintings
+      and result.painters == painters_of(db, saved)
       and result.standings == saved.standings()
       and result.released_at == saved.release?.at
   }
@@ -77,6 +84,8 @@ export query plan(user: User, db: State, id: Text) -> Plan {
 }
 
 fn painters_of(db: State, album: Album) -> Map<Text, Bilingual> {
+  claim if album.release is some(release) { result == release.painters }
+
   if album.release is some(release) { return release.painters }
   ids = album.paintings.map(painting => painting.work.painter_id)
   Map.of(ids.map(id => (id, account.name_of(db, id))), named => named)
@@ -132,11 +141,13 @@ export mutation release(master: Staff, edit db: State, edit tx: Tx, seen: Seen<C
       and was.release is none
       and was.title == seen.value.title
       and was.paintings == seen.value.paintings
+      and painters_of(old db, was) == seen.value.painters
       and not was.paintings.is_empty()
       and was.is_all_approved())
   claim if succeeds {
     db.albums.row(seen.value.id) is some(now)
-      and now.release is not none
+      and now.release is some(released)
+      and released.painters == seen.value.painters
       and now.title == seen.value.title
       and now.paintings == seen.value.paintings
   }
@@ -160,6 +171,6 @@ export mutation delete(master: Staff, edit db: State, seen: Seen<Contents>) {
 fn album_as_seen(db: State, master: Staff, seen: Seen<Contents>) -> Album {
   id = seen.value.id
   album = access.album_to_plan(db, master, id)
-  seen.check_unchanged(Contents { id, title: album.title, paintings: album.paintings })
+  seen.check_unchanged(Contents { ..seen.value, title: album.title, paintings: album.paintings })
   album
 }

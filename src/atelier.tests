@@ -109,8 +109,8 @@ pub fn Atelier.approved(self) -> Text {
 }
 
 pub fn Atelier.contents(self) -> Seen<Contents> {
-  plan = @plan()
-  Seen.of(Contents { id: @album_id, title: plan.title, paintings: plan.paintings })
+  Plan { id, title, paintings, painters, .. } = @plan()
+  Seen.of(Contents { id, title, paintings, painters })
 }
 
 pub fn Atelier.releasing(self) -> ExportCall<()> { Server.albums.release(@contents()) }

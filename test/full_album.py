@@ -26,8 +26,8 @@ def publish():
     call("paintings/reorder", album_id=album, seen=ids, order=[ids[0], ids[2], ids[1]] + ids[3:])
     assert approve_the_rest(album) == 4
 
-    paintings = call("albums/plan", id=album)["paintings"]
-    call("albums/release", seen={"id": album, "title": title, "paintings": paintings})
+    plan = call("albums/plan", id=album)
+    call("albums/release", seen={part: plan[part] for part in ["id", "title", "paintings", "painters"]})
     assert call("albums/plan", id=album)["released_at"]
 
 

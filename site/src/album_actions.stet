@@ -15,8 +15,13 @@ import ./language { local }
 
 pub view AlbumActions(plan: Plan, has_draft: Bool) {
   live title = local(plan.title)
-  live decision =
-    calls.deciding_on(Contents { id: plan.id, title: plan.title, paintings: plan.paintings })
+  live decision = calls.deciding_on(Contents {
+    id: plan.id,
+    title: plan.title,
+    paintings: plan.paintings,
+    painters: plan.painters,
+  })
+
   live is_agreed = 0 < count_approved(plan.standings) == plan.paintings.size
   live obstacle: Text? = if has_draft {
     say(:has_draft)
