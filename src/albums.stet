@@ -171,6 +171,7 @@ export mutation delete(master: Staff, edit db: State, seen: Seen<Contents>) {
 fn album_as_seen(db: State, master: Staff, seen: Seen<Contents>) -> Album {
   id = seen.value.id
   album = access.album_to_plan(db, master, id)
-  seen.check_unchanged(Contents { ..seen.value, title: album.title, paintings: album.paintings })
+  painters = painters_of(db, album)
+  seen.check_unchanged(Contents { id, title: album.title, paintings: album.paintings, painters })
   album
 }
