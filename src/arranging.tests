@@ -8,14 +8,14 @@ import ./pictures { give_picture }
 
 with scenarios, test_tabs
 
-fn add_by_form(tab: BrowserTab, title: Str, painter: Str, size: Str) {
+pub fn add_by_form(tab: BrowserTab, title: Str, painter: Str, size: Str) {
   tab.type("Title in English", title)
   tab.type("Painter", painter)
   tab.type("Takes up", size)
   tab.click("Add painting")
 }
 
-fn move_down(tab: BrowserTab, title: Str) {
+pub fn move_down(tab: BrowserTab, title: Str) {
   tab.press_in("Move {title}", "space")
   tab.press("down")
   tab.press("space")

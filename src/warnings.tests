@@ -1,8 +1,10 @@
 // A change may undo only the answers that the master was warned of, however late one arrives.
-import test_tabs { css }
-import server/scenarios { wait }
+import test_tabs { BrowserTab, css }
+import server/scenarios { becomes_true, wait }
+import ./arranging { add_by_form, move_down }
 import ./atelier { with_five_paintings }
 import ./main { play }
+import ./pictures { give_picture, red_and_blue }
 
 with scenarios, test_tabs
 
@@ -23,5 +25,59 @@ test "an approval that arrives while the master reads a warning isn't undone una
     expect tab.is_visible("1 painting will have to be approved again: “Lion”.")
     tab.click("Remove")
     expect atelier.titles() == ["Lion", "Youth", "Hunt", "Owl"]
+  })
+}
+
+type Change = addition | new_title | removal | new_order | new_picture | no_picture
+
+// Each of these changes Fox's placement. It's last, after Owl and Crow, and faces a blank.
+fn make_change(tab: BrowserTab, change: Change) {
+  match change {
+    :addition => add_by_form(tab, "Hare", "Reza", "One page")
+    :new_title => {
+      tab.click("Edit Fox")
+      tab.type(css("dialog input[dir=rtl]"), "روباه")
+      tab.click("Save")
+    }
+    :removal => {
+      tab.click("Remove Owl")
+      tab.click("Remove")
+    }
+    :new_order => {
+      move_down(tab, "Crow")
+      tab.click("Save order")
+    }
+    :new_picture => {
+      tab.add_file("fox.png", "image/png", red_and_blue)
+      tab.type(css("input[type=file]"), "fox.png")
+    }
+    :no_picture => tab.click("Remove the picture")
+  }
+}
+
+test "no change is saved if it would undo an answer that overtook it" {
+  set_time_limit(2m)
+  play(() => {
+    atelier = with_five_paintings()
+    for title in ["Crow", "Fox"] { atelier.add(title, atelier.sadiq_id, :one_page) }
+    _ = give_picture(atelier, "Fox")
+    (change, before) = (each(Change.all), atelier.plan().paintings)
+    opening: Text = "/openings/{atelier.painting("Fox").work.id}"
+    screen = if change is :new_picture | :no_picture { opening } else { "/paintings" }
+    tab = atelier.open(atelier.master, screen)
+    tab.set_network(:late_request(5s))
+    make_change(tab, change)
+
+    // An answer that the change leaves alone doesn't hold it up.
+    answered = each("Fox", "Hunt")
+    atelier.sadiq.send(atelier.requesting(answered, "Move it."))
+    if answered == "Hunt" {
+      expect becomes_true(30s, () => atelier.plan().paintings != before)
+    } else {
+      is_refused = becomes_true(30s, () => tab.has_text(css("body"), refusal))
+      expect atelier.plan().paintings == before and is_refused
+    }
+
+    expect atelier.standing(answered).status is :change_requested
   })
 }
