@@ -56,7 +56,7 @@ test "other painters can't tell what a request for a change says" with scenarios
 // two_worlds can't make up a file, so each outsider sends one in the scene.
 fn try_an_upload(outsiders: [TestClient], album_id: Str, painting_id: Str) {
   for outsider in outsiders {
-    _ = outsider.post_call(Server.pictures.set(album_id, painting_id, upload_of(red_and_blue)))
+    _ = outsider.post_call(Server.pictures.set(album_id, painting_id, [], upload_of(red_and_blue)))
   }
 }
 
@@ -71,8 +71,8 @@ fn set_up_users(name: Str) -> Customer {
   master.send(Server.people.withdraw(id_of(master, "new-{name}")))
   album_id = master.send(Server.albums.begin(Bilingual { english: "The album of {name}" }))
   details = Details { title: Bilingual { english: "A painting by {name}" }, painter_id }
-  painting_id = master.send(Server.paintings.add(album_id, details))
-  master.send(Server.pictures.set(album_id, painting_id, upload_of(red_and_blue)))
+  painting_id = master.send(Server.paintings.add(album_id, [], details))
+  master.send(Server.pictures.set(album_id, painting_id, [], upload_of(red_and_blue)))
   Customer {
     people: [painter],
     staff: [copy master],

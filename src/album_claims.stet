@@ -45,6 +45,13 @@ pub spec fn was_forecast(was: Album, now: Album) -> Bool {
   loses_only_warned and warns_only_of_answers and is_as_previewed
 }
 
+// Whether every answer is still there, apart from those for the paintings with these ids.
+pub spec fn undoes_only(painting_ids: [Text], was: Album, now: Album) -> Bool {
+  every answer in was.answers {
+    now.answers.has(answer) or painting_ids.has(answer.placement.work.id)
+  }
+}
+
 pub proof fn forecast_holds(was: Album, now: Album) {
   require every answer in now.answers {
     was.answers.has(answer)

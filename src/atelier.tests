@@ -47,8 +47,12 @@ pub fn Atelier.painting(self, title: Str) -> Painting {
   @plan().paintings.first_where(it => it.work.title.english == title) else panic("not listed")
 }
 
+// The calls below pass these as `warned`, as for a master who accepts the loss of any answer.
+pub fn Atelier.ids(self) -> List<Text> { ids_of(@plan().paintings) }
+
 pub fn Atelier.adding(self, title: Str, painter_id: Str, span: Span) -> ExportCall<Text> {
-  Server.paintings.add(@album_id, Details { title: Bilingual { english: title }, painter_id, span })
+  details = Details { title: Bilingual { english: title }, painter_id, span }
+  Server.paintings.add(@album_id, @ids(), details)
 }
 
 pub fn Atelier.add(self, title: Str, painter_id: Str, span: Span) {
@@ -60,17 +64,17 @@ pub fn Atelier.updating(self, title: Str, change: fn(edit Details)) -> ExportCal
   was = Details { title: work.title, painter_id: work.painter_id, span }
   var now = copy was
   change(edit now)
-  Server.paintings.update(@album_id, work.id, Edit.of(was, now))
+  Server.paintings.update(@album_id, work.id, @ids(), Edit.of(was, now))
 }
 
 pub fn Atelier.removing(self, title: Str) -> ExportCall<()> {
-  Server.paintings.remove(@album_id, Seen.of(@painting(title)))
+  Server.paintings.remove(@album_id, Seen.of(@painting(title)), @ids())
 }
 
 // `titles` has a space between each two.
 pub fn Atelier.reordering(self, titles: Str) -> ExportCall<()> {
   order = titles.words().list().map(title => @painting(title).work.id)
-  Server.paintings.reorder(@album_id, Seen.of(ids_of(@plan().paintings)), order)
+  Server.paintings.reorder(@album_id, Seen.of(@ids()), order, @ids())
 }
 
 pub fn Atelier.reorder(self, titles: Str) { @master.send(@reordering(titles)) }

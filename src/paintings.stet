@@ -1,10 +1,12 @@
-// How the master lists an album's paintings and puts them in order.
+// How the master lists an album's paintings and puts them in order. In each call, `warned` has the
+// ids of the paintings whose answers the master was told that it would undo.
 import calls { Edit, Seen }
 import server/backend { Staff, Tx }
 import ../share/bilingual { Bilingual }
+import ../share/forecast { answers_lost }
 import ../share/painting { Painting, Span, Work, have_distinct_ids, ids_of, in_order }
 import ./access
-import ./album { forecast_holds, was_forecast }
+import ./album { forecast_holds, undoes_only, was_forecast }
 import ./events { Event }
 import ./history
 import ./state { State }
@@ -24,6 +26,7 @@ export mutation add(
   edit db: State,
   edit tx: Tx,
   album_id: Text,
+  warned: List<Text>,
   details: Details,
 ) -> Text {
   var paintings = access.album_to_plan(db, master, album_id).paintings
@@ -32,7 +35,8 @@ export mutation add(
   work = Work { id: tx.new_id(), title: details.title, painter_id: details.painter_id }
   if ids_of(paintings).has(work.id) { panic("a new id has never been used") }
   paintings.push(Painting { work, span: details.span })
-  replan(edit db, edit tx, master, album_id, paintings, Event { deed: :added, title: work.title })
+  event = Event { deed: :added, title: work.title }
+  replan(edit db, edit tx, master, album_id, paintings, warned, event)
   work.id
 }
 
@@ -42,6 +46,7 @@ export mutation update(
   edit tx: Tx,
   album_id: Text,
   painting_id: Text,
+  warned: List<Text>,
   change: Edit<Details>,
 ) -> Details {
   album = access.album_to_plan(db, master, album_id)
@@ -53,7 +58,8 @@ export mutation update(
   var paintings = album.paintings
   work = Work { ..saved.work, title: details.title, painter_id: details.painter_id }
   paintings[at] = Painting { work, span: details.span }
-  replan(edit db, edit tx, master, album_id, paintings, Event { deed: :edited, title: work.title })
+  event = Event { deed: :edited, title: work.title }
+  replan(edit db, edit tx, master, album_id, paintings, warned, event)
   details
 }
 
@@ -63,13 +69,17 @@ export mutation remove(
   edit tx: Tx,
   album_id: Text,
   seen: Seen<Painting>,
+  warned: List<Text>,
 ) {
   album = access.album_to_plan(db, master, album_id)
   at = album.position_of(seen.value.work.id)
   seen.check_unchanged(album.paintings[at])
   var paintings = album.paintings
   work = paintings.remove(at).work
-  replan(edit db, edit tx, master, album_id, paintings, Event { deed: :removed, title: work.title })
+  event = Event { deed: :removed, title: work.title }
+
+  // It goes without saying that the painting takes its own answer with it.
+  replan(edit db, edit tx, master, album_id, paintings, warned + [work.id], event)
 }
 
 // Both lists are of ids. `seen` is the order that the master means to replace.
@@ -80,6 +90,7 @@ export mutation reorder(
   album_id: Text,
   seen: Seen<List<Text>>,
   order: List<Text>,
+  warned: List<Text>,
 ) {
   // What's saved is the same paintings, in the order that the master asked for.
   claim if succeeds {
@@ -96,7 +107,7 @@ export mutation reorder(
   }
 
   event = Event { deed: :reordered, title: album.title }
-  replan(edit db, edit tx, master, album_id, in_order(album.paintings, order), event)
+  replan(edit db, edit tx, master, album_id, in_order(album.paintings, order), warned, event)
 }
 
 // Every change to an album's paintings is saved here.
@@ -106,19 +117,24 @@ pub fn replan(
   master: Staff,
   album_id: Str,
   take paintings: List<Painting>,
+  warned: [Text],
   event: Event,
 ) {
   claim if succeeds {
     (old db).albums.row(album_id) is some(was)
       and db.albums.row(album_id) is some(now)
       and now.paintings == paintings
-      and (if was.is_sound() { was_forecast(was, now) })
+      and (if was.is_sound() { was_forecast(was, now) and undoes_only(warned, was, now) })
   }
 
   var album = access.album_to_plan(db, master, album_id)
   if paintings == album.paintings {
     proof forecast_holds(album, album)
     return
+  }
+
+  if answers_lost(album.standings(), paintings).any(work => not warned.has(work.id)) {
+    fail calls.invalid("That would undo an answer that you weren't warned of. Please try again.")
   }
 
   asked_again = album.replan(paintings).map(work => work.title)

@@ -91,10 +91,11 @@ test "a painting is added once, even if it's sent again after the server is kill
   play(() => {
     atelier = with_empty_album()
     same_call = atelier.master.with_header("idempotency-key", "k1")
-    _ = same_call.send(atelier.adding("Rose", atelier.reza_id, :one_page))
+    adding = atelier.adding("Rose", atelier.reza_id, :one_page)
+    _ = same_call.send(adding)
     kill()
     start([])
-    _ = same_call.send(atelier.adding("Rose", atelier.reza_id, :one_page))
+    _ = same_call.send(adding)
     expect atelier.titles() == ["Rose"]
   })
 }
@@ -103,8 +104,8 @@ test "an album takes 300 paintings, and no more" {
   set_time_limit(2m)
   play(() => {
     atelier = with_empty_album()
-    for number in 1..=300 { atelier.add("No. {number}", atelier.reza_id, :one_page) }
-    expect atelier.master.send(atelier.adding("Fox", atelier.reza_id, :one_page)) fails e
-      and e.message == "This album is full."
+    adding = atelier.adding("Rose", atelier.reza_id, :one_page)
+    for _ in 1..=300 { _ = atelier.master.send(adding) }
+    expect atelier.master.send(adding) fails e and e.message == "This album is full."
   })
 }

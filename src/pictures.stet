@@ -14,21 +14,27 @@ export mutation set(
   _: Staff,
   album_id: Text,
   painting_id: Text,
+  warned: List<Text>,
   picture: calls.Upload<5_000_000>,
 ) -> After<NewPicture, ()> {
   run in background
 
-  After(NewPicture { album_id, painting_id, picture })
+  After(NewPicture { album_id, painting_id, warned, picture })
 }
 
-data NewPicture { album_id: Text, painting_id: Text, picture: calls.Upload<5_000_000> }
+data NewPicture {
+  album_id: Text,
+  painting_id: Text,
+  warned: List<Text>,
+  picture: calls.Upload<5_000_000>,
+}
 
 NewPicture is backend_uploads.Change {
   fn save(self, master: Staff, edit db: State, edit tx: Tx, file: SavedFile) {
     if not file.is_picture() { fail calls.invalid("Choose a JPEG, PNG or WebP picture.") }
     picture_id = tx.new_id()
     db.pictures.insert((@album_id, picture_id), file)
-    change_picture(edit db, edit tx, master, @album_id, @painting_id, picture_id)
+    change_picture(edit db, edit tx, master, @album_id, @painting_id, picture_id, @warned)
   }
 }
 
@@ -38,11 +44,12 @@ export mutation clear(
   edit tx: Tx,
   album_id: Text,
   seen: Seen<Painting>,
+  warned: List<Text>,
 ) {
   album = access.album_to_plan(db, master, album_id)
   painting_id = seen.value.work.id
   seen.check_unchanged(album.paintings[album.position_of(painting_id)])
-  change_picture(edit db, edit tx, master, album_id, painting_id, none)
+  change_picture(edit db, edit tx, master, album_id, painting_id, none, warned)
 }
 
 fn change_picture(
@@ -52,13 +59,14 @@ fn change_picture(
   album_id: Str,
   painting_id: Str,
   picture_id: Text?,
+  warned: [Text],
 ) {
   album = access.album_to_plan(db, master, album_id)
   at = album.position_of(painting_id)
   var changed = album.paintings
   changed[at].work.picture_id = picture_id
   event = Event { deed: :changed_picture, title: changed[at].work.title }
-  paintings.replan(edit db, edit tx, master, album_id, changed, event)
+  paintings.replan(edit db, edit tx, master, album_id, changed, warned, event)
 }
 
 pub fn send(

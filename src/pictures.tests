@@ -17,7 +17,8 @@ pub fn upload_of(bytes: [u8]) -> calls.Upload<5_000_000> {
 // Returns the picture's address.
 pub fn give_picture(atelier: Atelier, title: Str) -> Text {
   id = atelier.painting(title).work.id
-  atelier.master.send(Server.pictures.set(atelier.album_id, id, upload_of(red_and_blue)))
+  setting = Server.pictures.set(atelier.album_id, id, atelier.ids(), upload_of(red_and_blue))
+  atelier.master.send(setting)
   "/pictures/{atelier.album_id}/{atelier.painting(title).work.picture_id else ""}"
 }
 
@@ -72,7 +73,7 @@ test "an edit keeps a painting's picture, and a picture that hasn't been seen is
   play(() => {
     atelier = with_five_paintings()
     _ = give_picture(atelier, "Rose")
-    clearing = Server.pictures.clear(atelier.album_id, Seen.of(atelier.painting("Rose")))
+    clearing = Server.pictures.clear(atelier.album_id, Seen.of(atelier.painting("Rose")), [])
     picture = give_picture(atelier, "Rose")
     expect atelier.master.send(clearing) fails e and e.code == "changed_elsewhere"
     _ = atelier.master.send(atelier.updating("Rose", (edit it) => it.span = :two_pages))
@@ -115,9 +116,9 @@ test "only a master changes a picture, only to a picture, and only before the re
     atelier = with_five_paintings()
     _ = give_picture(atelier, "Rose")
     (master, album_id, rose) = (atelier.master, atelier.album_id, atelier.painting("Rose"))
-    setting = Server.pictures.set(album_id, rose.work.id, upload_of(red_and_blue))
-    clearing = Server.pictures.clear(album_id, Seen.of(rose))
-    not_a_picture = Server.pictures.set(album_id, rose.work.id, upload_of("<script>"))
+    setting = Server.pictures.set(album_id, rose.work.id, [], upload_of(red_and_blue))
+    clearing = Server.pictures.clear(album_id, Seen.of(rose), [])
+    not_a_picture = Server.pictures.set(album_id, rose.work.id, [], upload_of("<script>"))
     expect atelier.reza.send(each(setting, clearing)) fails e and e.kind is :forbidden
     expect master.send(not_a_picture) fails e and e.message == "Choose a JPEG, PNG or WebP picture."
 

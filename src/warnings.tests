@@ -28,6 +28,22 @@ test "an approval that arrives while the master reads a warning isn't undone una
   })
 }
 
+test "a screen that has missed an answer warns of it at the second try" {
+  play(() => {
+    atelier = with_five_paintings()
+    tab = atelier.open(atelier.master, "/paintings")
+    tab.set_network(:offline)
+    atelier.reza.send(atelier.approving("Owl"))
+    add_by_form(tab, "Fox", "Reza", "One page")
+    tab.set_network(:ok)
+    expect becomes_true(30s, () => tab.has_text(css("body"), refusal))
+    tab.click("Add painting")
+    expect tab.is_visible("1 painting will have to be approved again: “Owl”.")
+    tab.click("Go ahead")
+    expect atelier.titles().last() == "Fox"
+  })
+}
+
 type Change = addition | new_title | removal | new_order | new_picture | no_picture
 
 // Each of these changes Fox's placement. It's last, after Owl and Crow, and faces a blank.
@@ -71,6 +87,7 @@ test "no change is saved if it would undo an answer that overtook it" {
     // An answer that the change leaves alone doesn't hold it up.
     answered = each("Fox", "Hunt")
     atelier.sadiq.send(atelier.requesting(answered, "Move it."))
+    wait(10s)
     if answered == "Hunt" {
       expect becomes_true(30s, () => atelier.plan().paintings != before)
     } else {

@@ -19,11 +19,12 @@ def publish():
     title = {"english": "e" * 100, "persian": "پ" * 100}
     album = call("albums/begin", title=title)
     details = {"title": title, "painter_id": painter, "span": "one_page"}
-    ids = [call("paintings/add", album_id=album, details=details) for _ in range(PAINTINGS)]
+    ids = [call("paintings/add", album_id=album, warned=[], details=details) for _ in range(PAINTINGS)]
     assert approve_the_rest(album) == PAINTINGS
 
     # Swapping the second and third paintings gives four of them new neighbors.
-    call("paintings/reorder", album_id=album, seen=ids, order=[ids[0], ids[2], ids[1]] + ids[3:])
+    order = [ids[0], ids[2], ids[1]] + ids[3:]
+    call("paintings/reorder", album_id=album, seen=ids, order=order, warned=ids[:4])
     assert approve_the_rest(album) == 4
 
     plan = call("albums/plan", id=album)

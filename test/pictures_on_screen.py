@@ -41,7 +41,7 @@ def colors_across(tab, selector, count):
 def check(tab, span, expected):
     album = call("albums/begin", title={"english": "Garden"})
     details = {"title": {"english": "Hunt"}, "painter_id": call("account/me")["id"], "span": span}
-    opening = f"/openings/{call('paintings/add', album_id=album, details=details)}"
+    opening = f"/openings/{call('paintings/add', album_id=album, warned=[], details=details)}"
 
     # The painting is approved, so the master has to confirm that its painter is asked again.
     call("answers/approve", album_id=album, seen=call("albums/plan", id=album)["standings"][0])

@@ -283,6 +283,7 @@
   "text: That was the same as your earlier try, so it's been saved only once.": "این همان تلاش پیشین شما بود، پس تنها یک بار ذخیره شد.",
   "text: That wasn't saved, because the server can't be reached. Please try again.": "ذخیره نشد، چون سرور در دسترس نیست. دوباره تلاش کنید.",
   "text: That wasn't saved, because this has changed since you opened it. Please check it and try again.": "ذخیره نشد، چون از وقتی بازش کردید تغییر کرده است. بررسی و دوباره تلاش کنید.",
+  "text: That would undo an answer that you weren't warned of. Please try again.": "این کار پاسخی را باطل می‌کند که دربارهٔ آن به شما هشدار داده نشده بود. دوباره تلاش کنید.",
   "text: The album can't be released until every painting is approved.": "تا همهٔ نگاره‌ها تأیید نشوند، مرقع منتشر نمی‌شود.",
   "text: The change that this page was checking on was saved after all.": "تغییری که این صفحه پیگیرش بود سرانجام ذخیره شد.",
   "text: The form was busy, so it didn't take what you typed: “{text}”": "فرم مشغول بود و نوشتهٔ شما را نگرفت: «{text}»",

@@ -9,7 +9,7 @@ import ../../src/paintings { Details }
 import ../../src/people { Person }
 import ./fields { TitleFields }
 import ./language { local }
-import ./warnings { accepts_losses }
+import ./warnings { warn_of_losses }
 
 pub view NewPaintingForm(plan: Plan, people: [Person]) {
   var draft = Draft<Details>.blank()
@@ -20,17 +20,8 @@ pub view NewPaintingForm(plan: Plan, people: [Person]) {
     edits={edit @draft}
     key={plan.id}
     on.submit={
-      if @draft.value() is some(details) {
-        work = Work { id: "", title: details.title, painter_id: details.painter_id }
-        if not await accepts_losses(
-          plan,
-          plan.paintings + [Painting { work, span: details.span }],
-        ) {
-          return
-        }
-      }
-
-      _ = await Server.paintings.add(plan.id, form)
+      warned = await warn_of_losses(plan, with_addition(plan.paintings, @draft.value())) else return
+      _ = await Server.paintings.add(plan.id, warned, form)
       form.reset()
     }
   >
@@ -49,13 +40,9 @@ pub view PaintingEditor(plan: Plan, painting: Painting, people: [Person], on.clo
       edits={edit @draft}
       key={@work.id}
       on.submit={
-        if @draft.value() is some(details) {
-          if not await accepts_losses(plan, with_details(plan.paintings, @work.id, details)) {
-            return
-          }
-        }
-
-        await Server.paintings.update(plan.id, @work.id, form)
+        edited = with_details(plan.paintings, @work.id, @draft.value())
+        warned = await warn_of_losses(plan, edited) else return
+        await Server.paintings.update(plan.id, @work.id, warned, form)
         await on.close()
       }
     >
@@ -69,7 +56,15 @@ pub view PaintingEditor(plan: Plan, painting: Painting, people: [Person], on.clo
   </Dialog>
 }
 
-fn with_details(paintings: [Painting], id: Str, details: Details) -> List<Painting> {
+// In these two, `typed` is none if the form has a mistake. It then isn't sent, so nothing changes.
+fn with_addition(paintings: [Painting], typed: Details?) -> List<Painting> {
+  details = typed else return paintings
+  work = Work { id: "", title: details.title, painter_id: details.painter_id }
+  paintings + [Painting { work, span: details.span }]
+}
+
+fn with_details(paintings: [Painting], id: Str, typed: Details?) -> List<Painting> {
+  details = typed else return paintings
   paintings.map(painting => {
     if painting.work.id != id { return painting }
     work = Work { ..painting.work, title: details.title, painter_id: details.painter_id }

@@ -47,6 +47,7 @@ view Arranger(plan: Plan, people: [Person], edit order: List<Text>?, is_unsaved:
   live saved_order = ids_of(plan.paintings)
   live decision = calls.deciding_on(@saved_order)
   live arranged = in_order(plan.paintings, @order else @saved_order)
+  live lost = answers_lost(plan.standings, @arranged)
 
   task guard_draft {
     run while is_unsaved
@@ -62,7 +63,7 @@ view Arranger(plan: Plan, people: [Person], edit order: List<Text>?, is_unsaved:
 
   fn save() {
     sent = ids_of(@arranged)
-    await Server.paintings.reorder(plan.id, @decision.seen, sent)
+    await Server.paintings.reorder(plan.id, @decision.seen, sent, @lost.map(work => work.id))
 
     // A move that was made while this was being saved stays as a draft.
     if ids_of(@arranged) == sent { @order = none }
@@ -90,7 +91,7 @@ view Arranger(plan: Plan, people: [Person], edit order: List<Text>?, is_unsaved:
     <div class="draft-bar">
       <p role="status">
         <strong>{say(:unsaved)}</strong> " "
-        {describe_losses(answers_lost(plan.standings, @arranged))}
+        {describe_losses(@lost)}
       </p>
       <button on.click={@order = none}>{say(:discard)}</button>
       <button class="primary" on.click={await save()}>{say(:save_order)}</button>
@@ -108,14 +109,14 @@ view PaintingRow(plan: Plan, painting: Painting, on.change) {
   fn remove() {
     id = painting.work.id
     rest = plan.paintings.filter(other => other.work.id != id)
-    detail = describe_losses(answers_lost(plan.standings, rest).filter(work => work.id != id))
+    lost = answers_lost(plan.standings, rest).filter(work => work.id != id)
     if await dialog.confirm(
       say(:really_remove(@title)),
-      detail,
+      describe_losses(lost),
       say(:remove),
       is_destructive: true,
     ) {
-      await Server.paintings.remove(plan.id, @decision.seen)
+      await Server.paintings.remove(plan.id, @decision.seen, lost.map(work => work.id))
     }
   }
 

@@ -10,7 +10,7 @@ import ../../share/painting { Painting, Work }
 import ../../src/albums { Plan }
 import ../../src/pictures
 import ./language { local }
-import ./warnings { accepts_losses }
+import ./warnings { warn_of_losses }
 
 // In pixels. That's plenty for planning, and a scan for the press would make every screen slow.
 const longest_side = 2000
@@ -23,8 +23,8 @@ pub view PictureButton(plan: Plan, work: Work, children: view(), ...button) {
   task ask_and_attach {
     run while @chosen is not none
 
-    is_accepted = await accepts_losses(plan, with_picture(plan.paintings, work.id, "new"))
-    if is_accepted and @chosen is some(file) { attach(plan.id, work.id, file) }
+    accepted = await warn_of_losses(plan, with_picture(plan.paintings, work.id, "new"))
+    if accepted is some(warned) and @chosen is some(file) { attach(plan.id, work.id, warned, file) }
     @chosen = none
   }
 
@@ -39,9 +39,8 @@ pub view PictureControls(plan: Plan, painting: Painting) {
   var is_zooming = false
 
   fn clear() {
-    if await accepts_losses(plan, with_picture(plan.paintings, @work.id, none)) {
-      await Server.pictures.clear(plan.id, @decision.seen)
-    }
+    warned = await warn_of_losses(plan, with_picture(plan.paintings, @work.id, none)) else return
+    await Server.pictures.clear(plan.id, @decision.seen, warned)
   }
 
   <div class="row picture-controls">
@@ -70,12 +69,12 @@ pub view PictureControls(plan: Plan, painting: Painting) {
   </div>
 }
 
-action attach(album_id: Text, painting_id: Text, file: File) {
+action attach(album_id: Text, painting_id: Text, warned: List<Text>, file: File) {
   overlap if running
 
   _ = await uploads.send(file, () => {
     smaller = await shrink(file) catch _ { fail calls.invalid(say(:unreadable)) }
-    await Server.pictures.set(album_id, painting_id, smaller)
+    await Server.pictures.set(album_id, painting_id, warned, smaller)
   })
 }
 

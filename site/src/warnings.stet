@@ -6,11 +6,13 @@ import ../../share/painting { Painting, Work }
 import ../../src/albums { Plan }
 import ./language { quoted_list }
 
-// This only asks if the album's having these paintings would undo an answer.
-pub fn accepts_losses(plan: Plan, paintings: [Painting]) -> Bool {
+// This only asks if the album's having these paintings would undo an answer. It returns the ids of
+// the paintings that it named, which the server needs, or none if the master declined.
+pub fn warn_of_losses(plan: Plan, paintings: [Painting]) -> List<Text>? {
   lost = answers_lost(plan.standings, paintings)
-  if lost.is_empty() { return true }
-  await dialog.confirm(say(:ask_again), detail: describe_losses(lost), accept: say(:go_ahead))
+  is_accepted = lost.is_empty()
+    or await dialog.confirm(say(:ask_again), detail: describe_losses(lost), accept: say(:go_ahead))
+  if is_accepted { lost.map(work => work.id) } else { none }
 }
 
 pub fn describe_losses(lost: [Work]) -> Text {
