@@ -81,6 +81,23 @@ test "an edit keeps a painting's picture, and a picture that hasn't been seen is
   })
 }
 
+test "an upload that arrives late doesn't replace a newer picture" with test_tabs {
+  play(() => {
+    atelier = with_five_paintings()
+    tab = atelier.open(atelier.master, "/openings/{atelier.painting("Hunt").work.id}")
+    tab.add_file("hunt.png", "image/png", red_and_blue)
+    tab.set_network(:late_request(5s))
+    tab.type(css("input[type=file]"), "hunt.png")
+    newer = give_picture(atelier, "Hunt")
+    wait(20s)
+    expect atelier.master.get(newer).status() == 200
+    expect tab.has_text(css("body"), "This painting's picture has changed since you saw it.")
+
+    tab.type(css("input[type=file]"), "hunt.png")
+    expect becomes_true(10s, () => atelier.master.get(newer).status() == 404)
+  })
+}
+
 test "the master is asked before a picture that's added or removed undoes an answer"
     with test_tabs {
   play(() => {
