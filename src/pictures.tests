@@ -1,4 +1,4 @@
-import calls { Seen }
+import calls { ExportCall, Seen }
 import test_tabs { BrowserTab, css }
 import server/scenarios { anonymous, becomes_true, wait }
 import ./albums
@@ -14,11 +14,18 @@ pub fn upload_of(bytes: [u8]) -> calls.Upload<5_000_000> {
   calls.Upload { client_file_name: "a.png", client_content_type: "image/png", bytes }
 }
 
+fn setting_picture(atelier: Atelier, title: Str, bytes: [u8]) -> ExportCall<()> {
+  work = atelier.painting(title).work
+  Server.pictures.set(atelier.album_id, work.id, atelier.ids(), upload_of(bytes))
+}
+
+fn clearing_picture(atelier: Atelier, title: Str) -> ExportCall<()> {
+  Server.pictures.clear(atelier.album_id, Seen.of(atelier.painting(title)), atelier.ids())
+}
+
 // Returns the picture's address.
 pub fn give_picture(atelier: Atelier, title: Str) -> Text {
-  id = atelier.painting(title).work.id
-  setting = Server.pictures.set(atelier.album_id, id, atelier.ids(), upload_of(red_and_blue))
-  atelier.master.send(setting)
+  atelier.master.send(setting_picture(atelier, title, red_and_blue))
   "/pictures/{atelier.album_id}/{atelier.painting(title).work.picture_id else ""}"
 }
 
@@ -73,11 +80,31 @@ test "an edit keeps a painting's picture, and a picture that hasn't been seen is
   play(() => {
     atelier = with_five_paintings()
     _ = give_picture(atelier, "Rose")
-    clearing = Server.pictures.clear(atelier.album_id, Seen.of(atelier.painting("Rose")), [])
+    clearing = clearing_picture(atelier, "Rose")
     picture = give_picture(atelier, "Rose")
     expect atelier.master.send(clearing) fails e and e.code == "changed_elsewhere"
     _ = atelier.master.send(atelier.updating("Rose", (edit it) => it.span = :two_pages))
     expect atelier.sadiq.get(picture).status() == 200
+  })
+}
+
+test "of two changes to the picture that a master saw, only the first to arrive is saved" {
+  play(() => {
+    atelier = with_five_paintings()
+    var changes: List<ExportCall<()>> = [setting_picture(atelier, "Rose", red_and_blue)]
+    if each(false, true) {
+      _ = give_picture(atelier, "Rose")
+      changes = [setting_picture(atelier, "Rose", red_and_blue), clearing_picture(atelier, "Rose")]
+    }
+
+    to_neighbor = setting_picture(atelier, "Lion", red_and_blue)
+    atelier.master.send(changes[each(0..changes.size)])
+    saved = atelier.painting("Rose")
+    _ = atelier.master.post_call(changes[each(0..changes.size)])
+    expect atelier.painting("Rose") == saved
+
+    // Another painting's picture can be on its way at the same time.
+    atelier.master.send(to_neighbor)
   })
 }
 
@@ -132,10 +159,10 @@ test "only a master changes a picture, only to a picture, and only before the re
   play(() => {
     atelier = with_five_paintings()
     _ = give_picture(atelier, "Rose")
-    (master, album_id, rose) = (atelier.master, atelier.album_id, atelier.painting("Rose"))
-    setting = Server.pictures.set(album_id, rose.work.id, [], upload_of(red_and_blue))
-    clearing = Server.pictures.clear(album_id, Seen.of(rose), [])
-    not_a_picture = Server.pictures.set(album_id, rose.work.id, [], upload_of("<script>"))
+    master = atelier.master
+    setting = setting_picture(atelier, "Rose", red_and_blue)
+    clearing = clearing_picture(atelier, "Rose")
+    not_a_picture = setting_picture(atelier, "Rose", "<script>")
     expect atelier.reza.send(each(setting, clearing)) fails e and e.kind is :forbidden
     expect master.send(not_a_picture) fails e and e.message == "Choose a JPEG, PNG or WebP picture."
 
