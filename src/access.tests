@@ -56,7 +56,9 @@ test "other painters can't tell what a request for a change says" with scenarios
 // two_worlds can't make up a file, so each outsider sends one in the scene.
 fn try_an_upload(outsiders: [TestClient], album_id: Str, painting_id: Str) {
   for outsider in outsiders {
-    _ = outsider.post_call(Server.pictures.set(album_id, painting_id, [], upload_of(red_and_blue)))
+    _ = outsider.post_call(
+      Server.pictures.set(album_id, painting_id, none, [], upload_of(red_and_blue))
+    )
   }
 }
 
@@ -72,7 +74,12 @@ fn set_up_users(name: Str) -> Customer {
   album_id = master.send(Server.albums.begin(Bilingual { english: "The album of {name}" }))
   details = Details { title: Bilingual { english: "A painting by {name}" }, painter_id }
   painting_id = master.send(Server.paintings.add(album_id, [], details))
-  master.send(Server.pictures.set(album_id, painting_id, [], upload_of(red_and_blue)))
+  (upload, warned) = (upload_of(red_and_blue), [painting_id, "another"])
+  for _ in 0..2 {
+    replaced_id = master.send(Server.albums.plan(album_id)).paintings[0].work.picture_id
+    master.send(Server.pictures.set(album_id, painting_id, replaced_id, warned, upload))
+  }
+
   Customer {
     people: [painter],
     staff: [copy master],

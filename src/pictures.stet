@@ -10,21 +10,24 @@ import ./events { Event }
 import ./paintings
 import ./state { database, State }
 
+// `replaced_id` is the picture that the master saw, if the painting had one.
 export mutation set(
   _: Staff,
   album_id: Text,
   painting_id: Text,
+  replaced_id: Text?,
   warned: List<Text>,
   picture: calls.Upload<5_000_000>,
 ) -> After<NewPicture, ()> {
   run in background
 
-  After(NewPicture { album_id, painting_id, warned, picture })
+  After(NewPicture { album_id, painting_id, replaced_id, warned, picture })
 }
 
 data NewPicture {
   album_id: Text,
   painting_id: Text,
+  replaced_id: Text?,
   warned: List<Text>,
   picture: calls.Upload<5_000_000>,
 }
@@ -32,6 +35,11 @@ data NewPicture {
 NewPicture is backend_uploads.Change {
   fn save(self, master: Staff, edit db: State, edit tx: Tx, file: SavedFile) {
     if not file.is_picture() { fail calls.invalid("Choose a JPEG, PNG or WebP picture.") }
+    album = access.album_to_plan(db, master, @album_id)
+    if album.paintings[album.position_of(@painting_id)].work.picture_id != @replaced_id {
+      fail calls.invalid("This painting's picture has changed since you saw it. Please try again.")
+    }
+
     picture_id = tx.new_id()
     db.pictures.insert((@album_id, picture_id), file)
     change_picture(edit db, edit tx, master, @album_id, @painting_id, picture_id, @warned)

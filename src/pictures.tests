@@ -16,7 +16,7 @@ pub fn upload_of(bytes: [u8]) -> calls.Upload<5_000_000> {
 
 fn setting_picture(atelier: Atelier, title: Str, bytes: [u8]) -> ExportCall<()> {
   work = atelier.painting(title).work
-  Server.pictures.set(atelier.album_id, work.id, atelier.ids(), upload_of(bytes))
+  Server.pictures.set(atelier.album_id, work.id, work.picture_id, atelier.ids(), upload_of(bytes))
 }
 
 fn clearing_picture(atelier: Atelier, title: Str) -> ExportCall<()> {

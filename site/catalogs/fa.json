@@ -318,6 +318,7 @@
   "text: This page did not load fully.": "این صفحه کامل بارگیری نشد.",
   "text: This page has changed, and your text may not have been saved. You had typed: “{text}”": "این صفحه تغییر کرده و شاید نوشته‌تان ذخیره نشده باشد. نوشته بودید: «{text}»",
   "text: This page is out of date. Please reload it.": "این صفحه قدیمی است. آن را دوباره بارگیری کنید.",
+  "text: This painting's picture has changed since you saw it. Please try again.": "تصویر این نگاره از وقتی آن را دیدید تغییر کرده است. دوباره تلاش کنید.",
   "text: This placement has changed since you saw it. Please look at it again.": "جای این نگاره از وقتی آن را دیدید تغییر کرده است. لطفاً دوباره نگاه کنید.",
   "text: This site can't send email yet.": "این سایت هنوز نمی‌تواند ایمیل بفرستد.",
   "text: This site has no room to save that. Please try again later.": "این سایت جایی برای ذخیرهٔ آن ندارد. بعداً دوباره تلاش کنید.",

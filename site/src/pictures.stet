@@ -23,8 +23,9 @@ pub view PictureButton(plan: Plan, work: Work, children: view(), ...button) {
   task ask_and_attach {
     run while @chosen is not none
 
+    seen = copy work  // The picture may change while the question is open.
     accepted = await warn_of_losses(plan, with_picture(plan.paintings, work.id, "new"))
-    if accepted is some(warned) and @chosen is some(file) { attach(plan.id, work.id, warned, file) }
+    if accepted is some(warned) and @chosen is some(file) { attach(plan.id, seen, warned, file) }
     @chosen = none
   }
 
@@ -69,12 +70,12 @@ pub view PictureControls(plan: Plan, painting: Painting) {
   </div>
 }
 
-action attach(album_id: Text, painting_id: Text, warned: List<Text>, file: File) {
+action attach(album_id: Text, work: Work, warned: List<Text>, file: File) {
   overlap if running
 
   _ = await uploads.send(file, () => {
     smaller = await shrink(file) catch _ { fail calls.invalid(say(:unreadable)) }
-    await Server.pictures.set(album_id, painting_id, warned, smaller)
+    await Server.pictures.set(album_id, work.id, work.picture_id, warned, smaller)
   })
 }
 
