@@ -97,6 +97,10 @@ pub fn Atelier.requesting(self, title: Str, text: Str) -> ExportCall<()> {
   Server.answers.request_change(@album_id, Seen.of(@standing(title)), text)
 }
 
+pub fn Atelier.taking_back(self, title: Str) -> ExportCall<()> {
+  Server.answers.take_back(@album_id, Seen.of(@standing(title)))
+}
+
 // Has each painter approve whatever of theirs isn't approved yet.
 pub fn Atelier.approve_all(self) {
   for standing in @plan().standings {

@@ -1,6 +1,6 @@
 // A painter who doesn't like a placement asks the master for a change.
 import test_tabs { css }
-import server/scenarios
+import server/scenarios { wait }
 import ./atelier { with_five_paintings }
 import ./main { play }
 
@@ -64,5 +64,19 @@ test "an approval that arrives late doesn't undo a request made since" {
     approving = atelier.approving("Rose")
     atelier.reza.send(atelier.requesting("Rose", "Move it."))
     expect atelier.reza.send(approving) fails e and e.code == "changed_elsewhere"
+  })
+}
+
+test "an approval that arrives late doesn't undo a second request either" with test_tabs {
+  play(() => {
+    atelier = with_five_paintings()
+    atelier.reza.send(atelier.requesting("Rose", "Move it."))
+    phone = atelier.open(atelier.reza, "/approvals")
+    phone.set_network(:late_request(5s))
+    phone.click("Approve Rose")
+    atelier.reza.send(atelier.taking_back("Rose"))
+    atelier.reza.send(atelier.requesting("Rose", "On second thoughts, never beside that lion."))
+    wait(10s)
+    expect atelier.standing("Rose").status is :change_requested
   })
 }
