@@ -1,3 +1,4 @@
+import calls { ExportCall }
 import tasks
 import server/scenarios { anonymous }
 import ../share/bilingual { Bilingual }
@@ -118,6 +119,37 @@ test "a painter can't approve a neighbor that they haven't seen" {
     expect atelier.reza.send(rose) fails e and e.message.contains("look at it again")
     atelier.sadiq.send(hunt)
     expect atelier.approved() == "Hunt"
+  })
+}
+
+type Reply = approval | request | retraction
+
+test "once an answer is saved, none that was sent from an earlier screen is" (replies: [Reply; 4]) {
+  play(() => {
+    atelier = with_five_paintings()
+    var held_up = List<ExportCall<()>>()
+    for_another_painting = atelier.approving("Owl")
+    for reply in replies {
+      choices = [
+        atelier.approving("Rose"),
+        atelier.requesting("Rose", "Move it."),
+        atelier.taking_back("Rose"),
+      ]
+      held_up.extend(choices)
+      atelier.reza.send(choices[Int(reply)])
+      for late in held_up {
+        expect atelier.reza.send(late) fails e and e.code == "changed_elsewhere"
+      }
+    }
+
+    // Nor do they become good again when the painting is moved away and back.
+    atelier.reorder("Rose Youth Lion Hunt Owl")
+    atelier.reorder("Rose Lion Youth Hunt Owl")
+    for late in held_up {
+      expect atelier.reza.send(late) fails e and e.code == "changed_elsewhere"
+    }
+
+    atelier.reza.send(for_another_painting)
   })
 }
 
