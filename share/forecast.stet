@@ -17,6 +17,7 @@ pub fn standings_with(standings: [Standing], paintings: [Painting]) -> List<Stan
       else return Standing { placement, status: :waiting }
     is_lost = saved.is_answered() and saved.placement != placement
     Standing {
+      ..saved,
       placement,
       status: if is_lost { :asked_again(saved.placement.facing) } else { saved.status },
     }

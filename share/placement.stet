@@ -14,7 +14,9 @@ pub type Status =
   | approved
   | change_requested
 
-pub data Standing { placement: Placement, status: Status }
+// A status can change and change back. `revision` goes up with each answer, so one that arrives
+// late can't pass for the painter's last word.
+pub data Standing { placement: Placement, status: Status, revision: Int = 0 }
 
 pub fn Standing.is_answered(self) -> Bool { @status is :approved | :change_requested }
 

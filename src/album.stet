@@ -4,7 +4,7 @@ part album_claims
 import calls
 import ../share/bilingual { Bilingual }
 import ../share/forecast { answers_lost, standings_with }
-import ../share/painting { Painting, Work, have_distinct_ids }
+import ../share/painting { Painting, Work, have_distinct_ids, ids_of }
 import ../share/placement {
   Placement, Standing, Status, count_approved, each_painting_has_one_placement, placements,
 }
@@ -28,6 +28,9 @@ pub data Album {
   // By painting id, the placement that had been answered before it changed. This only explains to a
   // painter why they're asked again.
   lapsed: Map<Text, Placement> = Map(),
+
+  // By painting id, how many times an answer has been given or taken back.
+  revisions: Map<Text, Int> = Map(),
 }
 
 // Where a painting is in the order.
@@ -46,7 +49,12 @@ pub fn Album.standings(self) -> List<Standing> {
     (count_approved(result) == @paintings.size) == @is_all_approved()
   }
 
-  placements(@paintings).map(placement => Standing { placement, status: @status_of(placement) })
+  placements(@paintings).map(placement => @standing_of(placement))
+}
+
+pub fn Album.standing_of(self, placement: Placement) -> Standing {
+  revision = @revisions.get(placement.work.id) else 0
+  Standing { placement, status: @status_of(placement), revision }
 }
 
 pub fn Album.status_of(self, placement: Placement) -> Status {
@@ -80,7 +88,9 @@ pub fn Album.replan(edit self, take paintings: List<Painting>) -> List<Work> {
     asked_again.push(work)
   }
 
-  @lapsed.retain((id, _) => paintings.any(painting => painting.work.id == id))
+  ids = ids_of(paintings)
+  @lapsed.retain((id, _) => ids.has(id))
+  @revisions.retain((id, _) => ids.has(id))
   @answers = @answers.filter(answer => current.has(answer.placement))
   @paintings = paintings
   proof forecast_holds(was, self)
@@ -92,6 +102,7 @@ pub fn Album.set_answer(edit self, placement: Placement, verdict: Verdict?) {
   @answers = @answers.filter(answer => answer.placement != placement)
   if verdict is some(given) { @answers.push(Answer { placement, verdict: given }) }
   _ = @lapsed.swap_remove(placement.work.id)
+  @revisions.get_or_insert(placement.work.id, 0) += 1
 }
 
 // Fails, with the reason, unless everyone has agreed.

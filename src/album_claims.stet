@@ -4,7 +4,7 @@ part of album
 // Whether the saved answers say what a screen is told. With one answer for each placement, that
 // leaves no choice between approved, change requested and not answered.
 pub spec fn Album.bears_out(self, standing: Standing) -> Bool {
-  Standing { placement, status } = standing
+  Standing { placement, status, .. } = standing
   match status {
     :approved => @answers.has(Answer { placement, verdict: :approved })
     :change_requested => any answer in @answers {

@@ -82,7 +82,7 @@ fn answer(edit db: State, edit tx: Tx, album_id: Str, seen: Seen<Standing>, verd
 
   placement = access.own_placement(album, tx.user_id, seen.value.placement.work.id)
   seen.check_unchanged(
-    Standing { placement, status: album.status_of(placement) },
+    album.standing_of(placement),
     message: "This placement has changed since you saw it. Please look at it again.",
   )
 
