@@ -1,6 +1,9 @@
 // The master's screen for listing paintings and putting them in order.
+import calls { Edit }
 import test_tabs { BrowserTab, css }
 import server/scenarios { wait }
+import ../share/bilingual { Bilingual }
+import ./account
 import ./atelier { with_empty_album, with_five_paintings }
 import ./main { play }
 import ./people
@@ -44,6 +47,17 @@ test "someone who has left isn't offered as a painter" {
     atelier.master.send(Server.people.set_disabled(atelier.sadiq_id, true))
     offered = atelier.open(atelier.master, "/paintings").texts(css("option"))
     expect offered.has("Reza") and not offered.has("Sadiq")
+  })
+}
+
+test "the master can tell apart two painters who have the same name" {
+  play(() => {
+    atelier = with_empty_album()
+    renaming = Edit.of(Bilingual { english: "Sadiq" }, Bilingual { english: "Reza" })
+    _ = atelier.sadiq.send(Server.account.rename(renaming))
+    tab = atelier.open(atelier.master, "/paintings")
+    expect tab.texts(css("select[required] option"))[2..]
+      == ["Reza · reza@example.com", "Reza · sadiq@example.com"]
   })
 }
 
