@@ -11,9 +11,11 @@ import ./pictures { give_picture }
 
 with scenarios, test_tabs
 
+fn option_for(painter: Str) -> Text { "{painter} · {painter.lower_ascii()}@example.com" }
+
 pub fn add_by_form(tab: BrowserTab, title: Str, painter: Str, size: Str) {
   tab.type("Title in English", title)
-  tab.type("Painter", painter)
+  tab.type("Painter", option_for(painter))
   tab.type("Takes up", size)
   tab.click("Add painting")
 }
@@ -46,7 +48,7 @@ test "someone who has left isn't offered as a painter" {
     atelier = with_empty_album()
     atelier.master.send(Server.people.set_disabled(atelier.sadiq_id, true))
     offered = atelier.open(atelier.master, "/paintings").texts(css("option"))
-    expect offered.has("Reza") and not offered.has("Sadiq")
+    expect offered.has(option_for("Reza")) and not offered.has(option_for("Sadiq"))
   })
 }
 
@@ -158,7 +160,7 @@ test "each edit is warned of by just the approvals that it then undoes" {
     atelier.approve_all()
     (painter, size) = ("dialog select[required]", "dialog select:not([required])")
     (title, field, choice, undone, kept) = each(
-      ("Lion", painter, "Reza", "“Rose” and “Lion”", "Youth Hunt Owl"),
+      ("Lion", painter, option_for("Reza"), "“Rose” and “Lion”", "Youth Hunt Owl"),
       ("Lion", size, "Two pages", "“Rose” and “Lion”", "Youth Hunt Owl"),
       ("Hunt", size, "One page", "“Youth” and “Hunt”", "Rose Lion Owl"),
       ("Owl", size, "One page, facing a blank", "", "Rose Lion Youth Hunt Owl"),

@@ -81,7 +81,10 @@ view PaintingFields(edit details: Draft<Details>, people: [Person]) {
       {say(:painter)}
       <select value={edit @details.painter_id} required>
         <option value="">{say(:choose)}</option>
-        for person in @painters { <option value={person.id}>{local(person.name)}</option> }
+        // This decides who may approve, and two people can have the same name.
+        for person in @painters {
+          <option value={person.id}>"{local(person.name)} · {person.email}"</option>
+        }
       </select>
     </label>
   </div>
