@@ -127,6 +127,22 @@ test "a draft doesn't replace an order that was saved elsewhere until the master
   })
 }
 
+test "a draft that has come to match the saved order doesn't come back" {
+  play(() => {
+    atelier = with_five_paintings()
+    tab = atelier.open(atelier.master, "/paintings")
+    move_down(tab, "Rose")
+    tab.click("Remove Rose")
+    tab.click("Remove")
+    expect not tab.is_visible("Save order")
+
+    backward = atelier.titles().reversed().join(" ")
+    atelier.reorder(backward)
+    wait(15s)
+    expect listed(tab) == backward and not tab.is_visible("Save order")
+  })
+}
+
 test "the master is asked before an addition, an edit or a removal undoes an approval" {
   play(() => {
     atelier = with_five_paintings()
