@@ -132,8 +132,18 @@ test "a draft that has come to match the saved order doesn't come back" {
     atelier = with_five_paintings()
     tab = atelier.open(atelier.master, "/paintings")
     move_down(tab, "Rose")
-    tab.click("Remove Rose")
-    tab.click("Remove")
+    match each(0..5) {
+      0 => {
+        tab.click("Remove Rose")
+        tab.click("Remove")
+      }
+      1 => move_down(tab, "Lion")
+      2 => tab.click("Save order")
+      3 => atelier.master.send(atelier.removing("Lion"))
+      else => atelier.reorder("Lion Rose Youth Hunt Owl")
+    }
+
+    wait(15s)
     expect not tab.is_visible("Save order")
 
     backward = atelier.titles().reversed().join(" ")
