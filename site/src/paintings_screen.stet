@@ -28,6 +28,13 @@ view PaintingsScreen(id: Text) at "/albums/{id}/paintings" in Shell {
   var order: List<Text>? = none  // the draft, as ids
   live has_draft = @order is some(ids) and in_order(@plan.paintings, ids) != @plan.paintings
 
+  // Otherwise a draft that matches the saved order would come back when that next changed.
+  task drop_matched_draft {
+    run while @order is not none and not @has_draft
+
+    @order = none
+  }
+
   <AlbumFrame plan={@plan} has_draft={@has_draft}>
     if @plan.may_plan {
       <NewPaintingForm plan={@plan} people={@everyone}/>
@@ -58,7 +65,7 @@ view Arranger(plan: Plan, people: [Person], edit order: List<Text>?, is_unsaved:
   fn move(step: sortable.Move<Text>) {
     var ids = ids_of(@arranged)
     step.apply(edit ids, id => id)
-    @order = if ids == @saved_order { none } else { ids }
+    @order = ids
   }
 
   fn save() {
