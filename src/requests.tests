@@ -28,6 +28,24 @@ test "the master reads a request, and other painters only see that there is one"
   })
 }
 
+test "a request that's being written isn't lost when the master moves the painting" with test_tabs {
+  play(() => {
+    atelier = with_five_paintings()
+    (rose, lion) = (atelier.painting("Rose").work.id, atelier.painting("Lion").work.id)
+    tab = atelier.open(atelier.sadiq, each("/approvals", "/openings/{lion}", "/openings/{rose}"))
+    tab.click("Ask for a change to Lion")
+    tab.type("What would you like changed?", "Nearer the hunt.")
+    atelier.reorder("Rose Youth Lion Hunt Owl")
+    wait(15s)
+    expect tab.is_visible("Send to the master")
+    tab.click("Send to the master")
+    expect tab.has_text(css("body"), "changed since") and atelier.plan().requests.is_empty()
+    tab.click("Send to the master")
+    expect atelier.plan().requests.get(lion) == "Nearer the hunt."
+    expect not tab.is_visible("Send to the master")
+  })
+}
+
 test "only a painting's own painter can ask for a change" {
   play(() => {
     atelier = with_five_paintings()
