@@ -35,7 +35,7 @@ test "a request that's being written isn't lost when the master moves the painti
     tab = atelier.open(atelier.sadiq, each("/approvals", "/openings/{lion}", "/openings/{rose}"))
     tab.click("Ask for a change to Lion")
     tab.type("What would you like changed?", "Nearer the hunt.")
-    atelier.reorder("Rose Youth Lion Hunt Owl")
+    atelier.reorder(each("Rose Youth Lion Hunt Owl", "Hunt Lion Youth Rose Owl"))
     wait(15s)
     expect tab.is_visible("Send to the master")
     tab.click("Send to the master")

@@ -10,7 +10,9 @@ import ./language { OtherLanguage, local }
 import ./plans { painter_of }
 import ./status { StatusBadge }
 
-pub view AnswerPanel(plan: Plan, standing: Standing) {
+// `writing_id` is the painting that a request is being written for. The form is in its panel, so the
+// screen has to keep drawing that.
+pub view AnswerPanel(plan: Plan, standing: Standing, edit writing_id: Text?) {
   live work = standing.placement.work
   live facing = standing.placement.facing
 
@@ -27,7 +29,7 @@ pub view AnswerPanel(plan: Plan, standing: Standing) {
     }
     <Request plan={plan} painting_id={@work.id}/>
     if @work.painter_id == plan.my_id and plan.released_at is none {
-      <AnswerButtons album_id={plan.id} standing={standing}/>
+      <AnswerButtons album_id={plan.id} standing={standing} writing_id={edit @writing_id}/>
     }
   </div>
 }
@@ -40,10 +42,10 @@ pub view Request(plan: Plan, painting_id: Str) {
 }
 
 // If the placement changes while this is on the screen, the next press is stopped, with a notice.
-view AnswerButtons(album_id: Str, standing: Standing) {
+view AnswerButtons(album_id: Str, standing: Standing, edit writing_id: Text?) {
+  live id = standing.placement.work.id
   live title = local(standing.placement.work.title)
   live decision = calls.deciding_on(standing)
-  var is_writing = false
 
   <div class="row">
     if standing.status is not :approved {
@@ -56,7 +58,7 @@ view AnswerButtons(album_id: Str, standing: Standing) {
       </button>
     }
     if standing.status is not :change_requested {
-      <button aria-label={say(:request_one(@title))} on.click={@is_writing = true}>
+      <button aria-label={say(:request_one(@title))} on.click={@writing_id = @id}>
         {say(:request)}
       </button>
     }
@@ -70,13 +72,13 @@ view AnswerButtons(album_id: Str, standing: Standing) {
       </button>
     }
   </div>
-  if @is_writing {
-    <Dialog aria-label={say(:request_one(@title))} on.close={@is_writing = false}>
+  if @writing_id == @id {
+    <Dialog aria-label={say(:request_one(@title))} on.close={@writing_id = none}>
       <form
-        key={standing.placement.work.id}
+        key={@id}
         on.submit={
           await Server.answers.request_change(album_id, @decision.seen, form)
-          @is_writing = false
+          @writing_id = none
         }
       >
         <h2>{say(:request_one(@title))}</h2>
@@ -85,7 +87,7 @@ view AnswerButtons(album_id: Str, standing: Standing) {
         </label>
         <p class="muted">{say(:who_reads)}</p>
         <footer>
-          <button type="button" on.click={@is_writing = false}>{say(:cancel)}</button>
+          <button type="button" on.click={@writing_id = none}>{say(:cancel)}</button>
           <button class="primary">{say(:send)}</button>
         </footer>
       </form>

@@ -18,13 +18,14 @@ import ./status { StatusBadge }
 view ApprovalsScreen(id: Text) at "/albums/{id}/approvals" in Shell {
   live plan = await Server.albums.plan(id)
   live mine = standings_by(@plan, @plan.my_id)
+  var writing_id: Text? = none
 
   <AlbumFrame plan={@plan}>
     if not @mine.is_empty() {
       <h2>{say(:yours)}</h2>
       for standing in @mine key standing.placement.work.id {
         <article class="card own">
-          <AnswerPanel plan={@plan} standing={standing}/>
+          <AnswerPanel plan={@plan} standing={standing} writing_id={edit @writing_id}/>
           <BothEditions plan={@plan} painting_id={standing.placement.work.id}/>
         </article>
       }

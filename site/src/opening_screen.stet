@@ -45,11 +45,14 @@ view PageTurner(plan: Plan, index: Size) {
 }
 
 view Answers(plan: Plan, opening: Opening) {
+  var writing_id: Text? = none
+  live shown = plan.paintings.filter(it => opening.paintings().has(it) or it.work.id == @writing_id)
+
   <div class="columns">
-    for painting in opening.paintings() key painting.work.id {
+    for painting in @shown key painting.work.id {
       standing = standing_of(plan, painting.work.id) else continue
       <article class="card stack">
-        <AnswerPanel plan={plan} standing={standing}/>
+        <AnswerPanel plan={plan} standing={standing} writing_id={edit @writing_id}/>
         <PictureControls plan={plan} painting={painting}/>
       </article>
     }
