@@ -107,7 +107,7 @@ test "an album can't be released from a screen that shows an unsaved order" {
     atelier.approve_all()
     tab = atelier.open(atelier.master, "/paintings")
     move_down(tab, "Rose")
-    expect tab.is_disabled("Release")
+    expect tab.is_disabled("Release") and tab.is_visible("Save or discard the new order first.")
     tab.click("Save order")
     expect tab.is_enabled("Release")
   })

@@ -19,6 +19,7 @@ test "the master releases once the last painter has agreed" with test_tabs {
     atelier = with_five_paintings()
     office = atelier.open(atelier.master, "/paintings")
     expect office.is_disabled("Release")
+    expect office.is_visible("Every painting has to be approved first.")
     atelier.approve_all()
     studio = atelier.open(atelier.reza, "/approvals")
     expect not studio.is_visible("Release")
