@@ -59,7 +59,6 @@ pub view AlbumActions(plan: Plan, has_draft: Bool) {
   <button
     class.primary={@obstacle is none}
     disabled={@obstacle is not none}
-    title={@obstacle}
     on.click={await release()}
   >
     <Icon name={icons.stamp}/>{say(:release)}
@@ -69,6 +68,7 @@ pub view AlbumActions(plan: Plan, has_draft: Bool) {
     <MenuItem on.click={@is_renaming = true}>{say(:rename)}</MenuItem>
     <MenuItem on.click={await delete()}>{say(:delete)}</MenuItem>
   </Menu>
+  if @obstacle is some(reason) { <small class="muted">{reason}</small> }
   if @is_renaming {
     <RenameDialog plan={plan} on.close={@is_renaming = false}/>
   }
