@@ -78,7 +78,7 @@ view AnswerButtons(album_id: Str, standing: Standing, edit writing_id: Text?) {
         key={@id}
         on.submit={
           await Server.answers.request_change(album_id, @decision.seen, form)
-          @writing_id = none
+          if @writing_id == @id { @writing_id = none }
         }
       >
         <h2>{say(:request_one(@title))}</h2>
