@@ -27,6 +27,12 @@ pub spec fn Album.is_all_approved(self) -> Bool {
   }
 }
 
+pub spec fn have_same_answers_apart_from(placement: Placement, was: Album, now: Album) -> Bool {
+  every answer: Answer {
+    if answer.placement != placement { now.answers.has(answer) == was.answers.has(answer) }
+  }
+}
+
 // Whether a change to the paintings did just what the master's screen said that it would.
 pub spec fn was_forecast(was: Album, now: Album) -> Bool {
   warned = answers_lost(was.standings(), now.paintings)

@@ -8,7 +8,7 @@ import ../share/placement {
   Placement, Standing, Status, each_painting_has_one_placement, placements,
 }
 import ./access
-import ./album { Verdict }
+import ./album { Verdict, have_same_answers_apart_from }
 import ./events { Event }
 import ./history
 import ./state { Note, NoteText, State }
@@ -36,6 +36,15 @@ export mutation request_change(
 
   claim if succeeds {
     has_status(db, album_id, seen.value.placement, :change_requested)
+  }
+
+  // The request leads to the painter's own words.
+  claim if succeeds and db.albums.row(album_id) is some(album) {
+    every saved in album.answers {
+      if saved.placement == seen.value.placement and saved.verdict is :change_requested(id) {
+        db.notes.row((album_id, id)) == Private(old tx.user_id, Note { text })
+      }
+    }
   }
 
   note_id = tx.new_id()
@@ -73,6 +82,14 @@ spec fn has_status(db: State, album_id: Str, placement: Placement, status: Statu
 fn answer(edit db: State, edit tx: Tx, album_id: Str, seen: Seen<Standing>, verdict: Verdict?) {
   claim if is_sound(old db, album_id) {
     succeeds == may_answer(old db, old tx.user_id, album_id, seen.value)
+  }
+
+  // It changes no other answer, even of the same painter's, and raises this painting's revision.
+  claim if succeeds {
+    (old db).albums.row(album_id) is some(was)
+      and db.albums.row(album_id) is some(now)
+      and have_same_answers_apart_from(seen.value.placement, was, now)
+      and now.standing_of(seen.value.placement).revision > seen.value.revision
   }
 
   var album = access.album_to_answer(db, album_id)

@@ -10,8 +10,8 @@ import ./language { OtherLanguage, local }
 import ./plans { painter_of }
 import ./status { StatusBadge }
 
-// `writing_id` is the painting that a request is being written for. The form is in its panel, so the
-// screen has to keep drawing that.
+// `writing_id` is the painting that a request is being written for. The form is in its panel, so
+// the screen has to keep drawing that.
 pub view AnswerPanel(plan: Plan, standing: Standing, edit writing_id: Text?) {
   live work = standing.placement.work
   live facing = standing.placement.facing
