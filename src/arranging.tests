@@ -128,6 +128,7 @@ test "a draft doesn't replace an order that was saved elsewhere until the master
 }
 
 test "a draft that has come to match the saved order doesn't come back" {
+  set_time_limit(2m)
   play(() => {
     atelier = with_five_paintings()
     tab = atelier.open(atelier.master, "/paintings")

@@ -22,6 +22,17 @@ test "the English edition is numbered from the left, and the Persian from the ri
   })
 }
 
+test "each edition's arrow points the way that it's read" {
+  play(() => {
+    atelier = with_empty_album()
+    tab = atelier.open(atelier.reza, "?lang={each("en", "fa")}")
+
+    // The shaft runs from x = 2 to x = 22, and the head is drawn with a line to one of its ends.
+    expect tab.attribute(css(".english .heading path"), "d")?.contains("L22 12") == true
+    expect tab.attribute(css(".persian .heading path"), "d")?.contains("L2 12") == true
+  })
+}
+
 test "single pages change sides between the editions, and halves stay where they are" {
   play(() => {
     atelier = with_five_paintings()

@@ -1,3 +1,4 @@
+import tasks
 import test_tabs { open_tab }
 import server/scenarios { TestClient, anonymous, checkpoint }
 import ./account { mailed_code, signed_in }
@@ -58,5 +59,17 @@ test "a master can disable another, even the first, but not themselves" with sce
     ann.send(Server.people.set_disabled(id_of(ann, "master"), true))
     expect first.send(Server.people.list()) fails e and e.kind is :signed_out
     expect ann.send(Server.people.set_disabled(ann_id, true)) fails e and e.kind is :forbidden
+  })
+}
+
+test "if two masters demote each other at once, one is left" with scenarios {
+  play(() => {
+    ((ann, ann_id), first) = (invited("ann", :master), signed_in("master"))
+    sent = [
+      (ann, Server.people.set_role(id_of(ann, "master"), :painter)),
+      (first, Server.people.set_role(ann_id, :painter)),
+    ]
+    replies = simulate(only: [], () => tasks.map_index(2, i => sent[i].0.post_call(sent[i].1)))
+    expect replies.count(reply => reply.status() < 300) == 1
   })
 }
