@@ -5,6 +5,11 @@
 - **Does a painter approve a neighbor, or a page number?** The brief names only the neighbor. So an approval stands when its opening moves, or when the two paintings in it change sides, as they do between the editions anyway.
 - **Can a release be taken back?** The brief doesn't say, so it can't. A corrected printing is a new album.
 - **What if a painter can't answer, having died or left?** Nobody may answer for them, so the album waits until their paintings are taken out.
+- **Should a master be able to give a painting to another painter unasked?** They can, since that's how a wrong credit is mended. So a master can get past an objection: credit the painting to themselves, approve it, take its painter's name and release. The history shows the edit and the approval, but not the change of name. The alternative is to need the first painter's consent, though the painting could still be removed and listed afresh.
+- **Who decides how a painter is credited?** Each painter does, until the release, and two may have the same name. A new name undoes no approval, isn't recorded, and is shown on that person's earlier history too. The alternative is for masters alone to set names.
+- **Should there be a limit on answers?** There's none, since it could stop a painter from withdrawing an approval. Each stays in the history, so a painter with a script can take about 6 MB of the server's memory a second, until nobody can save. Disabling them stops that, but only deleting the album frees it. The alternative is a daily limit for each painter.
+- **Should a change to an account be refused if the screen was out of date?** It isn't, so that Disable always works, and the last change to arrive wins. An Enable or a promotion that's held up on the network can therefore undo a later Disable or demotion. The alternative is a revision for each account, as answers have.
+- **Should invitations and password links be mailed in Persian too?** They're in English only, though reminders are in both.
 
 ## Rules that must always hold
 1. A two-page painting always faces itself. Its left half is on the left and its right half on the right, in both editions.
@@ -21,8 +26,10 @@
 12. Nobody outside the atelier sees anything.
 13. An album's paintings have different ids, and each has at most one answer.
 14. A picture is never replaced or removed while a painting has it. A new picture gets a new id.
-15. The screens show each painting's answer as it's saved, and the master is warned of just the answers that a change would undo.
+15. The screens show each painting's answer as it's saved, and the master is warned of just the answers that a change would undo. No change undoes one that they weren't warned of.
 16. An album's history and its requests are never rewritten. They go when it's deleted, and so do its pictures.
+17. What's released is what the master saw, including the painters' names.
+18. An answer or a picture that arrives late never replaces one that was saved after it was sent.
 
 ## Who may do what
 - **A visitor** can sign in, or choose a password by a mailed link. Nobody joins without an invitation.
@@ -36,12 +43,14 @@
 - Facing a blank is a placement like any other. Gaining a neighbor, or losing one, needs approval again.
 - A request for a change holds up the release until its painter approves. It's closed if the placement changes, and the painter is asked afresh.
 - A new order is a draft until the master saves it, so trying one out costs no approvals.
-- A warning counts the answers that are on the master's screen. One that arrives after the warning can be undone without being named in it, and the history then lists it.
+- A warning counts the answers that are on the master's screen. If the change would undo one that has arrived since, it's refused, and the next try warns of that too. Removing a painting takes its own answer with it, unnamed.
 - A title or a name needs its English form. If it has no Persian form, the Persian edition uses the English.
 - A released album keeps its painters' names as they were at the release.
 - A painting can be listed under someone who hasn't yet accepted their invitation. That invitation can't then be withdrawn.
+- Inviting someone again, before they've accepted, sends a new link and replaces both forms of their name with what's typed.
 - An album holds up to 300 paintings.
 - A picture is optional, and a sketch stands in for it. It's shrunk to 2,000 pixels, so it's for planning and not for the press. A two-page picture is split down its middle.
-- Painters are mailed only when a master sends reminders, and only if they still have something to answer.
+- If two pictures for one painting are uploading at once, the first to arrive is kept, and the other is refused.
+- Painters are mailed only when a master sends reminders, and only if they still have something to answer. Each press sends its own mail, even if an earlier one is still held up.
 - A closed request stays in the album's history, for its painter and the masters.
 - Renaming an album undoes no approvals.

@@ -30,20 +30,20 @@ The same goes for these, which a new release also checks on all the saved albums
 - A picture that a painting is given is saved with its album.
 
 For particular calls. Some of these assume the checks on ids and answers just above:
-- The plan that an album's screens are sent has its saved paintings. It calls a painting approved, disputed or unanswered just as the saved answers do (src/album.stet). Which of the unanswered ones are "asked again" is only tested.
-- For any new list of paintings, the master's warning names just the answers that saving it drops, and the preview shows the answers that are left (share/forecast.stet, src/album_claims.stet). That holds if nobody answers in between. That each form warns about the list that it then saves is only tested.
+- The plan that an album's screens are sent has its saved title and paintings, and after a release, the names that were released. It calls a painting approved, disputed or unanswered just as the saved answers do (src/album.stet). Which of the unanswered ones are "asked again" is only tested.
+- For any new list of paintings, the master's warning names just the answers that saving it drops, and the preview shows the answers that are left (share/forecast.stet, src/album_claims.stet). That holds if nobody answers in between. Even if someone does, a new list is only saved if it keeps every answer that the master wasn't warned of (src/paintings.stet). That each form warns about the list that it then saves, and reports just what it warned of, is only tested.
 - A new order is saved with the same paintings, in the order that was asked for. That a fair one is accepted is only tested.
-- A painter's answer is accepted exactly when the painting is theirs, it stands as they saw it, and the album isn't released. It's then saved as they gave it.
-- A master's release is accepted exactly when the album is as they saw it, has paintings, is all approved and isn't released yet.
+- A painter's answer is accepted exactly when the painting is theirs, it stands as they saw it, and the album isn't released. It's then saved as they gave it, with a request's words. It changes no other answer, and raises the painting's revision, so that an answer from an earlier screen no longer matches. That moving a painting keeps its revision is only tested.
+- A master's release is accepted exactly when the album is as they saw it, has paintings, is all approved and isn't released yet. What's released has the title, the paintings and the painters' names that they saw. That each painter is given their own name is only tested.
 - Only one function can open a request for a change, and only for its painter or a master. A request's words make no difference to the plan or the history that anyone else is sent, or to a refusal (src/privacy.stet). That says nothing of timing, and the other routes are only tested.
 
 The proofs take Stet's store and sign-in on trust. They're about calls that return, so they don't rule out a panic or a full disk.
 
 ## What's only tested
 - All that the page draws, including the diagrams, the wording of warnings and the page list.
-- Which half of a picture each page shows. A script uploads a red and blue one, and reads the pixels of both editions on each screen, in both languages. A scene does the like for the sketches. Nothing looks at a printout.
+- Which half of a picture each page shows. A script uploads a red and blue one, and reads the pixels of both editions on each screen, in both languages. A scene does the like for the sketches. No test looks at a printout.
 - That the Persian wording has left and right, and the two editions, the right way round.
-- That adding, editing, removing and renaming succeed and do what was asked, and that a change from an out-of-date screen is refused.
+- That adding, editing, removing and renaming succeed and do what was asked, and that an edit or a picture from an out-of-date screen is refused.
 - The counts on the shelf, what each history entry says, races, lost replies, crashes, reminders, and that outsiders see nothing.
 - That only a master can set someone else's name, which is also checked on every write.
 
