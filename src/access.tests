@@ -1,3 +1,4 @@
+import calls { Edit, Seen }
 import server/access_test { Customer }
 import server/scenarios { TestClient, anonymous }
 import server/two_worlds
@@ -70,16 +71,21 @@ fn set_up_users(name: Str) -> Customer {
   (leaver, leaver_id) = invited("left-{name}", :master)
   master.send(Server.people.set_disabled(leaver_id, true))
   master.send(Server.people.invite(Bilingual { english: "New" }, "new-{name}@example.com"))
-  master.send(Server.people.withdraw(id_of(master, "new-{name}")))
+  new_id = id_of(master, "new-{name}")
   album_id = master.send(Server.albums.begin(Bilingual { english: "The album of {name}" }))
   details = Details { title: Bilingual { english: "A painting by {name}" }, painter_id }
   painting_id = master.send(Server.paintings.add(album_id, [], details))
-  (upload, warned) = (upload_of(red_and_blue), [painting_id, "another"])
+  ids: List<Text> = [painting_id, master.send(Server.paintings.add(album_id, [], details))]
+  widening = Edit.of(details, Details { ..details, span: :two_pages })
+  _ = master.send(Server.paintings.update(album_id, painting_id, ids, widening))
+  upload = upload_of(red_and_blue)
   for _ in 0..2 {
     replaced_id = master.send(Server.albums.plan(album_id)).paintings[0].work.picture_id
-    master.send(Server.pictures.set(album_id, painting_id, replaced_id, warned, upload))
+    master.send(Server.pictures.set(album_id, painting_id, replaced_id, ids, upload))
   }
 
+  master.send(Server.paintings.reorder(album_id, Seen.of(ids), ids.reversed(), ids))
+  master.send(Server.people.withdraw(new_id))
   Customer {
     people: [painter],
     staff: [copy master],
