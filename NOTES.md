@@ -1,15 +1,9 @@
 # Notes
 
 ## Open questions
-- **Does a corrected title make a different painting?** The app can't tell a mended spelling from one painting put in another's place. So any change to a painting's titles, painter or picture asks its painter again, and its neighbor's. The master is warned first.
-- **Does a painter approve a neighbor, or a page number?** The brief names only the neighbor. So an approval stands when its opening moves, or when the two paintings in it change sides, as they do between the editions anyway.
-- **Can a release be taken back?** The brief doesn't say, so it can't. A corrected printing is a new album.
-- **What if a painter can't answer, having died or left?** Nobody may answer for them, so the album waits until their paintings are taken out.
 - **Should a master be able to give a painting to another painter unasked?** They can, since that's how a wrong credit is mended. So a master can get past an objection: credit the painting to themselves, approve it, take its painter's name and release. The history shows the edit and the approval, but not the change of name. The alternative is to need the first painter's consent, though the painting could still be removed and listed afresh.
 - **Who decides how a painter is credited?** Each painter does, until the release, and two may have the same name. A new name undoes no approval, isn't recorded, and is shown on that person's earlier history too. The alternative is for masters alone to set names.
-- **Should there be a limit on answers?** There's none, since it could stop a painter from withdrawing an approval. Each stays in the history, so a painter with a script can take about 6 MB of the server's memory a second, until nobody can save. Disabling them stops that, but only deleting the album frees it. The alternative is a daily limit for each painter.
 - **Should a change to an account be refused if the screen was out of date?** It isn't, so that Disable always works, and the last change to arrive wins. An Enable or a promotion that's held up on the network can therefore undo a later Disable or demotion. The alternative is a revision for each account, as answers have.
-- **Should invitations and password links be mailed in Persian too?** They're in English only, though reminders are in both.
 
 ## Rules that must always hold
 1. A two-page painting always faces itself. Its left half is on the left and its right half on the right, in both editions.
@@ -41,6 +35,11 @@
 - A blank comes after the painting that it faces, in reading order.
 - The master can give a one-page painting an opening to itself. It then faces a blank.
 - Facing a blank is a placement like any other. Gaining a neighbor, or losing one, needs approval again.
+- Any change to a painting's titles, painter or picture asks its painter again, and its neighbor's, even if it only mends a spelling. The master is warned first.
+- An approval stands when its page number changes, or when the two paintings in its opening change sides.
+- Nobody answers for a painter who has died or left. The album waits until their paintings are taken out, or given to another painter.
+- There's no limit on how often a painter answers, since painters are invited and can be disabled.
+- A release is final. A corrected printing is a new album.
 - A request for a change holds up the release until its painter approves. It's closed if the placement changes, and the painter is asked afresh.
 - A new order is a draft until the master saves it, so trying one out costs no approvals.
 - A warning counts the answers that are on the master's screen. If the change would undo one that has arrived since, it's refused, and the next try warns of that too. Removing a painting takes its own answer with it, unnamed.
@@ -52,5 +51,6 @@
 - A picture is optional, and a sketch stands in for it. It's shrunk to 2,000 pixels, so it's for planning and not for the press. A two-page picture is split down its middle.
 - If two pictures for one painting are uploading at once, the first to arrive is kept, and the other is refused.
 - Painters are mailed only when a master sends reminders, and only if they still have something to answer. Each press sends its own mail, even if an earlier one is still held up.
+- Every mail is in both languages, in its subject and its text, and gives its link once. An invitation's link lasts a week, a password link lasts an hour, and each mail says so.
 - A closed request stays in the album's history, for its painter and the masters.
 - Renaming an album undoes no approvals.
