@@ -1,11 +1,9 @@
 // The master's screen for listing paintings and putting them in order.
-import calls { Edit }
 import test_tabs { BrowserTab, css }
 import server/scenarios { wait }
-import ../share/bilingual { Bilingual }
-import ./account
 import ./atelier { with_empty_album, with_five_paintings }
 import ./main { play }
+import ./old_data { play_on_old_data }
 import ./people
 import ./pictures { give_picture }
 
@@ -53,10 +51,7 @@ test "someone who has left isn't offered as a painter" {
 }
 
 test "the master can tell apart two painters who have the same name" {
-  play(() => {
-    atelier = with_empty_album()
-    renaming = Edit.of(Bilingual { english: "Sadiq" }, Bilingual { english: "Reza" })
-    _ = atelier.sadiq.send(Server.account.rename(renaming))
+  play_on_old_data(atelier => {
     tab = atelier.open(atelier.master, "/paintings")
     expect tab.texts(css("select[required] option"))[2..]
       == ["Reza · reza@example.com", "Reza · sadiq@example.com"]
