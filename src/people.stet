@@ -10,6 +10,7 @@ import server/password_reset
 import ../share/bilingual { Bilingual }
 import ./account
 import ./account_mail
+import ./names
 import ./roles
 import ./roles { Role }
 import ./state { database, Profile, State }
@@ -22,10 +23,7 @@ pub fn add_first_master() {
     "ADMIN_PASSWORD",
     database,
     Role.master.rank(),
-    (draft, master) => {
-      name = Bilingual { english: "The master", persian: "استاد" }
-      draft.state.profiles.insert(master.id, Profile { name })
-    },
+    (draft, master) => draft.state.profiles.insert(master.id, Profile { name: names.first_master }),
   )
 }
 

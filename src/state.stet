@@ -12,6 +12,7 @@ import ./album_rules {
   shows_picture,
 }
 import ./events { RecordedEvent }
+import ./names
 import ./roles { Role }
 
 // What others are shown of someone. Their email address is kept with their account.
@@ -35,6 +36,19 @@ pub type State {
 }
 
 pub State is store.Tables
+
+// Everyone has a profile, including those who are disabled or haven't accepted their invitation.
+pub fn State.is_name_taken(self, member_id: Str, was: Bilingual?, name: Bilingual) -> Bool {
+  claim result == any other_id: Text {
+    other_id != member_id
+      and @profiles.row(other_id) is some(other)
+      and names.comes_to_share(was, name, other.name)
+  }
+
+  @profiles.all().to_list().any(((other_id, other)) => {
+    other_id != member_id and names.comes_to_share(was, name, other.name)
+  })
+}
 
 pub const database = saved_state.Database<State>.new()
 
@@ -62,6 +76,15 @@ pub State is saved_state.Stored {
     only_own_name =
       profiles.all_changes(before.profiles, (member_id, _, _) => member_id == tx.user_id)
     tx.guard_rule("only a master can set someone else's name", only_own_name or is_master)
+
+    distinct_names = profiles.all_changes(before.profiles, (member_id, was, now) => {
+      name = now?.name else return true
+      is_from_settings = was is none and member_id == tx.user_id and name == names.first_master
+      is_from_settings or not after.is_name_taken(member_id, was?.name, name)
+    })
+
+    kept_names = tx.keeps_rule("nobody takes a name that another person has", distinct_names)
+    proved require kept_names
 
     same_plans = albums.all_changes(before.albums, (_, was, now) => has_same_plan(was, now))
     kept_plans = tx.keeps_rule("only a master plans an album", same_plans or is_master)

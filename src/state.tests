@@ -38,6 +38,8 @@ fn file_of(contents: Str) -> SavedFile {
 // Returns whether the rules let `user_id` make this edit. The one called "master" has that role.
 fn is_allowed(user_id: Str, album: Album = sample, make_edit: fn(edit State)) -> Bool {
   var before = State {}
+  before.profiles.insert("bo", Profile { name: Bilingual { english: "Bo" } })
+  before.profiles.insert("master", Profile { name: names.first_master })
   before.albums.insert("1", album)
   before.history.insert(("1", "old"), done_by("ann"))
   before.pictures.insert(("1", "scan"), file_of("a rose"))
@@ -64,6 +66,23 @@ test "only a master can set someone else's name" {
   name = Bilingual { english: "Ann" }
   expect is_allowed(each("ann", "master"), current => current.profiles.put("ann", Profile { name }))
   expect not is_allowed("bo", current => current.profiles.put("ann", Profile { name }))
+}
+
+test "nobody takes a name that another person has" {
+  taken = Profile { name: each(Bilingual { english: "bo" }, names.first_master) }
+  expect not is_allowed("master", current => current.profiles.put("ann", taken))
+
+  // Only a master whom the settings add has their first name saved in a change of their own.
+  expect is_allowed("new", current => current.profiles.put("new", taken))
+    == (taken.name == names.first_master)
+  expect is_allowed("bo", current => current.profiles.put("bo", taken))
+    == (taken.name.english == "bo")
+
+  cy = Profile { name: Bilingual { english: "Cy" } }
+  expect not is_allowed("master", current => {
+    current.profiles.put("ann", cy)
+    current.profiles.put("bo", cy)
+  })
 }
 
 test "only a master plans an album" {
