@@ -1,8 +1,6 @@
 # Notes
 
 ## Open questions
-- **Should a master be able to give a painting to another painter unasked?** They can, since that's how a wrong credit is mended. So a master can get past an objection: credit the painting to themselves, approve it, take its painter's name and release. The history shows the edit and the approval, but not the change of name. The alternative is to need the first painter's consent, though the painting could still be removed and listed afresh.
-- **Who decides how a painter is credited?** Each painter does, until the release, and two may have the same name. A new name undoes no approval, isn't recorded, and is shown on that person's earlier history too. The alternative is for masters alone to set names.
 - **Should a change to an account be refused if the screen was out of date?** It isn't, so that Disable always works, and the last change to arrive wins. An Enable or a promotion that's held up on the network can therefore undo a later Disable or demotion. The alternative is a revision for each account, as answers have.
 
 ## Rules that must always hold
@@ -24,6 +22,7 @@
 16. An album's history and its requests are never rewritten. They go when it's deleted, and so do its pictures.
 17. What's released is what the master saw, including the painters' names.
 18. An answer or a picture that arrives late never replaces one that was saved after it was sent.
+19. Nobody can take a name that another person has.
 
 ## Who may do what
 - **A visitor** can sign in, or choose a password by a mailed link. Nobody joins without an invitation.
@@ -44,6 +43,11 @@
 - A new order is a draft until the master saves it, so trying one out costs no approvals.
 - A warning counts the answers that are on the master's screen. If the change would undo one that has arrived since, it's refused, and the next try warns of that too. Removing a painting takes its own answer with it, unnamed.
 - A title or a name needs its English form. If it has no Persian form, the Persian edition uses the English.
+- People choose their own names, and a new one undoes no approval. A master may give a painting to another painter unasked.
+- A name is refused, on the account screen and in an invitation, if either edition would print it as it does another person's. Invited and disabled people count. A refused invitation adds nobody and sends nothing.
+- In comparing names, capitals and spaces are ignored, and so are zero-width non-joiners and the other characters that print as nothing. Arabic ي and ك count as Persian ی and ک, and an accent is the same however it was typed.
+- People who already share a name can keep it, and can change its other form. Whoever gives it up can't have it back while the other has it. A master who is added by the server's settings starts as “The master”, even if that's taken.
+- A name is free again once its owner changes it, or their invitation is withdrawn.
 - A released album keeps its painters' names as they were at the release.
 - A painting can be listed under someone who hasn't yet accepted their invitation. That invitation can't then be withdrawn.
 - Inviting someone again, before they've accepted, sends a new link and replaces both forms of their name with what's typed.

@@ -11,13 +11,24 @@ pub fn name_of(db: State, user_id: Str) -> Bilingual {
   db.profiles.get(user_id)?.name else Bilingual { english: "Unknown", persian: "ناشناس" }
 }
 
+pub fn set_name(edit db: State, user_id: Str, name: Bilingual) {
+  claim fails == (old db).is_name_taken(user_id, (old db).profiles.row(user_id)?.name, name)
+  claim if succeeds { db.profiles.row(user_id) == Profile { name } }
+
+  if db.is_name_taken(user_id, db.profiles.get(user_id)?.name, name) {
+    fail calls.invalid("That name is taken. Please choose another.")
+  }
+
+  db.profiles.put(user_id, Profile { name })
+}
+
 export query me(user: User, db: State) -> Me {
   Me { id: user.id, name: name_of(db, user.id), is_master: access.is_master(user) }
 }
 
 export mutation rename(user: User, edit db: State, change: Edit<Bilingual>) -> Bilingual {
   name = change.over(name_of(db, user.id))
-  db.profiles.put(user.id, Profile { name })
+  set_name(edit db, user.id, name)
   name
 }
 

@@ -62,7 +62,9 @@ data Invitation { name: Bilingual, email: Text }
 Invitation is backend.Change {
   fn save(self, master: Staff, edit db: State, edit tx: Tx) {
     member = password_reset.invite(edit tx, @email, members.as_staff(master), database)
-    db.profiles.put(member.id, Profile { name: @name })
+
+    // A refusal here undoes the invitation too, along with its mail.
+    account.set_name(edit db, member.id, @name)
   }
 }
 

@@ -273,6 +273,7 @@
   "text: That isn't a valid name or email address.": "این نام یا نشانی ایمیل معتبر نیست.",
   "text: That isn't your current password.": "این گذرواژهٔ کنونی شما نیست.",
   "text: That isn't your password.": "این گذرواژهٔ شما نیست.",
+  "text: That name is taken. Please choose another.": "این نام را کس دیگری دارد. نام دیگری برگزینید.",
   "text: That name or email address already has an account.": "این نام یا نشانی ایمیل از پیش حساب دارد.",
   "text: That name or email address already has an account. If it's yours, sign in.": "این نام یا نشانی ایمیل از پیش حساب دارد. اگر از آنِ شماست، وارد شوید.",
   "text: That painting is no longer in the album.": "آن نگاره دیگر در مرقع نیست.",

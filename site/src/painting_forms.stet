@@ -81,7 +81,7 @@ view PaintingFields(edit details: Draft<Details>, people: [Person]) {
       {say(:painter)}
       <select value={edit @details.painter_id} required>
         <option value="">{say(:choose)}</option>
-        // This decides who may approve, and two people can have the same name.
+        // This decides who may approve, and two names can look alike.
         for person in @painters {
           <option value={person.id}>"{local(person.name)} · {person.email}"</option>
         }
