@@ -1,10 +1,12 @@
 import calls { Edit, Seen }
 import test_tabs { css }
 import server/scenarios
+import ./account { renaming }
 import ./albums
 import ./answers
 import ./atelier { with_empty_album, with_five_paintings }
 import ./main { play }
+import ./people { id_of }
 
 with scenarios, test_tabs
 
@@ -57,5 +59,33 @@ test "older entries are on a second page, and another album's aren't there" {
     tab.click("Older")
     expect tab.texts(css(".deed"))
       == ["The master added “No. 1”.", "The master began the album “Garden”."]
+  })
+}
+
+test "the history keeps the names of the time, and says from whom to whom a painting was given" {
+  play(() => {
+    atelier = with_five_paintings()
+    (master, reza, master_id) = (atelier.master, atelier.reza, id_of(atelier.master, "master"))
+    _ = reza.send(renaming(reza, "Reza Abbasi", "رضا عباسی"))
+    reza.send(atelier.requesting("Rose", "Not opposite the lion."))
+    _ = master.send(atelier.updating("Rose", (edit it) => it.painter_id = master_id))
+    master.send(atelier.approving("Rose"))
+    _ = master.send(renaming(master, "Ustad"))
+    _ = reza.send(renaming(reza, "Aqa Reza", "آقا رضا"))
+    master.send(atelier.removing("Owl"))
+
+    tab = atelier.open(atelier.sadiq, "/history")
+    expect tab.texts(css(".deed"))[..4] == [
+      "Ustad removed “Owl”.",
+      "The master approved “Rose”.",
+      "The master gave “Rose” from Reza Abbasi to The master.",
+      "Reza Abbasi asked for a change to “Rose”.",
+    ]
+    expect atelier.open(atelier.sadiq, "/history?lang=fa").texts(css(".deed"))[..4] == [
+      "Ustad «Owl» را برداشت.",
+      "استاد «Rose» را تأیید کرد.",
+      "استاد «Rose» را از رضا عباسی به استاد واگذار کرد.",
+      "رضا عباسی برای «Rose» درخواست تغییر داد.",
+    ]
   })
 }
