@@ -15,11 +15,20 @@ pub type Deed =
   | reminded
   | released
 
+// A painting's painter before an edit and after it, by their names at the time.
+pub data Handover { from: Bilingual, to: Bilingual }
+
 pub data Event {
   deed: Deed,
   title: Bilingual,                   // the painting's or the album's, as it was then
   asked_again: List<Bilingual> = [],  // the titles of the paintings whose answers this undid
   note_id: Text? = none,
+  handover: Handover? = none,         // if an edit changed the painter
 }
 
-pub data RecordedEvent { at: Moment, actor_id: Text, event: Event }
+pub data RecordedEvent {
+  at: Moment,
+  actor_id: Text,
+  actor_name: Bilingual? = none,  // as it was then, or none if an earlier build saved the entry
+  event: Event,
+}

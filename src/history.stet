@@ -4,7 +4,7 @@ import server/store
 import ../share/bilingual { Bilingual }
 import ./access
 import ./account
-import ./events { Deed, Event, RecordedEvent }
+import ./events { Deed, Event, Handover, RecordedEvent }
 import ./state { State }
 
 pub data Entry {
@@ -14,6 +14,7 @@ pub data Entry {
   deed: Deed,
   title: Bilingual,
   asked_again: List<Bilingual>,
+  handover: Handover?,
   note: Text?,  // if there is one that this user may read
 }
 
@@ -32,6 +33,13 @@ pub fn record(edit db: State, edit tx: Tx, album_id: Str, take event: Event) {
 
 // The newest comes first.
 export query list(user: User, db: State, album_id: Text, before: Text?) -> HistoryPage {
+  // An entry says what was saved in it, which never changes, whatever anyone is called now.
+  claim if succeeds {
+    every entry in result.entries {
+      db.history.row((album_id, entry.id)) is some(saved) and is_told_as_saved(entry, saved)
+    }
+  }
+
   _ = access.album_to_read(db, user, album_id)
   page = page_of(db.history, album_id, before else "")
 
@@ -45,11 +53,21 @@ export query list(user: User, db: State, album_id: Text, before: Text?) -> Histo
       deed: event.deed,
       title: event.title,
       asked_again: event.asked_again,
+      handover: event.handover,
       note: if event.note_id is some(id) { access.note(db, user, album_id, id) } else { none },
     }
   })
 
   HistoryPage { entries, next: page.next }
+}
+
+spec fn is_told_as_saved(entry: Entry, saved: RecordedEvent) -> Bool {
+  entry.at == saved.at
+    and (if saved.actor_name is some(name) { entry.actor == name })
+    and entry.deed == saved.event.deed
+    and entry.title == saved.event.title
+    and entry.asked_again == saved.event.asked_again
+    and entry.handover == saved.event.handover
 }
 
 fn page_of(

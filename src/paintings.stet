@@ -6,8 +6,9 @@ import ../share/bilingual { Bilingual }
 import ../share/forecast { answers_lost }
 import ../share/painting { Painting, Span, Work, have_distinct_ids, ids_of, in_order }
 import ./access
+import ./account
 import ./album { forecast_holds, undoes_only, was_forecast }
-import ./events { Event }
+import ./events { Event, Handover }
 import ./history
 import ./state { State }
 
@@ -49,6 +50,18 @@ export mutation update(
   warned: List<Text>,
   change: Edit<Details>,
 ) -> Details {
+  // If a painting changes hands, a new entry says from whom to whom.
+  claim if succeeds and (old db).albums.row(album_id) is some(was) and db.albums.row(album_id) is some(now) {
+    every i in 0..was.paintings.size {
+      (from, to) = (was.paintings[i].work.painter_id, now.paintings[i].work.painter_id)
+      handover = Handover { from: account.name_of(db, from), to: account.name_of(db, to) }
+      from == to or any id: Text {
+        (old db).history.row((album_id, id)) is none
+          and db.history.row((album_id, id))?.event.handover == handover
+      }
+    }
+  }
+
   album = access.album_to_plan(db, master, album_id)
   at = album.position_of(painting_id)
   saved = album.paintings[at]

@@ -5,6 +5,7 @@ import server/private_rows { Private }
 import server/saved_state
 import server/store
 import ../share/bilingual { Bilingual }
+import ./account
 import ./album { Album }
 import ./album_rules {
   answers_fit_placements, ids_stay_distinct, has_same_plan, answers_stay_single,
@@ -117,6 +118,14 @@ pub State is saved_state.Stored {
     kept_history =
       tx.keeps_rule("the history says who did it, and is never rewritten", true_history)
     proved require kept_history
+
+    named_authors = history.all_changes(before.history, (_, _, now) => {
+      recorded = now else return true
+      recorded.actor_name == account.name_of(after, tx.user_id)
+    })
+
+    kept_authors = tx.keeps_rule("a new entry has its author's name", named_authors)
+    proved require kept_authors
 
     same_pictures = pictures.all_changes(
       before.pictures,

@@ -27,8 +27,15 @@ const owl = by("bo", "owl")
 // Ann's rose faces Bo's lion, and only Ann has approved.
 const sample = Album { title, paintings: [rose, lion], answers: [approval(rose, lion)] }
 
-fn done_by(actor_id: Str) -> RecordedEvent {
-  RecordedEvent { at: Moment.epoch(), actor_id, event: Event { deed: :approved, title } }
+const bo = Bilingual { english: "Bo" }
+
+fn done_by(actor_id: Str, actor_name: Bilingual?) -> RecordedEvent {
+  RecordedEvent {
+    at: Moment.epoch(),
+    actor_id,
+    actor_name,
+    event: Event { deed: :approved, title },
+  }
 }
 
 fn file_of(contents: Str) -> SavedFile {
@@ -38,10 +45,10 @@ fn file_of(contents: Str) -> SavedFile {
 // Returns whether the rules let `user_id` make this edit. The one called "master" has that role.
 fn is_allowed(user_id: Str, album: Album = sample, make_edit: fn(edit State)) -> Bool {
   var before = State {}
-  before.profiles.insert("bo", Profile { name: Bilingual { english: "Bo" } })
+  before.profiles.insert("bo", Profile { name: bo })
   before.profiles.insert("master", Profile { name: names.first_master })
   before.albums.insert("1", album)
-  before.history.insert(("1", "old"), done_by("ann"))
+  before.history.insert(("1", "old"), done_by("ann", none))
   before.pictures.insert(("1", "scan"), file_of("a rose"))
   before.notes.insert(("1", "old"), Private("ann", Note { text: "Further back." }))
   role = if user_id == "master" { Role.master } else { Role.painter }
@@ -147,10 +154,16 @@ test "a released album never changes" {
 }
 
 test "the history says who did it, and is never rewritten" {
-  expect is_allowed("bo", current => current.history.put(("1", "new"), done_by("bo")))
-  expect not is_allowed("master", current => current.history.put(("1", "new"), done_by("bo")))
-  expect not is_allowed("master", current => current.history.put(("1", "old"), done_by("master")))
+  (forged, rewritten) = (done_by("bo", names.first_master), done_by("master", names.first_master))
+  expect is_allowed("bo", current => current.history.put(("1", "new"), done_by("bo", bo)))
+  expect not is_allowed("master", current => current.history.put(("1", "new"), forged))
+  expect not is_allowed("master", current => current.history.put(("1", "old"), rewritten))
   expect not is_allowed("master", current => current.history.remove(("1", "old")))
+}
+
+test "a new entry has its author's name" {
+  name: Bilingual? = each(none, some(bo), some(names.first_master))
+  expect is_allowed("bo", it => it.history.put(("1", "new"), done_by("bo", name))) == (name == bo)
 }
 
 const pictured_rose = Painting { ..rose, work: Work { ..rose.work, picture_id: "scan" } }
