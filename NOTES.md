@@ -23,6 +23,7 @@
 17. What's released is what the master saw, including the painters' names.
 18. An answer or a picture that arrives late never replaces one that was saved after it was sent.
 19. Nobody can take a name that another person has.
+20. What a new history entry says never changes afterwards, whoever changes their name.
 
 ## Who may do what
 - **A visitor** can sign in, or choose a password by a mailed link. Nobody joins without an invitation.
@@ -48,6 +49,8 @@
 - In comparing names, capitals and spaces are ignored, and so are zero-width non-joiners and the other characters that print as nothing. Arabic ي and ك count as Persian ی and ک, and an accent is the same however it was typed.
 - People who already share a name can keep it, and can change its other form. Whoever gives it up can't have it back while the other has it. A master who is added by the server's settings starts as “The master”, even if that's taken.
 - A name is free again once its owner changes it, or their invitation is withdrawn.
+- A history entry has its author's name as it was at the time. One that was saved before names were kept shows its author's present name.
+- If an edit changes a painting's painter, its entry says from whom to whom, by their names at the time, in place of “edited”.
 - A released album keeps its painters' names as they were at the release.
 - A painting can be listed under someone who hasn't yet accepted their invitation. That invitation can't then be withdrawn.
 - Inviting someone again, before they've accepted, sends a new link and replaces both forms of their name with what's typed.

@@ -27,6 +27,7 @@ pub fn record(edit db: State, edit tx: Tx, album_id: Str, take event: Event) {
   db.history.insert((album_id, tx.new_id()), RecordedEvent {
     at: tx.now,
     actor_id: tx.user_id,
+    actor_name: account.name_of(db, tx.user_id),
     event,
   })
 }
@@ -49,7 +50,7 @@ export query list(user: User, db: State, album_id: Text, before: Text?) -> Histo
     Entry {
       id: entry_id,
       at: recorded.at,
-      actor: account.name_of(db, recorded.actor_id),
+      actor: recorded.actor_name else account.name_of(db, recorded.actor_id),
       deed: event.deed,
       title: event.title,
       asked_again: event.asked_again,

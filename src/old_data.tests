@@ -3,7 +3,7 @@
 // its one album, Reza's Rose faces Sadiq's Lion, and Reza has asked for a change.
 import test_tabs { css }
 import server/scenarios { wait }
-import ./account { signed_in }
+import ./account { renaming, signed_in }
 import ./albums
 import ./atelier { Atelier }
 import ./main { play_with_files }
@@ -51,5 +51,14 @@ test "two painters who share a name can approve, and their album keeps its histo
       "The master added “Rose”.",
       "The master began the album “Garden”.",
     ]
+  })
+}
+
+test "an entry that was saved with no name follows its author's, and a new one doesn't" {
+  play_on_old_data(atelier => {
+    atelier.reza.send(atelier.approving("Rose"))
+    _ = atelier.reza.send(renaming(atelier.reza, "Aqa"))
+    expect atelier.open(atelier.sadiq, "/history").texts(css(".deed"))[..2]
+      == ["Reza approved “Rose”.", "Aqa asked for a change to “Rose”."]
   })
 }

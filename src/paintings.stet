@@ -66,12 +66,18 @@ export mutation update(
   at = album.position_of(painting_id)
   saved = album.paintings[at]
   details = change.over(details_of(saved))
-  if details.painter_id != saved.work.painter_id { check_painter(tx, details.painter_id) }
+  var event = Event { deed: :edited, title: details.title }
+  if details.painter_id != saved.work.painter_id {
+    check_painter(tx, details.painter_id)
+    event.handover = Handover {
+      from: account.name_of(db, saved.work.painter_id),
+      to: account.name_of(db, details.painter_id),
+    }
+  }
 
   var paintings = album.paintings
   work = Work { ..saved.work, title: details.title, painter_id: details.painter_id }
   paintings[at] = Painting { work, span: details.span }
-  event = Event { deed: :edited, title: work.title }
   replan(edit db, edit tx, master, album_id, paintings, warned, event)
   details
 }

@@ -70,6 +70,7 @@
   "site/src/history_screen.Say.began: {who} began the album “{title}”.": "{who} مرقع «{title}» را آغاز کرد.",
   "site/src/history_screen.Say.changed_picture: {who} changed the picture of “{title}”.": "{who} تصویر «{title}» را تغییر داد.",
   "site/src/history_screen.Say.edited: {who} edited “{title}”.": "{who} «{title}» را ویرایش کرد.",
+  "site/src/history_screen.Say.gave: {who} gave “{title}” from {from} to {to}.": "{who} «{title}» را از {from} به {to} واگذار کرد.",
   "site/src/history_screen.Say.more: More history": "ادامهٔ تاریخچه",
   "site/src/history_screen.Say.newest: Newest": "تازه‌ترین",
   "site/src/history_screen.Say.older: Older": "قدیمی‌تر",

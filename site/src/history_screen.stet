@@ -45,7 +45,10 @@ fn describe(entry: Entry) -> Text {
     :began => Say.began(who, title)
     :renamed => :renamed(who, title)
     :added => :added(who, title)
-    :edited => :edited(who, title)
+    :edited => match entry.handover {
+      some(handover) => :gave(who, title, local(handover.from), local(handover.to))
+      none => :edited(who, title)
+    }
     :changed_picture => :changed_picture(who, title)
     :removed => :removed(who, title)
     :reordered => :reordered(who)
@@ -62,6 +65,7 @@ table Say                                  | text: Literal? {
   renamed(who: Text, title: Text)          | `{who} renamed the album “{title}”.`
   added(who: Text, title: Text)            | `{who} added “{title}”.`
   edited(who: Text, title: Text)           | `{who} edited “{title}”.`
+  gave(who: Text, title: Text, from: Text, to: Text) | `{who} gave “{title}” from {from} to {to}.`
   removed(who: Text, title: Text)          | `{who} removed “{title}”.`
   reordered(who: Text)                     | `{who} changed the order.`
   approved(who: Text, title: Text)         | `{who} approved “{title}”.`
