@@ -1,6 +1,6 @@
 import tasks
-import test_tabs { open_tab }
-import server/scenarios { TestClient, anonymous, checkpoint }
+import test_tabs { BrowserTab, open_tab }
+import server/scenarios { TestClient, anonymous, checkpoint, wait }
 import ./account { mailed_code, signed_in }
 import ./main { play }
 import ./people
@@ -16,9 +16,11 @@ pub fn invited(name: Str, role: Role = :painter) -> (TestClient, Text) {
   (signed_in(login), id)
 }
 
-pub fn id_of(master: TestClient, name: Str) -> Text {
+pub fn id_of(master: TestClient, name: Str) -> Text { listed(master, name).id }
+
+fn listed(master: TestClient, name: Str) -> Person {
   everyone = master.send(Server.people.list())
-  copy (everyone.first_where(it => it.email == "{name}@example.com") else panic("not listed")).id
+  everyone.first_where(it => it.email == "{name}@example.com") else panic("not listed")
 }
 
 test "a master invites someone, promotes, demotes and disables them" with scenarios, test_tabs {
@@ -71,5 +73,81 @@ test "if two masters demote each other at once, one is left" with scenarios {
     ]
     replies = simulate(only: [], () => tasks.map_index(2, i => sent[i].0.post_call(sent[i].1)))
     expect replies.count(reply => reply.status() < 300) == 1
+  })
+}
+
+const look_again = "This account has changed since you saw it. Please look at it again."
+
+fn choose(tab: BrowserTab, name: Str, action: Str) {
+  tab.click("Manage {name}@example.com")
+  tab.click(action)
+}
+
+fn can_sign_in(name: Str) -> Bool {
+  anonymous().post_call(Server.account.sign_in("{name}@example.com", "a-password")).status() < 300
+}
+
+test "a held-up Enable doesn't undo a later Disable" with scenarios, test_tabs {
+  play(() => {
+    (first, other) = (signed_in("master"), invited("ann", :master).0)
+    first.send(Server.people.set_disabled(invited("Sadiq").1, true))
+    (slow_tab, other_tab) = (first.open_tab("/people"), other.open_tab("/people"))
+    slow_tab.set_network(:late_request(2s))
+    choose(slow_tab, "sadiq", "Enable")
+    choose(other_tab, "sadiq", "Enable")
+    choose(other_tab, "sadiq", "Disable")
+    wait(5s)
+    expect not can_sign_in("sadiq")
+    expect slow_tab.is_visible(look_again)
+
+    choose(slow_tab, "sadiq", "Enable")
+    expect can_sign_in("sadiq")
+  })
+}
+
+test "a held-up promotion doesn't undo a later demotion" with scenarios, test_tabs {
+  play(() => {
+    (first, other, _) = (signed_in("master"), invited("ann", :master).0, invited("Reza"))
+    (slow_tab, other_tab) = (first.open_tab("/people"), other.open_tab("/people"))
+    slow_tab.set_network(:late_request(2s))
+    choose(slow_tab, "reza", "Make a master")
+    choose(other_tab, "reza", "Make a master")
+    choose(other_tab, "reza", "Make a painter")
+    wait(5s)
+    expect listed(first, "reza").role is :painter
+    expect slow_tab.is_visible(look_again)
+
+    choose(slow_tab, "reza", "Make a master")
+    expect listed(first, "reza").role is :master
+  })
+}
+
+test "Disable and “Make a painter” work from an old screen" with scenarios, test_tabs {
+  play(() => {
+    (first, other, _) = (signed_in("master"), invited("ann", :master).0, invited("Sadiq", :master))
+    (old_tab, other_tab) = (first.open_tab("/people"), other.open_tab("/people"))
+    (action, opposite) = each(("Disable", "Enable"), ("Make a painter", "Make a master"))
+    old_tab.set_network(:late_request(2s))
+    choose(old_tab, "sadiq", action)
+    choose(other_tab, "sadiq", action)
+    choose(other_tab, "sadiq", opposite)
+    wait(5s)
+    expect can_sign_in("sadiq") == (action != "Disable")
+    expect (listed(first, "sadiq").role is :master) == (action == "Disable")
+  })
+}
+
+test "a Disable that's about to be pressed doesn't turn into an Enable" with scenarios, test_tabs {
+  play(() => {
+    (first, other, (_, sadiq_id)) =
+      (signed_in("master"), invited("ann", :master).0, invited("Sadiq"))
+    tab = first.open_tab("/people")
+    tab.click("Manage sadiq@example.com")
+    tab.press("end")
+    expect tab.is_focused("Disable")
+    other.send(Server.people.set_disabled(sadiq_id, true))
+    wait(5s)
+    tab.press("enter")
+    expect not can_sign_in("sadiq")
   })
 }
