@@ -10,6 +10,7 @@ import server/compression
 import server/config
 import server/earlier_pages
 import server/http
+import server/members
 import server/private_rows
 import server/saved_state
 import ./access
@@ -20,6 +21,11 @@ import ./state { database }
 
 // Only access.note_text can look inside a painter's note.
 claim never uses private_rows.read_as except [access.note_text]
+
+// Only these two change what someone may do, and each has claims about the screen that it came from.
+claim never uses members.enable except [people.set_disabled]
+claim never uses members.disable except [people.set_disabled]
+claim never uses members.set_role except [people.set_role]
 
 fn main() {
   system.private_file_modes()  // so that this machine's other users can't read what it saves

@@ -34,10 +34,13 @@ pub data Person {
   role: Role,
   is_invited: Bool,
   is_disabled: Bool,
+  revision: Int,
   may_change: Bool,
 }
 
 export query list(master: Staff) -> List<Person> {
+  // This is read first, so that a revision is never newer than the account that it's shown with.
+  earlier = database.state()
   database.members().list().items.map(member => Person {
     id: member.id,
     name: account.name_of(database.state(), member.id),
@@ -45,6 +48,7 @@ export query list(master: Staff) -> List<Person> {
     role: roles.with_rank(member.role),
     is_invited: member.invited,
     is_disabled: member.disabled,
+    revision: revision_of(earlier, member.id),
     may_change: member.id != master.id,
   })
 }
@@ -82,21 +86,46 @@ fn has_paintings(db: State, painter_id: Str) -> Bool {
   db.albums.all().values().any(album => album.paintings.any(it => it.work.painter_id == painter_id))
 }
 
-export mutation set_role(master: Staff, edit _db: State, edit tx: Tx, id: Text, role: Role) {
+// A promotion brings the revision that the master saw. A demotion works from any screen.
+export mutation set_role(
+  master: Staff,
+  edit db: State,
+  edit tx: Tx,
+  id: Text,
+  role: Role,
+  seen_revision: Int? = none,
+) {
+  claim before members.set_role(_, changed_id, rank, _, _) {
+    changed_id == id and rank == role.rank()
+  }
+
+  claim (members.set_role called) == (role is :painter or seen_revision == revision_of(old db, id))
+  claim if succeeds { revision_of(db, id) > revision_of(old db, id) }
+
   members.set_role(edit tx, id, role.rank(), members.as_staff(master), database)
 }
 
 // For someone who has left. They're signed out and can't sign in, and their paintings stay.
+// Enabling brings the revision that the master saw. Disabling works from any screen.
 export mutation set_disabled(
   master: Staff,
-  edit _db: State,
+  edit db: State,
   edit tx: Tx,
   id: Text,
   is_disabled: Bool,
+  seen_revision: Int? = none,
 ) {
+  claim before members.enable(_, enabled_id, _, _) { enabled_id == id }
+  claim before members.disable(_, disabled_id, _, _) { disabled_id == id }
+  claim (members.enable called) == (not is_disabled and seen_revision == revision_of(old db, id))
+  claim (members.disable called) == is_disabled
+  claim if succeeds { revision_of(db, id) > revision_of(old db, id) }
+
   if is_disabled {
     members.disable(edit tx, id, members.as_staff(master), database)
   } else {
     members.enable(edit tx, id, members.as_staff(master), database)
   }
 }
+
+fn revision_of(db: State, id: Str) -> Int { db.account_revisions.get(id) else 0 }

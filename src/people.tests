@@ -1,6 +1,7 @@
+import calls { ExportCall }
 import tasks
 import test_tabs { BrowserTab, open_tab }
-import server/scenarios { TestClient, anonymous, checkpoint, wait }
+import server/scenarios { TestClient, anonymous, checkpoint, kill, start, wait }
 import ./account { mailed_code, signed_in }
 import ./main { play }
 import ./people
@@ -11,9 +12,8 @@ pub fn invited(name: Str, role: Role = :painter) -> (TestClient, Text) {
   (master, since, login) = (signed_in("master"), checkpoint(), name.lower_ascii())
   master.send(Server.people.invite(Bilingual { english: name }, "{login}@example.com"))
   anonymous().send(Server.reset.set_password(mailed_code(login, since), "a-password"))
-  id = id_of(master, login)
-  if role != :painter { master.send(Server.people.set_role(id, role)) }
-  (signed_in(login), id)
+  if role is :master { master.send(promoting(master, login)) }
+  (signed_in(login), id_of(master, login))
 }
 
 pub fn id_of(master: TestClient, name: Str) -> Text { listed(master, name).id }
@@ -21,6 +21,17 @@ pub fn id_of(master: TestClient, name: Str) -> Text { listed(master, name).id }
 fn listed(master: TestClient, name: Str) -> Person {
   everyone = master.send(Server.people.list())
   everyone.first_where(it => it.email == "{name}@example.com") else panic("not listed")
+}
+
+// These two are made from the list as it is now, and may be sent later.
+pub fn promoting(master: TestClient, name: Str) -> ExportCall<()> {
+  person = listed(master, name)
+  Server.people.set_role(person.id, :master, person.revision)
+}
+
+fn enabling(master: TestClient, name: Str) -> ExportCall<()> {
+  person = listed(master, name)
+  Server.people.set_disabled(person.id, false, person.revision)
 }
 
 test "a master invites someone, promotes, demotes and disables them" with scenarios, test_tabs {
@@ -149,5 +160,79 @@ test "a Disable that's about to be pressed doesn't turn into an Enable" with sce
     wait(5s)
     tab.press("enter")
     expect not can_sign_in("sadiq")
+  })
+}
+
+type Decision = enable | disable | promote | demote
+
+// A decision may repeat the one before, as when two masters both disable someone.
+test "after any decision, no Enable or promotion from an earlier screen works" (
+  decisions: [Decision; 5],
+) with scenarios {
+  play(() => {
+    (master, (_, id), _) = (signed_in("master"), invited("Sadiq"), invited("Reza"))
+    for_someone_else = promoting(master, "reza")
+
+    // A page from before accounts had revisions sends none.
+    var held_up: List<ExportCall<()>> = [
+      Server.people.set_disabled(id, false),
+      Server.people.set_role(id, :master),
+    ]
+    var is_disabled = false, is_master = false
+    for i, decision in decisions {
+      (enable, promote) = (enabling(master, "sadiq"), promoting(master, "sadiq"))
+      held_up.extend([enable, promote])
+      master.send(match decision {
+        :enable => enable
+        :disable => Server.people.set_disabled(id, true)
+        :promote => promote
+        :demote => Server.people.set_role(id, :painter)
+      })
+
+      if decision is :enable | :disable { is_disabled = decision is :disable }
+      if decision is :promote | :demote { is_master = decision is :promote }
+      if i == 2 {
+        kill()
+        start([])
+      }
+
+      for late in held_up { expect master.send(late) fails e and e.message == look_again }
+      expect can_sign_in("sadiq") != is_disabled
+      expect (listed(master, "sadiq").role is :master) == is_master
+    }
+
+    master.send(for_someone_else)
+  })
+}
+
+test "if a master enables someone just as another disables them, they end up disabled"
+    with scenarios {
+  play(() => {
+    (first, other, (_, id)) = (signed_in("master"), invited("ann", :master).0, invited("Sadiq"))
+    first.send(Server.people.set_disabled(id, true))
+    sent = [(first, enabling(first, "sadiq")), (other, Server.people.set_disabled(id, true))]
+    replies = simulate(only: [], () => tasks.map_index(2, i => sent[i].0.post_call(sent[i].1)))
+    expect replies[1].status() < 300 and not can_sign_in("sadiq")
+  })
+}
+
+test "a new invitation, a mailed link or a restart lets nobody back in" with scenarios {
+  play(() => {
+    ((ann, _), since) = (invited("ann", :master), checkpoint())
+    inviting = Server.people.invite(Bilingual { english: "Muin" }, "muin@example.com")
+    ann.send(inviting)
+    anonymous().send(Server.reset.send_link("master@example.com"))
+    for name in ["muin", "master"] {
+      code = mailed_code(name, since)
+      ann.send(Server.people.set_role(id_of(ann, name), :painter))
+      ann.send(Server.people.set_disabled(id_of(ann, name), true))
+      expect anonymous().send(Server.reset.set_password(code, "a-password")) fails _
+    }
+
+    expect ann.send(inviting) fails _
+    start([])  // The settings still name the first master.
+    for name in ["muin", "master"] {
+      expect listed(ann, name).is_disabled and listed(ann, name).role is :painter
+    }
   })
 }

@@ -30,6 +30,9 @@ pub type State {
   pub profiles: store.Table<Text, Profile> = store.Table(),  // by user id
   pub albums: store.Table<Text, Album> = store.Table(),      // by id
 
+  // By user id, how many times someone has been enabled, disabled, promoted or demoted.
+  pub account_revisions: store.Table<Text, Int> = store.Table(),
+
   // The rest belong to an album, so each key is its id and then the row's.
   pub history: store.Table<(Text, Text), RecordedEvent> = store.Table(),
   pub pictures: store.Table<(Text, Text), SavedFile> = store.Table(),
@@ -71,7 +74,7 @@ pub State is saved_state.Stored {
   // This runs after every change, whichever mutation made it. If a rule is broken, nothing is
   // saved.
   fn rules(before: State, after: State, edit tx: saved_state.Tx) {
-    State { profiles, albums, history, pictures, notes } = after
+    State { profiles, albums, account_revisions, history, pictures, notes } = after
     is_master = tx.role >= Role.master.rank()
 
     only_own_name =
@@ -86,6 +89,17 @@ pub State is saved_state.Stored {
 
     kept_names = tx.keeps_rule("nobody takes a name that another person has", distinct_names)
     proved require kept_names
+
+    // Otherwise an old screen's revision could come round again.
+    rising_revisions = account_revisions.all_changes(
+      before.account_revisions,
+      (member_id, was, now) => {
+        if now is some(revision) { revision > (was else 0) } else { not profiles.has(member_id) }
+      },
+    )
+
+    kept_revisions = tx.keeps_rule("an account's revision only rises", rising_revisions)
+    proved require kept_revisions
 
     same_plans = albums.all_changes(before.albums, (_, was, now) => has_same_plan(was, now))
     kept_plans = tx.keeps_rule("only a master plans an album", same_plans or is_master)

@@ -47,6 +47,7 @@ fn is_allowed(user_id: Str, album: Album = sample, make_edit: fn(edit State)) ->
   var before = State {}
   before.profiles.insert("bo", Profile { name: bo })
   before.profiles.insert("master", Profile { name: names.first_master })
+  before.account_revisions.insert("bo", 2)
   before.albums.insert("1", album)
   before.history.insert(("1", "old"), done_by("ann", none))
   before.pictures.insert(("1", "scan"), file_of("a rose"))
@@ -89,6 +90,16 @@ test "nobody takes a name that another person has" {
   expect not is_allowed("master", current => {
     current.profiles.put("ann", cy)
     current.profiles.put("bo", cy)
+  })
+}
+
+test "an account's revision only rises, and goes only with the account" {
+  expect is_allowed("master", current => current.account_revisions.put("bo", 3))
+  expect not is_allowed("master", current => current.account_revisions.put("bo", 1))
+  expect not is_allowed("master", current => current.account_revisions.remove("bo"))
+  expect is_allowed("master", current => {
+    current.account_revisions.remove("bo")
+    current.profiles.remove("bo")
   })
 }
 
