@@ -1,7 +1,7 @@
 # Notes
 
 ## Open questions
-- **Should a change to an account be refused if the screen was out of date?** It isn't, so that Disable always works, and the last change to arrive wins. An Enable or a promotion that's held up on the network can therefore undo a later Disable or demotion. The alternative is a revision for each account, as answers have.
+There are none.
 
 ## Rules that must always hold
 1. A two-page painting always faces itself. Its left half is on the left and its right half on the right, in both editions.
@@ -24,6 +24,7 @@
 18. An answer or a picture that arrives late never replaces one that was saved after it was sent.
 19. Nobody can take a name that another person has.
 20. What a new history entry says never changes afterwards, whoever changes their name.
+21. A person who has been disabled or demoted stays so until a master who has seen that undoes it.
 
 ## Who may do what
 - **A visitor** can sign in, or choose a password by a mailed link. Nobody joins without an invitation.
@@ -54,6 +55,7 @@
 - A released album keeps its painters' names as they were at the release.
 - A painting can be listed under someone who hasn't yet accepted their invitation. That invitation can't then be withdrawn.
 - Inviting someone again, before they've accepted, sends a new link and replaces both forms of their name with what's typed.
+- Enable and “Make a master” are refused if that person has been enabled, disabled, promoted or demoted since the screen showed them, even if the account looks the same again, or the decision changed nothing. The master is told to look again. Disable and “Make a painter” work however old the screen is.
 - An album holds up to 300 paintings.
 - A picture is optional, and a sketch stands in for it. It's shrunk to 2,000 pixels, so it's for planning and not for the press. A two-page picture is split down its middle.
 - If two pictures for one painting are uploading at once, the first to arrive is kept, and the other is refused.

@@ -8,7 +8,7 @@ import ./albums
 import ./atelier { with_five_paintings }
 import ./main { play }
 import ./paintings { Details }
-import ./people { id_of, invited }
+import ./people { enabling, id_of, invited, promoting }
 import ./pictures { red_and_blue, upload_of }
 
 // This fails if a painter can see or change what's another's, or use what's only for masters. It
@@ -68,10 +68,13 @@ fn set_up_users(name: Str) -> Customer {
   ((painter, painter_id), (signed_out, _), master) =
     (invited(name), invited("old-{name}"), signed_in("master"))
   expect signed_out.post("/_calls/sign_out", "").status() == 204
-  (leaver, leaver_id) = invited("left-{name}", :master)
-  master.send(Server.people.set_disabled(leaver_id, true))
+  (leaver, leaver_id) = invited("left-{name}")
   master.send(Server.people.invite(Bilingual { english: "New" }, "new-{name}@example.com"))
   new_id = id_of(master, "new-{name}")
+  master.send(promoting(master, "left-{name}"))
+  master.send(Server.people.set_disabled(leaver_id, true))
+  master.send(Server.people.set_disabled(new_id, true))
+  master.send(enabling(master, "new-{name}"))
   album_id = master.send(Server.albums.begin(Bilingual { english: "The album of {name}" }))
   details = Details { title: Bilingual { english: "A painting by {name}" }, painter_id }
   painting_id = master.send(Server.paintings.add(album_id, [], details))

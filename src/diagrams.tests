@@ -6,7 +6,7 @@ import ../share/bilingual { Bilingual }
 import ./account
 import ./atelier { with_empty_album, with_five_paintings }
 import ./main { play }
-import ./people
+import ./people { promoting }
 
 with scenarios, test_tabs
 
@@ -56,7 +56,7 @@ test "a two-page sketch has its sun on the left and its pavilion on the right, o
   play(() => {
     atelier = with_empty_album()
     atelier.add("Hunt", atelier.sadiq_id, :two_pages)
-    atelier.master.send(Server.people.set_role(atelier.sadiq_id, :master))
+    atelier.master.send(promoting(atelier.master, "sadiq"))
     tab = atelier.open(atelier.sadiq, "?lang={each("en", "fa")}")
     for screen in ["", "/paintings", "/approvals", "/openings/{atelier.painting("Hunt").work.id}"] {
       tab.visit("/albums/{atelier.album_id}{screen}")

@@ -23,7 +23,7 @@ pub data Event {
   title: Bilingual,                   // the painting's or the album's, as it was then
   asked_again: List<Bilingual> = [],  // the titles of the paintings whose answers this undid
   note_id: Text? = none,
-  handover: Handover? = none,         // if an edit changed the painter
+  handover: Handover? = none,  // if an edit changed the painter
 }
 
 pub data RecordedEvent {

@@ -22,7 +22,8 @@ import ./state { database }
 // Only access.note_text can look inside a painter's note.
 claim never uses private_rows.read_as except [access.note_text]
 
-// Only these two change what someone may do, and each has claims about the screen that it came from.
+// Only these two change what someone may do, and each has claims about the screen that it came
+// from.
 claim never uses members.enable except [people.set_disabled]
 claim never uses members.disable except [people.set_disabled]
 claim never uses members.set_role except [people.set_role]

@@ -7,7 +7,7 @@ import ./account { renaming, signed_in }
 import ./albums
 import ./atelier { Atelier }
 import ./main { play_with_files }
-import ./people { id_of }
+import ./people { enabling, id_of }
 
 with scenarios, test_tabs
 
@@ -60,5 +60,12 @@ test "an entry that was saved with no name follows its author's, and a new one d
     _ = atelier.reza.send(renaming(atelier.reza, "Aqa"))
     expect atelier.open(atelier.sadiq, "/history").texts(css(".deed"))[..2]
       == ["Reza approved “Rose”.", "Aqa asked for a change to “Rose”."]
+  })
+}
+
+test "someone who was disabled before accounts had revisions can be enabled" {
+  play_on_old_data(atelier => {
+    atelier.master.send(enabling(atelier.master, "leaver"))
+    expect signed_in("leaver").send(Server.account.me()).name.english == "Leaver"
   })
 }

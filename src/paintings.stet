@@ -51,7 +51,9 @@ export mutation update(
   change: Edit<Details>,
 ) -> Details {
   // If a painting changes hands, a new entry says from whom to whom.
-  claim if succeeds and (old db).albums.row(album_id) is some(was) and db.albums.row(album_id) is some(now) {
+  claim if succeeds
+      and (old db).albums.row(album_id) is some(was)
+      and db.albums.row(album_id) is some(now) {
     every i in 0..was.paintings.size {
       (from, to) = (was.paintings[i].work.painter_id, now.paintings[i].work.painter_id)
       handover = Handover { from: account.name_of(db, from), to: account.name_of(db, to) }

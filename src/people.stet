@@ -80,6 +80,7 @@ export mutation withdraw(master: Staff, edit db: State, edit tx: Tx, id: Text) {
 
   members.withdraw_invitation(edit tx, id, members.as_staff(master), database)
   db.profiles.remove(id)
+  db.account_revisions.remove(id)
 }
 
 fn has_paintings(db: State, painter_id: Str) -> Bool {
@@ -102,7 +103,9 @@ export mutation set_role(
   claim (members.set_role called) == (role is :painter or seen_revision == revision_of(old db, id))
   claim if succeeds { revision_of(db, id) > revision_of(old db, id) }
 
+  if role is :master { check_seen(db, id, seen_revision) }
   members.set_role(edit tx, id, role.rank(), members.as_staff(master), database)
+  raise_revision(edit db, id)
 }
 
 // For someone who has left. They're signed out and can't sign in, and their paintings stay.
@@ -124,8 +127,20 @@ export mutation set_disabled(
   if is_disabled {
     members.disable(edit tx, id, members.as_staff(master), database)
   } else {
+    check_seen(db, id, seen_revision)
     members.enable(edit tx, id, members.as_staff(master), database)
   }
+
+  raise_revision(edit db, id)
 }
 
 fn revision_of(db: State, id: Str) -> Int { db.account_revisions.get(id) else 0 }
+
+// A decision counts even if it changes nothing, so that a second Disable stops a held-up Enable.
+fn raise_revision(edit db: State, id: Str) { db.account_revisions.put(id, revision_of(db, id) + 1) }
+
+fn check_seen(db: State, id: Str, seen_revision: Int?) {
+  if seen_revision != revision_of(db, id) {
+    fail calls.invalid("This account has changed since you saw it. Please look at it again.")
+  }
+}

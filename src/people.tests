@@ -29,7 +29,7 @@ pub fn promoting(master: TestClient, name: Str) -> ExportCall<()> {
   Server.people.set_role(person.id, :master, person.revision)
 }
 
-fn enabling(master: TestClient, name: Str) -> ExportCall<()> {
+pub fn enabling(master: TestClient, name: Str) -> ExportCall<()> {
   person = listed(master, name)
   Server.people.set_disabled(person.id, false, person.revision)
 }
@@ -133,6 +133,19 @@ test "a held-up promotion doesn't undo a later demotion" with scenarios, test_ta
   })
 }
 
+test "a master who reads Persian is told in Persian to look again" with scenarios, test_tabs {
+  play(() => {
+    (master, (_, id)) = (signed_in("master"), invited("Reza"))
+    tab = master.open_tab("/people?lang=fa")
+    tab.set_network(:late_request(2s))
+    tab.click("مدیریت reza@example.com")
+    tab.click("تغییر نقش به استاد")
+    master.send(Server.people.set_disabled(id, true))
+    wait(5s)
+    expect tab.is_visible("این حساب از وقتی آن را دیدید تغییر کرده است. لطفاً دوباره نگاه کنید.")
+  })
+}
+
 test "Disable and “Make a painter” work from an old screen" with scenarios, test_tabs {
   play(() => {
     (first, other, _) = (signed_in("master"), invited("ann", :master).0, invited("Sadiq", :master))
@@ -159,7 +172,7 @@ test "a Disable that's about to be pressed doesn't turn into an Enable" with sce
     other.send(Server.people.set_disabled(sadiq_id, true))
     wait(5s)
     tab.press("enter")
-    expect not can_sign_in("sadiq")
+    expect not can_sign_in("sadiq") and listed(first, "sadiq").role is :painter
   })
 }
 

@@ -304,6 +304,7 @@
   "text: There's no such album. It may have been deleted.": "چنین مرقعی نیست. شاید حذف شده باشد.",
   "text: There's nobody left to remind.": "کسی برای یادآوری نمانده است.",
   "text: There's nothing at this address.": "در این نشانی چیزی نیست.",
+  "text: This account has changed since you saw it. Please look at it again.": "این حساب از وقتی آن را دیدید تغییر کرده است. لطفاً دوباره نگاه کنید.",
   "text: This album has been released, so it can't be changed.": "این مرقع منتشر شده است و دیگر تغییر نمی‌کند.",
   "text: This album is full.": "این مرقع پر است.",
   "text: This browser is too old for this page, so parts of it may not work.": "این مرورگر برای این صفحه قدیمی است و شاید بخش‌هایی کار نکند.",

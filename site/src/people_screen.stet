@@ -69,13 +69,20 @@ view PersonMenu(person: Person) {
         {say(:make_painter)}
       </MenuItem>
     } else {
-      <MenuItem on.click={await Server.people.set_role(person.id, :master)}>
+      <MenuItem on.click={await Server.people.set_role(person.id, :master, person.revision)}>
         {say(:make_master)}
       </MenuItem>
     }
-    <MenuItem on.click={await Server.people.set_disabled(person.id, not person.is_disabled)}>
-      if person.is_disabled { {say(:enable)} } else { {say(:disable)} }
-    </MenuItem>
+    // These are two items, so that another master's change can't turn a press into its opposite.
+    if person.is_disabled {
+      <MenuItem on.click={await Server.people.set_disabled(person.id, false, person.revision)}>
+        {say(:enable)}
+      </MenuItem>
+    } else {
+      <MenuItem on.click={await Server.people.set_disabled(person.id, true)}>
+        {say(:disable)}
+      </MenuItem>
+    }
     if person.is_invited {
       <MenuItem on.click={await Server.people.withdraw(person.id)}>{say(:withdraw)}</MenuItem>
     }
