@@ -23,6 +23,8 @@ For every mutation, and also checked on every write (src/state.stet):
 - An album is released only if it has paintings and each is approved where it is, and its title, paintings and answers never change after that. So no page of either edition has a painting opposite something that its painter didn't approve, or has objected to.
 - A picture isn't replaced or removed while a painting has it, so a released album keeps its pictures.
 - The history and the requests are saved under their real authors, and are never rewritten. They go only with their album, which leaves no rows behind.
+- Each new history entry is saved with the name that its author has then.
+- Nobody comes to share a name with another person, in either edition, apart from a master whom the settings add. Which spellings count as the same name is only tested.
 
 The same goes for these, which a new release also checks on all the saved albums before it starts:
 - An album's paintings have different ids. That a new painting's id is unused isn't proved, but checked each time that one is added.
@@ -35,6 +37,9 @@ For particular calls. Some of these assume the checks on ids and answers just ab
 - A new order is saved with the same paintings, in the order that was asked for. That a fair one is accepted is only tested.
 - A painter's answer is accepted exactly when the painting is theirs, it stands as they saw it, and the album isn't released. It's then saved as they gave it, with a request's words. It changes no other answer, and raises the painting's revision, so that an answer from an earlier screen no longer matches. That moving a painting keeps its revision is only tested.
 - A master's release is accepted exactly when the album is as they saw it, has paintings, is all approved and isn't released yet. What's released has the title, the paintings and the painters' names that they saw. That each painter is given their own name is only tested.
+- A name is refused as taken only if someone else has it, and is otherwise saved as it was given.
+- The history sends each entry's saved names, title and deed, so a new name changes no entry that has its author's. An edit that changes a painting's painter adds an entry with both painters' names (src/history.stet, src/paintings.stet).
+- An Enable or a promotion goes ahead exactly when it brings the account's present revision, and a Disable or a demotion needs none. Each of the four raises that revision, which never falls, and no other call enables, disables, promotes or demotes anyone (src/people.stet). That the screen sends the revision that it showed is only tested.
 - Only one function can open a request for a change, and only for its painter or a master. A request's words make no difference to the plan or the history that anyone else is sent, or to a refusal (src/privacy.stet). That says nothing of timing, and the other routes are only tested.
 
 The proofs take Stet's store and sign-in on trust. They're about calls that return, so they don't rule out a panic or a full disk.
@@ -45,12 +50,15 @@ The proofs take Stet's store and sign-in on trust. They're about calls that retu
 - That the Persian wording has left and right, and the two editions, the right way round.
 - That adding, editing, removing and renaming succeed and do what was asked, and that an edit or a picture from an out-of-date screen is refused.
 - The counts on the shelf, what each history entry says, races, lost replies, crashes, reminders, and that outsiders see nothing.
+- That a refused invitation adds nobody and sends nothing, and that an invitation, a mailed link or a restart lets no disabled person back in.
+- The mail's wording, and how long its links last.
+- That an earlier build's data opens, on a small store that one wrote (src/old_data.tests).
 - That only a master can set someone else's name, which is also checked on every write.
 
-A master says who painted what and who is invited, so the app can't stop one from crediting a painting to the wrong account. No native speaker has reviewed the Persian in site/catalogs/fa.json, and the mail for invitations and passwords is in English only.
+The app can't tell every look-alike name: “Reza” with a Cyrillic е, or with a full stop after it, counts as another name. Nor can it know who really painted what. A master says that, and who is invited, so one can still credit a painting to the wrong account, though the history shows it. No native speaker has reviewed the Persian in site/catalogs/fa.json or in the mail.
 
 ## Reading the code
-Start with share/openings.stet and share/editions.stet, which lay out the books for both the server and the page. src/album.stet has what happens to answers, src/album_rules.stet the rules, src/album_claims.stet the terms that the claims use, and src/access.stet who may see what. The screens are in site/src/, each with its own table of wording.
+Start with share/openings.stet and share/editions.stet, which lay out the books for both the server and the page. src/album.stet has what happens to answers, src/album_rules.stet the rules, src/album_claims.stet the terms that the claims use, src/names.stet which names count as the same, and src/access.stet who may see what. The screens are in site/src/, each with its own table of wording.
 
 The page uses Stet's sortable list, data table, zoomable picture, uploads, dialogs, menus and toasts. It leaves out tabs, since an album's screens are links with their own addresses; the combobox, since a plain select holds an atelier's painters; panes, since the list and its preview scroll together; and undo, since a draft order has Discard.
 
@@ -63,3 +71,5 @@ For a hosting service, run `stet release --verify --target x86_64-linux-gnu` and
 - DATA is the folder that it saves in, which has to be on a disk that lasts. After the first start, set DATA_THERE=1, so that it won't start empty if that disk is missing. Back it up with `out/backup --from FOLDER --to NEW_FOLDER`, and never with cp.
 - ADMIN_EMAIL and ADMIN_PASSWORD add the first master. Use an address that's yours, since its mail can reset the password. If no master can sign in, a new address adds another.
 - SMTP is the mail relay's HOST:PORT, and SMTP_LOGIN is user:password@HOST if it needs a login. MAIL_FROM is the sender's address, and SITE_URL is where a mail's links lead.
+
+There's no limit on answers, and each stays in its album's history, in memory. So a painter with a script can take several MB of the server's memory a second, until nobody can save. Watch the server's memory. Disabling that painter stops the growth, but only deleting the album frees it, and a released album can't be deleted.

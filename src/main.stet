@@ -22,8 +22,7 @@ import ./state { database }
 // Only access.note_text can look inside a painter's note.
 claim never uses private_rows.read_as except [access.note_text]
 
-// Only these two change what someone may do, and each has claims about the screen that it came
-// from.
+// Someone's access is only changed by the two mutations that check and raise its revision.
 claim never uses members.enable except [people.set_disabled]
 claim never uses members.disable except [people.set_disabled]
 claim never uses members.set_role except [people.set_role]
