@@ -34,7 +34,7 @@ def wait_for_server():
 @contextlib.contextmanager
 def running_server():
     with tempfile.TemporaryDirectory() as folder:
-        settings = {"DATA": f"{folder}/data", "ADMIN_EMAIL": EMAIL, "ADMIN_PASSWORD": PASSWORD}
+        settings = {"DATA": f"{folder}/data", "ADMIN_EMAIL": EMAIL, "ADMIN_PASSWORD": PASSWORD, "SMTP": "log"}
         server = subprocess.Popen([os.environ["PROGRAM"]], env={**os.environ, **settings})
         try:
             wait_for_server()
