@@ -24,7 +24,7 @@ For every mutation, and also checked on every write (src/state.stet):
 - A picture isn't replaced or removed while a painting has it, so a released album keeps its pictures.
 - The history and the requests are saved under their real authors, and are never rewritten. They go only with their album, which leaves no rows behind.
 - Each new history entry is saved with the name that its author has then.
-- Nobody comes to share a name with another person, in either edition, apart from a master whom the settings add. Which spellings count as the same name is only tested.
+- Nobody comes to share a name with another person, in either edition, apart from a master whom the settings add. Telling whether two names are the same, and whether they already were, is only tested (src/names.stet).
 
 The same goes for these, which a new release also checks on all the saved albums before it starts:
 - An album's paintings have different ids. That a new painting's id is unused isn't proved, but checked each time that one is added.
@@ -37,7 +37,7 @@ For particular calls. Some of these assume the checks on ids and answers just ab
 - A new order is saved with the same paintings, in the order that was asked for. That a fair one is accepted is only tested.
 - A painter's answer is accepted exactly when the painting is theirs, it stands as they saw it, and the album isn't released. It's then saved as they gave it, with a request's words. It changes no other answer, and raises the painting's revision, so that an answer from an earlier screen no longer matches. That moving a painting keeps its revision is only tested.
 - A master's release is accepted exactly when the album is as they saw it, has paintings, is all approved and isn't released yet. What's released has the title, the paintings and the painters' names that they saw. That each painter is given their own name is only tested.
-- A name is refused as taken only if someone else has it, and is otherwise saved as it was given.
+- A name is refused as taken only if someone else has it, and is otherwise saved as it was given (src/account.stet). That both forms pass on what was typed is only tested.
 - The history sends each entry's saved names, title and deed, so a new name changes no entry that has its author's. An edit that changes a painting's painter adds an entry with both painters' names (src/history.stet, src/paintings.stet).
 - An Enable or a promotion goes ahead exactly when it brings the account's present revision, and a Disable or a demotion needs none. Each of the four raises that revision, which never falls, and no other call enables, disables, promotes or demotes anyone (src/people.stet). That the screen sends the revision that it showed is only tested.
 - Only one function can open a request for a change, and only for its painter or a master. A request's words make no difference to the plan or the history that anyone else is sent, or to a refusal (src/privacy.stet). That says nothing of timing, and the other routes are only tested.
