@@ -29,7 +29,7 @@ test "each route keeps users apart" with scenarios {
 test "only a master can tell what a painter's email address is" with scenarios {
   set_time_limit(5m)
   two_worlds.run(play, worlds => {
-    (master, (bo, _), name) = (signed_in("master"), invited("bo"), Bilingual { english: "Ann" })
+    (master, (bo, bo_id), name) = (signed_in("master"), invited("bo"), Bilingual { english: "Ann" })
     _ = worlds.secretly_either(
       owner: master,
       outsiders: [bo, anonymous()],
@@ -37,6 +37,11 @@ test "only a master can tell what a painter's email address is" with scenarios {
       () => master.post_call(Server.people.invite(name, "amy@example.com")),
     )
     try_an_upload([bo, anonymous()], "album", "painting")
+
+    // two_worlds finds no arguments for this by itself.
+    for outsider in [bo, anonymous()] {
+      _ = outsider.post_call(Server.people.set_role(bo_id, :master, 0))
+    }
   })
 }
 
