@@ -7,11 +7,11 @@ There are none.
 1. A two-page painting always faces itself. Its left half is on the left and its right half on the right, in both editions.
 2. Both editions have every painting once, in the master's order. The Persian one runs from right to left, and the English one from left to right.
 3. A painting faces the same thing in both editions.
-4. A page is left blank only where no painting can go on it.
+4. A page is left blank only where no painting can go on it. The one exception is a sewn album's wholly blank openings, which fill a gap before a two-page painting or the colophon, and go nowhere else.
 5. Only a painting's own painter can approve its placement, or ask for a change. The master can't answer for anyone else.
 6. A painting that's given a different facing neighbor has to be approved again, even if the old neighbor later comes back.
 7. Nobody but its painter can take an answer away while the placement stays as it is.
-8. Only the master begins, names, fills, orders, releases or deletes an album.
+8. Only the master begins, names, fills, orders, binds, releases or deletes an album.
 9. An album is released only when it has paintings, and every one of them is approved where it now is.
 10. A released album never changes, and is never deleted.
 11. Only the masters and the painter who wrote it can read a request for a change.
@@ -20,19 +20,22 @@ There are none.
 14. A picture is never replaced or removed while a painting has it. A new picture gets a new id.
 15. The screens show each painting's answer as it's saved, and the master is warned of just the answers that a change would undo. No change undoes one that they weren't warned of.
 16. An album's history and its requests are never rewritten. They go when it's deleted, and so do its pictures.
-17. What's released is what the master saw, including the painters' names.
+17. What's released is what the master saw, including the binding and the painters' names.
 18. An answer or a picture that arrives late never replaces one that was saved after it was sent.
 19. Nobody can take a name that another person has.
 20. What a new history entry says never changes afterwards, whoever changes their name.
 21. A person who has been disabled or demoted stays so until a master who has seen that undoes it.
+22. In a sewn album, each two-page painting is on one side of one sheet, with its left half on the left and its right half on the right, in both editions.
+23. The sheets, folded and nested, make exactly the book that the diagrams show, with every page once.
+24. A binding never changes what a painting faces, so changing it undoes no answer.
 
 ## Who may do what
 - **A visitor** can sign in, or choose a password by a mailed link. Nobody joins without an invitation.
-- **A painter** sees every album, both its editions, its history and who has answered. They answer for their own paintings, and can change an answer until the release. They can change their own name and password.
-- **A master** can do all that, and may have paintings too. They plan and release albums, read requests for changes, see email addresses, and invite, promote and disable people. Any master can demote or disable another.
+- **A painter** sees every album, both its editions, its sheets, its history and who has answered. They answer for their own paintings, and can change an answer until the release. They can change their own name and password.
+- **A master** can do all that, and may have paintings too. They plan, bind and release albums, read requests for changes, see email addresses, and invite, promote and disable people. Any master can demote or disable another.
 
 ## Other rules
-- Page 1 is the title page, the last page is the colophon, and each faces the inside of a cover. The paintings begin on page 2.
+- Page 1 is the title page, the last page is the colophon, and each faces the inside of a cover. The paintings begin on page 2, unless sewing puts a blank opening there.
 - A blank comes after the painting that it faces, in reading order.
 - The master can give a one-page painting an opening to itself. It then faces a blank.
 - Facing a blank is a placement like any other. Gaining a neighbor, or losing one, needs approval again.
@@ -63,3 +66,16 @@ There are none.
 - Every mail is in both languages, in its subject and its text, and gives its link once. An invitation's link lasts a week, a password link lasts an hour, and each mail says so.
 - A closed request stays in the album's history, for its painter and the masters.
 - Renaming an album undoes no approvals.
+
+## Binding and sheets
+- An album is loose leaves, or sewn in gatherings of up to 1, 2, 3 or 4 sheets. It's loose leaves until a master changes that, and so is one that was saved before albums had bindings.
+- Before saving a binding, the master sees the pages, blanks and gatherings that each choice would give. Those counts are for the saved order, even while a draft is on the screen.
+- A change of binding, a release or a deletion is refused if the binding isn't the one that the master saw, even if they chose the one that it now has.
+- The history says from which binding to which. Saving the binding that an album already has adds no entry.
+- Sewing keeps the openings, in their order. Each two-page painting takes the first middle of a gathering that it can.
+- A gathering has from one sheet up to the binding's limit. The thicknesses are those that give the fewest pages. In a tie, they give the fewest blank openings before the last painting, then the thickest first gathering, then the thickest second, and so on. Both editions have the same gatherings and page numbers.
+- The diagrams mark the page that each gathering begins on, its middle, and the blanks that were added for sewing. The page list and the spreadsheets call every blank “Blank”, and the counts include them all.
+- Previous and Next, on a painting's opening, pass over wholly blank openings.
+- Gatherings are numbered from the front of the book, and sheets from the outermost in each. A sheet's outside has its lowest and highest pages, and its inside has the other two. The even page is on the left in the English edition, and on the right in the Persian, whichever language the app is read in.
+- The sheets' spreadsheet has a row for each side of each sheet, with its contents worded as in the page list. The English edition comes first, and rows go by gathering, then sheet, with the outside first.
+- Sheets follows the saved order. Until the release, the screen says that it's a draft, and so does the name of its download. Loose leaves have no sheets, and no download of them.
