@@ -1,6 +1,4 @@
-// These scenes start on a store that an earlier build wrote, when two people could take one name
-// and the history kept none. Reza and Sadiq are both called Reza there, and Leaver is disabled. In
-// its one album, Reza's Rose faces Sadiq's Lion, and Reza has asked for a change.
+// These scenes start on stores that earlier builds wrote.
 import test_tabs { css }
 import server/scenarios { wait }
 import ./account { renaming, signed_in }
@@ -11,27 +9,35 @@ import ./people { enabling, id_of }
 
 with scenarios, test_tabs
 
-const state_0: [u8] = embed "fixtures/shared_name/state.0"
-const state_1: [u8] = embed "fixtures/shared_name/state.1"
-const state_end: [u8] = embed "fixtures/shared_name/state.end"
+const shared_name = embed "fixtures/shared_name/"
+const before_bindings = embed "fixtures/before_bindings/"
 
-pub fn play_on_old_data(scene: fn(Atelier)) {
-  files: [(Str, [u8])] = [
-    ("data/state.0", state_0),
-    ("data/state.1", state_1),
-    ("data/state.end", state_end),
-  ]
-  play_with_files(files, () => {
+// This store is from when two people could take one name, and the history kept none. Reza and Sadiq
+// are both called Reza there, and Leaver is disabled. In its one album, Reza's Rose faces Sadiq's
+// Lion, and Reza has asked for a change.
+pub fn play_on_old_data(scene: fn(Atelier)) { play_on_store(shared_name, "Garden", scene) }
+
+// This one is from before albums had bindings. Garden has the five paintings of atelier.tests, and
+// is released. Orchard has Youth, Dervish and Hunt, which are approved, and a request about Lion.
+fn play_before_bindings(album_title: Str, scene: fn(Atelier)) {
+  play_on_store(before_bindings, album_title, scene)
+}
+
+fn play_on_store(store: [(Str, [u8])], album_title: Str, scene: fn(Atelier)) {
+  paths: List<Text> = store.map(((name, _)) => "data/{name}")
+  play_with_files(List.filled_by(store.size, i => (paths[i][..], store[i].1)), () => {
     // A scene wrote the store, so for a day it would take this one's calls for repeats.
     wait(25h)
     master = signed_in("master")
+    shelf = master.send(Server.albums.list())
     scene(Atelier {
       master,
       reza: signed_in("reza"),
       reza_id: id_of(master, "reza"),
       sadiq: signed_in("sadiq"),
       sadiq_id: id_of(master, "sadiq"),
-      album_id: master.send(Server.albums.list())[0].id,
+      album_id: shelf.first_where(it => it.title.english == album_title)?.id
+        else panic("not there"),
     })
   })
 }
@@ -67,5 +73,28 @@ test "someone who was disabled before accounts had revisions can be enabled" {
   play_on_old_data(atelier => {
     atelier.master.send(enabling(atelier.master, "leaver"))
     expect signed_in("leaver").send(Server.account.me()).name.english == "Leaver"
+  })
+}
+
+test "an album that was released before there were bindings has the same spreadsheet as it had" {
+  play_before_bindings("Garden", atelier => {
+    tab = atelier.open(atelier.reza, "/pages")
+    tab.click("Download a spreadsheet")
+    expect tab.downloads()[0].name == "released-pages.csv"
+    expect tab.downloads()[0].text()
+      == [
+        "\u{feff}Page,Side in English,English edition,Side in Persian,Persian edition",
+        "1,Right,Title page,Left,Title page",
+        "2,Left,Rose · Reza,Right,Rose · Reza",
+        "3,Right,Lion · Sadiq,Left,Lion · Sadiq",
+        "4,Left,Youth · Reza,Right,Youth · Reza",
+        "5,Right,Blank,Left,Blank",
+        "6,Left,Left half of Hunt · Sadiq,Right,Right half of Hunt · Sadiq",
+        "7,Right,Right half of Hunt · Sadiq,Left,Left half of Hunt · Sadiq",
+        "8,Left,Owl · Reza,Right,Owl · Reza",
+        "9,Right,Blank,Left,Blank",
+        "10,Left,Colophon,Right,Colophon",
+        "",
+      ].join("\r\n")
   })
 }
