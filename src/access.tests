@@ -3,6 +3,7 @@ import server/access_test { Customer }
 import server/scenarios { TestClient, anonymous }
 import server/two_worlds
 import ../share/bilingual { Bilingual }
+import ../share/binding { Binding }
 import ./account { signed_in }
 import ./albums
 import ./atelier { with_five_paintings }
@@ -93,6 +94,7 @@ fn set_up_users(name: Str) -> Customer {
   }
 
   master.send(Server.paintings.reorder(album_id, Seen.of(ids), ids.reversed(), ids))
+  master.send(Server.albums.set_binding(album_id, Seen.of(Binding.loose), :up_to_2))
   master.send(Server.people.withdraw(new_id))
   Customer {
     people: [painter],
@@ -100,7 +102,7 @@ fn set_up_users(name: Str) -> Customer {
     staff_only: [
       "/_calls/people/*", "/_calls/paintings/*", "/_calls/pictures/*", "/_calls/reminders/*",
       "/_calls/albums/begin", "/_calls/albums/rename", "/_calls/albums/release",
-      "/_calls/albums/delete",
+      "/_calls/albums/delete", "/_calls/albums/set_binding",
     ],
     refused: [(signed_out, only_for_members), (leaver, only_for_members)],
   }

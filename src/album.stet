@@ -3,6 +3,7 @@ part album_claims
 
 import calls
 import ../share/bilingual { Bilingual }
+import ../share/binding { Binding }
 import ../share/forecast { answers_lost, standings_with }
 import ../share/painting { Painting, Work, have_distinct_ids, ids_of }
 import ../share/placement {
@@ -22,6 +23,7 @@ pub data Release { at: Moment, painters: Map<Text, Bilingual> }
 pub data Album {
   title: Bilingual,
   paintings: List<Painting> = [],  // in the master's order
+  binding: Binding = :loose,
   answers: List<Answer> = [],
   release: Release? = none,
 

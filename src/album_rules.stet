@@ -9,6 +9,7 @@ pub fn has_same_plan(was: Album?, now: Album?) -> Bool {
     and now is some(later)
     and earlier.title == later.title
     and earlier.paintings == later.paintings
+    and earlier.binding == later.binding
     and earlier.release == later.release
 }
 

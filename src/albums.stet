@@ -2,12 +2,13 @@
 import calls { Edit, Seen }
 import server/backend { Staff, Tx, User }
 import ../share/bilingual { Bilingual }
+import ../share/binding { Binding }
 import ../share/painting { Painting }
 import ../share/placement { Standing, count_approved, count_awaited }
 import ./access
 import ./account
 import ./album { Album, Answer, Release }
-import ./events { Event }
+import ./events { Deed, Event }
 import ./history
 import ./state { State }
 
@@ -24,6 +25,7 @@ pub data Summary {
 pub data Plan {
   id: Text,
   title: Bilingual,
+  binding: Binding,
   paintings: List<Painting>,
   standings: List<Standing>,       // in the same order
   painters: Map<Text, Bilingual>,  // their names, by id
@@ -39,6 +41,7 @@ pub data Contents {
   title: Bilingual,
   paintings: List<Painting>,
   painters: Map<Text, Bilingual>,
+  binding: Binding = :loose,  // A page from before there were bindings sends none, and shows this.
 }
 
 // The newest comes first.
@@ -63,6 +66,7 @@ export query plan(user: User, db: State, id: Text) -> Plan {
   claim succeeds == (db.albums.row(id) is not none)
   claim if succeeds and db.albums.row(id) is some(saved) {
     result.title == saved.title
+      and result.binding == saved.binding
       and result.paintings == saved.paintings
       and result.painters == painters_of(db, saved)
       and result.standings == saved.standings()
@@ -73,6 +77,7 @@ export query plan(user: User, db: State, id: Text) -> Plan {
   Plan {
     id,
     title: album.title,
+    binding: album.binding,
     paintings: album.paintings,
     standings: album.standings(),
     painters: painters_of(db, album),
@@ -134,12 +139,45 @@ export mutation rename(
   title
 }
 
+export mutation set_binding(
+  master: Staff,
+  edit db: State,
+  edit tx: Tx,
+  id: Text,
+  seen: Seen<Binding>,
+  binding: Binding,
+) {
+  claim succeeds
+    == ((old db).albums.row(id) is some(was) and was.release is none and was.binding == seen.value)
+
+  // Nothing else about the album changes, so every answer stands.
+  claim if succeeds {
+    (old db).albums.row(id) is some(was) and db.albums.row(id) == Album { ..was, binding }
+  }
+
+  // A new entry says from which binding to which.
+  claim if succeeds and binding != seen.value {
+    any entry_id: Text {
+      (old db).history.row((id, entry_id)) is none
+        and db.history.row((id, entry_id))?.event.deed == Deed.changed_binding(seen.value, binding)
+    }
+  }
+
+  album = access.album_to_plan(db, master, id)
+  seen.check_unchanged(album.binding)
+  if binding == album.binding { return }
+  db.albums.put(id, Album { ..album, binding })
+  deed = Deed.changed_binding(album.binding, binding)
+  history.record(edit db, edit tx, id, Event { deed, title: album.title })
+}
+
 export mutation release(master: Staff, edit db: State, edit tx: Tx, seen: Seen<Contents>) {
   // It's refused only for a reason that the master can see, and what's released is what they saw.
   claim succeeds
     == ((old db).albums.row(seen.value.id) is some(was)
       and was.release is none
       and was.title == seen.value.title
+      and was.binding == seen.value.binding
       and was.paintings == seen.value.paintings
       and painters_of(old db, was) == seen.value.painters
       and not was.paintings.is_empty()
@@ -149,6 +187,7 @@ export mutation release(master: Staff, edit db: State, edit tx: Tx, seen: Seen<C
       and now.release is some(released)
       and released.painters == seen.value.painters
       and now.title == seen.value.title
+      and now.binding == seen.value.binding
       and now.paintings == seen.value.paintings
   }
 
@@ -171,7 +210,7 @@ export mutation delete(master: Staff, edit db: State, seen: Seen<Contents>) {
 fn album_as_seen(db: State, master: Staff, seen: Seen<Contents>) -> Album {
   id = seen.value.id
   album = access.album_to_plan(db, master, id)
-  painters = painters_of(db, album)
-  seen.check_unchanged(Contents { id, title: album.title, paintings: album.paintings, painters })
+  Album { title, paintings, binding, .. } = album
+  seen.check_unchanged(Contents { id, title, paintings, painters: painters_of(db, album), binding })
   album
 }

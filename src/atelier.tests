@@ -3,6 +3,7 @@ import calls { Edit, ExportCall, Seen }
 import test_tabs { BrowserTab }
 import server/scenarios { TestClient }
 import ../share/bilingual { Bilingual }
+import ../share/binding { Binding }
 import ../share/painting { Painting, Span, ids_of }
 import ../share/placement { Standing }
 import ./account { signed_in }
@@ -36,6 +37,18 @@ pub fn with_five_paintings() -> Atelier {
   atelier.add("Youth", atelier.reza_id, :one_page)
   atelier.add("Hunt", atelier.sadiq_id, :two_pages)
   atelier.add("Owl", atelier.reza_id, :one_page)
+  atelier
+}
+
+// This is sewn in one gathering of two sheets. The openings are Youth and Dervish, then Hunt across
+// the middle, and then Lion and a blank. Sadiq painted Hunt and Lion, and Reza the rest.
+pub fn with_sewn_album() -> Atelier {
+  atelier = with_empty_album()
+  atelier.add("Youth", atelier.reza_id, :one_page)
+  atelier.add("Dervish", atelier.reza_id, :one_page)
+  atelier.add("Hunt", atelier.sadiq_id, :two_pages)
+  atelier.add("Lion", atelier.sadiq_id, :one_page)
+  atelier.rebind(:up_to_2)
   atelier
 }
 
@@ -79,6 +92,12 @@ pub fn Atelier.reordering(self, titles: Str) -> ExportCall<()> {
 
 pub fn Atelier.reorder(self, titles: Str) { @master.send(@reordering(titles)) }
 
+pub fn Atelier.rebinding(self, binding: Binding) -> ExportCall<()> {
+  Server.albums.set_binding(@album_id, Seen.of(@plan().binding), binding)
+}
+
+pub fn Atelier.rebind(self, binding: Binding) { @master.send(@rebinding(binding)) }
+
 // Opens one of the album's screens, such as "/order", or its first.
 pub fn Atelier.open(self, person: TestClient, screen: Str = "") -> BrowserTab {
   person.open_tab("/albums/{@album_id}{screen}")
@@ -117,8 +136,8 @@ pub fn Atelier.approved(self) -> Text {
 }
 
 pub fn Atelier.contents(self) -> Seen<Contents> {
-  Plan { id, title, paintings, painters, .. } = @plan()
-  Seen.of(Contents { id, title, paintings, painters })
+  Plan { id, title, paintings, painters, binding, .. } = @plan()
+  Seen.of(Contents { id, title, paintings, painters, binding })
 }
 
 pub fn Atelier.releasing(self) -> ExportCall<()> { Server.albums.release(@contents()) }

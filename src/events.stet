@@ -1,5 +1,6 @@
 // The entries in an album's history, as they're saved.
 import ../share/bilingual { Bilingual }
+import ../share/binding { Binding }
 
 pub type Deed =
   | began
@@ -9,6 +10,7 @@ pub type Deed =
   | changed_picture
   | removed
   | reordered
+  | changed_binding(from: Binding, to: Binding)
   | approved
   | requested_change
   | took_back

@@ -2,7 +2,7 @@
 import test_tabs { css }
 import server/scenarios { wait }
 import ./account { renaming, signed_in }
-import ./albums
+import ./albums { Plan }
 import ./atelier { Atelier }
 import ./main { play_with_files }
 import ./people { enabling, id_of }
@@ -78,6 +78,7 @@ test "someone who was disabled before accounts had revisions can be enabled" {
 
 test "an album that was released before there were bindings has the same spreadsheet as it had" {
   play_before_bindings("Garden", atelier => {
+    expect atelier.plan().binding == :loose
     tab = atelier.open(atelier.reza, "/pages")
     tab.click("Download a spreadsheet")
     expect tab.downloads()[0].name == "released-pages.csv"
@@ -96,5 +97,15 @@ test "an album that was released before there were bindings has the same spreads
         "10,Left,Colophon,Right,Colophon",
         "",
       ].join("\r\n")
+  })
+}
+
+test "one that wasn't released can be sewn, and keeps its answers" {
+  play_before_bindings("Orchard", atelier => {
+    was = atelier.plan()
+    expect was.binding == :loose and atelier.approved() == "Youth Dervish Hunt"
+    expect was.requests.values() == ["Not last, please."]
+    atelier.rebind(:up_to_1)
+    expect atelier.plan() == Plan { ..was, binding: :up_to_1 }
   })
 }

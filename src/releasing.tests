@@ -148,6 +148,7 @@ test "nothing changes a released album, not even a painter's new name or a resta
       master.post_call(atelier.updating("Owl", (edit it) => it.span = :two_pages)),
       master.post_call(atelier.removing("Owl")),
       master.post_call(atelier.reordering("Lion Rose Youth Hunt Owl")),
+      master.post_call(atelier.rebinding(:up_to_2)),
       master.post_call(atelier.releasing()),
       master.post_call(Server.albums.rename(atelier.album_id, retitling)),
       master.post_call(Server.albums.delete(atelier.contents())),

@@ -109,6 +109,7 @@ test "only a master plans an album" {
   expect is_allowed(user_id, current => current.albums.put("2", Album { title })) == is_master
   expect is_allowed(user_id, current => delete_album(edit current)) == is_master
   expect may_change(user_id, now: Album { ..sample, paintings: [lion, rose] }) == is_master
+  expect may_change(user_id, now: Album { ..sample, binding: :up_to_2 }) == is_master
   expect may_change(user_id, now: Album { ..sample, title: Bilingual { english: "Mine" } })
     == is_master
 }
@@ -161,6 +162,7 @@ test "a released album never changes" {
   final = released(agreed)
   expect not may_change("master", final, agreed)
   expect not may_change("master", final, Album { ..final, paintings: [lion, rose] })
+  expect not may_change("master", final, Album { ..final, binding: :up_to_2 })
   expect not is_allowed("master", final, current => delete_album(edit current))
 }
 

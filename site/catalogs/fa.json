@@ -53,6 +53,8 @@
   "site/src/approvals_screen.Say.reminded: A reminder is on its way to {count, plural, one {# painter} other {# painters}}.": "یادآوری برای {count, plural, other {# نگارگر}} در راه است.",
   "site/src/approvals_screen.Say.tally: {approved, number} of {total, number}": "{approved, number} از {total, number}",
   "site/src/approvals_screen.Say.yours: Your paintings": "نگاره‌های شما",
+  "site/src/bindings.Say.loose: Loose leaves": "برگ‌های جدا",
+  "site/src/bindings.Say.sewn: Sewn in gatherings of up to {sheets, plural, one {# sheet} other {# sheets}}": "دوخته در جزوه‌های حداکثر {sheets, plural, other {# ورقی}}",
   "site/src/books.Say.english_edition: English edition": "نسخهٔ انگلیسی",
   "site/src/books.Say.from_the_left: Read from the left": "از چپ خوانده می‌شود",
   "site/src/books.Say.from_the_right: Read from the right": "از راست خوانده می‌شود",
@@ -68,6 +70,7 @@
   "site/src/history_screen.Say.approved: {who} approved “{title}”.": "{who} «{title}» را تأیید کرد.",
   "site/src/history_screen.Say.asked_again: Asked again: {titles}": "نیازمند تأیید دوباره: {titles}",
   "site/src/history_screen.Say.began: {who} began the album “{title}”.": "{who} مرقع «{title}» را آغاز کرد.",
+  "site/src/history_screen.Say.changed_binding: {who} changed the binding from “{from}” to “{to}”.": "{who} صحافی را از «{from}» به «{to}» تغییر داد.",
   "site/src/history_screen.Say.changed_picture: {who} changed the picture of “{title}”.": "{who} تصویر «{title}» را تغییر داد.",
   "site/src/history_screen.Say.edited: {who} edited “{title}”.": "{who} «{title}» را ویرایش کرد.",
   "site/src/history_screen.Say.gave: {who} gave “{title}” from {from} to {to}.": "{who} «{title}» را از {from} به {to} واگذار کرد.",

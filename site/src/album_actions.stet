@@ -20,6 +20,7 @@ pub view AlbumActions(plan: Plan, has_draft: Bool) {
     title: plan.title,
     paintings: plan.paintings,
     painters: plan.painters,
+    binding: plan.binding,
   })
 
   live is_agreed = 0 < count_approved(plan.standings) == plan.paintings.size

@@ -5,6 +5,7 @@ import widgets/relative_time { RelativeTime }
 import ../../src/albums
 import ../../src/history { Entry }
 import ./album_frame { AlbumFrame }
+import ./bindings { binding_name }
 import ./language { local, quoted_list }
 import ./layout { Shell }
 
@@ -52,6 +53,7 @@ fn describe(entry: Entry) -> Text {
     :changed_picture => :changed_picture(who, title)
     :removed => :removed(who, title)
     :reordered => :reordered(who)
+    :changed_binding(from, to) => :changed_binding(who, binding_name(from), binding_name(to))
     :approved => :approved(who, title)
     :requested_change => :requested_change(who, title)
     :took_back => :took_back(who, title)
@@ -68,6 +70,7 @@ table Say                                  | text: Literal? {
   gave(who: Text, title: Text, from: Text, to: Text) | `{who} gave “{title}” from {from} to {to}.`
   removed(who: Text, title: Text)          | `{who} removed “{title}”.`
   reordered(who: Text)                     | `{who} changed the order.`
+  changed_binding(who: Text, from: Text, to: Text) | `{who} changed the binding from “{from}” to “{to}”.`
   approved(who: Text, title: Text)         | `{who} approved “{title}”.`
   requested_change(who: Text, title: Text) | `{who} asked for a change to “{title}”.`
   took_back(who: Text, title: Text)        | `{who} took back their answer for “{title}”.`
