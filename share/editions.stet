@@ -1,7 +1,9 @@
 // The two printed books. They have the same openings and page numbers, but the Persian one is read
 // from right to left, so its pages change sides. The halves of a two-page painting don't.
-import ./openings { Opening, lay_out }
+import ./binding { Binding }
+import ./openings { Opening }
 import ./painting { Painting }
+import ./sewing { bind }
 
 pub type Edition = english | persian
 
@@ -10,6 +12,7 @@ pub type Face =
   | title_page
   | colophon
   | blank
+  | sewing_blank  // one of a wholly blank opening
   | whole(Painting)
   | left_half(Painting)
   | right_half(Painting)
@@ -17,13 +20,15 @@ pub type Face =
 // The inside of the front cover counts as page 0.
 pub data Page { number: Int, face: Face }
 
+pub fn Page.is_blank(self) -> Bool { @face is :blank | :sewing_blank }
+
 // What a reader sees when the book lies open in front of them.
 pub data Spread { left: Page, right: Page }
 
 // The spreads, from the front cover to the back.
-pub fn book(paintings: [Painting], edition: Edition) -> List<Spread> {
+pub fn book(paintings: [Painting], binding: Binding, edition: Edition) -> List<Spread> {
   // Between its ends, the book has the openings and nothing else.
-  spec openings = lay_out(paintings)
+  spec openings = bind(paintings, binding).openings
   claim result.size == openings.size + 2
   claim every i in 0..openings.size { result[i + 1] == spread_of(openings[i], edition, i + 1) }
   claim result[0] == in_reading_order(edition, 0, :inside_cover, :title_page)
@@ -47,19 +52,24 @@ pub fn book(paintings: [Painting], edition: Edition) -> List<Spread> {
   }
 
   var spreads: List<Spread> = [in_reading_order(edition, 0, :inside_cover, :title_page)]
-  for opening in lay_out(paintings) { spreads.push(spread_of(opening, edition, spreads.size)) }
+  for opening in bind(paintings, binding).openings {
+    spreads.push(spread_of(opening, edition, spreads.size))
+  }
+
   spreads.push(in_reading_order(edition, spreads.size, :colophon, :inside_cover))
   spreads
 }
 
-// `position` counts spreads from the front cover, so the first opening of paintings has 1.
-pub fn spread_of(opening: Opening, edition: Edition, position: Size) -> Spread {
+// `position` counts spreads from the front cover, so the first opening has 1. With no opening, both
+// pages are blank.
+pub fn spread_of(opening: Opening?, edition: Edition, position: Size) -> Spread {
   // The side that a reader comes to first has the painting that the master put first.
-  claim if opening is not :across(_) {
-    (if edition is :english { result.left } else { result.right }).face == :whole(opening.first())
+  claim if opening is some(filled) and filled is not :across(_) {
+    (if edition is :english { result.left } else { result.right }).face == :whole(filled.first())
   }
 
-  match opening {
+  filled = opening else return in_reading_order(edition, position, :sewing_blank, :sewing_blank)
+  match filled {
     :pair(first, second) => in_reading_order(edition, position, :whole(first), :whole(second))
     :beside_blank(painting) => in_reading_order(edition, position, :whole(painting), :blank)
     // A Persian reader comes to the right half first.
@@ -98,10 +108,10 @@ spec fn stands_by_itself(face: Face) -> Bool {
 
 // The Persian edition is the English one in a mirror, apart from the two-page paintings, which are
 // just as they are in English. So each painting faces the same thing in both.
-pub proof fn editions_agree(opening: Opening, position: Size) {
+pub proof fn editions_agree(opening: Opening?, position: Size) {
   spec english = spread_of(opening, :english, position)
   spec persian = spread_of(opening, :persian, position)
-  claim if opening is :across(_) {
+  claim if opening is some(:across(_)) {
     persian.left.face == english.left.face and persian.right.face == english.right.face
   } else {
     persian.left == english.right and persian.right == english.left

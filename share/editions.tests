@@ -16,14 +16,16 @@ fn sketch(face: Face) -> Text {
     :title_page => "title"
     :colophon => "colophon"
     :blank => "-"
+    :sewing_blank => "="
     :whole(painting) => painting.work.id
     :left_half(painting) => "<{painting.work.id}"
     :right_half(painting) => "{painting.work.id}>"
   }
 }
 
-fn sketches(spans: [Span], edition: Edition) -> List<Text> {
-  book(paintings_with(spans), edition).map(it => "{sketch(it.left.face)} {sketch(it.right.face)}")
+fn sketches(spans: [Span], edition: Edition, binding: Binding = :loose) -> List<Text> {
+  book(paintings_with(spans), binding, edition)
+    .map(it => "{sketch(it.left.face)} {sketch(it.right.face)}")
 }
 
 test "single pages change sides in Persian, and halves don't" {
@@ -36,6 +38,14 @@ test "single pages change sides in Persian, and halves don't" {
 
 test "an album with no paintings still has its title page and colophon" {
   expect sketches([], :english) == ["cover title", "colophon cover"]
+}
+
+test "sewing adds blank openings, and changes no other" {
+  spans: List<Span> = [:one_page, :one_page, :two_pages, :one_page]
+  expect sketches(spans, :english, :up_to_1)
+    == ["cover title", "A B", "= =", "<C C>", "D -", "= =", "colophon cover"]
+  expect sketches(spans, :persian, :up_to_1)
+    == ["title cover", "B A", "= =", "<C C>", "- D", "= =", "cover colophon"]
 }
 
 // This fills the pages one at a time, as a binder would, and knows nothing of openings.
@@ -59,7 +69,7 @@ fn bound_by_hand(spans: [Span], edition: Edition) -> List<Text> {
 
 test "each edition reads as one that was bound by hand" (spans: List<Span>, edition: Edition) {
   var pages = List<Text>()
-  for spread in book(paintings_with(spans), edition) {
+  for spread in book(paintings_with(spans), :loose, edition) {
     in_order = if edition is :english {
       [spread.left, spread.right]
     } else {

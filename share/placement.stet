@@ -1,7 +1,9 @@
 // What a painter approves: their painting, and what it faces.
+import ./binding { Binding }
 import ./editions { Edition, Face, Spread, book }
 import ./openings { Opening, lay_out }
 import ./painting { Painting, Work, have_distinct_ids }
+import ./sewing { bind }
 
 pub type Facing = blank | itself | neighbor(Work)
 
@@ -61,20 +63,30 @@ fn placements_in(opening: Opening) -> List<Placement> {
   }
 }
 
-// What a painter is asked to approve is what each edition really has opposite their painting.
-pub proof fn placements_are_as_printed(paintings: [Painting], edition: Edition) {
+// What a painter is asked to approve is what each edition really has opposite their painting,
+// however it's bound.
+pub proof fn placements_are_as_printed(paintings: [Painting], binding: Binding, edition: Edition) {
   claim every placement in placements(paintings) {
-    any spread in book(paintings, edition) { is_printed_in(spread, placement) }
+    any spread in book(paintings, binding, edition) { is_printed_in(spread, placement) }
   }
 }
 
 // And neither edition has a painting anywhere that its painter isn't asked about.
-pub proof fn all_that_is_printed_is_placed(paintings: [Painting], edition: Edition) {
-  claim every spread in book(paintings, edition) { is_placed(spread, placements(paintings)) }
+pub proof fn all_that_is_printed_is_placed(
+  paintings: [Painting],
+  binding: Binding,
+  edition: Edition,
+) {
+  claim every spread in book(paintings, binding, edition) {
+    is_placed(spread, placements(paintings))
+  }
 
-  openings = lay_out(paintings)
-  spreads = book(paintings, edition)
-  prove every i in 0..openings.size { is_placed(spreads[i + 1], placements_in(openings[i])) }
+  openings = bind(paintings, binding).openings
+  spreads = book(paintings, binding, edition)
+  prove every i in 0..openings.size {
+    if openings[i] is some(opening) { is_placed(spreads[i + 1], placements_in(opening)) }
+  }
+
   prove every i in 0..openings.size { is_placed(spreads[i + 1], placements(paintings)) }
   prove every i in 1..openings.size + 1 { is_placed(spreads[i], placements(paintings)) }
 }

@@ -23,6 +23,14 @@ pub data Layout {
   gatherings: List<Gathering> = [],  // Loose leaves have none.
 }
 
+// Gatherings are numbered from 1.
+pub type Mark = begins(gathering: Int) | middle(gathering: Int)
+
+pub fn Layout.mark_at(self, position: Size) -> Mark? {
+  index = try @gatherings.find_where(it => position == it.start or position == it.middle())
+  if position == @gatherings[index].start { :begins(index + 1) } else { :middle(index + 1) }
+}
+
 pub fn bind(paintings: [Painting], binding: Binding) -> Layout {
   openings = lay_out(paintings)
   max_sheets = binding.max_sheets else return Layout { openings: openings.map(it => some(it)) }

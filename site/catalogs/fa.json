@@ -29,6 +29,7 @@
   "site/src/album_frame.Say.pages: Page list": "فهرست صفحه‌ها",
   "site/src/album_frame.Say.paintings: Paintings": "نگاره‌ها",
   "site/src/album_frame.Say.screens: This album": "این مرقع",
+  "site/src/album_frame.Say.sewn: {binding} · {gatherings, plural, one {# gathering} other {# gatherings}}": "{binding}، {gatherings, plural, other {# جزوه}}",
   "site/src/answer_panel.Say.approve: Approve": "تأیید",
   "site/src/answer_panel.Say.approve_one: Approve {title}": "تأیید {title}",
   "site/src/answer_panel.Say.faced: When its painter last answered, it faced “{title}”.": "هنگام آخرین پاسخ نگارگر، روبه‌روی «{title}» بود.",
@@ -180,9 +181,12 @@
   "site/src/sign_in.Say.sign_in_again: Sign in again": "ورود دوباره",
   "site/src/sign_in.Say.start_over: Start over": "آغاز دوباره",
   "site/src/sign_in.Say.welcome: Welcome": "خوش آمدید",
+  "site/src/spread.Say.begins: Gathering {gathering, number} begins on page {page, number}": "آغاز جزوهٔ {gathering, number} در صفحهٔ {page, number}",
   "site/src/spread.Say.inside_cover: Inside cover": "آستر جلد",
   "site/src/spread.Say.left_half: Left half": "نیمهٔ چپ",
+  "site/src/spread.Say.middle: Middle of gathering {gathering, number}": "میانهٔ جزوهٔ {gathering, number}",
   "site/src/spread.Say.right_half: Right half": "نیمهٔ راست",
+  "site/src/spread.Say.sewing_blank: Blank, added for sewing": "سفید، افزوده برای دوخت",
   "site/src/status.Say.approved: Approved": "تأییدشده",
   "site/src/status.Say.asked_again: Asked again": "نیازمند تأیید دوباره",
   "site/src/status.Say.change_requested: Change requested": "درخواست تغییر",

@@ -2,10 +2,11 @@
 import messages
 import router
 import uploads
-import ../../share/editions { book }
+import ../../share/extent { extent_of }
 import ../../share/placement { count_approved }
 import ../../src/albums { Plan }
 import ./album_actions { AlbumActions }
+import ./bindings { binding_name }
 import ./language { OtherLanguage, local }
 import ./status { Progress, ReleasedBadge }
 
@@ -53,21 +54,24 @@ view ScreenLink(to: Href, screen: Str, children: view()) {
 }
 
 view Extent(plan: Plan) {
-  live spreads = book(plan.paintings, :english)
-  live blanks = @spreads.count(spread => spread.right.face is :blank)
+  live extent = extent_of(plan.paintings, plan.binding)
+  live binding = binding_name(plan.binding)
 
-  // The insides of the two covers aren't pages.
-  <p class="extent">{say(:extent(plan.paintings.size, 2 * @spreads.size - 2, @blanks))}</p>
+  <p class="extent">{say(:extent(plan.paintings.size, @extent.pages, @extent.blanks))}</p>
+  <p class="binding">
+    if plan.binding is :loose { {@binding} } else { {say(:sewn(@binding, @extent.gatherings))} }
+  </p>
 }
 
-table Say   | text: Literal? {
+table Say                              | text: Literal? {
   extent(paintings: Int, pages: Int, blanks: Int) | `{paintings, plural, =0 {No paintings} one {# painting} other {# paintings}} · {pages, plural, other {# pages}} · {blanks, plural, =0 {no blanks} one {# blank} other {# blanks}}`
-  screens   | `This album`
-  editions  | `Both editions`
-  paintings | `Paintings`
-  approvals | `Approvals`
-  history   | `History`
-  pages     | `Page list`
+  sewn(binding: Text, gatherings: Int) | `{binding} · {gatherings, plural, one {# gathering} other {# gatherings}}`
+  screens                              | `This album`
+  editions                             | `Both editions`
+  paintings                            | `Paintings`
+  approvals                            | `Approvals`
+  history                              | `History`
+  pages                                | `Page list`
 }
 
 Say is translated

@@ -5,6 +5,7 @@ import messages
 import widgets/toasts
 import ../../share/bilingual { Bilingual }
 import ../../share/placement { count_approved }
+import ../../share/sewing { bind }
 import ../../src/albums { Plan }
 import ../../src/reminders
 import ./album_frame { AlbumFrame }
@@ -17,6 +18,7 @@ import ./status { StatusBadge }
 
 view ApprovalsScreen(id: Text) at "/albums/{id}/approvals" in Shell {
   live plan = await Server.albums.plan(id)
+  live layout = bind(@plan.paintings, @plan.binding)
   live mine = standings_by(@plan, @plan.my_id)
   var writing_id: Text? = none
 
@@ -26,7 +28,7 @@ view ApprovalsScreen(id: Text) at "/albums/{id}/approvals" in Shell {
       for standing in @mine key standing.placement.work.id {
         <article class="card own">
           <AnswerPanel plan={@plan} standing={standing} writing_id={edit @writing_id}/>
-          <BothEditions plan={@plan} painting_id={standing.placement.work.id}/>
+          <BothEditions plan={@plan} layout={@layout} painting_id={standing.placement.work.id}/>
         </article>
       }
     }

@@ -2,17 +2,22 @@
 import icons { Icon }
 import messages
 import ../../share/editions { Edition, book }
+import ../../share/sewing { Layout, bind }
 import ../../src/albums { Plan }
 import ./spread { SpreadDiagram }
 
 pub view Books(plan: Plan) {
+  live layout = bind(plan.paintings, plan.binding)
+
   <div class="books" dir="ltr">
-    for edition in Edition.all key edition { <Book plan={plan} edition={edition}/> }
+    for edition in Edition.all key edition {
+      <Book plan={plan} layout={@layout} edition={edition}/>
+    }
   </div>
 }
 
-view Book(plan: Plan, edition: Edition) {
-  live spreads = book(plan.paintings, edition)
+view Book(plan: Plan, layout: Layout, edition: Edition) {
+  live spreads = book(plan.paintings, plan.binding, edition)
   live is_persian = edition is :persian
 
   <div class="book {edition.name}" dir={if @is_persian { "rtl" } else { "ltr" }}>
@@ -27,7 +32,9 @@ view Book(plan: Plan, edition: Edition) {
     </div>
     <ol aria-label={edition_name(edition)}>
       for i, spread in @spreads key i {
-        <li><SpreadDiagram plan={plan} spread={spread} edition={edition}/></li>
+        <li>
+          <SpreadDiagram plan={plan} spread={spread} edition={edition} mark={layout.mark_at(i)}/>
+        </li>
       }
     </ol>
   </div>

@@ -34,7 +34,7 @@ data ListedPage { number: Int, side: Text, contents: Text }
 // These are in the order of their numbers.
 fn pages_of(plan: Plan, edition: Edition) -> List<ListedPage> {
   var pages = List<ListedPage>()
-  for spread in book(plan.paintings, edition) {
+  for spread in book(plan.paintings, plan.binding, edition) {
     for (page, side) in [(spread.left, say(:left)), (spread.right, say(:right))] {
       contents = describe(plan, page.face, edition) else continue
       pages.push(ListedPage { number: page.number, side, contents })
@@ -50,7 +50,7 @@ fn describe(plan: Plan, face: Face, edition: Edition) -> Text? {
     :inside_cover => none
     :title_page => say(:title_page)
     :colophon => say(:colophon)
-    :blank => say(:blank)
+    :blank | :sewing_blank => say(:blank)
     :whole(painting) => caption(plan, painting.work, edition)
     :left_half(painting) => say(:left_half(caption(plan, painting.work, edition)))
     :right_half(painting) => say(:right_half(caption(plan, painting.work, edition)))

@@ -1,5 +1,6 @@
 /* Everything is measured in shares of the spread's width, so one diagram serves at any size. */
 .spread {
+  position: relative;
   container-type: inline-size;
   display: grid;
   grid-template-columns: 1fr 1fr;
@@ -27,6 +28,15 @@
 .note { place-self: center; padding-inline: 5cqw; font-style: italic }
 .note:lang(fa) { font-style: normal }
 .blank { color: #75664c }
+
+/* The stitches in a gathering's middle fold. */
+.thread { position: absolute; inset-block: 2cqw; left: calc(50% - 1px); border-left: 2px dashed var(--leather); pointer-events: none }
+
+/* A gathering's beginning is marked under its first page, with a line that drops from the fold. */
+.mark { box-sizing: border-box; max-width: none; margin: 0; padding-top: 0.5rem; color: var(--muted-foreground); font-size: 0.72rem; line-height: 1.25 }
+.mark.middle { text-align: center }
+.mark.begins { width: 50%; margin-left: 50%; padding-left: 0.3rem; border-left: 2px solid var(--gold); text-align: left }
+.mark.begins.on-left { margin-left: 0; margin-right: 50%; padding-left: 0; padding-right: 0.3rem; border-left: 0; border-right: 2px solid var(--gold); text-align: right }
 
 .folio { position: absolute; bottom: 1.2cqw; color: #75664c; font-size: 0.85em }
 .left .folio { left: 2.2cqw }

@@ -3,18 +3,32 @@ import messages
 import ../../share/bilingual { Bilingual }
 import ../../share/editions { Edition, Page, Spread }
 import ../../share/painting { Painting }
+import ../../share/sewing { Mark }
 import ../../src/albums { Plan }
 import ./language { printed, printed_number }
 import ./ornaments { Rosette, Sketch }
 import ./plans { standing_of }
 import ./status { Seal }
 
-pub view SpreadDiagram(plan: Plan, spread: Spread, edition: Edition) {
+pub view SpreadDiagram(plan: Plan, spread: Spread, edition: Edition, mark: Mark? = none) {
   // Left has to mean left here, even when the app itself is read from right to left.
   <div class="spread" dir="ltr">
     <PageDiagram plan={plan} page={spread.left} edition={edition} class="left"/>
     <PageDiagram plan={plan} page={spread.right} edition={edition} class="right"/>
+    if mark is some(:middle(_)) { <span class="thread"></span> }
   </div>
+  match mark {
+    // A gathering's first page is the later of the two.
+    some(:begins(gathering)) => <p
+      class="mark begins"
+      class.on-left={edition is :persian}
+      dir="auto"
+    >
+      {say(:begins(gathering, max(spread.left.number, spread.right.number)))}
+    </p>
+    some(:middle(gathering)) => <p class="mark middle" dir="auto">{say(:middle(gathering))}</p>
+    none => {}
+  }
 }
 
 view PageDiagram(plan: Plan, page: Page, edition: Edition, ...div) {
@@ -22,6 +36,7 @@ view PageDiagram(plan: Plan, page: Page, edition: Edition, ...div) {
     match page.face {
       :inside_cover => <span class="note">{say(:inside_cover)}</span>
       :blank => <span class="note blank">{say(:blank)}</span>
+      :sewing_blank => <span class="note blank for-sewing">{say(:sewing_blank)}</span>
       :title_page => <Frontispiece words={plan.title} edition={edition}/>
       :colophon => <Frontispiece words={colophon} edition={edition} is_small={true}/>
       :whole(painting) => <Plate plan={plan} painting={painting} part={:whole} edition={edition}/>
@@ -92,11 +107,14 @@ view Printed(words: Bilingual, edition: Edition, ...bdi) {
   </bdi>
 }
 
-table Say      | text: Literal? {
-  inside_cover | `Inside cover`
-  blank        | `Blank`
-  left_half    | `Left half`
-  right_half   | `Right half`
+table Say                           | text: Literal? {
+  inside_cover                      | `Inside cover`
+  blank                             | `Blank`
+  sewing_blank                      | `Blank, added for sewing`
+  begins(gathering: Int, page: Int) | `Gathering {gathering, number} begins on page {page, number}`
+  middle(gathering: Int)            | `Middle of gathering {gathering, number}`
+  left_half                         | `Left half`
+  right_half                        | `Right half`
 }
 
 Say is translated
