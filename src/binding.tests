@@ -1,9 +1,10 @@
 // Changing an album's binding.
 import tasks
-import test_tabs { css }
-import server/scenarios { kill, start }
+import test_tabs { BrowserTab, css }
+import server/scenarios { kill, start, wait }
 import ../share/binding { Binding }
 import ./albums { Plan }
+import ./arranging { move_down }
 import ./atelier { with_five_paintings, with_sewn_album }
 import ./main { play }
 import ./people { promoting }
@@ -96,5 +97,90 @@ test "if two masters change the binding just as it's released, exactly one call 
       expect were_saved == [Binding.up_to_2, :up_to_1, :loose].map(it => plan.binding == it)
       expect were_saved[0] == (plan.released_at is not none)
     })
+  })
+}
+
+fn choose(tab: BrowserTab, binding: Binding) { tab.click(css("input[value={binding.name}]")) }
+
+test "the master sees what each binding would give, and saves one" {
+  play(() => {
+    atelier = with_sewn_album()
+    atelier.approve_all()
+    expect not atelier.open(atelier.reza).is_visible("Binding…")
+    tab = atelier.open(atelier.master)
+    tab.click("Binding…")
+    expect tab.is_checked(css("input[value=up_to_2]"))
+    expect tab.texts(css(".choice > *")) == [
+      "Loose leaves",
+      "8 pages · 1 blank · no gatherings",
+      "Sewn in gatherings of up to 1 sheet",
+      "12 pages · 5 blanks · 3 gatherings",
+      "Sewn in gatherings of up to 2 sheets Current",
+      "8 pages · 1 blank · 1 gathering",
+      "Sewn in gatherings of up to 3 sheets",
+      "8 pages · 1 blank · 1 gathering",
+      "Sewn in gatherings of up to 4 sheets",
+      "8 pages · 1 blank · 1 gathering",
+    ]
+    choose(tab, :loose)
+    tab.click("Cancel")
+    expect atelier.plan().binding == :up_to_2
+
+    tab.click("Binding…")
+    expect tab.is_checked(css("input[value=up_to_2]"))
+    choose(tab, :up_to_1)
+    tab.click("Save binding")
+    expect tab.texts(css(".extent")) == ["4 paintings · 12 pages · 5 blanks"]
+
+    // Their own change doesn't stop their release.
+    tab.click("Release")
+    tab.click("Release both editions")
+    expect atelier.plan().released_at is not none and not tab.is_visible("Binding…")
+  })
+}
+
+test "a draft order outlasts a change of binding, whose counts are for the saved order" {
+  play(() => {
+    atelier = with_sewn_album()
+    tab = atelier.open(atelier.master, "/paintings")
+    for title in ["Dervish", "Youth"] { move_down(tab, title) }
+    tab.click("Binding…")
+    expect tab.has_text(css("dialog"), "These counts are for the saved order.")
+    choose(tab, :loose)
+    tab.click("Save binding")
+    expect tab.count(css(".mark")) == 0
+    tab.click("Save order")
+    expect atelier.titles() == ["Hunt", "Youth", "Dervish", "Lion"]
+  })
+}
+
+test "a master whose screen had another binding is stopped, until they've seen the new one" {
+  play(() => {
+    atelier = with_five_paintings()
+    atelier.approve_all()
+    atelier.master.send(promoting(atelier.master, "sadiq"))
+    tab = atelier.open(atelier.master)
+    (is_release, is_on_its_way) = (each(false, true), each(false, true))
+    tab.click(if is_release { "Release" } else { "Binding…" })
+    if not is_release { choose(tab, :up_to_4) }
+    go_ahead = if is_release { "Release both editions" } else { "Save binding" }
+
+    // The binding changes behind the dialog, or else while the call is on its way.
+    if is_on_its_way {
+      tab.set_network(:late_request(2s))
+      tab.click(go_ahead)
+    }
+
+    atelier.sadiq.send(atelier.rebinding(:up_to_2))
+    wait(15s)
+    if not is_on_its_way { tab.click(go_ahead) }
+    expect atelier.plan().binding == :up_to_2 and atelier.plan().released_at is none
+    expect tab.has_text(css("body"), "changed since")
+    expect tab.has_text(css(".binding"), "up to 2 sheets")
+
+    if is_release { tab.click("Release") }
+    tab.click(go_ahead)
+    expect atelier.plan().binding == if is_release { Binding.up_to_2 } else { :up_to_4 }
+    expect (atelier.plan().released_at is not none) == is_release
   })
 }

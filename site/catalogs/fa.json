@@ -7,6 +7,7 @@
   "site/src/account_screen.Say.old_password: Current password": "گذرواژهٔ کنونی",
   "site/src/account_screen.Say.password_changed: Your password has been changed.": "گذرواژهٔ شما تغییر کرد.",
   "site/src/account_screen.Say.save_name: Save name": "ذخیرهٔ نام",
+  "site/src/album_actions.Say.binding: Binding…": "صحافی…",
   "site/src/album_actions.Say.cancel: Cancel": "انصراف",
   "site/src/album_actions.Say.delete: Delete the album": "حذف مرقع",
   "site/src/album_actions.Say.delete_is_final: Its paintings, approvals and history will go with it. This can't be undone.": "نگاره‌ها، تأییدها و تاریخچهٔ آن هم حذف می‌شوند. این کار برگشت‌پذیر نیست.",
@@ -54,6 +55,13 @@
   "site/src/approvals_screen.Say.reminded: A reminder is on its way to {count, plural, one {# painter} other {# painters}}.": "یادآوری برای {count, plural, other {# نگارگر}} در راه است.",
   "site/src/approvals_screen.Say.tally: {approved, number} of {total, number}": "{approved, number} از {total, number}",
   "site/src/approvals_screen.Say.yours: Your paintings": "نگاره‌های شما",
+  "site/src/binding_dialog.Say.cancel: Cancel": "انصراف",
+  "site/src/binding_dialog.Say.current: Current": "کنونی",
+  "site/src/binding_dialog.Say.extent: {pages, plural, other {# pages}} · {blanks, plural, =0 {no blanks} one {# blank} other {# blanks}} · {gatherings, plural, =0 {no gatherings} one {# gathering} other {# gatherings}}": "{pages, plural, other {# صفحه}}، {blanks, plural, =0 {بدون صفحهٔ سفید} other {# صفحهٔ سفید}}، {gatherings, plural, =0 {بدون جزوه} other {# جزوه}}",
+  "site/src/binding_dialog.Say.for_saved_order: These counts are for the saved order.": "این شمارها برای ترتیب ذخیره‌شده است.",
+  "site/src/binding_dialog.Say.heading: Binding": "صحافی",
+  "site/src/binding_dialog.Say.hint: Sewing may add blank pages, so that each two-page painting is on one piece of paper. No painter will have to answer again.": "دوخت ممکن است صفحه‌های سفید بیفزاید تا هر نگارهٔ دوصفحه‌ای بر یک تکه کاغذ بیفتد. هیچ نگارگری لازم نیست دوباره پاسخ دهد.",
+  "site/src/binding_dialog.Say.save: Save binding": "ذخیرهٔ صحافی",
   "site/src/bindings.Say.loose: Loose leaves": "برگ‌های جدا",
   "site/src/bindings.Say.sewn: Sewn in gatherings of up to {sheets, plural, one {# sheet} other {# sheets}}": "دوخته در جزوه‌های حداکثر {sheets, plural, other {# ورقی}}",
   "site/src/books.Say.english_edition: English edition": "نسخهٔ انگلیسی",

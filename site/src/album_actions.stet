@@ -1,4 +1,4 @@
-// What the master can do to a whole album: release it, rename it or delete it.
+// What the master can do to a whole album: release it, bind it, rename it or delete it.
 import calls
 import editing { Draft }
 import icons { Icon }
@@ -10,6 +10,7 @@ import widgets/menus { Menu, MenuItem }
 import widgets/toasts
 import ../../share/placement { count_approved }
 import ../../src/albums { Contents, Plan }
+import ./binding_dialog { BindingDialog }
 import ./fields { TitleFields }
 import ./language { local }
 
@@ -33,6 +34,7 @@ pub view AlbumActions(plan: Plan, has_draft: Bool) {
   }
 
   var is_renaming = false
+  var is_binding = false
 
   fn release() {
     if await dialog.confirm(
@@ -57,6 +59,7 @@ pub view AlbumActions(plan: Plan, has_draft: Bool) {
     }
   }
 
+  <button on.click={@is_binding = true}><Icon name={icons.layers}/>{say(:binding)}</button>
   <button
     class.primary={@obstacle is none}
     disabled={@obstacle is not none}
@@ -72,6 +75,9 @@ pub view AlbumActions(plan: Plan, has_draft: Bool) {
   if @obstacle is some(reason) { <small class="muted">{reason}</small> }
   if @is_renaming {
     <RenameDialog plan={plan} on.close={@is_renaming = false}/>
+  }
+  if @is_binding {
+    <BindingDialog plan={plan} has_draft={has_draft} on.close={@is_binding = false}/>
   }
 }
 
@@ -98,6 +104,7 @@ view RenameDialog(plan: Plan, on.close) {
 }
 
 table Say                     | text: Literal? {
+  binding                     | `Binding…`
   release                     | `Release`
   not_agreed                  | `Every painting has to be approved first.`
   really_release(title: Text) | `Release “{title}”?`

@@ -1,0 +1,2 @@
+.choices { display: grid; gap: 0.75rem }
+.choice { display: grid }
