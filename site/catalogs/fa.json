@@ -75,6 +75,9 @@
   "site/src/fields.Say.english_title: Title in English": "عنوان به انگلیسی",
   "site/src/fields.Say.persian_name: Name in Persian": "نام به فارسی",
   "site/src/fields.Say.persian_title: Title in Persian": "عنوان به فارسی",
+  "site/src/for_printer.Say.download: Download a spreadsheet": "دریافت جدول",
+  "site/src/for_printer.Say.draft: This is a draft. Don't send it to the printer until the album is released.": "این پیش‌نویس است. تا مرقع منتشر نشده، آن را به چاپخانه نفرستید.",
+  "site/src/for_printer.Say.final: This is the released album, ready for the printer.": "این مرقعِ منتشرشده و آمادهٔ چاپ است.",
   "site/src/history_screen.Say.added: {who} added “{title}”.": "{who} «{title}» را افزود.",
   "site/src/history_screen.Say.approved: {who} approved “{title}”.": "{who} «{title}» را تأیید کرد.",
   "site/src/history_screen.Say.asked_again: Asked again: {titles}": "نیازمند تأیید دوباره: {titles}",
@@ -117,9 +120,6 @@
   "site/src/page_list.Say.right: Right": "راست",
   "site/src/page_list.Say.right_half: Right half of {caption}": "نیمهٔ راست {caption}",
   "site/src/page_list.Say.title_page: Title page": "صفحهٔ عنوان",
-  "site/src/pages_screen.Say.download: Download a spreadsheet": "دریافت جدول",
-  "site/src/pages_screen.Say.draft: This is a draft. Don't send it to the printer until the album is released.": "این پیش‌نویس است. تا مرقع منتشر نشده، آن را به چاپخانه نفرستید.",
-  "site/src/pages_screen.Say.final: This is the released album, ready for the printer.": "این مرقعِ منتشرشده و آمادهٔ چاپ است.",
   "site/src/pages_screen.Say.pages: Pages of both editions": "صفحه‌های هر دو نسخه",
   "site/src/painting_forms.Say.add: Add painting": "افزودن نگاره",
   "site/src/painting_forms.Say.choose: Choose…": "برگزینید…",

@@ -1,5 +1,4 @@
 // What goes on each page of both editions, in words, for the printer.
-import csv
 import fields
 import messages
 import extra/data_table
@@ -45,7 +44,7 @@ fn pages_of(plan: Plan, edition: Edition) -> List<ListedPage> {
 }
 
 // The inside of a cover isn't a page, so it gets none.
-fn describe(plan: Plan, face: Face, edition: Edition) -> Text? {
+pub fn describe(plan: Plan, face: Face, edition: Edition) -> Text? {
   match face {
     :inside_cover => none
     :title_page => say(:title_page)
@@ -72,15 +71,14 @@ pub fn columns() -> List<data_table.Column> {
   ]
 }
 
-// Without the mark at its start, Excel would garble the Persian.
-pub fn as_spreadsheet(rows: [PageRow]) -> Text {
-  var sheet = csv.Writer.for_people(',')
-  sheet.write_row(columns().map(column => column.label))
+// The headings come first.
+pub fn page_cells(rows: [PageRow]) -> List<List<Text>> {
+  var cells: List<List<Text>> = [columns().map(column => column.label)]
   for row in rows {
-    sheet.write_row(["{row.number}", row.english_side, row.english, row.persian_side, row.persian])
+    cells.push(["{row.number}", row.english_side, row.english, row.persian_side, row.persian])
   }
 
-  "\u{feff}{sheet.take_text()}"
+  cells
 }
 
 table Say                   | text: Literal? {
