@@ -57,8 +57,12 @@ test "a two-page sketch has its sun on the left and its pavilion on the right, o
     atelier = with_empty_album()
     atelier.add("Hunt", atelier.sadiq_id, :two_pages)
     atelier.master.send(promoting(atelier.master, "sadiq"))
+    is_sewn = each(false, true)
+    if is_sewn { atelier.rebind(:up_to_2) }
     tab = atelier.open(atelier.sadiq, "?lang={each("en", "fa")}")
-    for screen in ["", "/paintings", "/approvals", "/openings/{atelier.painting("Hunt").work.id}"] {
+    opening = "/openings/{atelier.painting("Hunt").work.id}"
+    for screen in ["", "/paintings", "/approvals", opening, "/sheets"] {
+      if screen == "/sheets" and not is_sewn { continue }
       tab.visit("/albums/{atelier.album_id}{screen}")
       for edition in ["english", "persian"] {
         (left, right) = (".{edition} .left .plate", ".{edition} .right .plate")

@@ -3,6 +3,7 @@ import json
 import test_tabs { css, open_tab }
 import server/scenarios { becomes_true, checkpoint }
 import ../share/bilingual { Bilingual }
+import ../share/binding { Binding }
 import ./account { mailed_code, signed_in }
 import ./atelier { with_five_paintings }
 import ./main { play }
@@ -137,13 +138,18 @@ test "no screen is wider than a phone, in either language" {
   set_time_limit(2m)
   play(() => {
     atelier = with_five_paintings()
+    atelier.rebind(each(Binding.loose, Binding.up_to_1))
     language = each("en", "fa")
     tab = atelier.open(atelier.master, "?lang={language}")
     tab.resize(360, 740)
     opening = "/openings/{atelier.painting("Rose").work.id}"
-    for screen in ["", "/paintings", "/approvals", "/pages", "/history", opening] {
+    for screen in ["", "/paintings", "/approvals", "/pages", "/sheets", "/history", opening] {
       tab.visit("/albums/{atelier.album_id}{screen}")
       expect not tab.overflows_horizontally(css("main"))
     }
+
+    expect not tab.overflows_horizontally(css(".screens"))
+    tab.click(if language == "en" { "Binding…" } else { "صحافی…" })
+    expect not tab.overflows_horizontally(css("dialog"))
   })
 }

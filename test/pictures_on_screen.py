@@ -38,10 +38,13 @@ def colors_across(tab, selector, count):
     return [name_of(tab.color_at(x, y)) for x, y in sorted(points)]
 
 
-def check(tab, span, expected):
+def check(tab, span, binding, expected):
     album = call("albums/begin", title={"english": "Garden"})
     details = {"title": {"english": "Hunt"}, "painter_id": call("account/me")["id"], "span": span}
     opening = f"/openings/{call('paintings/add', album_id=album, warned=[], details=details)}"
+
+    call("albums/set_binding", id=album, seen="loose", binding=binding)
+    screens = ["", "/paintings", "/approvals"] + ([] if binding == "loose" else ["/sheets"]) + [opening]
 
     # The painting is approved, so the master has to confirm that its painter is asked again.
     call("answers/approve", album_id=album, seen=call("albums/plan", id=album)["standings"][0])
@@ -51,12 +54,12 @@ def check(tab, span, expected):
     tab.wait_until("!!document.querySelector('.art img')")
 
     for language in ["en", "fa"]:
-        for screen in ["", "/paintings", "/approvals", opening]:
+        for screen in screens:
             tab.visit(f"{URL}/albums/{album}{screen}?lang={language}")
             tab.wait_until(f"document.documentElement?.lang == '{language}'")
             for edition in ["english", "persian"]:
                 shown = colors_across(tab, f".{edition} .frame", len(expected) // 2)
-                assert shown == expected, (span, language, screen, edition, shown)
+                assert shown == expected, (span, binding, language, screen, edition, shown)
 
         tab.click(".picture-controls button:first-child")
         shown = colors_across(tab, ".close-up img", 1)
@@ -67,5 +70,6 @@ def check(tab, span, expected):
 with running_server(), chromium.open_tab(1280, 2000) as tab:
     for cookie in cookies:
         tab.send("Network.setCookie", name=cookie.name, value=cookie.value, url=URL)
-    check(tab, "two_pages", TWO_PAGES)
-    check(tab, "one_page", ONE_PAGE)
+    for binding in ["loose", "up_to_2"]:
+        check(tab, "two_pages", binding, TWO_PAGES)
+        check(tab, "one_page", binding, ONE_PAGE)

@@ -31,6 +31,7 @@
   "site/src/album_frame.Say.paintings: Paintings": "نگاره‌ها",
   "site/src/album_frame.Say.screens: This album": "این مرقع",
   "site/src/album_frame.Say.sewn: {binding} · {gatherings, plural, one {# gathering} other {# gatherings}}": "{binding}، {gatherings, plural, other {# جزوه}}",
+  "site/src/album_frame.Say.sheets: Sheets": "ورق‌ها",
   "site/src/answer_panel.Say.approve: Approve": "تأیید",
   "site/src/answer_panel.Say.approve_one: Approve {title}": "تأیید {title}",
   "site/src/answer_panel.Say.faced: When its painter last answered, it faced “{title}”.": "هنگام آخرین پاسخ نگارگر، روبه‌روی «{title}» بود.",
@@ -128,6 +129,7 @@
   "site/src/painting_forms.Say.one_page: One page": "یک صفحه",
   "site/src/painting_forms.Say.own_opening: One page, facing a blank": "یک صفحه، روبه‌روی سفید",
   "site/src/painting_forms.Say.painter: Painter": "نگارگر",
+  "site/src/painting_forms.Say.save: Save": "ذخیره",
   "site/src/painting_forms.Say.size: Takes up": "اندازه",
   "site/src/painting_forms.Say.two_pages: Two pages": "دو صفحه",
   "site/src/paintings_screen.Say.discard: Discard": "کنار گذاشتن",
@@ -176,6 +178,19 @@
   "site/src/reset_screens.Say.send_link: Send a link": "فرستادن پیوند",
   "site/src/reset_screens.Say.set_password: Set password": "ثبت گذرواژه",
   "site/src/reset_screens.Say.use_it: Sign in with it": "ورود با آن",
+  "site/src/sheets_screen.Say.edition: Edition": "نسخه",
+  "site/src/sheets_screen.Say.gathering: Gathering": "جزوه",
+  "site/src/sheets_screen.Say.gathering_number: Gathering {number, number}": "جزوهٔ {number, number}",
+  "site/src/sheets_screen.Say.inside: Inside": "درون",
+  "site/src/sheets_screen.Say.left_contents: Left contents": "محتوای چپ",
+  "site/src/sheets_screen.Say.left_page: Left page": "صفحهٔ چپ",
+  "site/src/sheets_screen.Say.no_sheets: This album is loose leaves, so it has no sheets.": "این مرقع از برگ‌های جدا است، پس ورقی برای تا زدن ندارد.",
+  "site/src/sheets_screen.Say.outside: Outside": "بیرون",
+  "site/src/sheets_screen.Say.right_contents: Right contents": "محتوای راست",
+  "site/src/sheets_screen.Say.right_page: Right page": "صفحهٔ راست",
+  "site/src/sheets_screen.Say.sheet: Sheet": "ورق",
+  "site/src/sheets_screen.Say.sheet_side: Sheet {number, number} · {side}": "ورق {number, number}، {side}",
+  "site/src/sheets_screen.Say.side: Side": "رو",
   "site/src/shelf_screen.Say.awaited: {count, number} waiting for you": "{count, number} نگاره در انتظار شما",
   "site/src/shelf_screen.Say.begin: Begin the album": "آغاز مرقع",
   "site/src/shelf_screen.Say.begin_one: Begin an album, and invite its painters under People.": "مرقعی آغاز کنید و نگارگرانش را از بخش «اعضا» دعوت کنید.",

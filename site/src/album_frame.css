@@ -1,7 +1,7 @@
 h1 { display: flex; flex-wrap: wrap; align-items: baseline; gap: 0 0.6em }
 .other { color: var(--muted-foreground); font-size: 0.8em; font-weight: 400 }
 
-.screens { display: flex; gap: clamp(0.7rem, 2.8vw, 1.5rem); overflow-x: auto; box-shadow: inset 0 -1px var(--border) }
+.screens { display: flex; flex-wrap: wrap; gap: 0 clamp(0.7rem, 2.8vw, 1.5rem); box-shadow: inset 0 -1px var(--border) }
 
 .screens a {
   display: flex;

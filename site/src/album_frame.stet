@@ -39,6 +39,7 @@ pub view AlbumFrame(plan: Plan, has_draft: Bool = false, children: view()) {
       }
       <ScreenLink to="/albums/{plan.id}/approvals" screen="approvals">{say(:approvals)}</ScreenLink>
       <ScreenLink to="/albums/{plan.id}/pages" screen="pages">{say(:pages)}</ScreenLink>
+      <ScreenLink to="/albums/{plan.id}/sheets" screen="sheets">{say(:sheets)}</ScreenLink>
       <ScreenLink to="/albums/{plan.id}/history" screen="history">{say(:history)}</ScreenLink>
     </nav>
     if not uploads.queue.is_empty() { <uploads.UploadList/> }
@@ -72,6 +73,7 @@ table Say                              | text: Literal? {
   approvals                            | `Approvals`
   history                              | `History`
   pages                                | `Page list`
+  sheets                               | `Sheets`
 }
 
 Say is translated

@@ -12,6 +12,7 @@ import ./pages_screen
 import ./paintings_screen
 import ./people_screen
 import ./reset_screens
+import ./sheets_screen
 import ./shelf_screen
 import ./sign_in { SignInForm }
 

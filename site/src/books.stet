@@ -9,15 +9,32 @@ import ./spread { SpreadDiagram }
 pub view Books(plan: Plan) {
   live layout = bind(plan.paintings, plan.binding)
 
-  <div class="books" dir="ltr">
-    for edition in Edition.all key edition {
-      <Book plan={plan} layout={@layout} edition={edition}/>
-    }
-  </div>
+  <SideBySide>
+    view contents(edition) { <Book plan={plan} layout={@layout} edition={edition}/> }
+  </SideBySide>
 }
 
 view Book(plan: Plan, layout: Layout, edition: Edition) {
   live spreads = book(plan.paintings, plan.binding, edition)
+
+  <ol aria-label={edition_name(edition)}>
+    for i, spread in @spreads key i {
+      <li>
+        <SpreadDiagram plan={plan} spread={spread} edition={edition} mark={layout.mark_at(i)}/>
+      </li>
+    }
+  </ol>
+}
+
+pub view SideBySide(contents: view(Edition)) {
+  <div class="books" dir="ltr">
+    for edition in Edition.all key edition {
+      <Panel edition={edition}>contents(edition)</Panel>
+    }
+  </div>
+}
+
+view Panel(edition: Edition, children: view()) {
   live is_persian = edition is :persian
 
   <div class="book {edition.name}" dir={if @is_persian { "rtl" } else { "ltr" }}>
@@ -30,13 +47,7 @@ view Book(plan: Plan, layout: Layout, edition: Edition) {
         <Icon name={if @is_persian { icons.move_left } else { icons.move_right }}/>
       </p>
     </div>
-    <ol aria-label={edition_name(edition)}>
-      for i, spread in @spreads key i {
-        <li>
-          <SpreadDiagram plan={plan} spread={spread} edition={edition} mark={layout.mark_at(i)}/>
-        </li>
-      }
-    </ol>
+    children()
   </div>
 }
 

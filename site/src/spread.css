@@ -25,6 +25,11 @@
 .page.right { background-image: linear-gradient(to right, #4a330f38, transparent 9%) }
 .page.cover { background: var(--leather); color: #f0d9b5; outline: 1px solid var(--gold); outline-offset: -3cqw }
 
+/* A sheet has no cover around it, and only a crease where it will be folded. */
+.spread.unfolded { box-shadow: 0 0 0 1px #4a330f55, 0 1px 4px #0003 }
+.unfolded .page { background-image: none }
+.unfolded .page.right { box-shadow: inset 1px 0 #4a330f38 }
+
 .note { place-self: center; padding-inline: 5cqw; font-style: italic }
 .note:lang(fa) { font-style: normal }
 .blank { color: #75664c }

@@ -1,4 +1,4 @@
-// The diagram of two facing pages.
+// The diagram of two facing pages, or of one side of a sheet that's lying unfolded.
 import messages
 import ../../share/bilingual { Bilingual }
 import ../../share/editions { Edition, Page, Spread }
@@ -10,9 +10,15 @@ import ./ornaments { Rosette, Sketch }
 import ./plans { standing_of }
 import ./status { Seal }
 
-pub view SpreadDiagram(plan: Plan, spread: Spread, edition: Edition, mark: Mark? = none) {
+pub view SpreadDiagram(
+  plan: Plan,
+  spread: Spread,
+  edition: Edition,
+  mark: Mark? = none,
+  is_unfolded: Bool = false,
+) {
   // Left has to mean left here, even when the app itself is read from right to left.
-  <div class="spread" dir="ltr">
+  <div class="spread" class.unfolded={is_unfolded} dir="ltr">
     <PageDiagram plan={plan} page={spread.left} edition={edition} class="left"/>
     <PageDiagram plan={plan} page={spread.right} edition={edition} class="right"/>
     if mark is some(:middle(_)) { <span class="thread"></span> }
