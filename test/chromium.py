@@ -68,6 +68,10 @@ class Tab:
         press = "function () { this.click() }"
         self.send("Runtime.callFunctionOn", functionDeclaration=press, objectId=self.control(selector))
 
+    def press(self, key, code):
+        for kind in ["keyDown", "keyUp"]:
+            self.send("Input.dispatchKeyEvent", type=kind, key=key, code=code)
+
     def choose_file(self, path):
         self.send("DOM.setFileInputFiles", files=[path], objectId=self.control("input[type=file]"))
 
