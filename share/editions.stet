@@ -91,14 +91,14 @@ fn in_reading_order(edition: Edition, position: Size, first: Face, second: Face)
 
 // No half is on the wrong side or opposite anything but its other half, and no two-page painting is
 // squeezed onto one page.
-spec fn Spread.keeps_halves_together(self) -> Bool {
+pub spec fn Spread.keeps_halves_together(self) -> Bool {
   match (@left.face, @right.face) {
     (:left_half(painting), :right_half(other)) => painting == other and painting.span is :two_pages
     (left, right) => stands_by_itself(left) and stands_by_itself(right)
   }
 }
 
-spec fn stands_by_itself(face: Face) -> Bool {
+pub spec fn stands_by_itself(face: Face) -> Bool {
   match face {
     :left_half(_) | :right_half(_) => false
     :whole(painting) => painting.span is not :two_pages

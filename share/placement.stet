@@ -66,8 +66,23 @@ fn placements_in(opening: Opening) -> List<Placement> {
 // What a painter is asked to approve is what each edition really has opposite their painting,
 // however it's bound.
 pub proof fn placements_are_as_printed(paintings: [Painting], binding: Binding, edition: Edition) {
+  require is_laid_out(paintings, binding, edition)
   claim every placement in placements(paintings) {
     any spread in book(paintings, binding, edition) { is_printed_in(spread, placement) }
+  }
+
+  openings = bind(paintings, binding).openings
+  spreads = book(paintings, binding, edition)
+  prove every i in 0..openings.size {
+    if openings[i] is some(opening) {
+      every placement in placements_in(opening) { is_printed_in(spreads[i + 1], placement) }
+    }
+  }
+
+  prove every opening in lay_out(paintings) {
+    every placement in placements_in(opening) {
+      any spread in spreads { is_printed_in(spread, placement) }
+    }
   }
 }
 
@@ -77,6 +92,7 @@ pub proof fn all_that_is_printed_is_placed(
   binding: Binding,
   edition: Edition,
 ) {
+  require is_laid_out(paintings, binding, edition)
   claim every spread in book(paintings, binding, edition) {
     is_placed(spread, placements(paintings))
   }
@@ -87,8 +103,19 @@ pub proof fn all_that_is_printed_is_placed(
     if openings[i] is some(opening) { is_placed(spreads[i + 1], placements_in(opening)) }
   }
 
+  prove every opening in lay_out(paintings) {
+    every placement in placements_in(opening) { placements(paintings).has(placement) }
+  }
+
   prove every i in 0..openings.size { is_placed(spreads[i + 1], placements(paintings)) }
   prove every i in 1..openings.size + 1 { is_placed(spreads[i], placements(paintings)) }
+}
+
+// A claim says nothing of a call that runs out of memory, and here the prover has to be told so.
+pub spec fn is_laid_out(paintings: [Painting], binding: Binding, edition: Edition) -> Bool {
+  bind(paintings, binding) returns _
+    and book(paintings, binding, edition) returns _
+    and placements(paintings) returns _
 }
 
 pub spec fn is_placed(spread: Spread, placed: [Placement]) -> Bool {

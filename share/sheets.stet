@@ -1,6 +1,8 @@
 // The sheets that a sewn edition is printed on. Each is folded once, to make four pages.
+part sheets_claims
+
 import ./binding { Binding }
-import ./editions { Edition, Spread, book }
+import ./editions { Edition, Page, Spread, book, stands_by_itself }
 import ./painting { Painting }
 import ./sewing { Gathering, bind }
 
@@ -10,18 +12,76 @@ pub data Sheet { outside: Spread, inside: Spread }
 // There's a list for each gathering, from the front of the book, and each has its outermost sheet
 // first. Loose leaves have none.
 pub fn impose(paintings: [Painting], binding: Binding, edition: Edition) -> List<List<Sheet>> {
+  spec shown = book(paintings, binding, edition)
+  spec pages = as_read(shown, edition)
+
+  // They're the gatherings that the diagrams mark.
+  claim result.map(sheets => sheets.size)
+    == bind(paintings, binding).gatherings.map(it => it.sheets)
+
+  // Folded and nested, they make just what the diagrams have between the covers, with each page
+  // once.
+  claim if binding is not :loose {
+    result.flat_map(sheets => folded(sheets, edition)) == pages[1..pages.size - 1]
+  }
+
+  claim every i, page in result.flat_map(sheets => folded(sheets, edition)) { page.number == i + 1 }
+
+  // A two-page painting is on one side of one sheet, with each half where it belongs.
+  claim every painting in paintings {
+    if binding is not :loose and painting.span is :two_pages {
+      any sheets in result {
+        any sheet in sheets { sheet.has_across_its_inside(painting) }
+      }
+    }
+  }
+
+  // No half is printed anywhere else, and the even page is on the side that it has in the book.
+  claim every sheets in result {
+    every sheet in sheets {
+      is_fit_to_print(sheet.outside, edition) and is_fit_to_print(sheet.inside, edition)
+    }
+  }
+
   spreads = book(paintings, binding, edition)
-  bind(paintings, binding).gatherings.map(gathering => sheets_of(gathering, spreads, edition))
+  layout = bind(paintings, binding)
+  proof halves_are_at_middles(paintings, binding, edition)
+  var imposed = List<List<Sheet>>()
+  for at, gathering in layout.gatherings {
+    invariant imposed.size == at
+    invariant every done in imposed {
+      every sheet in done {
+        is_fit_to_print(sheet.outside, edition) and is_fit_to_print(sheet.inside, edition)
+      }
+    }
+
+    invariant every i in 0..at {
+      imposed[i][layout.gatherings[i].sheets - 1].inside == spreads[layout.gatherings[i].middle()]
+    }
+
+    invariant every i in 0..at {
+      are_sheets_of(imposed[i], layout.gatherings[i], spreads, edition)
+    }
+
+    invariant imposed.flat_map(sheets => folded(sheets, edition))
+      == pages[1..if at == 0 { 1 } else { 2 * layout.gatherings[at - 1].end() + 1 }]
+
+    sheets = List.filled_by(gathering.sheets, depth => sheet_of(gathering, depth, spreads, edition))
+    proof folds_into_its_pages(sheets, gathering, spreads, edition, 0)
+    proof are_fit_to_print(sheets, gathering, spreads, edition)
+    imposed.push(sheets)
+  }
+
+  imposed
 }
 
-fn sheets_of(gathering: Gathering, spreads: [Spread], edition: Edition) -> List<Sheet> {
-  List.filled_by(gathering.sheets, depth => {
-    (front, back) = (gathering.start + depth, gathering.end() - depth)
-    Sheet {
-      outside: side_of(spreads[back], spreads[front], edition),
-      inside: side_of(spreads[front + 1], spreads[back - 1], edition),
-    }
-  })
+// `depth` is how many sheets are outside this one.
+fn sheet_of(gathering: Gathering, depth: Size, spreads: [Spread], edition: Edition) -> Sheet {
+  (front, back) = (gathering.start + depth, gathering.end() - depth)
+  Sheet {
+    outside: side_of(spreads[back], spreads[front], edition),
+    inside: side_of(spreads[front + 1], spreads[back - 1], edition),
+  }
 }
 
 // The even page of one spread, and the odd page of another. Each stays on the side that it has in

@@ -1,7 +1,9 @@
 // What any change to an album has to respect. `State.rules` applies these to every mutation.
 // `was` is none for an album that's being added, and `now` for one that's being deleted.
 import ../share/editions { Edition, Face, book }
-import ../share/placement { all_that_is_printed_is_placed, placements, printed_placement }
+import ../share/placement {
+  all_that_is_printed_is_placed, is_laid_out, placements, printed_placement,
+}
 import ./album { Album, Answer }
 
 pub fn has_same_plan(was: Album?, now: Album?) -> Bool {
@@ -74,6 +76,7 @@ pub fn new_pictures_are_saved(was: Album?, now: Album?, is_saved: fn(Str) -> Boo
 // edition has a painting opposite something that its painter didn't approve, or has objected to.
 pub proof fn released_pages_are_approved(album: Album, edition: Edition) {
   require album.release is not none, is_agreed_if_released(album), album.is_sound()
+  require is_laid_out(album.paintings, album.binding, edition)
   claim every spread in book(album.paintings, album.binding, edition) {
     is_approved(album, spread.left.face, spread.right.face)
       and is_approved(album, spread.right.face, spread.left.face)
