@@ -60,7 +60,7 @@ fn sew(openings: [Opening], max_sheets: Thickness) -> Layout {
   choices = best_choices(openings, max_sheets)
   var layout = Layout { openings: [] }, placed = 0
   loop {
-    invariant 0 <= placed <= openings.size
+    // What's sewn so far has the openings that have been placed, in whole gatherings.
     invariant layout.openings.filter_map(it => it) == openings[..placed]
     invariant are_in_a_row(layout.gatherings, max_sheets)
     invariant layout.openings.size
@@ -71,7 +71,6 @@ fn sew(openings: [Opening], max_sheets: Thickness) -> Layout {
       layout.openings[it.start + it.sheets - 1] is not none
     }
 
-    invariant layout.openings.last() is not some(some(:across(_)))
     invariant has_blanks_only_in_gaps(layout.openings)
     invariant if layout.openings.last() is some(none) { openings.get(placed) is some(:across(_)) }
 

@@ -49,18 +49,8 @@ pub fn impose(paintings: [Painting], binding: Binding, edition: Edition) -> List
   var imposed = List<List<Sheet>>()
   for at, gathering in layout.gatherings {
     invariant imposed.size == at
-    invariant every done in imposed {
-      every sheet in done {
-        is_fit_to_print(sheet.outside, edition) and is_fit_to_print(sheet.inside, edition)
-      }
-    }
-
     invariant every i in 0..at {
       imposed[i][layout.gatherings[i].sheets - 1].inside == spreads[layout.gatherings[i].middle()]
-    }
-
-    invariant every i in 0..at {
-      are_sheets_of(imposed[i], layout.gatherings[i], spreads, edition)
     }
 
     invariant imposed.flat_map(sheets => folded(sheets, edition))

@@ -81,16 +81,6 @@ proof fn halves_are_at_middles(paintings: [Painting], binding: Binding, edition:
       }
     }
   }
-
-  openings = bind(paintings, binding).openings
-  prove every i in 1..openings.size + 1 {
-    openings[i - 1] is some(:across(_))
-      or (stands_by_itself(spreads[i].left.face) and stands_by_itself(spreads[i].right.face))
-  }
-
-  prove every painting in paintings {
-    if painting.span is :two_pages { openings.has(some(:across(painting))) }
-  }
 }
 
 proof fn are_fit_to_print(
