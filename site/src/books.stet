@@ -1,7 +1,7 @@
 // Both editions side by side, each running in the direction that it's read in.
 import icons { Icon }
 import messages
-import ../../share/editions { Edition, book }
+import ../../share/editions { Edition, Spread, book }
 import ../../share/sewing { Layout, bind }
 import ../../src/albums { Plan }
 import ./spread { SpreadDiagram }
@@ -15,15 +15,32 @@ pub view Books(plan: Plan) {
 }
 
 view Book(plan: Plan, layout: Layout, edition: Edition) {
-  live spreads = book(plan.paintings, plan.binding, edition)
+  live spreads = with_keys(book(plan.paintings, plan.binding, edition), plan.binding is not :loose)
 
   <ol aria-label={edition_name(edition)}>
-    for i, spread in @spreads key i {
+    for i, (place, spread) in @spreads key place {
       <li>
         <SpreadDiagram plan={plan} spread={spread} edition={edition} mark={layout.mark_at(i)}/>
       </li>
     }
   </ol>
+}
+
+// In a sewn album, one move can shift the rest of the book. So a spread's key is the last two-page
+// painting up to it, and how far past that it is, and those diagrams are only renumbered. Loose
+// leaves are quicker to draw again where they are.
+fn with_keys(spreads: [Spread], is_sewn: Bool) -> List<((Text, Int), Spread)> {
+  var keyed = List<((Text, Int), Spread)>(), landmark_id = "", landmark_at = 0
+  for at, spread in spreads {
+    if is_sewn and spread.left.face is :left_half(painting) {
+      landmark_id = painting.work.id
+      landmark_at = at
+    }
+
+    keyed.push(((landmark_id, at - landmark_at), spread))
+  }
+
+  keyed
 }
 
 pub view SideBySide(contents: view(Edition)) {
