@@ -1,6 +1,6 @@
 # An Album in Both Directions
 
-A page planner for a painting album that opens from the right in Persian and from the left in English. The master lists the paintings and drags them into order, and both editions are laid out side by side, with blanks where they're needed. Painters approve the placement of their own work, or ask for a change. Once everyone has agreed, the master releases the album and downloads the printer's page list. The app itself can be read in either language. NOTES.md has its rules.
+A page planner for a painting album that opens from the right in Persian and from the left in English. The master lists the paintings and drags them into order, and both editions are laid out side by side, with blanks where they're needed. An album is loose leaves, or is sewn in gatherings, with each two-page painting on one piece of paper. Painters approve the placement of their own work, or ask for a change. Once everyone has agreed, the master releases the album and downloads the printer's page list, and a sewn album's sheets. The app itself can be read in either language. NOTES.md has its rules.
 
     ADMIN_EMAIL=you@example.com ADMIN_PASSWORD=… SMTP=log stet run
 
@@ -9,18 +9,24 @@ Open the address that it prints, and sign in as that master. Invite painters und
 `stet prove` checks the proofs, and `stet test --scripts` runs the tests, which need Node 22.15 or later, Python 3 and Chromium. Run `stet accept` after changing a saved type.
 
 ## What's proved
-For any list of paintings (share/):
+For any list of paintings, in any binding (share/):
 - A two-page painting faces itself, with its left half on the left and its right half on the right, in both editions.
 - Each edition has every painting once, in the master's order and in its own direction. A painting faces the same thing in both.
 - A one-page painting faces a blank only if it's last, the next painting can't share its opening, or the master asked for that.
-- The neighbor that a painter is asked about is the one that both editions have, and neither edition has a painting anywhere else.
+- The neighbor that a painter is asked about is the one that both editions have, and neither edition has a painting anywhere else. So a binding never changes what a painting faces.
 
-These stop at which face is on which page. Drawing the faces is only tested.
+For any sewn album (share/sewing.stet, share/sheets.stet):
+- It has the openings that loose leaves would, in their order, and fills its gatherings exactly. Each of those has from one sheet up to the binding's limit.
+- Each two-page painting is at the middle of a gathering, and no middle is left blank while a painting is still to come. Wholly blank openings come only before a two-page painting or the colophon.
+- In both editions, each two-page painting is across the inside of one sheet, with its left half on the left and its right half on the right. No half is printed without its other half beside it.
+- The sheets, folded and nested, make exactly the book that the diagrams are drawn from, with every page once. The even page is on the left in English, and on the right in Persian.
+
+These stop at which face is on which page. Drawing the faces is only tested. So is the choice of thicknesses: that it gives the fewest pages, and breaks ties as it should, is checked against trying every choice, on all albums of up to eight openings and on some longer ones.
 
 For every mutation, and also checked on every write (src/state.stet):
 - Only a painting's own painter can answer for it, and nobody else can remove that answer while the placement stands, short of deleting the album.
-- Only a master changes an album's title or paintings, releases it or deletes it.
-- An album is released only if it has paintings and each is approved where it is, and its title, paintings and answers never change after that. So no page of either edition has a painting opposite something that its painter didn't approve, or has objected to.
+- Only a master changes an album's title, paintings or binding, releases it or deletes it.
+- An album is released only if it has paintings and each is approved where it is, and its title, paintings, binding and answers never change after that. So no page of either edition has a painting opposite something that its painter didn't approve, or has objected to.
 - A picture isn't replaced or removed while a painting has it, so a released album keeps its pictures.
 - The history and the requests are saved under their real authors, and are never rewritten. They go only with their album, which leaves no rows behind.
 - Each new history entry is saved with the name that its author has then.
@@ -32,11 +38,12 @@ The same goes for these, which a new release also checks on all the saved albums
 - A picture that a painting is given is saved with its album.
 
 For particular calls. Some of these assume the checks on ids and answers just above:
-- The plan that an album's screens are sent has its saved title and paintings, and after a release, the names that were released. It calls a painting approved, disputed or unanswered just as the saved answers do (src/album.stet). Which of the unanswered ones are "asked again" is only tested.
+- The plan that an album's screens are sent has its saved title, paintings and binding, and after a release, the names that were released. It calls a painting approved, disputed or unanswered just as the saved answers do (src/album.stet). Which of the unanswered ones are "asked again" is only tested.
 - For any new list of paintings, the master's warning names just the answers that saving it drops, and the preview shows the answers that are left (share/forecast.stet, src/album_claims.stet). That holds if nobody answers in between. Even if someone does, a new list is only saved if it keeps every answer that the master wasn't warned of (src/paintings.stet). That each form warns about the list that it then saves, and reports just what it warned of, is only tested.
 - A new order is saved with the same paintings, in the order that was asked for. That a fair one is accepted is only tested.
 - A painter's answer is accepted exactly when the painting is theirs, it stands as they saw it, and the album isn't released. It's then saved as they gave it, with a request's words. It changes no other answer, and raises the painting's revision, so that an answer from an earlier screen no longer matches. That moving a painting keeps its revision is only tested.
-- A master's release is accepted exactly when the album is as they saw it, has paintings, is all approved and isn't released yet. What's released has the title, the paintings and the painters' names that they saw. That each painter is given their own name is only tested.
+- A master's release is accepted exactly when the album is as they saw it, has paintings, is all approved and isn't released yet. What's released has the title, the paintings, the binding and the painters' names that they saw. That each painter is given their own name is only tested.
+- A master's change of binding is accepted exactly when the album has the binding that they saw, and isn't released. It changes nothing else in the album, so every answer stands, and a different binding adds an entry with both to the history (src/albums.stet). That the screen sends the binding that it showed is only tested.
 - A name is refused as taken only if someone else has it, and is otherwise saved as it was given (src/account.stet). That both forms pass on what was typed is only tested.
 - The history sends each entry's saved names, title and deed, so a new name changes no entry that has its author's. An edit that changes a painting's painter adds an entry with both painters' names (src/history.stet, src/paintings.stet).
 - An Enable or a promotion goes ahead exactly when it brings the account's present revision, and a Disable or a demotion needs none. Each of the four raises that revision, which never falls, and no other call enables, disables, promotes or demotes anyone (src/people.stet). That the screen sends the revision that it showed is only tested.
@@ -45,20 +52,21 @@ For particular calls. Some of these assume the checks on ids and answers just ab
 The proofs take Stet's store and sign-in on trust. They're about calls that return, so they don't rule out a panic or a full disk.
 
 ## What's only tested
-- All that the page draws, including the diagrams, the wording of warnings and the page list.
+- All that the page draws, including the diagrams and their marks for gatherings, the counts of pages and blanks, the wording of warnings, the page list, and the sheets with their spreadsheet.
+- That an album of 300 two-page paintings can be sewn, rearranged, released and downloaded, on the built server (test/sewn_album.py). In an album that large, the preview follows a drop in about a third of a second or less, which was measured by hand.
 - Which half of a picture each page shows. A script uploads a red and blue one, and reads the pixels of both editions on each screen, in both languages. A scene does the like for the sketches. No test looks at a printout.
 - That the Persian wording has left and right, and the two editions, the right way round.
 - That adding, editing, removing and renaming succeed and do what was asked, and that an edit or a picture from an out-of-date screen is refused.
 - The counts on the shelf, what each history entry says, races, lost replies, crashes, reminders, and that outsiders see nothing.
 - That a refused invitation adds nobody and sends nothing, and that an invitation, a mailed link or a restart lets no disabled person back in.
 - The mail's wording, and how long its links last.
-- That an earlier build's data opens, on a small store that one wrote (src/old_data.tests).
+- That an earlier build's data opens, on two small stores that such builds wrote (src/old_data.tests).
 - That only a master can set someone else's name, which is also checked on every write.
 
 The app can't tell every look-alike name: “Reza” with a Cyrillic е, or with a full stop after it, counts as another name. Nor can it know who really painted what. A master says that, and who is invited, so one can still credit a painting to the wrong account, though the history shows it. No native speaker has reviewed the Persian in site/catalogs/fa.json or in the mail.
 
 ## Reading the code
-Start with share/openings.stet and share/editions.stet, which lay out the books for both the server and the page. src/album.stet has what happens to answers, src/album_rules.stet the rules, src/album_claims.stet the terms that the claims use, src/names.stet which names count as the same, and src/access.stet who may see what. The screens are in site/src/, each with its own table of wording.
+Start with share/openings.stet, share/sewing.stet and share/editions.stet, which lay out the books for both the server and the page, and share/sheets.stet, which puts their pages on sheets. src/album.stet has what happens to answers, src/album_rules.stet the rules, src/album_claims.stet the terms that the claims use, src/names.stet which names count as the same, and src/access.stet who may see what. The screens are in site/src/, each with its own table of wording.
 
 The page uses Stet's sortable list, data table, zoomable picture, uploads, dialogs, menus and toasts. It leaves out tabs, since an album's screens are links with their own addresses; the combobox, since a plain select holds an atelier's painters; panes, since the list and its preview scroll together; and undo, since a draft order has Discard.
 
