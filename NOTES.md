@@ -1,7 +1,7 @@
 # Notes
 
 ## Open questions
-There are none.
+- Should albums that were already released have their lone paintings moved to the odd page too? The ticket that moved them makes no exception, but rule 10 says that a released album never changes, and its printer may have its pages already. So they stay on the even page. To print one the new way, make it a new album.
 
 ## Rules that must always hold
 1. A two-page painting always faces itself. Its left half is on the left and its right half on the right, in both editions.
@@ -13,14 +13,14 @@ There are none.
 7. Nobody but its painter can take an answer away while the placement stays as it is.
 8. Only the master begins, names, fills, orders, binds, releases or deletes an album.
 9. An album is released only when it has paintings, and every one of them is approved where it now is.
-10. A released album never changes, and is never deleted.
+10. A released album never changes, and is never deleted. Each of its paintings stays on the page that it was released on.
 11. Only the masters and the painter who wrote it can read a request for a change.
 12. Nobody outside the atelier sees anything.
 13. An album's paintings have different ids, and each has at most one answer.
 14. A picture is never replaced or removed while a painting has it. A new picture gets a new id.
 15. The screens show each painting's answer as it's saved, and the master is warned of just the answers that a change would undo. No change undoes one that they weren't warned of.
 16. An album's history and its requests are never rewritten. They go when it's deleted, and so do its pictures.
-17. What's released is what the master saw, including the binding and the painters' names.
+17. What's released is what the master saw, including the binding, the painters' names and which page a lone painting is on.
 18. An answer or a picture that arrives late never replaces one that was saved after it was sent.
 19. Nobody can take a name that another person has.
 20. What a new history entry says never changes afterwards, whoever changes their name.
@@ -28,6 +28,8 @@ There are none.
 22. In a sewn album, each two-page painting is on one side of one sheet, with its left half on the left and its right half on the right, in both editions.
 23. The sheets, folded and nested, make exactly the book that the diagrams show, with every page once.
 24. A binding never changes what a painting faces, so changing it undoes no answer.
+25. Exchanging a painting with its blank changes no answer, and no count of pages, blanks or gatherings.
+26. Every screen and spreadsheet has a painting on the same page, with the same number in both editions.
 
 ## Who may do what
 - **A visitor** can sign in, or choose a password by a mailed link. Nobody joins without an invitation.
@@ -35,8 +37,10 @@ There are none.
 - **A master** can do all that, and may have paintings too. They plan, bind and release albums, read requests for changes, see email addresses, and invite, promote and disable people. Any master can demote or disable another.
 
 ## Other rules
-- Page 1 is the title page, the last page is the colophon, and each faces the inside of a cover. The paintings begin on page 2, unless sewing puts a blank opening there.
-- A blank comes after the painting that it faces, in reading order.
+- Page 1 is the title page, the last page is the colophon, and each faces the inside of a cover. The first opening is pages 2 and 3, unless sewing puts a blank one there.
+- A lone painting, which is one that faces a blank, is on the odd page, and its blank comes before it, on the even page. So the painting is on the right in the English edition, and on the left in the Persian. That goes for every binding, and there's no setting for it. Its blank reads “Blank”, and never “added for sewing”.
+- An album that was released while lone paintings were on the even page keeps them there, on every screen and in both spreadsheets. One that wasn't yet released has them on the odd page, with its answers and its history as they were.
+- A tab that was opened before lone paintings moved has to be reloaded before it can release or delete an album.
 - The master can give a one-page painting an opening to itself. It then faces a blank.
 - Facing a blank is a placement like any other. Gaining a neighbor, or losing one, needs approval again.
 - Any change to a painting's titles, painter or picture asks its painter again, and its neighbor's, even if it only mends a spelling. The master is warned first.
@@ -66,9 +70,11 @@ There are none.
 - Every mail is in both languages, in its subject and its text, and gives its link once. An invitation's link lasts a week, a password link lasts an hour, and each mail says so.
 - A closed request stays in the album's history, for its painter and the masters.
 - Renaming an album undoes no approvals.
+- On a phone, an album's links are in even rows, and none is alone on its row. A master's six are three and three, and the five that a painter or a released album has are three and two.
 
 ## Binding and sheets
 - An album is loose leaves, or sewn in gatherings of up to 1, 2, 3 or 4 sheets. It's loose leaves until a master changes that, and so is one that was saved before albums had bindings.
+- The Binding dialog opens with the focus on the album's own binding.
 - Before saving a binding, the master sees the pages, blanks and gatherings that each choice would give. Those counts are for the saved order, even while a draft is on the screen.
 - A change of binding, a release or a deletion is refused if the binding isn't the one that the master saw, even if they chose the one that it now has.
 - The history says from which binding to which. Saving the binding that an album already has adds no entry.
