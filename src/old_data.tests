@@ -6,11 +6,13 @@ import ./albums { Plan }
 import ./atelier { Atelier }
 import ./main { play_with_files }
 import ./people { enabling, id_of }
+import ./sheets { downloaded }
 
 with scenarios, test_tabs
 
 const shared_name = embed "fixtures/shared_name/"
 const before_bindings = embed "fixtures/before_bindings/"
+const before_odd_pages = embed "fixtures/before_odd_pages/"
 
 // This store is from when two people could take one name, and the history kept none. Reza and Sadiq
 // are both called Reza there, and Leaver is disabled. In its one album, Reza's Rose faces Sadiq's
@@ -21,6 +23,13 @@ pub fn play_on_old_data(scene: fn(Atelier)) { play_on_store(shared_name, "Garden
 // is released. Orchard has Youth, Dervish and Hunt, which are approved, and a request about Lion.
 fn play_before_bindings(album_title: Str, scene: fn(Atelier)) {
   play_on_store(before_bindings, album_title, scene)
+}
+
+// This one is from when a lone painting was on the even page. Garden is the sewn album of
+// atelier.tests, and is released. Orchard is loose leaves, with Youth, Nightingale, Dervish, Hunt
+// and Lion. Dervish is approved, and there's a request about Lion.
+fn play_before_odd_pages(album_title: Str, scene: fn(Atelier)) {
+  play_on_store(before_odd_pages, album_title, scene)
 }
 
 fn play_on_store(store: [(Str, [u8])], album_title: Str, scene: fn(Atelier)) {
@@ -107,5 +116,46 @@ test "one that wasn't released can be sewn, and keeps its answers" {
     expect was.requests.values() == ["Not last, please."]
     atelier.rebind(:up_to_1)
     expect atelier.plan() == Plan { ..was, binding: :up_to_1 }
+  })
+}
+
+test "an album that was released with a lone painting on the even page keeps it there" {
+  play_before_odd_pages("Garden", atelier => {
+    tab = atelier.open(atelier.sadiq)
+    opening = "/openings/{atelier.painting("Lion").work.id}"
+    for screen in ["", "/approvals", opening, "/sheets"] {
+      tab.visit("/albums/{atelier.album_id}{screen}")
+      expect tab.texts(css(".english .left .title")).has("Lion")
+      expect tab.texts(css(".persian .right .title")).has("Lion")
+    }
+
+    expect downloaded(tab).1[1..] == [
+      "English edition,1,1,Outside,8,Colophon,1,Title page",
+      "English edition,1,1,Inside,2,Youth · Reza,7,Blank",
+      "English edition,1,2,Outside,6,Lion · Sadiq,3,Dervish · Reza",
+      "English edition,1,2,Inside,4,Left half of Hunt · Sadiq,5,Right half of Hunt · Sadiq",
+      "Persian edition,1,1,Outside,1,Title page,8,Colophon",
+      "Persian edition,1,1,Inside,7,Blank,2,Youth · Reza",
+      "Persian edition,1,2,Outside,3,Dervish · Reza,6,Lion · Sadiq",
+      "Persian edition,1,2,Inside,5,Left half of Hunt · Sadiq,4,Right half of Hunt · Sadiq",
+    ]
+    tab.click("Page list")
+    expect downloaded(tab).1[6..8]
+      == ["6,Left,Lion · Sadiq,Right,Lion · Sadiq", "7,Right,Blank,Left,Blank"]
+  })
+}
+
+test "one that wasn't released by then keeps its answers, and has no new entry in its history" {
+  play_before_odd_pages("Orchard", atelier => {
+    expect atelier.plan().standings.map(it => it.status)
+      == [:waiting, :waiting, :approved, :waiting, :change_requested]
+    expect atelier.plan().requests.values() == ["Not last, please."]
+    tab = atelier.open(atelier.master, "/history")
+    expect tab.texts(css(".deed"))[..3] == [
+      "Sadiq asked for a change to “Lion”.",
+      "Reza approved “Dervish”.",
+      "The master added “Lion”.",
+    ]
+    expect tab.count(css(".deed")) == 8
   })
 }

@@ -15,7 +15,7 @@ fn sides(tab: BrowserTab, edition: Str) -> Text {
   List.filled_by(left.size, i => "{left[i]}|{right[i]}").join(" ")
 }
 
-fn downloaded(tab: BrowserTab, button: Str = "Download a spreadsheet") -> (Text, List<Text>) {
+pub fn downloaded(tab: BrowserTab, button: Str = "Download a spreadsheet") -> (Text, List<Text>) {
   tab.click(button)
   file = tab.downloads().last() else panic("nothing was downloaded")
   (file.name, file.text().lines().map(line => Text(line)))
