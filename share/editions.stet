@@ -7,6 +7,9 @@ import ./sewing { bind }
 
 pub type Edition = english | persian
 
+// Which page of its opening a painting is on, if it faces a blank. `Album.lone_page` decides.
+pub type LonePage = even | odd
+
 pub type Face =
   | inside_cover
   | title_page
@@ -26,11 +29,19 @@ pub fn Page.is_blank(self) -> Bool { @face is :blank | :sewing_blank }
 pub data Spread { left: Page, right: Page }
 
 // The spreads, from the front cover to the back.
-pub fn book(paintings: [Painting], binding: Binding, edition: Edition) -> List<Spread> {
+pub fn book(
+  paintings: [Painting],
+  binding: Binding,
+  lone_page: LonePage,
+  edition: Edition,
+) -> List<Spread> {
   // Between its ends, the book has the openings and nothing else.
   spec openings = bind(paintings, binding).openings
   claim result.size == openings.size + 2
-  claim every i in 0..openings.size { result[i + 1] == spread_of(openings[i], edition, i + 1) }
+  claim every i in 0..openings.size {
+    result[i + 1] == spread_of(openings[i], lone_page, edition, i + 1)
+  }
+
   claim result[0] == in_reading_order(edition, 0, :inside_cover, :title_page)
   claim result[openings.size + 1]
     == in_reading_order(edition, openings.size + 1, :colophon, :inside_cover)
@@ -53,7 +64,7 @@ pub fn book(paintings: [Painting], binding: Binding, edition: Edition) -> List<S
 
   var spreads: List<Spread> = [in_reading_order(edition, 0, :inside_cover, :title_page)]
   for opening in bind(paintings, binding).openings {
-    spreads.push(spread_of(opening, edition, spreads.size))
+    spreads.push(spread_of(opening, lone_page, edition, spreads.size))
   }
 
   spreads.push(in_reading_order(edition, spreads.size, :colophon, :inside_cover))
@@ -62,16 +73,35 @@ pub fn book(paintings: [Painting], binding: Binding, edition: Edition) -> List<S
 
 // `position` counts spreads from the front cover, so the first opening has 1. With no opening, both
 // pages are blank.
-pub fn spread_of(opening: Opening?, edition: Edition, position: Size) -> Spread {
+pub fn spread_of(
+  opening: Opening?,
+  lone_page: LonePage,
+  edition: Edition,
+  position: Size,
+) -> Spread {
+  spec earlier = if edition is :english { result.left } else { result.right }
+  spec later = if edition is :english { result.right } else { result.left }
+
   // The side that a reader comes to first has the painting that the master put first.
-  claim if opening is some(filled) and filled is not :across(_) {
-    (if edition is :english { result.left } else { result.right }).face == :whole(filled.first())
+  claim if opening is some(:pair(first, second)) {
+    earlier.face == :whole(first) and later.face == :whole(second)
+  }
+
+  claim if opening is some(:beside_blank(painting)) {
+    if lone_page is :odd {
+      earlier.face is :blank and later.face == :whole(painting)
+    } else {
+      earlier.face == :whole(painting) and later.face is :blank
+    }
   }
 
   filled = opening else return in_reading_order(edition, position, :sewing_blank, :sewing_blank)
   match filled {
     :pair(first, second) => in_reading_order(edition, position, :whole(first), :whole(second))
-    :beside_blank(painting) => in_reading_order(edition, position, :whole(painting), :blank)
+    :beside_blank(painting) => match lone_page {
+      :even => in_reading_order(edition, position, :whole(painting), :blank)
+      :odd => in_reading_order(edition, position, :blank, :whole(painting))
+    }
     // A Persian reader comes to the right half first.
     :across(painting) => match edition {
       :english => in_reading_order(edition, position, :left_half(painting), :right_half(painting))
@@ -108,9 +138,9 @@ pub spec fn stands_by_itself(face: Face) -> Bool {
 
 // The Persian edition is the English one in a mirror, apart from the two-page paintings, which are
 // just as they are in English. So each painting faces the same thing in both.
-pub proof fn editions_agree(opening: Opening?, position: Size) {
-  spec english = spread_of(opening, :english, position)
-  spec persian = spread_of(opening, :persian, position)
+pub proof fn editions_agree(opening: Opening?, lone_page: LonePage, position: Size) {
+  spec english = spread_of(opening, lone_page, :english, position)
+  spec persian = spread_of(opening, lone_page, :persian, position)
   claim if opening is some(:across(_)) {
     persian.left.face == english.left.face and persian.right.face == english.right.face
   } else {

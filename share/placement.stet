@@ -1,6 +1,6 @@
 // What a painter approves: their painting, and what it faces.
 import ./binding { Binding }
-import ./editions { Edition, Face, Spread, book }
+import ./editions { Edition, Face, LonePage, Spread, book }
 import ./openings { Opening, lay_out }
 import ./painting { Painting, Work, have_distinct_ids }
 import ./sewing { bind }
@@ -65,14 +65,19 @@ fn placements_in(opening: Opening) -> List<Placement> {
 
 // What a painter is asked to approve is what each edition really has opposite their painting,
 // however it's bound.
-pub proof fn placements_are_as_printed(paintings: [Painting], binding: Binding, edition: Edition) {
-  require is_laid_out(paintings, binding, edition)
+pub proof fn placements_are_as_printed(
+  paintings: [Painting],
+  binding: Binding,
+  lone_page: LonePage,
+  edition: Edition,
+) {
+  require is_laid_out(paintings, binding, lone_page, edition)
   claim every placement in placements(paintings) {
-    any spread in book(paintings, binding, edition) { is_printed_in(spread, placement) }
+    any spread in book(paintings, binding, lone_page, edition) { is_printed_in(spread, placement) }
   }
 
   openings = bind(paintings, binding).openings
-  spreads = book(paintings, binding, edition)
+  spreads = book(paintings, binding, lone_page, edition)
   prove every i in 0..openings.size {
     if openings[i] is some(opening) {
       every placement in placements_in(opening) { is_printed_in(spreads[i + 1], placement) }
@@ -90,15 +95,16 @@ pub proof fn placements_are_as_printed(paintings: [Painting], binding: Binding, 
 pub proof fn all_that_is_printed_is_placed(
   paintings: [Painting],
   binding: Binding,
+  lone_page: LonePage,
   edition: Edition,
 ) {
-  require is_laid_out(paintings, binding, edition)
-  claim every spread in book(paintings, binding, edition) {
+  require is_laid_out(paintings, binding, lone_page, edition)
+  claim every spread in book(paintings, binding, lone_page, edition) {
     is_placed(spread, placements(paintings))
   }
 
   openings = bind(paintings, binding).openings
-  spreads = book(paintings, binding, edition)
+  spreads = book(paintings, binding, lone_page, edition)
   prove every i in 0..openings.size {
     if openings[i] is some(opening) { is_placed(spreads[i + 1], placements_in(opening)) }
   }
@@ -112,9 +118,14 @@ pub proof fn all_that_is_printed_is_placed(
 }
 
 // A claim says nothing of a call that runs out of memory, and here the prover has to be told so.
-pub spec fn is_laid_out(paintings: [Painting], binding: Binding, edition: Edition) -> Bool {
+pub spec fn is_laid_out(
+  paintings: [Painting],
+  binding: Binding,
+  lone_page: LonePage,
+  edition: Edition,
+) -> Bool {
   bind(paintings, binding) returns _
-    and book(paintings, binding, edition) returns _
+    and book(paintings, binding, lone_page, edition) returns _
     and placements(paintings) returns _
 }
 

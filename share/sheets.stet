@@ -2,7 +2,7 @@
 part sheets_claims
 
 import ./binding { Binding }
-import ./editions { Edition, Page, Spread, book, stands_by_itself }
+import ./editions { Edition, LonePage, Page, Spread, book, stands_by_itself }
 import ./painting { Painting }
 import ./sewing { Gathering, bind }
 
@@ -11,8 +11,13 @@ pub data Sheet { outside: Spread, inside: Spread }
 
 // There's a list for each gathering, from the front of the book, and each has its outermost sheet
 // first. Loose leaves have none.
-pub fn impose(paintings: [Painting], binding: Binding, edition: Edition) -> List<List<Sheet>> {
-  spec shown = book(paintings, binding, edition)
+pub fn impose(
+  paintings: [Painting],
+  binding: Binding,
+  lone_page: LonePage,
+  edition: Edition,
+) -> List<List<Sheet>> {
+  spec shown = book(paintings, binding, lone_page, edition)
   spec pages = as_read(shown, edition)
 
   // They're the gatherings that the diagrams mark.
@@ -43,9 +48,9 @@ pub fn impose(paintings: [Painting], binding: Binding, edition: Edition) -> List
     }
   }
 
-  spreads = book(paintings, binding, edition)
+  spreads = book(paintings, binding, lone_page, edition)
   layout = bind(paintings, binding)
-  proof halves_are_at_middles(paintings, binding, edition)
+  proof halves_are_at_middles(paintings, binding, lone_page, edition)
   var imposed = List<List<Sheet>>()
   for at, gathering in layout.gatherings {
     invariant imposed.size == at

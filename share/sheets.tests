@@ -6,7 +6,7 @@ fn numbers_on(side: Spread) -> Text { "{side.left.number}|{side.right.number}" }
 
 // For each gathering, each sheet's outside and then its inside.
 fn numbered(shape: Str, binding: Binding, edition: Edition) -> List<Text> {
-  impose(paintings_shaped(shape), binding, edition).map(sheets => {
+  impose(paintings_shaped(shape), binding, :odd, edition).map(sheets => {
     sheets.map(it => "{numbers_on(it.outside)} {numbers_on(it.inside)}").join(", ")
   })
 }
@@ -23,7 +23,7 @@ test numbered {
 test "a two-page painting has its left half on the left of its sheet, in both editions" {
   paintings = paintings_shaped("1121")
   edition = each(Edition.english, Edition.persian)
-  Spread { left, right } = impose(paintings, :up_to_2, edition)[0][1].inside
+  Spread { left, right } = impose(paintings, :up_to_2, :odd, edition)[0][1].inside
   expect left.face == Face.left_half(paintings[2]) and right.face == Face.right_half(paintings[2])
   expect left.number == if edition is :english { 4 } else { 5 }
 }
@@ -32,13 +32,15 @@ test "a two-page painting has its left half on the left of its sheet, in both ed
 test "each side has the pages that a printer would give it" (
   spans: List<Span>,
   binding: Binding,
+  lone_page: LonePage,
   edition: Edition,
 ) {
   paintings = paintings_with(spans)
-  pages =
-    book(paintings, binding, edition).flat_map(it => [it.left, it.right]).sorted_by(it => it.number)
+  pages = book(paintings, binding, lone_page, edition)
+    .flat_map(it => [it.left, it.right])
+    .sorted_by(it => it.number)
   var printed = 0
-  for sheets in impose(paintings, binding, edition) {
+  for sheets in impose(paintings, binding, lone_page, edition) {
     var low = printed + 1, high = printed + 4 * sheets.size
     for side in sheets.flat_map(it => [it.outside, it.inside]) {
       (even, odd) = if low % 2 == 0 { (low, high) } else { (high, low) }

@@ -67,10 +67,15 @@ spec fn has_halves_only_at_its_middle(gathering: Gathering, spreads: [Spread]) -
   }
 }
 
-proof fn halves_are_at_middles(paintings: [Painting], binding: Binding, edition: Edition) {
-  require book(paintings, binding, edition) returns _, bind(paintings, binding) returns _
+proof fn halves_are_at_middles(
+  paintings: [Painting],
+  binding: Binding,
+  lone_page: LonePage,
+  edition: Edition,
+) {
+  require book(paintings, binding, lone_page, edition) returns _, bind(paintings, binding) returns _
 
-  spec spreads = book(paintings, binding, edition)
+  spec spreads = book(paintings, binding, lone_page, edition)
   spec gatherings = bind(paintings, binding).gatherings
   claim every gathering in gatherings { has_halves_only_at_its_middle(gathering, spreads) }
   claim every painting in paintings {

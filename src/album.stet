@@ -4,6 +4,7 @@ part album_claims
 import calls
 import ../share/bilingual { Bilingual }
 import ../share/binding { Binding }
+import ../share/editions { LonePage }
 import ../share/forecast { answers_lost, standings_with }
 import ../share/painting { Painting, Work, have_distinct_ids, ids_of }
 import ../share/placement {
@@ -17,8 +18,12 @@ pub type Verdict = approved | change_requested(note_id: Text)
 // else.
 pub data Answer { placement: Placement, verdict: Verdict }
 
-// `painters` has their names by id, so that what was released stays as it was if one is changed.
-pub data Release { at: Moment, painters: Map<Text, Bilingual> }
+// This keeps whatever could otherwise change in a released album's pages.
+pub data Release {
+  at: Moment,
+  painters: Map<Text, Bilingual>,  // their names, by id
+  lone_page: LonePage = :even,     // A release from before this was saved had them there.
+}
 
 pub data Album {
   title: Bilingual,
@@ -34,6 +39,9 @@ pub data Album {
   // By painting id, how many times an answer has been given or taken back.
   revisions: Map<Text, Int> = Map(),
 }
+
+// The printer may already have a released album's pages, so they stay as they were.
+pub fn Album.lone_page(self) -> LonePage { @release?.lone_page else :even }
 
 // Where a painting is in the order.
 pub fn Album.position_of(self, painting_id: Str) -> Size {

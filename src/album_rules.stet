@@ -76,13 +76,13 @@ pub fn new_pictures_are_saved(was: Album?, now: Album?, is_saved: fn(Str) -> Boo
 // edition has a painting opposite something that its painter didn't approve, or has objected to.
 pub proof fn released_pages_are_approved(album: Album, edition: Edition) {
   require album.release is not none, is_agreed_if_released(album), album.is_sound()
-  require is_laid_out(album.paintings, album.binding, edition)
-  claim every spread in book(album.paintings, album.binding, edition) {
+  require is_laid_out(album.paintings, album.binding, album.lone_page(), edition)
+  claim every spread in book(album.paintings, album.binding, album.lone_page(), edition) {
     is_approved(album, spread.left.face, spread.right.face)
       and is_approved(album, spread.right.face, spread.left.face)
   }
 
-  all_that_is_printed_is_placed(album.paintings, album.binding, edition)
+  all_that_is_printed_is_placed(album.paintings, album.binding, album.lone_page(), edition)
 }
 
 spec fn is_approved(album: Album, face: Face, opposite: Face) -> Bool {

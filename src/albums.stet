@@ -3,6 +3,7 @@ import calls { Edit, Seen }
 import server/backend { Staff, Tx, User }
 import ../share/bilingual { Bilingual }
 import ../share/binding { Binding }
+import ../share/editions { LonePage }
 import ../share/painting { Painting }
 import ../share/placement { Standing, count_approved, count_awaited }
 import ./access
@@ -26,6 +27,7 @@ pub data Plan {
   id: Text,
   title: Bilingual,
   binding: Binding,
+  lone_page: LonePage,
   paintings: List<Painting>,
   standings: List<Standing>,       // in the same order
   painters: Map<Text, Bilingual>,  // their names, by id
@@ -42,6 +44,7 @@ pub data Contents {
   paintings: List<Painting>,
   painters: Map<Text, Bilingual>,
   binding: Binding = :loose,  // A page from before there were bindings sends none, and shows this.
+  lone_page: LonePage = :even,  // Likewise for one from before lone paintings moved.
 }
 
 // The newest comes first.
@@ -67,6 +70,7 @@ export query plan(user: User, db: State, id: Text) -> Plan {
   claim if succeeds and db.albums.row(id) is some(saved) {
     result.title == saved.title
       and result.binding == saved.binding
+      and result.lone_page == saved.lone_page()
       and result.paintings == saved.paintings
       and result.painters == painters_of(db, saved)
       and result.standings == saved.standings()
@@ -78,6 +82,7 @@ export query plan(user: User, db: State, id: Text) -> Plan {
     id,
     title: album.title,
     binding: album.binding,
+    lone_page: album.lone_page(),
     paintings: album.paintings,
     standings: album.standings(),
     painters: painters_of(db, album),
@@ -178,6 +183,7 @@ export mutation release(master: Staff, edit db: State, edit tx: Tx, seen: Seen<C
       and was.release is none
       and was.title == seen.value.title
       and was.binding == seen.value.binding
+      and was.lone_page() == seen.value.lone_page
       and was.paintings == seen.value.paintings
       and painters_of(old db, was) == seen.value.painters
       and not was.paintings.is_empty()
@@ -188,12 +194,18 @@ export mutation release(master: Staff, edit db: State, edit tx: Tx, seen: Seen<C
       and released.painters == seen.value.painters
       and now.title == seen.value.title
       and now.binding == seen.value.binding
+      and released.lone_page == seen.value.lone_page
       and now.paintings == seen.value.paintings
   }
 
   var album = album_as_seen(db, master, seen)
   album.check_agreed()
-  album.release = Release { at: tx.now, painters: painters_of(db, album) }
+  album.release = Release {
+    at: tx.now,
+    painters: painters_of(db, album),
+    lone_page: album.lone_page(),
+  }
+
   db.albums.put(seen.value.id, album)
   history.record(edit db, edit tx, seen.value.id, Event { deed: :released, title: album.title })
 }
@@ -211,6 +223,7 @@ fn album_as_seen(db: State, master: Staff, seen: Seen<Contents>) -> Album {
   id = seen.value.id
   album = access.album_to_plan(db, master, id)
   Album { title, paintings, binding, .. } = album
-  seen.check_unchanged(Contents { id, title, paintings, painters: painters_of(db, album), binding })
+  (painters, lone_page) = (painters_of(db, album), album.lone_page())
+  seen.check_unchanged(Contents { id, title, paintings, painters, binding, lone_page })
   album
 }

@@ -136,8 +136,8 @@ pub fn Atelier.approved(self) -> Text {
 }
 
 pub fn Atelier.contents(self) -> Seen<Contents> {
-  Plan { id, title, paintings, painters, binding, .. } = @plan()
-  Seen.of(Contents { id, title, paintings, painters, binding })
+  Plan { id, title, paintings, painters, binding, lone_page, .. } = @plan()
+  Seen.of(Contents { id, title, paintings, painters, binding, lone_page })
 }
 
 pub fn Atelier.releasing(self) -> ExportCall<()> { Server.albums.release(@contents()) }

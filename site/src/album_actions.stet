@@ -22,6 +22,7 @@ pub view AlbumActions(plan: Plan, has_draft: Bool) {
     paintings: plan.paintings,
     painters: plan.painters,
     binding: plan.binding,
+    lone_page: plan.lone_page,
   })
 
   live is_agreed = 0 < count_approved(plan.standings) == plan.paintings.size

@@ -15,7 +15,10 @@ pub view Books(plan: Plan) {
 }
 
 view Book(plan: Plan, layout: Layout, edition: Edition) {
-  live spreads = with_keys(book(plan.paintings, plan.binding, edition), plan.binding is not :loose)
+  live spreads = with_keys(
+    book(plan.paintings, plan.binding, plan.lone_page, edition),
+    plan.binding is not :loose,
+  )
 
   <ol aria-label={edition_name(edition)}>
     for i, (place, spread) in @spreads key place {

@@ -26,7 +26,7 @@ pub view BothEditions(plan: Plan, layout: Layout, painting_id: Str) {
       <figure class={edition.name}>
         <SpreadDiagram
           plan={plan}
-          spread={spread_of(opening, edition, index + 1)}
+          spread={spread_of(opening, plan.lone_page, edition, index + 1)}
           edition={edition}
           mark={layout.mark_at(index + 1)}
         />

@@ -33,7 +33,7 @@ data ListedPage { number: Int, side: Text, contents: Text }
 // These are in the order of their numbers.
 fn pages_of(plan: Plan, edition: Edition) -> List<ListedPage> {
   var pages = List<ListedPage>()
-  for spread in book(plan.paintings, plan.binding, edition) {
+  for spread in book(plan.paintings, plan.binding, plan.lone_page, edition) {
     for (page, side) in [(spread.left, say(:left)), (spread.right, say(:right))] {
       contents = describe(plan, page.face, edition) else continue
       pages.push(ListedPage { number: page.number, side, contents })

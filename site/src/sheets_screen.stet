@@ -26,7 +26,7 @@ view SheetsScreen(id: Text) at "/albums/{id}/sheets" in Shell {
 }
 
 view Gatherings(plan: Plan, edition: Edition) {
-  live gatherings = impose(plan.paintings, plan.binding, edition)
+  live gatherings = impose(plan.paintings, plan.binding, plan.lone_page, edition)
 
   for i, sheets in @gatherings key i {
     <div class="gathering">
@@ -56,7 +56,7 @@ fn sheet_cells(plan: Plan) -> List<List<Text>> {
   ]
   var cells: List<List<Text>> = [headings.map(heading => say(heading))]
   for edition in Edition.all {
-    for i, sheets in impose(plan.paintings, plan.binding, edition) {
+    for i, sheets in impose(plan.paintings, plan.binding, plan.lone_page, edition) {
       for j, sheet in sheets {
         for (name, side) in sides_of(sheet) {
           var row: List<Text> = [edition_name(edition), "{i + 1}", "{j + 1}", name]
