@@ -19,7 +19,8 @@ test "a painter is led to their own paintings, approves one, and takes that back
     expect tab.texts(css(".own .facing"))
       == ["Faces “Lion” by Sadiq.", "Faces a blank page.", "Faces a blank page."]
     expect tab.texts(css(".own .english .left .folio")) == ["2", "4", "8"]
-    expect tab.texts(css(".own .persian .right .title")) == ["Rose", "Youth", "Owl"]
+    expect tab.texts(css(".own .persian .right .title")) == ["Rose"]
+    expect tab.texts(css(".own .persian .left .title")) == ["Lion", "Youth", "Owl"]
 
     tab.click("Approve Youth")
     expect atelier.approved() == "Youth Hunt" and tab.is_visible("2 of 5 approved")

@@ -76,7 +76,7 @@ test "a new order is previewed with what it would cost, and costs nothing until 
     tab = atelier.open(atelier.master, "/paintings")
     move_down(tab, "Lion")
     expect listed(tab) == "Rose Youth Lion Hunt Owl"
-    expect tab.texts(css(".english .right .title")) == ["Garden", "Youth", "Hunt"]
+    expect tab.texts(css(".english .right .title")) == ["Garden", "Youth", "Lion", "Hunt", "Owl"]
     expect tab.count(css(".english .seal-warning")) == 3
       and tab.count(css(".english .seal-success")) == 2
     expect tab.has_text(

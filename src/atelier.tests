@@ -28,8 +28,8 @@ pub fn with_empty_album() -> Atelier {
   Atelier { master, reza, reza_id, sadiq, sadiq_id, album_id }
 }
 
-// The openings are Rose and Lion, then Youth and a blank, then Hunt across both pages, and then Owl
-// and a blank. Sadiq painted Lion and Hunt, and Reza the rest.
+// The openings are Rose and Lion, then a blank and Youth, then Hunt across both pages, and then a
+// blank and Owl. Sadiq painted Lion and Hunt, and Reza the rest.
 pub fn with_five_paintings() -> Atelier {
   atelier = with_empty_album()
   atelier.add("Rose", atelier.reza_id, :one_page)
@@ -41,7 +41,7 @@ pub fn with_five_paintings() -> Atelier {
 }
 
 // This is sewn in one gathering of two sheets. The openings are Youth and Dervish, then Hunt across
-// the middle, and then Lion and a blank. Sadiq painted Hunt and Lion, and Reza the rest.
+// the middle, and then a blank and Lion. Sadiq painted Hunt and Lion, and Reza the rest.
 pub fn with_sewn_album() -> Atelier {
   atelier = with_empty_album()
   atelier.add("Youth", atelier.reza_id, :one_page)

@@ -37,13 +37,13 @@ test "single pages change sides between the editions, and halves stay where they
   play(() => {
     atelier = with_five_paintings()
     tab = atelier.open(atelier.reza)
-    expect tab.texts(css(".english .left .title")) == ["Rose", "Youth", "Hunt", "Owl", "Colophon"]
-    expect tab.texts(css(".english .right .title")) == ["Garden", "Lion", "Hunt"]
-    expect tab.texts(css(".persian .right .title")) == ["Rose", "Youth", "Hunt", "Owl", "انجامه"]
-    expect tab.texts(css(".persian .left .title")) == ["گلشن", "Lion", "Hunt"]
-    expect tab.texts(css(".english .left .credit")) == ["Reza", "Reza", "Sadiq", "Reza"]
-    expect tab.count(css(".english .right .blank")) == 2
-      and tab.count(css(".persian .left .blank")) == 2
+    expect tab.texts(css(".english .left .title")) == ["Rose", "Hunt", "Colophon"]
+    expect tab.texts(css(".english .right .title")) == ["Garden", "Lion", "Youth", "Hunt", "Owl"]
+    expect tab.texts(css(".persian .right .title")) == ["Rose", "Hunt", "انجامه"]
+    expect tab.texts(css(".persian .left .title")) == ["گلشن", "Lion", "Youth", "Hunt", "Owl"]
+    expect tab.texts(css(".english .right .credit")) == ["Sadiq", "Reza", "Sadiq", "Reza"]
+    expect tab.count(css(".english .left .blank")) == 2
+      and tab.count(css(".persian .right .blank")) == 2
     expect tab.texts(css(".left .half")) == ["Left half", "Left half"]
     expect tab.texts(css(".right .half")) == ["Right half", "Right half"]
   })
@@ -105,8 +105,8 @@ test "each edition prints titles and painters' names in its own language, whatev
     expect tab.texts(css(".persian .plate bdi")) == ["گل", "رضا"]
 
     tab.visit("/albums/{atelier.album_id}/pages")
-    second_page = tab.texts(css("tbody td"))[5..10]
-    expect second_page[2] == "Rose · Reza" and second_page[4] == "گل · رضا"
+    third_page = tab.texts(css("tbody td"))[10..15]
+    expect third_page[2] == "Rose · Reza" and third_page[4] == "گل · رضا"
   })
 }
 
@@ -128,12 +128,12 @@ test "the printer's list has each page's side and contents in both editions" {
       "1,Right,Title page,Left,Title page",
       "2,Left,Rose · Reza,Right,Rose · Reza",
       "3,Right,Lion · Sadiq,Left,Lion · Sadiq",
-      "4,Left,Youth · Reza,Right,Youth · Reza",
-      "5,Right,Blank,Left,Blank",
+      "4,Left,Blank,Right,Blank",
+      "5,Right,Youth · Reza,Left,Youth · Reza",
       "6,Left,Left half of Hunt · Sadiq,Right,Right half of شکار · Sadiq",
       "7,Right,Right half of Hunt · Sadiq,Left,Left half of شکار · Sadiq",
-      "8,Left,Owl · Reza,Right,Owl · Reza",
-      "9,Right,Blank,Left,Blank",
+      "8,Left,Blank,Right,Blank",
+      "9,Right,Owl · Reza,Left,Owl · Reza",
       "10,Left,Colophon,Right,Colophon",
     ]
     expect tab.texts(css("tbody td")).chunks(5).map(cells => cells.join(",")) == lines[1..]

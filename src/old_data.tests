@@ -4,6 +4,7 @@ import server/scenarios { wait }
 import ./account { renaming, signed_in }
 import ./albums { Plan }
 import ./atelier { Atelier }
+import ./lone_paintings { on_pages, orchard_pages }
 import ./main { play_with_files }
 import ./people { enabling, id_of }
 import ./sheets { downloaded }
@@ -145,8 +146,9 @@ test "an album that was released with a lone painting on the even page keeps it 
   })
 }
 
-test "one that wasn't released by then keeps its answers, and has no new entry in its history" {
+test "one that wasn't released has it on the odd page, with the same answers and history" {
   play_before_odd_pages("Orchard", atelier => {
+    expect on_pages(atelier.open(atelier.reza)) == orchard_pages
     expect atelier.plan().standings.map(it => it.status)
       == [:waiting, :waiting, :approved, :waiting, :change_requested]
     expect atelier.plan().requests.values() == ["Not last, please."]

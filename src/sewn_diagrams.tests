@@ -30,7 +30,7 @@ test "the diagrams and the counts follow the binding, and mark each gathering" {
   play(() => {
     atelier = with_sewn_album()
     tab = atelier.open(atelier.reza)
-    as_loose = "Garden Youth Dervish Hunt Hunt Lion Blank Colophon"
+    as_loose = "Garden Youth Dervish Hunt Hunt Blank Lion Colophon"
     expect pages(tab) == as_loose
     expect counts(tab)
       == ["4 paintings · 8 pages · 1 blank", "Sewn in gatherings of up to 2 sheets · 1 gathering"]
@@ -38,7 +38,7 @@ test "the diagrams and the counts follow the binding, and mark each gathering" {
 
     atelier.rebind(:up_to_1)
     tab.reload()
-    expect pages(tab) == "Garden Youth Dervish = = Hunt Hunt Lion Blank = = Colophon"
+    expect pages(tab) == "Garden Youth Dervish = = Hunt Hunt Blank Lion = = Colophon"
     expect counts(tab)
       == ["4 paintings · 12 pages · 5 blanks", "Sewn in gatherings of up to 1 sheet · 3 gatherings"]
     expect marks(tab, "english") == [
@@ -96,7 +96,7 @@ test "the preview of a draft order is sewn afresh" {
     atelier = with_sewn_album()
     tab = atelier.open(atelier.master, "/paintings")
     for title in ["Dervish", "Youth"] { move_down(tab, title) }
-    expect pages(tab) == "Garden Hunt Hunt Youth Dervish Lion Blank Colophon"
+    expect pages(tab) == "Garden Hunt Hunt Youth Dervish Blank Lion Colophon"
     expect marks(tab, "english") == [
       "1: Gathering 1 begins on page 1",
       "2: Middle of gathering 1",

@@ -24,12 +24,12 @@ pub fn downloaded(tab: BrowserTab, button: Str = "Download a spreadsheet") -> (T
 const spreadsheet: List<Text> = [
   "Edition,Gathering,Sheet,Side,Left page,Left contents,Right page,Right contents",
   "English edition,1,1,Outside,8,Colophon,1,Title page",
-  "English edition,1,1,Inside,2,Youth · Reza,7,Blank",
-  "English edition,1,2,Outside,6,Lion · Sadiq,3,Dervish · Reza",
+  "English edition,1,1,Inside,2,Youth · Reza,7,Lion · Sadiq",
+  "English edition,1,2,Outside,6,Blank,3,Dervish · Reza",
   "English edition,1,2,Inside,4,Left half of Hunt · Sadiq,5,Right half of Hunt · Sadiq",
   "Persian edition,1,1,Outside,1,Title page,8,Colophon",
-  "Persian edition,1,1,Inside,7,Blank,2,Youth · Reza",
-  "Persian edition,1,2,Outside,3,Dervish · Reza,6,Lion · Sadiq",
+  "Persian edition,1,1,Inside,7,Lion · Sadiq,2,Youth · Reza",
+  "Persian edition,1,2,Outside,3,Dervish · Reza,6,Blank",
   "Persian edition,1,2,Inside,5,Left half of Hunt · Sadiq,4,Right half of Hunt · Sadiq",
 ]
 
@@ -39,8 +39,10 @@ test "a painter sees both sides of each sheet, with the same pages on the left i
     tab = atelier.open(atelier.reza, "/sheets?lang={each("en", "fa")}")
     expect sides(tab, "english") == "8|1 2|7 6|3 4|5"
     expect sides(tab, "persian") == "۱|۸ ۷|۲ ۳|۶ ۵|۴"
-    expect tab.texts(css(".english .left .title")) == ["Colophon", "Youth", "Lion", "Hunt"]
-    expect tab.texts(css(".persian .left .title")) == ["گلشن", "Dervish", "Hunt"]
+    expect tab.texts(css(".english .left .title")) == ["Colophon", "Youth", "Hunt"]
+    expect tab.texts(css(".english .right .title")) == ["Garden", "Lion", "Dervish", "Hunt"]
+    expect tab.texts(css(".persian .left .title")) == ["گلشن", "Lion", "Dervish", "Hunt"]
+    expect tab.texts(css(".persian .right .title")) == ["انجامه", "Youth", "Hunt"]
     expect tab.count(css(".left .part-left")) == 2 and tab.count(css(".right .part-right")) == 2
     (left, right) = (tab.bounding_boxes(css(".page.left")), tab.bounding_boxes(css(".page.right")))
     for i in 0..8 { expect left[i].x < right[i].x }

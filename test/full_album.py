@@ -37,7 +37,7 @@ def publish():
     assert approve_the_rest(album) == 4
 
     plan = call("albums/plan", id=album)
-    call("albums/release", seen={part: plan[part] for part in ["id", "title", "paintings", "painters"]})
+    call("albums/release", seen={part: plan[part] for part in ["id", "title", "paintings", "painters", "lone_page"]})
     assert call("albums/plan", id=album)["released_at"]
 
 

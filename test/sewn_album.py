@@ -52,7 +52,8 @@ def release(album):
     plan = call("albums/plan", id=album)
     for standing in plan["standings"]:
         call("answers/approve", album_id=album, seen=standing)
-    call("albums/release", seen={part: plan[part] for part in ["id", "title", "paintings", "painters", "binding"]})
+    parts = ["id", "title", "paintings", "painters", "binding", "lone_page"]
+    call("albums/release", seen={part: plan[part] for part in parts})
 
 
 # The rows under the headings.
