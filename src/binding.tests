@@ -139,6 +139,21 @@ test "the master sees what each binding would give, and saves one" {
   })
 }
 
+test "the dialog opens with the focus on the album's own binding" {
+  play(() => {
+    atelier = with_five_paintings()
+    tab = atelier.open(atelier.master)
+    for binding in [Binding.up_to_3, :loose, :up_to_1] {
+      atelier.rebind(binding)
+      wait(15s)
+      tab.click("Binding…")
+      expect tab.is_focused(css("input[value={binding.name}]"))
+      choose(tab, :up_to_4)
+      tab.click("Cancel")
+    }
+  })
+}
+
 test "a draft order outlasts a change of binding, whose counts are for the saved order" {
   play(() => {
     atelier = with_sewn_album()

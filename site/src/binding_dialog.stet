@@ -31,6 +31,7 @@ pub view BindingDialog(plan: Plan, has_draft: Bool, on.close) {
               name="binding"
               value={binding.name}
               checked={@chosen == binding}
+              autofocus={@chosen == binding}
               on.change={@chosen = binding}
             />
             <Choice plan={plan} binding={binding}/>
