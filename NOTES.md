@@ -70,7 +70,7 @@
 - Every mail is in both languages, in its subject and its text, and gives its link once. An invitation's link lasts a week, a password link lasts an hour, and each mail says so.
 - A closed request stays in the album's history, for its painter and the masters.
 - Renaming an album undoes no approvals.
-- On a phone, an album's links are in even rows, and none is alone on its row. A master's six are three and three, and the five that a painter or a released album has are three and two.
+- On a phone, none of an album's links is alone on its row. A master's six are three and three. The five that a painter or a released album has are on one row, or three and two on a narrow phone.
 
 ## Binding and sheets
 - An album is loose leaves, or sewn in gatherings of up to 1, 2, 3 or 4 sheets. It's loose leaves until a master changes that, and so is one that was saved before albums had bindings.

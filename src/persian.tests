@@ -1,6 +1,6 @@
 // The app itself can be read in Persian, from right to left. That mustn't flip the diagrams.
 import json
-import test_tabs { css, open_tab }
+import test_tabs { BrowserTab, css, open_tab }
 import server/scenarios { becomes_true, checkpoint }
 import ../share/bilingual { Bilingual }
 import ../share/binding { Binding }
@@ -151,5 +151,31 @@ test "no screen is wider than a phone, in either language" {
     expect not tab.overflows_horizontally(css(".screens"))
     tab.click(if language == "en" { "Binding…" } else { "صحافی…" })
     expect not tab.overflows_horizontally(css("dialog"))
+  })
+}
+
+// How many of an album's links are on each row, once the window has this width.
+fn links_by_row(tab: BrowserTab, width: Int) -> List<Int> {
+  tab.resize(width, 800)
+  expect not tab.overflows_horizontally(css(".screens"))
+  var rows = Map<Int, Int>()
+  for link in tab.bounding_boxes(css(".screens a")) {
+    rows.get_or_insert(link.y.round().to_int() else panic("not a place"), 0) += 1
+  }
+
+  rows.values()
+}
+
+test "an album's links are in even rows on a phone, with none alone, in either language" {
+  play(() => {
+    atelier = with_five_paintings()
+    language = each("en", "fa")
+    office = atelier.open(atelier.master, "?lang={language}")
+    for width in [320, 390, 430, 575] { expect links_by_row(office, width) == [3, 3] }
+    expect links_by_row(office, 576) == [6]
+
+    studio = atelier.open(atelier.reza, "?lang={language}")
+    for width in [320, 360] { expect links_by_row(studio, width) == [3, 2] }
+    expect links_by_row(studio, 390) == [5]
   })
 }
