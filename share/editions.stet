@@ -46,6 +46,10 @@ pub fn book(
   claim result[openings.size + 1]
     == in_reading_order(edition, openings.size + 1, :colophon, :inside_cover)
   claim every spread in result { spread.keeps_halves_together() }
+  claim every spread in result {
+    is_right_if_lone(spread.left, spread.right, lone_page)
+      and is_right_if_lone(spread.right, spread.left, lone_page)
+  }
 
   // A two-page painting is really there, with each half on its own side.
   claim every painting in paintings {
@@ -136,6 +140,25 @@ pub spec fn stands_by_itself(face: Face) -> Bool {
   }
 }
 
+// A one-page painting with no neighbor is on the page that was asked for, and faces a plain blank.
+pub spec fn is_right_if_lone(page: Page, opposite: Page, lone_page: LonePage) -> Bool {
+  if page.face is :whole(_) and opposite.face is not :whole(_) {
+    opposite.face is :blank and (page.number % 2 == 1) == (lone_page is :odd)
+  }
+}
+
+// A lone painting changes places with its blank, and nothing else moves.
+pub proof fn only_lone_paintings_move(opening: Opening?, edition: Edition, position: Size) {
+  spec even = spread_of(opening, :even, edition, position)
+  spec odd = spread_of(opening, :odd, edition, position)
+  claim if opening is some(:beside_blank(_)) {
+    odd.left == Page { ..even.left, face: even.right.face }
+      and odd.right == Page { ..even.right, face: even.left.face }
+  } else {
+    odd == even
+  }
+}
+
 // The Persian edition is the English one in a mirror, apart from the two-page paintings, which are
 // just as they are in English. So each painting faces the same thing in both.
 pub proof fn editions_agree(opening: Opening?, lone_page: LonePage, position: Size) {
@@ -145,5 +168,31 @@ pub proof fn editions_agree(opening: Opening?, lone_page: LonePage, position: Si
     persian.left.face == english.left.face and persian.right.face == english.right.face
   } else {
     persian.left == english.right and persian.right == english.left
+  }
+}
+
+// So a page number means the same painting, whichever edition someone is holding.
+pub proof fn editions_have_the_same_pages(
+  paintings: [Painting],
+  binding: Binding,
+  lone_page: LonePage,
+) {
+  require bind(paintings, binding) returns _
+  require book(paintings, binding, lone_page, :english) returns _
+  require book(paintings, binding, lone_page, :persian) returns _
+
+  spec english = book(paintings, binding, lone_page, :english)
+  spec persian = book(paintings, binding, lone_page, :persian)
+  claim english.size == persian.size
+  claim every i in 0..english.size {
+    are_alike(english[i].left, persian[i].right) and are_alike(english[i].right, persian[i].left)
+  }
+}
+
+spec fn are_alike(page: Page, other: Page) -> Bool {
+  page.number == other.number and match page.face {
+    :left_half(painting) => other.face == :right_half(painting)
+    :right_half(painting) => other.face == :left_half(painting)
+    else => other.face == page.face
   }
 }

@@ -41,7 +41,11 @@ pub data Album {
 }
 
 // The printer may already have a released album's pages, so they stay as they were.
-pub fn Album.lone_page(self) -> LonePage { @release?.lone_page else :odd }
+pub fn Album.lone_page(self) -> LonePage {
+  claim if @release is some(release) { result == release.lone_page } else { result is :odd }
+
+  @release?.lone_page else :odd
+}
 
 // Where a painting is in the order.
 pub fn Album.position_of(self, painting_id: Str) -> Size {
