@@ -1,6 +1,6 @@
 # An Album in Both Directions
 
-A page planner for a painting album that opens from the right in Persian and from the left in English. The master lists the paintings and drags them into order, and both editions are laid out side by side, with blanks where they're needed. An album is loose leaves, or is sewn in gatherings, with each two-page painting on one piece of paper. Painters approve the placement of their own work, or ask for a change. Once everyone has agreed, the master releases the album and downloads the printer's page list, and a sewn album's sheets. The app itself can be read in either language. NOTES.md has its rules.
+A page planner for a painting album that opens from the right in Persian and from the left in English. The master lists the paintings and drags them into order, and both editions are laid out side by side, with blanks where they're needed. A painting that faces a blank is on the odd page, except in an album that was released before that was so. An album is loose leaves, or is sewn in gatherings, with each two-page painting on one piece of paper. Painters approve the placement of their own work, or ask for a change. Once everyone has agreed, the master releases the album and downloads the printer's page list, and a sewn album's sheets. The app itself can be read in either language. NOTES.md has its rules.
 
     ADMIN_EMAIL=you@example.com ADMIN_PASSWORD=… SMTP=log stet run
 
@@ -11,9 +11,10 @@ Open the address that it prints, and sign in as that master. Invite painters und
 ## What's proved
 For any list of paintings, in any binding (share/):
 - A two-page painting faces itself, with its left half on the left and its right half on the right, in both editions.
-- Each edition has every painting once, in the master's order and in its own direction. A painting faces the same thing in both.
+- Each edition has every painting once, in the master's order and in its own direction. A painting faces the same thing in both, and has the same page numbers.
 - A one-page painting faces a blank only if it's last, the next painting can't share its opening, or the master asked for that.
-- The neighbor that a painter is asked about is the one that both editions have, and neither edition has a painting anywhere else. So a binding never changes what a painting faces.
+- Such a painting is on the odd page, or on the even one if that's asked for, and its blank isn't marked as added for sewing. Exchanging the two moves no other page, and changes no count of pages, blanks or gatherings.
+- The neighbor that a painter is asked about is the one that both editions have, and neither edition has a painting anywhere else. So neither a binding nor that exchange changes what a painting faces.
 
 For any sewn album (share/sewing.stet, share/sheets.stet):
 - It has the openings that loose leaves would, in their order, and fills its gatherings exactly. Each of those has from one sheet up to the binding's limit.
@@ -38,11 +39,11 @@ The same goes for these, which a new release also checks on all the saved albums
 - A picture that a painting is given is saved with its album.
 
 For particular calls. Some of these assume the checks on ids and answers just above:
-- The plan that an album's screens are sent has its saved title, paintings and binding, and after a release, the names that were released. It calls a painting approved, disputed or unanswered just as the saved answers do (src/album.stet). Which of the unanswered ones are "asked again" is only tested.
+- The plan that an album's screens are sent has its saved title, paintings and binding, and after a release, the names that were released. It asks for lone paintings on the odd page, or after a release, on the page that was released. It calls a painting approved, disputed or unanswered just as the saved answers do (src/album.stet). Which of the unanswered ones are "asked again" is only tested.
 - For any new list of paintings, the master's warning names just the answers that saving it drops, and the preview shows the answers that are left (share/forecast.stet, src/album_claims.stet). That holds if nobody answers in between. Even if someone does, a new list is only saved if it keeps every answer that the master wasn't warned of (src/paintings.stet). That each form warns about the list that it then saves, and reports just what it warned of, is only tested.
 - A new order is saved with the same paintings, in the order that was asked for. That a fair one is accepted is only tested.
 - A painter's answer is accepted exactly when the painting is theirs, it stands as they saw it, and the album isn't released. It's then saved as they gave it, with a request's words. It changes no other answer, and raises the painting's revision, so that an answer from an earlier screen no longer matches. That moving a painting keeps its revision is only tested.
-- A master's release is accepted exactly when the album is as they saw it, has paintings, is all approved and isn't released yet. What's released has the title, the paintings, the binding and the painters' names that they saw. That each painter is given their own name is only tested.
+- A master's release is accepted exactly when the album is as they saw it, has paintings, is all approved and isn't released yet. What's released has the title, the paintings, the binding, the page for lone paintings and the painters' names that they saw. That each painter is given their own name is only tested.
 - A master's change of binding is accepted exactly when the album has the binding that they saw, and isn't released. It changes nothing else in the album, so every answer stands, and a different binding adds an entry with both to the history (src/albums.stet). That the screen sends the binding that it showed is only tested.
 - A name is refused as taken only if someone else has it, and is otherwise saved as it was given (src/account.stet). That both forms pass on what was typed is only tested.
 - The history sends each entry's saved names, title and deed, so a new name changes no entry that has its author's. An edit that changes a painting's painter adds an entry with both painters' names (src/history.stet, src/paintings.stet).
@@ -52,7 +53,7 @@ For particular calls. Some of these assume the checks on ids and answers just ab
 The proofs take Stet's store and sign-in on trust. They're about calls that return, so they don't rule out a panic or a full disk.
 
 ## What's only tested
-- All that the page draws, including the diagrams and their marks for gatherings, the counts of pages and blanks, the wording of warnings, the page list, and the sheets with their spreadsheet.
+- All that the page draws, including the diagrams and their marks for gatherings, the counts of pages and blanks, the wording of warnings, the page list, and the sheets with their spreadsheet. That includes each screen's putting a lone painting on the page that the plan asks for, the Binding dialog's focus, and the rows of links on a phone.
 - That an album of 300 two-page paintings can be sewn, rearranged, released and downloaded, on the built server (test/sewn_album.py). In an album that large, the preview follows a drop in about a third of a second or less, which was measured by hand.
 - Which half of a picture each page shows. A script uploads a red and blue one, and reads the pixels of both editions on each screen, in both languages. A scene does the like for the sketches. No test looks at a printout.
 - That the Persian wording has left and right, and the two editions, the right way round.
@@ -60,7 +61,7 @@ The proofs take Stet's store and sign-in on trust. They're about calls that retu
 - The counts on the shelf, what each history entry says, races, lost replies, crashes, reminders, and that outsiders see nothing.
 - That a refused invitation adds nobody and sends nothing, and that an invitation, a mailed link or a restart lets no disabled person back in.
 - The mail's wording, and how long its links last.
-- That an earlier build's data opens, on two small stores that such builds wrote (src/old_data.tests).
+- That an earlier build's data opens, and that the albums it released keep their pages, on three small stores that such builds wrote (src/old_data.tests).
 - That only a master can set someone else's name, which is also checked on every write.
 
 The app can't tell every look-alike name: “Reza” with a Cyrillic е, or with a full stop after it, counts as another name. Nor can it know who really painted what. A master says that, and who is invited, so one can still credit a painting to the wrong account, though the history shows it. No native speaker has reviewed the Persian in site/catalogs/fa.json or in the mail.
