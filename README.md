@@ -13,7 +13,7 @@ For any list of paintings, in any binding (share/):
 - A two-page painting faces itself, with its left half on the left and its right half on the right, in both editions.
 - Each edition has every painting once, in the master's order and in its own direction. A painting faces the same thing in both, and has the same page numbers.
 - A one-page painting faces a blank only if it's last, the next painting can't share its opening, or the master asked for that.
-- Such a painting is on the odd page, or on the even one if that's asked for, and its blank isn't marked as added for sewing. Exchanging the two moves no other page, and changes no count of pages, blanks or gatherings.
+- Such a painting is on the odd page, or on the even one in an album that was released that way. Its blank isn't marked as added for sewing. Exchanging the two moves no other page, and changes no count of pages, blanks or gatherings.
 - The neighbor that a painter is asked about is the one that both editions have, and neither edition has a painting anywhere else. So neither a binding nor that exchange changes what a painting faces.
 
 For any sewn album (share/sewing.stet, share/sheets.stet):
