@@ -9,57 +9,57 @@ Open the address that it prints, and sign in as that master. Invite painters und
 `stet prove` checks the proofs, and `stet test --scripts` runs the tests, which need Node 22.15 or later, Python 3 and Chromium. Run `stet accept` after changing a saved type.
 
 ## What's proved
-For any list of paintings, in any binding (share/):
+An opening is two facing pages. A painter's answer is an approval or a request for a change.
+
+The pages of any album, in any binding (share/):
 - A two-page painting faces itself, with its left half on the left and its right half on the right, in both editions.
 - Each edition has every painting once, in the master's order and in its own direction. A painting faces the same thing in both, and has the same page numbers.
 - A one-page painting faces a blank only if it's last, the next painting can't share its opening, or the master asked for that.
 - Such a painting is on the odd page, or on the even one in an album that was released that way. Its blank isn't marked as added for sewing. Exchanging the two moves no other page, and changes no count of pages, blanks or gatherings.
-- The neighbor that a painter is asked about is the one that both editions have, and neither edition has a painting anywhere else. So neither a binding nor that exchange changes what a painting faces.
+- A painter is asked about the neighbor that their painting has in both editions, whatever the binding.
 
-For any sewn album (share/sewing.stet, share/sheets.stet):
-- It has the openings that loose leaves would, in their order, and fills its gatherings exactly. Each of those has from one sheet up to the binding's limit.
-- Each two-page painting is at the middle of a gathering, and no middle is left blank while a painting is still to come. Wholly blank openings come only before a two-page painting or the colophon.
-- In both editions, each two-page painting is across the inside of one sheet, with its left half on the left and its right half on the right. No half is printed without its other half beside it.
+A sewn album (share/sewing.stet, share/sheets.stet):
+- It has the same openings as loose leaves, in the same order, and adds wholly blank ones only before a two-page painting or the colophon.
+- Its pages fill its gatherings exactly, and each gathering has from one sheet up to the binding's limit. That these thicknesses give the fewest pages is only tested.
+- Each two-page painting is at the middle of a gathering, across the inside of one sheet, with each half on its own side in both editions. No middle is blank while a painting is still to come.
 - The sheets, folded and nested, make exactly the book that the diagrams are drawn from, with every page once. The even page is on the left in English, and on the right in Persian.
 
-These stop at which face is on which page. Drawing the faces is only tested. So is the choice of thicknesses: that it gives the fewest pages, and breaks ties as it should, is checked against trying every choice, on all albums of up to eight openings and on some longer ones.
-
-For every mutation, and also checked on every write (src/state.stet):
-- Only a painting's own painter can answer for it, and nobody else can remove that answer while the placement stands, short of deleting the album.
+Whatever anyone asks of the server (src/state.stet, whose rules are also checked at every save):
+- Only a painting's own painter can answer for it. That's whoever a master has listed it under.
+- A painting has at most one answer, which is dropped as soon as it faces something else. While its opening stays as it is, nobody else can remove the answer, short of deleting the album.
 - Only a master changes an album's title, paintings or binding, releases it or deletes it.
-- An album is released only if it has paintings and each is approved where it is, and its title, paintings, binding and answers never change after that. So no page of either edition has a painting opposite something that its painter didn't approve, or has objected to.
-- A picture isn't replaced or removed while a painting has it, so a released album keeps its pictures.
-- The history and the requests are saved under their real authors, and are never rewritten. They go only with their album, which leaves no rows behind.
-- Each new history entry is saved with the name that its author has then.
-- Nobody comes to share a name with another person, in either edition, apart from a master whom the settings add. Telling whether two names are the same, and whether they already were, is only tested (src/names.stet).
+- An album is released only if it has paintings and each is approved where it is. So neither edition has a painting opposite something that its painter didn't approve.
+- A released album is never deleted, and its title, paintings, pictures, binding, painters' names and answers never change. Its pages are worked out from those each time, so this doesn't stop another version of the app from moving them.
+- A painting's picture is kept for as long as the painting has it.
+- No two of an album's paintings have the same id. That a new painting's id is unused is checked each time, and not proved.
+- History entries and requests are saved under their real authors, and an entry has its author's name at the time. They're never rewritten. They go when their album is deleted, and so do its pictures.
+- Nobody can take a name that another person has in either edition, apart from a master whom the settings add. A name is refused as taken for no other reason. Which names count as the same is only tested (src/names.stet).
 
-The same goes for these, which a new release also checks on all the saved albums before it starts:
-- An album's paintings have different ids. That a new painting's id is unused isn't proved, but checked each time that one is added.
-- An answer is dropped as soon as its painting faces something else, and a painting has at most one.
-- A picture that a painting is given is saved with its album.
+For particular actions (src/ and share/forecast.stet):
+- **Looking at an album.** The screens are sent its saved title, paintings and binding, and which page its lone paintings go on. Each painting is called approved, disputed or unanswered just as it's saved. Which of the unanswered ones say “Asked again” is only tested.
+- **Answering.** An answer is accepted exactly when the painting is the painter's own, it stands as they saw it, and the album isn't released. It's saved as they gave it, and changes no other answer. One that was sent from an earlier screen can't then replace it. That this stays so after the painting is moved is only tested.
+- **Changing the paintings.** The warning names just the paintings whose answers would be lost, and the preview shows the answers that would be left. A change is refused if it would undo the answer of any other painting, apart from one that it removes. That goes by painting, so a newer answer for one that was named is lost with no second warning. That each form warns about the change that it then saves, and that the names in its warning reach this check unaltered, is only tested.
+- **Reordering.** What's saved is the same paintings, in the order that was asked for. That a valid order is accepted is only tested.
+- **Changing the binding.** It's accepted exactly when the album has the binding that the master saw, and isn't released. Every answer stands, and the history says from which binding to which.
+- **Releasing.** It's accepted exactly when the album is as the master saw it, has paintings, is all approved and isn't released yet. What's released is what they saw: the title, the paintings, the binding, the painters' names and the page for lone paintings.
+- **Reading the history.** An entry is sent as it was saved, so a new name changes none that has its author's. Giving a painting to another painter adds an entry with both names. That other actions add the right entries, and that the list leaves none out, is only tested.
+- **Reading a request.** Only its painter or a master can open it. Its words make no difference to the album or the history that anyone else is sent (src/privacy.stet). Timing isn't covered. The other routes, and that a master is shown the right words, are only tested.
+- **Managing people.** Enable and “Make a master” are refused if the person has been enabled, disabled, promoted or demoted since the master saw them. Disable and “Make a painter” have no such check. Nothing else does those four things to an account. But withdrawing an invitation removes the account, even a disabled one, and its address can then be invited afresh.
 
-For particular calls. Some of these assume the checks on ids and answers just above:
-- The plan that an album's screens are sent has its saved title, paintings and binding, and after a release, the names that were released. It asks for lone paintings on the odd page, or after a release, on the page that was released. It calls a painting approved, disputed or unanswered just as the saved answers do (src/album.stet). Which of the unanswered ones are "asked again" is only tested.
-- For any new list of paintings, the master's warning names just the answers that saving it drops, and the preview shows the answers that are left (share/forecast.stet, src/album_claims.stet). That holds if nobody answers in between. Even if someone does, a new list is only saved if it keeps every answer that the master wasn't warned of (src/paintings.stet). That each form warns about the list that it then saves, and reports just what it warned of, is only tested.
-- A new order is saved with the same paintings, in the order that was asked for. That a fair one is accepted is only tested.
-- A painter's answer is accepted exactly when the painting is theirs, it stands as they saw it, and the album isn't released. It's then saved as they gave it, with a request's words. It changes no other answer, and raises the painting's revision, so that an answer from an earlier screen no longer matches. That moving a painting keeps its revision is only tested.
-- A master's release is accepted exactly when the album is as they saw it, has paintings, is all approved and isn't released yet. What's released has the title, the paintings, the binding, the page for lone paintings and the painters' names that they saw. That each painter is given their own name is only tested.
-- A master's change of binding is accepted exactly when the album has the binding that they saw, and isn't released. It changes nothing else in the album, so every answer stands, and a different binding adds an entry with both to the history (src/albums.stet). That the screen sends the binding that it showed is only tested.
-- A name is refused as taken only if someone else has it, and is otherwise saved as it was given (src/account.stet). That both forms pass on what was typed is only tested.
-- The history sends each entry's saved names, title and deed, so a new name changes no entry that has its author's. An edit that changes a painting's painter adds an entry with both painters' names (src/history.stet, src/paintings.stet).
-- An Enable or a promotion goes ahead exactly when it brings the account's present revision, and a Disable or a demotion needs none. Each of the four raises that revision, which never falls, and no other call enables, disables, promotes or demotes anyone (src/people.stet). That the screen sends the revision that it showed is only tested.
-- Only one function can open a request for a change, and only for its painter or a master. A request's words make no difference to the plan or the history that anyone else is sent, or to a refusal (src/privacy.stet). That says nothing of timing, and the other routes are only tested.
-
-The proofs take Stet's store and sign-in on trust. They're about calls that return, so they don't rule out a panic or a full disk.
+All these proofs stop in the same places:
+- They don't cover the screens. What a screen draws or downloads, and that it sends what the person saw and typed, is only tested. A tab that was opened before a deploy still runs the earlier version.
+- Looking up a person's name, for a credit or a history entry, is only tested.
+- They take Stet's store and sign-in on trust, and don't rule out a panic or a full disk.
 
 ## What's only tested
 - All that the page draws, including the diagrams and their marks for gatherings, the counts of pages and blanks, the wording of warnings, the page list, and the sheets with their spreadsheet. That includes each screen's putting a lone painting on the page that the plan asks for, the Binding dialog's focus, and the rows of links on a phone.
+- That sewing gives the fewest pages, and breaks ties as it should. It's checked against trying every choice, on all albums of up to eight openings and on some longer ones.
 - That an album of 300 two-page paintings can be sewn, rearranged, released and downloaded, on the built server (test/sewn_album.py). In an album that large, the preview follows a drop in about a third of a second or less, which was measured by hand.
 - Which half of a picture each page shows. A script uploads a red and blue one, and reads the pixels of both editions on each screen, in both languages. A scene does the like for the sketches. No test looks at a printout.
 - That the Persian wording has left and right, and the two editions, the right way round.
 - That adding, editing, removing and renaming succeed and do what was asked, and that an edit or a picture from an out-of-date screen is refused.
 - The counts on the shelf, what each history entry says, races, lost replies, crashes, reminders, and that outsiders see nothing.
-- That a refused invitation adds nobody and sends nothing, and that an invitation, a mailed link or a restart lets no disabled person back in.
+- That a refused invitation adds nobody and sends nothing, and that an invitation, a mailed link or a restart lets nobody back in while their account is disabled.
 - The mail's wording, and how long its links last.
 - That an earlier build's data opens, and that the albums it released keep their pages, on three small stores that such builds wrote (src/old_data.tests).
 - That only a master can set someone else's name, which is also checked on every write.
