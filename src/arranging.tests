@@ -24,7 +24,7 @@ pub fn move_down(tab: BrowserTab, title: Str) {
   tab.press("space")
 }
 
-fn listed(tab: BrowserTab) -> Text { tab.texts(css(".painting-row strong")).join(" ") }
+pub fn listed(tab: BrowserTab) -> Text { tab.texts(css(".painting-row strong")).join(" ") }
 
 test "the master lists paintings, and a blank is added before a two-page one" {
   play(() => {

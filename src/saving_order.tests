@@ -1,0 +1,64 @@
+// What becomes of a draft order between the press of “Save order” and the reply.
+import test_tabs { BrowserTab, css }
+import server/scenarios { becomes_true, kill, start, wait }
+import ./arranging { listed }
+import ./atelier { Atelier, with_empty_album }
+import ./main { play }
+
+with scenarios, test_tabs
+
+const being_saved = "The order is being saved."
+const unsaved = "This order isn't saved yet."
+
+// `steps` has "up" or "down" for each place that the painting is moved by.
+fn drag(tab: BrowserTab, title: Str, steps: Str) {
+  tab.press_in("Move {title}", "space")
+  for step in steps.words() { tab.press(step) }
+  tab.press("space")
+}
+
+// Rose, Lion, Youth and Owl are all approved, and the master has dragged Rose to third place.
+fn with_draft() -> (Atelier, BrowserTab) {
+  atelier = with_empty_album()
+  for title in ["Rose", "Lion", "Youth", "Owl"] { atelier.add(title, atelier.reza_id, :one_page) }
+  atelier.approve_all()
+  tab = atelier.open(atelier.master, "/paintings")
+  drag(tab, "Rose", "down down")
+  (atelier, tab)
+}
+
+fn bar_says(tab: BrowserTab, words: Str) -> Bool {
+  tab.texts(css(".draft-bar")).any(bar => bar.contains(words))
+}
+
+test "an order can't be discarded while its save waits for the server" {
+  play(() => {
+    (atelier, tab) = with_draft()
+    kill()
+    tab.click("Save order")
+    wait(6s)
+    expect tab.is_disabled("Discard") and bar_says(tab, being_saved)
+
+    start([])
+    expect becomes_true(30s, () => tab.is_visible("The order has been saved."))
+    expect atelier.titles() == ["Lion", "Youth", "Rose", "Owl"] and atelier.approved() == ""
+    expect listed(tab) == "Lion Youth Rose Owl" and tab.count(css(".draft-bar")) == 0
+  })
+}
+
+test "a painting that's dragged back while the save waits stays there, as a draft" {
+  play(() => {
+    (atelier, tab) = with_draft()
+    kill()
+    tab.click("Save order")
+    drag(tab, "Rose", "up up")
+    expect bar_says(tab, being_saved)
+
+    start([])
+    expect becomes_true(30s, () => bar_says(tab, unsaved))
+    expect atelier.titles() == ["Lion", "Youth", "Rose", "Owl"]
+    expect listed(tab) == "Rose Lion Youth Owl"
+    tab.click("Discard")
+    expect listed(tab) == "Lion Youth Rose Owl" and tab.count(css(".draft-bar")) == 0
+  })
+}
