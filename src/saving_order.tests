@@ -62,3 +62,45 @@ test "a painting that's dragged back while the save waits stays there, as a draf
     expect listed(tab) == "Lion Youth Rose Owl" and tab.count(css(".draft-bar")) == 0
   })
 }
+
+type Trouble = server_down | offline | late_request | late_reply | lost_reply | only_a_late_try
+
+fn save_during(trouble: Trouble, tab: BrowserTab) {
+  match trouble {
+    :server_down => kill()
+    :offline => tab.set_network(:offline)
+    :late_request => tab.set_network(:late_request(10s))
+    :late_reply => tab.set_network(:late_reply(10s))
+    :lost_reply => tab.set_network(:lost_reply(1_000))
+    :only_a_late_try => tab.set_network(:late_request(70s))
+  }
+
+  tab.click("Save order")
+
+  // The page gives up on this save without learning that it's still on its way.
+  if trouble is :only_a_late_try { tab.set_network(:lost_request(1_000)) }
+}
+
+// The master presses Discard if the page lets them, either at once or after it has stopped trying.
+test "however a save is held up, what was discarded isn't saved, and no move is lost" {
+  set_time_limit(5m)
+  play(() => {
+    (atelier, tab) = with_draft()
+    trouble = each(Trouble.all)
+    save_during(trouble, tab)
+    steps = each("", "up up", "down")
+    if steps != "" { drag(tab, "Rose", steps) }
+    wanted = listed(tab)
+    wait(each(1s, 50s))
+    may_discard = tab.is_visible("Discard") and tab.is_enabled("Discard")
+    if may_discard { tab.click("Discard") }
+    shown = listed(tab)
+
+    if trouble is :server_down { start([]) } else { tab.set_network(:ok) }
+    wait(75s)
+    saved = atelier.titles().join(" ")
+    if may_discard { expect saved == shown }
+    expect listed(tab) == if may_discard { saved } else { wanted }
+    expect tab.is_visible("Save order") == (listed(tab) != saved)
+  })
+}
