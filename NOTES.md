@@ -30,6 +30,7 @@ None.
 24. A binding never changes what a painting faces, so changing it undoes no answer.
 25. Exchanging a painting with its blank changes no answer, and no count of pages, blanks or gatherings.
 26. Every screen and spreadsheet has a painting on the same page, with the same number in both editions.
+27. An order that the master was allowed to discard is never saved.
 
 ## Who may do what
 - **A visitor** can sign in, or choose a password by a mailed link. Nobody joins without an invitation.
@@ -50,6 +51,8 @@ None.
 - A release is final. A corrected printing is a new album.
 - A request for a change holds up the release until its painter approves. It's closed if the placement changes, and the painter is asked afresh.
 - A new order is a draft until the master saves it, so trying one out costs no approvals.
+- From the press of “Save order” until the reply, the bar says that the order is being saved, Discard can't be pressed, and leaving the screen warns that it won't stop the save. A move made meanwhile, even back to the old order, stays as a draft. If the save is refused, the draft stays and can be discarded.
+- If the page gives up on a save without learning what became of it, the bar says so. Discard stays off until the master saves again, or the saved order changes.
 - A warning counts the answers that are on the master's screen. If the change would undo one that has arrived since, it's refused, and the next try warns of that too. Removing a painting takes its own answer with it, unnamed.
 - A title or a name needs its English form. If it has no Persian form, the Persian edition uses the English.
 - People choose their own names, and a new one undoes no approval. A master may give a painting to another painter unasked.

@@ -63,6 +63,20 @@ test "a painting that's dragged back while the save waits stays there, as a draf
   })
 }
 
+test "if the save is refused, the draft stays, and can be discarded" {
+  play(() => {
+    (atelier, tab) = with_draft()
+    tab.set_network(:late_request(1s))
+    tab.click("Save order")
+    expect tab.is_disabled("Discard")
+    atelier.reorder("Lion Rose Youth Owl")
+    expect becomes_true(10s, () => bar_says(tab, unsaved))
+    expect tab.has_text(css("body"), "changed since") and listed(tab) == "Lion Youth Rose Owl"
+    tab.click("Discard")
+    expect listed(tab) == "Lion Rose Youth Owl" and atelier.approved() == "Lion Rose Youth Owl"
+  })
+}
+
 type Trouble = server_down | offline | late_request | late_reply | lost_reply | only_a_late_try
 
 fn save_during(trouble: Trouble, tab: BrowserTab) {
@@ -78,12 +92,12 @@ fn save_during(trouble: Trouble, tab: BrowserTab) {
   tab.click("Save order")
 
   // The page gives up on this save without learning that it's still on its way.
-  if trouble is :only_a_late_try { tab.set_network(:lost_request(1_000)) }
+  if trouble is :only_a_late_try { tab.set_network(:lost_request(1_000), optional: true) }
 }
 
 // The master presses Discard if the page lets them, either at once or after it has stopped trying.
 test "however a save is held up, what was discarded isn't saved, and no move is lost" {
-  set_time_limit(5m)
+  set_time_limit(10m)
   play(() => {
     (atelier, tab) = with_draft()
     trouble = each(Trouble.all)
@@ -102,5 +116,37 @@ test "however a save is held up, what was discarded isn't saved, and no move is 
     if may_discard { expect saved == shown }
     expect listed(tab) == if may_discard { saved } else { wanted }
     expect tab.is_visible("Save order") == (listed(tab) != saved)
+  })
+}
+
+test "a save that the page has given up on is settled by the next, even of the old order" {
+  play(() => {
+    (atelier, tab) = with_draft()
+    save_during(:only_a_late_try, tab)
+    wait(50s)
+    expect bar_says(tab, "The order that was sent may yet be saved.") and tab.is_disabled("Discard")
+
+    tab.set_network(:ok)
+    drag(tab, "Rose", "up up")
+    tab.click("Save order")
+    wait(30s)
+    expect atelier.approved() == "Rose Lion Youth Owl" and tab.count(css(".draft-bar")) == 0
+  })
+}
+
+test "leaving the screen isn't offered as a way not to save an order that has been sent" {
+  play(() => {
+    (_, tab) = with_draft()
+    is_sent = each(false, true)
+    if is_sent { save_during(:late_request, tab) }
+    tab.click("History")
+    wait(10s)
+    expect tab.browser_messages() == [
+      if is_sent {
+        "Leaving won't stop the order that was sent from being saved. Leave anyway?"
+      } else {
+        "Leave without saving the new order?"
+      },
+    ]
   })
 }

@@ -135,6 +135,8 @@
   "site/src/paintings_screen.Say.discard: Discard": "کنار گذاشتن",
   "site/src/paintings_screen.Say.edit_one: Edit {title}": "ویرایش {title}",
   "site/src/paintings_screen.Say.how_to_move: Drag paintings into order. Nothing changes for the painters until you save.": "نگاره‌ها را بکشید و مرتب کنید. تا ذخیره نکنید، چیزی برای نگارگران تغییر نمی‌کند.",
+  "site/src/paintings_screen.Say.in_doubt: The order that was sent may yet be saved. Save again to be sure.": "ترتیبی که فرستاده شد شاید هنوز ذخیره شود. برای اطمینان دوباره ذخیره کنید.",
+  "site/src/paintings_screen.Say.leave_sent: Leaving won't stop the order that was sent from being saved. Leave anyway?": "خارج شدن جلوی ذخیرهٔ ترتیبی را که فرستاده شد نمی‌گیرد. با این حال خارج می‌شوید؟",
   "site/src/paintings_screen.Say.leave_unsaved: Leave without saving the new order?": "بدون ذخیرهٔ ترتیب تازه خارج می‌شوید؟",
   "site/src/paintings_screen.Say.none_yet: Add the first painting above. Both editions are laid out as you go.": "نخستین نگاره را در بالا بیفزایید. هر دو نسخه هم‌زمان صفحه‌آرایی می‌شوند.",
   "site/src/paintings_screen.Say.order: Order of the paintings": "ترتیب نگاره‌ها",
@@ -145,6 +147,7 @@
   "site/src/paintings_screen.Say.remove: Remove": "برداشتن",
   "site/src/paintings_screen.Say.remove_one: Remove {title}": "برداشتن {title}",
   "site/src/paintings_screen.Say.save_order: Save order": "ذخیرهٔ ترتیب",
+  "site/src/paintings_screen.Say.saving: The order is being saved.": "ترتیب در حال ذخیره شدن است.",
   "site/src/paintings_screen.Say.unsaved: This order isn't saved yet.": "این ترتیب هنوز ذخیره نشده است.",
   "site/src/people_screen.Say.disable: Disable": "غیرفعال کردن",
   "site/src/people_screen.Say.disabled: Disabled": "غیرفعال",

@@ -22,26 +22,45 @@ import ./pictures { PictureButton }
 import ./plans { painter_of, preview }
 import ./warnings { describe_losses }
 
+// Once an order has been sent, it can't be discarded until the server says what became of it. It's
+// `in_doubt` if the page has given up waiting, and a try may still arrive.
+type Stage = saved | unsaved | saving | in_doubt
+
 view PaintingsScreen(id: Text) at "/albums/{id}/paintings" in Shell {
   live plan = await Server.albums.plan(id)
   live everyone = await Server.people.list()
   var order: List<Text>? = none  // the draft, as ids
-  live has_draft = @order is some(ids) and in_order(@plan.paintings, ids) != @plan.paintings
+  var is_in_doubt = false
+  live stage: Stage = if Server.paintings.reorder.pending_for(id) is not none {
+    :saving
+  } else if @is_in_doubt {
+    :in_doubt
+  } else if @order is some(ids) and in_order(@plan.paintings, ids) != @plan.paintings {
+    :unsaved
+  } else {
+    :saved
+  }
 
   // Otherwise a draft that matches the saved order would come back when that next changed.
   task drop_matched_draft {
-    run while @order is not none and not @has_draft
+    run while @order is not none and @stage is :saved
 
     @order = none
   }
 
-  <AlbumFrame plan={@plan} has_draft={@has_draft}>
+  <AlbumFrame plan={@plan} has_draft={@stage is not :saved}>
     if @plan.may_plan {
       <NewPaintingForm plan={@plan} people={@everyone}/>
       if @plan.paintings.is_empty() {
         <p class="empty">{say(:none_yet)}</p>
       } else {
-        <Arranger plan={@plan} people={@everyone} order={edit @order} is_unsaved={@has_draft}/>
+        <Arranger
+          plan={@plan}
+          people={@everyone}
+          stage={@stage}
+          order={edit @order}
+          is_in_doubt={edit @is_in_doubt}
+        />
       }
     } else {
       <p class="empty">{say(:released)}</p>
@@ -49,7 +68,13 @@ view PaintingsScreen(id: Text) at "/albums/{id}/paintings" in Shell {
   </AlbumFrame>
 }
 
-view Arranger(plan: Plan, people: [Person], edit order: List<Text>?, is_unsaved: Bool) {
+view Arranger(
+  plan: Plan,
+  people: [Person],
+  stage: Stage,
+  edit order: List<Text>?,
+  edit is_in_doubt: Bool,
+) {
   var editing_id: Text? = none
   live saved_order = ids_of(plan.paintings)
   live decision = calls.deciding_on(@saved_order)
@@ -57,9 +82,19 @@ view Arranger(plan: Plan, people: [Person], edit order: List<Text>?, is_unsaved:
   live lost = answers_lost(plan.standings, @arranged)
 
   task guard_draft {
-    run while is_unsaved
+    run while stage is not :saved
+    restart on stage
 
-    await router.ask_before_leaving(say(:leave_unsaved))
+    await router.ask_before_leaving(
+      say(if stage is :unsaved { :leave_unsaved } else { :leave_sent })
+    )
+  }
+
+  // A late try is refused if the order that it was to replace has gone.
+  task end_doubt {
+    restart on @saved_order
+
+    @is_in_doubt = false
   }
 
   fn move(step: sortable.Move<Text>) {
@@ -70,7 +105,19 @@ view Arranger(plan: Plan, people: [Person], edit order: List<Text>?, is_unsaved:
 
   fn save() {
     sent = ids_of(@arranged)
-    await Server.paintings.reorder(plan.id, @decision.seen, sent, @lost.map(work => work.id))
+    await Server.paintings.reorder(
+      plan.id,
+      @decision.seen,
+      sent,
+      @lost.map(work => work.id),
+    ) catch e {
+      // Any other failure says nothing of an earlier try.
+      if e.kind is :uncertain { @is_in_doubt = true }
+      if e.kind is :invalid { @is_in_doubt = false }
+      fail e
+    }
+
+    @is_in_doubt = false
 
     // A move that was made while this was being saved stays as a draft.
     if ids_of(@arranged) == sent { @order = none }
@@ -94,13 +141,19 @@ view Arranger(plan: Plan, people: [Person], edit order: List<Text>?, is_unsaved:
     </div>
     <div class="preview"><Books plan={preview(plan, @arranged)}/></div>
   </div>
-  if is_unsaved {
+  if stage is not :saved {
     <div class="draft-bar">
       <p role="status">
-        <strong>{say(:unsaved)}</strong> " "
-        {describe_losses(@lost)}
+        if stage is :saving {
+          <strong>{say(:saving)}</strong>
+        } else {
+          <strong>
+            {say(if stage is :in_doubt { :in_doubt } else { :unsaved })}
+          </strong> " "
+          {describe_losses(@lost)}
+        }
       </p>
-      <button on.click={@order = none}>{say(:discard)}</button>
+      <button disabled={stage is not :unsaved} on.click={@order = none}>{say(:discard)}</button>
       <button class="primary" on.click={await save()}>{say(:save_order)}</button>
     </div>
   }
@@ -158,7 +211,10 @@ table Say                    | text: Literal? {
   how_to_move                | `Drag paintings into order. Nothing changes for the painters until you save.`
   order                      | `Order of the paintings`
   unsaved                    | `This order isn't saved yet.`
+  saving                     | `The order is being saved.`
+  in_doubt                   | `The order that was sent may yet be saved. Save again to be sure.`
   leave_unsaved              | `Leave without saving the new order?`
+  leave_sent                 | `Leaving won't stop the order that was sent from being saved. Leave anyway?`
   discard                    | `Discard`
   save_order                 | `Save order`
   order_saved                | `The order has been saved.`
