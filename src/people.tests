@@ -133,6 +133,25 @@ test "a held-up promotion doesn't undo a later demotion" with scenarios, test_ta
   })
 }
 
+test "a held-up withdrawal doesn't erase a later Disable" with scenarios, test_tabs {
+  play(() => {
+    (first, other) = (signed_in("master"), invited("ann", :master).0)
+    inviting = Server.people.invite(Bilingual { english: "Muin" }, "muin@example.com")
+    first.send(inviting)
+    tab = first.open_tab("/people")
+    tab.set_network(:late_request(2s))
+    choose(tab, "muin", "Withdraw the invitation")
+    other.send(Server.people.set_disabled(id_of(other, "muin"), true))
+    wait(5s)
+    expect tab.is_visible(look_again) and listed(first, "muin").is_disabled
+    expect first.send(inviting) fails _
+
+    expect tab.is_visible("Disabled")
+    choose(tab, "muin", "Withdraw the invitation")
+    expect first.send(Server.people.list()).all(person => person.email != "muin@example.com")
+  })
+}
+
 test "a master who reads Persian is told in Persian to look again" with scenarios, test_tabs {
   play(() => {
     (master, (_, id)) = (signed_in("master"), invited("Reza"))
