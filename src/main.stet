@@ -27,6 +27,10 @@ claim never uses members.enable except [people.set_disabled]
 claim never uses members.disable except [people.set_disabled]
 claim never uses members.set_role except [people.set_role]
 
+// Removing an account erases whatever was decided about it, so the master has to have seen that.
+claim never uses members.withdraw_invitation except [people.withdraw]
+claim never uses members.remove_account except [people.withdraw]
+
 fn main() {
   system.private_file_modes()  // so that this machine's other users can't read what it saves
   host = settings.host("HOST") else "127.0.0.1"

@@ -74,6 +74,10 @@ Invitation is backend.Change {
 
 // Removes someone who hasn't accepted, which ends their link and frees their address.
 export mutation withdraw(master: Staff, edit db: State, edit tx: Tx, id: Text) {
+  claim before members.withdraw_invitation(_, withdrawn_id, _, _) {
+    check_seen(id: withdrawn_id) returned _
+  }
+
   if has_paintings(db, id) {
     fail calls.invalid("An album lists paintings of theirs. Remove those first.")
   }
