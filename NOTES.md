@@ -65,7 +65,7 @@ None.
 - A released album keeps its painters' names as they were at the release.
 - A painting can be listed under someone who hasn't yet accepted their invitation. That invitation can't then be withdrawn.
 - Inviting someone again, before they've accepted, sends a new link and replaces both forms of their name with what's typed.
-- Enable and “Make a master” are refused if that person has been enabled, disabled, promoted or demoted since the screen showed them, even if the account looks the same again, or the decision changed nothing. The master is told to look again. Disable and “Make a painter” work however old the screen is.
+- Enable, “Make a master” and “Withdraw the invitation” are refused if that person has been enabled, disabled, promoted or demoted since the screen showed them, even if the account looks the same again, or the decision changed nothing. The master is told to look again. One who has seen that a person is disabled can withdraw their invitation, which frees the address. Disable and “Make a painter” work however old the screen is.
 - An album holds up to 300 paintings.
 - A picture is optional, and a sketch stands in for it. It's shrunk to 2,000 pixels, so it's for planning and not for the press. A two-page picture is split down its middle.
 - If two pictures for one painting are uploading at once, the first to arrive is kept, and the other is refused.

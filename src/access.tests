@@ -9,7 +9,7 @@ import ./albums
 import ./atelier { with_five_paintings }
 import ./main { play }
 import ./paintings { Details }
-import ./people { enabling, id_of, invited, promoting }
+import ./people { enabling, id_of, invited, promoting, withdrawing }
 import ./pictures { red_and_blue, upload_of }
 
 // This fails if a painter can see or change what's another's, or use what's only for masters. It
@@ -39,9 +39,10 @@ test "only a master can tell what a painter's email address is" with scenarios {
     )
     try_an_upload([bo, anonymous()], "album", "painting")
 
-    // two_worlds finds no arguments for this by itself.
+    // two_worlds finds no arguments for these by itself.
     for outsider in [bo, anonymous()] {
       _ = outsider.post_call(Server.people.set_role(bo_id, :master, 0))
+      _ = outsider.post_call(Server.people.withdraw(bo_id, 0))
     }
   })
 }
@@ -81,6 +82,7 @@ fn set_up_users(name: Str) -> Customer {
   master.send(Server.people.set_disabled(leaver_id, true))
   master.send(Server.people.set_disabled(new_id, true))
   master.send(enabling(master, "new-{name}"))
+  withdrawal = withdrawing(master, "new-{name}")
   album_id = master.send(Server.albums.begin(Bilingual { english: "The album of {name}" }))
   details = Details { title: Bilingual { english: "A painting by {name}" }, painter_id }
   painting_id = master.send(Server.paintings.add(album_id, [], details))
@@ -95,7 +97,7 @@ fn set_up_users(name: Str) -> Customer {
 
   master.send(Server.paintings.reorder(album_id, Seen.of(ids), ids.reversed(), ids))
   master.send(Server.albums.set_binding(album_id, Seen.of(Binding.loose), :up_to_2))
-  master.send(Server.people.withdraw(new_id))
+  master.send(withdrawal)
   Customer {
     people: [painter],
     staff: [copy master],

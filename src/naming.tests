@@ -8,7 +8,7 @@ import ./account { mailed_code, renaming, signed_in }
 import ./atelier { Atelier, with_empty_album }
 import ./main { play }
 import ./old_data { play_on_old_data }
-import ./people { id_of }
+import ./people { withdrawing }
 import ./reset
 
 with scenarios
@@ -57,7 +57,7 @@ test "disabled and invited people hold their names, and a withdrawn invitation f
     master.send(inviting("Muin", "muin"))
     expect mailed_code("muin", since_first) != first_code
     expect reza.send(renaming(reza, "Muin")) fails e and e.message == taken
-    master.send(Server.people.withdraw(id_of(master, "muin")))
+    master.send(withdrawing(master, "muin"))
     expect reza.send(renaming(reza, "Muin")).english == "Muin"
   })
 }

@@ -1,7 +1,7 @@
 import server/scenarios { kill, start }
 import ./atelier { with_empty_album, with_five_paintings }
 import ./main { play }
-import ./people { id_of }
+import ./people { id_of, withdrawing }
 
 with scenarios
 
@@ -80,10 +80,9 @@ test "an invitation can't be withdrawn while an album lists that painter" {
     master.send(Server.people.invite(Bilingual { english: "Muin" }, "muin@example.com"))
     muin_id = id_of(master, "muin")
     atelier.add("Fox", muin_id, :one_page)
-    expect master.send(Server.people.withdraw(muin_id)) fails e
-      and e.message.contains("Remove those")
+    expect master.send(withdrawing(master, "muin")) fails e and e.message.contains("Remove those")
     master.send(atelier.removing("Fox"))
-    master.send(Server.people.withdraw(muin_id))
+    master.send(withdrawing(master, "muin"))
   })
 }
 

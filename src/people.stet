@@ -72,12 +72,20 @@ Invitation is backend.Change {
   }
 }
 
-// Removes someone who hasn't accepted, which ends their link and frees their address.
-export mutation withdraw(master: Staff, edit db: State, edit tx: Tx, id: Text) {
-  claim before members.withdraw_invitation(_, withdrawn_id, _, _) {
-    check_seen(id: withdrawn_id) returned _
-  }
+// Removes someone who hasn't accepted, which ends their link and frees their address. It erases
+// a Disable too, so it brings the revision that the master saw.
+export mutation withdraw(
+  master: Staff,
+  edit db: State,
+  edit tx: Tx,
+  id: Text,
+  seen_revision: Int? = none,
+) {
+  claim before members.withdraw_invitation(_, withdrawn_id, _, _) { withdrawn_id == id }
+  claim (members.withdraw_invitation called)
+    == (seen_revision == revision_of(old db, id) and not has_paintings(old db, id))
 
+  check_seen(db, id, seen_revision)
   if has_paintings(db, id) {
     fail calls.invalid("An album lists paintings of theirs. Remove those first.")
   }

@@ -23,7 +23,7 @@ fn listed(master: TestClient, name: Str) -> Person {
   everyone.first_where(it => it.email == "{name}@example.com") else panic("not listed")
 }
 
-// These two are made from the list as it is now, and may be sent later.
+// These three are made from the list as it is now, and may be sent later.
 pub fn promoting(master: TestClient, name: Str) -> ExportCall<()> {
   person = listed(master, name)
   Server.people.set_role(person.id, :master, person.revision)
@@ -32,6 +32,11 @@ pub fn promoting(master: TestClient, name: Str) -> ExportCall<()> {
 pub fn enabling(master: TestClient, name: Str) -> ExportCall<()> {
   person = listed(master, name)
   Server.people.set_disabled(person.id, false, person.revision)
+}
+
+pub fn withdrawing(master: TestClient, name: Str) -> ExportCall<()> {
+  person = listed(master, name)
+  Server.people.withdraw(person.id, person.revision)
 }
 
 test "a master invites someone, promotes, demotes and disables them" with scenarios, test_tabs {
@@ -234,6 +239,31 @@ test "after any decision, no Enable or promotion from an earlier screen works" (
     }
 
     master.send(for_someone_else)
+  })
+}
+
+test "after any decision, no withdrawal from an earlier screen works" with scenarios {
+  play(() => {
+    master = signed_in("master")
+    master.send(Server.people.invite(Bilingual { english: "Muin" }, "muin@example.com"))
+    id = id_of(master, "muin")
+
+    // A page from before withdrawals had revisions sends none.
+    var held_up: List<ExportCall<()>> = [Server.people.withdraw(id)]
+    for _ in 0..2 {
+      held_up.push(withdrawing(master, "muin"))
+      master.send(match each(Decision.all) {
+        :enable => enabling(master, "muin")
+        :disable => Server.people.set_disabled(id, true)
+        :promote => promoting(master, "muin")
+        :demote => Server.people.set_role(id, :painter)
+      })
+
+      for late in held_up { expect master.send(late) fails e and e.message == look_again }
+    }
+
+    master.send(withdrawing(master, "muin"))
+    expect master.send(Server.people.list()).size == 1
   })
 }
 
