@@ -1,8 +1,8 @@
 // A change may undo only the answers that the master was warned of, however late one arrives.
-import test_tabs { BrowserTab, css }
+import test_tabs { BrowserTab, css, in_row }
 import server/scenarios { becomes_true, wait }
 import ./arranging { add_by_form, move_down }
-import ./atelier { with_five_paintings }
+import ./atelier { with_empty_album, with_five_paintings }
 import ./main { play }
 import ./pictures { give_picture, red_and_blue }
 
@@ -41,6 +41,43 @@ test "a screen that has missed an answer warns of it at the second try" {
     expect tab.is_visible("1 painting will have to be approved again: “Owl”.")
     tab.click("Go ahead")
     expect atelier.titles().last() == "Fox"
+  })
+}
+
+test "going ahead doesn't close a request that came after the warning, though that named it" {
+  play(() => {
+    atelier = with_empty_album()
+    atelier.add("Youth", atelier.reza_id, :one_page)
+    atelier.add("Night", atelier.sadiq_id, :one_page)
+    atelier.approve_all()
+    (is_picture, youth) = (each(true, false), atelier.painting("Youth"))
+    tab = atelier.open(atelier.master, "/paintings")
+    tab.add_file("youth.png", "image/png", red_and_blue)
+    if not is_picture {
+      tab.click("Edit Youth")
+      tab.type(css("dialog input[dir=ltr]"), "Prince")
+    }
+
+    for is_first_try in [true, false] {
+      if is_picture {
+        tab.type(in_row("Youth", css("input[type=file]")), "youth.png")
+      } else {
+        tab.click("Save")
+      }
+
+      expect tab.is_visible("2 paintings will have to be approved again: “Youth” and “Night”.")
+      if is_first_try { atelier.sadiq.send(atelier.requesting("Night", "Move it.")) }
+      wait(2s)
+      tab.click("Go ahead")
+      if is_first_try {
+        expect becomes_true(10s, () => tab.has_text(css("body"), refusal))
+        expect atelier.painting("Youth") == youth and atelier.approved() == "Youth"
+        expect atelier.plan().requests.values() == ["Move it."]
+      }
+    }
+
+    expect becomes_true(10s, () => atelier.plan().paintings[0] != youth)
+    expect atelier.plan().standings.all(it => it.status is :asked_again(_))
   })
 }
 
