@@ -14,12 +14,12 @@ pub fn upload_of(bytes: [u8]) -> calls.Upload<5_000_000> {
   calls.Upload { client_file_name: "a.png", client_content_type: "image/png", bytes }
 }
 
-fn setting_picture(atelier: Atelier, title: Str, bytes: [u8]) -> ExportCall<()> {
+pub fn setting_picture(atelier: Atelier, title: Str, bytes: [u8]) -> ExportCall<()> {
   work = atelier.painting(title).work
   Server.pictures.set(atelier.album_id, work.id, work.picture_id, atelier.ids(), upload_of(bytes))
 }
 
-fn clearing_picture(atelier: Atelier, title: Str) -> ExportCall<()> {
+pub fn clearing_picture(atelier: Atelier, title: Str) -> ExportCall<()> {
   Server.pictures.clear(atelier.album_id, Seen.of(atelier.painting(title)), atelier.ids())
 }
 

@@ -1,10 +1,11 @@
 // A change may undo only the answers that the master was warned of, however late one arrives.
+import calls { ExportCall }
 import test_tabs { BrowserTab, css, in_row }
 import server/scenarios { becomes_true, wait }
 import ./arranging { add_by_form, move_down }
-import ./atelier { with_empty_album, with_five_paintings }
+import ./atelier { Atelier, with_empty_album, with_five_paintings }
 import ./main { play }
-import ./pictures { give_picture, red_and_blue }
+import ./pictures { clearing_picture, give_picture, red_and_blue, setting_picture }
 
 with scenarios, test_tabs
 
@@ -133,5 +134,67 @@ test "no change is saved if it would undo an answer that overtook it" {
     }
 
     expect atelier.standing(answered).status is :change_requested
+  })
+}
+
+type Reply = approval | request | retraction
+
+fn replying(atelier: Atelier, title: Str, reply: Reply) -> ExportCall<()> {
+  match reply {
+    :approval => atelier.approving(title)
+    :request => atelier.requesting(title, "Move it.")
+    :retraction => atelier.taking_back(title)
+  }
+}
+
+// Each change is worked out before `meanwhile`, and sent after it. This returns whether it's saved.
+fn is_saved_after(atelier: Atelier, change: Change, meanwhile: fn()) -> Bool {
+  match change {
+    :addition => send_after(atelier, atelier.adding("Hare", atelier.reza_id, :one_page), meanwhile)
+    :new_title => send_after(
+      atelier,
+      atelier.updating("Fox", (edit it) => it.title.persian = "روباه"),
+      meanwhile,
+    )
+    :removal => send_after(atelier, atelier.removing("Crow"), meanwhile)
+    :new_order =>
+      send_after(atelier, atelier.reordering("Rose Lion Youth Hunt Owl Fox Crow"), meanwhile)
+    :new_picture => send_after(atelier, setting_picture(atelier, "Fox", red_and_blue), meanwhile)
+    :no_picture => send_after(atelier, clearing_picture(atelier, "Fox"), meanwhile)
+  }
+}
+
+fn send_after<T: Owned>(atelier: Atelier, call: ExportCall<T>, meanwhile: fn()) -> Bool {
+  meanwhile()
+  reply = atelier.master.post_call(call)
+  expect reply.status() < 300 or reply.contains(refusal)
+  reply.status() < 300
+}
+
+// A later answer may repeat the earlier one, or replace it and then restore it.
+test "whatever was answered before a warning, no change undoes an answer that comes after it" (
+  earlier: Reply,
+  later: (Reply?, Reply),
+) {
+  set_time_limit(5m)
+  play(() => {
+    atelier = with_five_paintings()
+    for title in ["Crow", "Fox"] { atelier.add(title, atelier.sadiq_id, :one_page) }
+    _ = give_picture(atelier, "Fox")
+    (change, title) = (each(Change.all), each("Fox", "Crow", "Hunt"))
+    atelier.sadiq.send(replying(atelier, title, earlier))
+    before = atelier.plan().paintings
+    is_saved = is_saved_after(atelier, change, () => {
+      if later.0 is some(reply) { atelier.sadiq.send(replying(atelier, title, reply)) }
+      atelier.sadiq.send(replying(atelier, title, later.1))
+    })
+
+    // A removed painting takes its own answer with it.
+    is_undone = title == "Fox" or (title == "Crow" and change is :new_order)
+    expect is_saved == (later.1 is :retraction or not is_undone)
+    expect (atelier.plan().paintings != before) == is_saved
+    if atelier.titles().has(title) {
+      expect atelier.standing(title).is_answered() == (later.1 is not :retraction)
+    }
   })
 }
