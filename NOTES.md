@@ -18,7 +18,7 @@ None.
 12. Nobody outside the atelier sees anything.
 13. An album's paintings have different ids, and each has at most one answer.
 14. A picture is never replaced or removed while a painting has it. A new picture gets a new id.
-15. The screens show each painting's answer as it's saved, and the master is warned of just the answers that a change would undo. No change undoes one that they weren't warned of.
+15. The screens show each painting's answer as it's saved, and the master is warned of just the answers that a change would undo. No change to the paintings undoes an answer that they weren't warned of, or that came after the warning, apart from a removed painting's own.
 16. An album's history and its requests are never rewritten. They go when it's deleted, and so do its pictures.
 17. What's released is what the master saw, including the binding, the painters' names and which page a lone painting is on.
 18. An answer or a picture that arrives late never replaces one that was saved after it was sent.
@@ -53,7 +53,8 @@ None.
 - A new order is a draft until the master saves it, so trying one out costs no approvals.
 - From the press of “Save order” until the reply, the bar says that the order is being saved, Discard can't be pressed, and leaving the screen warns that it won't stop the save. A move made meanwhile, even back to the old order, stays as a draft. If the save is refused, the draft stays and can be discarded.
 - If the page gives up on a save without learning what became of it, the bar says so. Discard stays off until the master saves again, or the saved order changes.
-- A warning counts the answers that are on the master's screen. If the change would undo one that has arrived since, it's refused, and the next try warns of that too. Removing a painting takes its own answer with it, unnamed.
+- A warning counts the answers that are on the master's screen. If the change would undo one that has been given since, even for a painting that the warning named, it's refused, and the next try warns afresh. Removing a painting takes its own answer with it, unnamed, however new that is.
+- A draft order's warning dates from its last move. An answer that comes after that, and that the order would undo, stops “Save order” once, even if the bar has come to name its painting.
 - A title or a name needs its English form. If it has no Persian form, the Persian edition uses the English.
 - People choose their own names, and a new one undoes no approval. A master may give a painting to another painter unasked.
 - A name is refused, on the account screen and in an invitation, if either edition would print it as it does another person's. Invited and disabled people count. A refused invitation adds nobody and sends nothing.

@@ -26,7 +26,7 @@ A sewn album (share/sewing.stet, share/sheets.stet):
 
 Whatever anyone asks of the server (src/state.stet, whose rules are also checked at every save):
 - Only a painting's own painter can answer for it. That's whoever a master has listed it under.
-- A painting has at most one answer, which is dropped as soon as it faces something else. While its opening stays as it is, nobody else can remove the answer, short of deleting the album.
+- A painting has at most one answer, which is dropped as soon as it faces something else. While its opening stays as it is, nobody else can remove the answer, short of deleting the album. Each new answer has a higher revision than the painting's earlier ones, so it can't pass for one of them.
 - Only a master changes an album's title, paintings or binding, releases it or deletes it.
 - An album is released only if it has paintings and each is approved where it is. So neither edition has a painting opposite something that its painter didn't approve.
 - A released album is never deleted, and its title, paintings, pictures, binding, painters' names and answers never change. Its pages are worked out from those each time, so this doesn't stop another version of the app from moving them.
@@ -38,7 +38,7 @@ Whatever anyone asks of the server (src/state.stet, whose rules are also checked
 For particular actions (src/ and share/forecast.stet):
 - **Looking at an album.** The screens are sent its saved title, paintings and binding, and which page its lone paintings go on. Each painting is called approved, disputed or unanswered just as it's saved. Which of the unanswered ones say “Asked again” is only tested.
 - **Answering.** An answer is accepted exactly when the painting is the painter's own, it stands as they saw it, and the album isn't released. It's saved as they gave it, and changes no other answer. One that was sent from an earlier screen can't then replace it. That this stays so after the painting is moved is only tested.
-- **Changing the paintings.** The warning names just the paintings whose answers would be lost, and the preview shows the answers that would be left. A change is refused if it would undo the answer of any other painting, apart from one that it removes. That goes by painting, so a newer answer for one that was named is lost with no second warning. That each form warns about the change that it then saves, and that the names in its warning reach this check unaltered, is only tested.
+- **Changing the paintings.** The warning names just the paintings whose answers would be lost, and the preview shows the answers that would be left. A change is refused if it would undo any other answer, even a newer one for a painting that was named, apart from that of a painting that it removes. That each form warns about the change that it then saves, and sends just the answers that it warned of, is only tested.
 - **Reordering.** What's saved is the same paintings, in the order that was asked for. That a valid order is accepted is only tested.
 - **Changing the binding.** It's accepted exactly when the album has the binding that the master saw, and isn't released. Every answer stands, and the history says from which binding to which.
 - **Releasing.** It's accepted exactly when the album is as the master saw it, has paintings, is all approved and isn't released yet. What's released is what they saw: the title, the paintings, the binding, the painters' names and the page for lone paintings.

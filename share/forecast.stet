@@ -1,13 +1,13 @@
 // What the master is told before a change to an album's paintings. The page works this out from the
 // standings that it has, and `Album.replan` claims that it's what then happens.
-import ./painting { Painting, Work }
+import ./painting { Painting }
 import ./placement { Standing, placements }
 
-// The works whose painters have answered, and would have to again if the album had these paintings.
-pub fn answers_lost(standings: [Standing], paintings: [Painting]) -> List<Work> {
+// The standings whose painters have answered, and would have to again if the album had these
+// paintings.
+pub fn answers_lost(standings: [Standing], paintings: [Painting]) -> List<Standing> {
   proposed = placements(paintings)
-  lost = standings.filter(it => it.is_answered() and not proposed.has(it.placement))
-  lost.map(standing => standing.placement.work)
+  standings.filter(it => it.is_answered() and not proposed.has(it.placement))
 }
 
 // Where each of these paintings would stand.

@@ -22,6 +22,15 @@ pub data Standing { placement: Placement, status: Status, revision: Int = 0 }
 
 pub fn Standing.is_answered(self) -> Bool { @status is :approved | :change_requested }
 
+// Tells one of a painting's answers from any that came before or after it.
+pub data AnswerId { painting_id: Text, revision: Int }
+
+pub fn answer_ids(standings: [Standing]) -> List<AnswerId> { standings.map(it => it.answer_id()) }
+
+pub fn Standing.answer_id(self) -> AnswerId {
+  AnswerId { painting_id: @placement.work.id, revision: @revision }
+}
+
 pub fn count_approved(standings: [Standing]) -> Int {
   standings.count(it => it.status is :approved)
 }

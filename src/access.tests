@@ -4,6 +4,7 @@ import server/scenarios { TestClient, anonymous }
 import server/two_worlds
 import ../share/bilingual { Bilingual }
 import ../share/binding { Binding }
+import ../share/placement { AnswerId }
 import ./account { signed_in }
 import ./albums
 import ./atelier { with_five_paintings }
@@ -87,15 +88,16 @@ fn set_up_users(name: Str) -> Customer {
   details = Details { title: Bilingual { english: "A painting by {name}" }, painter_id }
   painting_id = master.send(Server.paintings.add(album_id, [], details))
   ids: List<Text> = [painting_id, master.send(Server.paintings.add(album_id, [], details))]
+  warned = ids.map(id => AnswerId { painting_id: id, revision: 0 })
   widening = Edit.of(details, Details { ..details, span: :two_pages })
-  _ = master.send(Server.paintings.update(album_id, painting_id, ids, widening))
+  _ = master.send(Server.paintings.update(album_id, painting_id, warned, widening))
   upload = upload_of(red_and_blue)
   for _ in 0..2 {
     replaced_id = master.send(Server.albums.plan(album_id)).paintings[0].work.picture_id
-    master.send(Server.pictures.set(album_id, painting_id, replaced_id, ids, upload))
+    master.send(Server.pictures.set(album_id, painting_id, replaced_id, warned, upload))
   }
 
-  master.send(Server.paintings.reorder(album_id, Seen.of(ids), ids.reversed(), ids))
+  master.send(Server.paintings.reorder(album_id, Seen.of(ids), ids.reversed(), warned))
   master.send(Server.albums.set_binding(album_id, Seen.of(Binding.loose), :up_to_2))
   master.send(withdrawal)
   Customer {

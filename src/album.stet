@@ -8,7 +8,8 @@ import ../share/editions { LonePage }
 import ../share/forecast { answers_lost, standings_with }
 import ../share/painting { Painting, Work, have_distinct_ids, ids_of }
 import ../share/placement {
-  Placement, Standing, Status, count_approved, each_painting_has_one_placement, placements,
+  AnswerId, Placement, Standing, Status, count_approved, each_painting_has_one_placement,
+  placements,
 }
 
 // The words of a request are private, so they're kept apart from the album.
@@ -57,6 +58,9 @@ pub fn Album.position_of(self, painting_id: Str) -> Size {
 pub fn Album.standings(self) -> List<Standing> {
   claim result.map(standing => standing.placement) == placements(@paintings)
   claim every standing in result { @bears_out(standing) }
+  claim every standing in result {
+    standing.revision == @revision_of(standing.placement.work.id)
+  }
 
   // The page offers Release by this count, so it has to agree with `check_agreed`.
   claim if @is_sound() {
@@ -67,9 +71,10 @@ pub fn Album.standings(self) -> List<Standing> {
 }
 
 pub fn Album.standing_of(self, placement: Placement) -> Standing {
-  revision = @revisions.get(placement.work.id) else 0
-  Standing { placement, status: @status_of(placement), revision }
+  Standing { placement, status: @status_of(placement), revision: @revision_of(placement.work.id) }
 }
+
+pub fn Album.revision_of(self, painting_id: Str) -> Int { @revisions.get(painting_id) else 0 }
 
 pub fn Album.status_of(self, placement: Placement) -> Status {
   claim @bears_out(Standing { placement, status: result })

@@ -70,7 +70,7 @@ test "an approval lasts until it's taken back or its painting faces something el
     approved.retain(id => was.get(id) == now.get(id))
     undone = ids_of(album.paintings).filter(id => answered.has(id) and was.get(id) != now.get(id))
     answered.retain(id => not undone.has(id))
-    expect answers_lost(album.standings(), paintings).map(work => work.id) == undone
+    expect answers_lost(album.standings(), paintings).map(it => it.placement.work.id) == undone
     previewed = standings_with(album.standings(), paintings)
 
     // The history names those that were undone, unless they've left the album.

@@ -35,7 +35,7 @@ pub spec fn have_same_answers_apart_from(placement: Placement, was: Album, now: 
 
 // Whether a change to the paintings did just what the master's screen said that it would.
 pub spec fn was_forecast(was: Album, now: Album) -> Bool {
-  warned = answers_lost(was.standings(), now.paintings)
+  warned = answers_lost(was.standings(), now.paintings).map(it => it.placement.work)
   loses_only_warned = every answer in was.answers {
     now.answers.has(answer) != warned.has(answer.placement.work)
   }
@@ -51,10 +51,12 @@ pub spec fn was_forecast(was: Album, now: Album) -> Bool {
   loses_only_warned and warns_only_of_answers and is_as_previewed
 }
 
-// Whether every answer is still there, apart from those for the paintings with these ids.
-pub spec fn undoes_only(painting_ids: [Text], was: Album, now: Album) -> Bool {
+// Whether every answer is still there, apart from those with these ids.
+pub spec fn undoes_only(ids: [AnswerId], was: Album, now: Album) -> Bool {
   every answer in was.answers {
-    now.answers.has(answer) or painting_ids.has(answer.placement.work.id)
+    painting_id = answer.placement.work.id
+    now.answers.has(answer)
+      or ids.has(AnswerId { painting_id, revision: was.revision_of(painting_id) })
   }
 }
 
@@ -85,7 +87,7 @@ pub proof fn forecast_holds(was: Album, now: Album) {
     }
   }
 
-  warned = answers_lost(standings, now.paintings)
+  warned = answers_lost(standings, now.paintings).map(it => it.placement.work)
   prove every answer in was.answers {
     if not now.answers.has(answer) { warned.has(answer.placement.work) }
   }

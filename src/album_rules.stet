@@ -1,6 +1,7 @@
 // What any change to an album has to respect. `State.rules` applies these to every mutation.
 // `was` is none for an album that's being added, and `now` for one that's being deleted.
 import ../share/editions { Edition, Face, book }
+import ../share/painting { ids_of }
 import ../share/placement {
   all_that_is_printed_is_placed, is_laid_out, placements, printed_placement,
 }
@@ -35,6 +36,15 @@ pub fn others_answers_stand(was: Album?, now: Album?, user_id: Str) -> Bool {
   current = placements(later.paintings)
   earlier.answers.all(answer => {
     later.answers.has(answer) or is_by(answer, user_id) or not current.has(answer.placement)
+  })
+}
+
+pub fn revisions_follow_answers(was: Album?, now: Album?) -> Bool {
+  (some(earlier), some(later)) = (was, now) else return true
+  none_falls = ids_of(later.paintings).all(id => later.revision_of(id) >= earlier.revision_of(id))
+  none_falls and later.answers.all(answer => {
+    id = answer.placement.work.id
+    later.revision_of(id) > earlier.revision_of(id) or earlier.answers.has(answer)
   })
 }
 

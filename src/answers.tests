@@ -164,8 +164,12 @@ test "approvals that race with a new order count only where the neighbor stays" 
         (atelier.sadiq, atelier.approving("Hunt")),
         (atelier.reza, atelier.approving("Owl")),
       ]
-      _ = tasks.map_index(sent.size, i => sent[i].0.post_call(sent[i].1))
-      expect atelier.approved() == "Hunt Owl"
+      is_saved = tasks.map_index(sent.size, i => sent[i].0.post_call(sent[i].1).status() < 300)
+
+      // The master wasn't warned of Rose's approval or Lion's, so either of those stops the order.
+      expect is_saved[..2] == [not is_saved[2], not is_saved[2]]
+      expect atelier.titles()[1] == if is_saved[2] { "Youth" } else { "Lion" }
+      expect atelier.approved() == if is_saved[2] { "Hunt Owl" } else { "Rose Lion Hunt Owl" }
     })
   })
 }

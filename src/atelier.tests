@@ -5,7 +5,7 @@ import server/scenarios { TestClient }
 import ../share/bilingual { Bilingual }
 import ../share/binding { Binding }
 import ../share/painting { Painting, Span, ids_of }
-import ../share/placement { Standing }
+import ../share/placement { AnswerId, Standing, answer_ids }
 import ./account { signed_in }
 import ./albums { Contents, Plan }
 import ./answers
@@ -60,12 +60,14 @@ pub fn Atelier.painting(self, title: Str) -> Painting {
   @plan().paintings.first_where(it => it.work.title.english == title) else panic("not listed")
 }
 
-// The calls below pass these as `warned`, as for a master who accepts the loss of any answer.
 pub fn Atelier.ids(self) -> List<Text> { ids_of(@plan().paintings) }
+
+// The calls below pass these as `warned`, as for a master who accepts losing any answer so far.
+pub fn Atelier.answer_ids(self) -> List<AnswerId> { answer_ids(@plan().standings) }
 
 pub fn Atelier.adding(self, title: Str, painter_id: Str, span: Span) -> ExportCall<Text> {
   details = Details { title: Bilingual { english: title }, painter_id, span }
-  Server.paintings.add(@album_id, @ids(), details)
+  Server.paintings.add(@album_id, @answer_ids(), details)
 }
 
 pub fn Atelier.add(self, title: Str, painter_id: Str, span: Span) {
@@ -77,17 +79,17 @@ pub fn Atelier.updating(self, title: Str, change: fn(edit Details)) -> ExportCal
   was = Details { title: work.title, painter_id: work.painter_id, span }
   var now = copy was
   change(edit now)
-  Server.paintings.update(@album_id, work.id, @ids(), Edit.of(was, now))
+  Server.paintings.update(@album_id, work.id, @answer_ids(), Edit.of(was, now))
 }
 
 pub fn Atelier.removing(self, title: Str) -> ExportCall<()> {
-  Server.paintings.remove(@album_id, Seen.of(@painting(title)), @ids())
+  Server.paintings.remove(@album_id, Seen.of(@painting(title)), @answer_ids())
 }
 
 // `titles` has a space between each two.
 pub fn Atelier.reordering(self, titles: Str) -> ExportCall<()> {
   order = titles.words().list().map(title => @painting(title).work.id)
-  Server.paintings.reorder(@album_id, Seen.of(@ids()), order, @ids())
+  Server.paintings.reorder(@album_id, Seen.of(@ids()), order, @answer_ids())
 }
 
 pub fn Atelier.reorder(self, titles: Str) { @master.send(@reordering(titles)) }

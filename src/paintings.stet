@@ -1,10 +1,11 @@
 // How the master lists an album's paintings and puts them in order. In each call, `warned` has the
-// ids of the paintings whose answers the master was told that it would undo.
+// ids of the answers that the master was told that it would undo.
 import calls { Edit, Seen }
 import server/backend { Staff, Tx }
 import ../share/bilingual { Bilingual }
 import ../share/forecast { answers_lost }
 import ../share/painting { Painting, Span, Work, have_distinct_ids, ids_of, in_order }
+import ../share/placement { AnswerId }
 import ./access
 import ./account
 import ./album { forecast_holds, undoes_only, was_forecast }
@@ -27,7 +28,7 @@ export mutation add(
   edit db: State,
   edit tx: Tx,
   album_id: Text,
-  warned: List<Text>,
+  warned: List<AnswerId>,
   details: Details,
 ) -> Text {
   var paintings = access.album_to_plan(db, master, album_id).paintings
@@ -47,7 +48,7 @@ export mutation update(
   edit tx: Tx,
   album_id: Text,
   painting_id: Text,
-  warned: List<Text>,
+  warned: List<AnswerId>,
   change: Edit<Details>,
 ) -> Details {
   // If a painting changes hands, a new entry says from whom to whom.
@@ -90,7 +91,7 @@ export mutation remove(
   edit tx: Tx,
   album_id: Text,
   seen: Seen<Painting>,
-  warned: List<Text>,
+  warned: List<AnswerId>,
 ) {
   album = access.album_to_plan(db, master, album_id)
   at = album.position_of(seen.value.work.id)
@@ -100,7 +101,8 @@ export mutation remove(
   event = Event { deed: :removed, title: work.title }
 
   // It goes without saying that the painting takes its own answer with it.
-  replan(edit db, edit tx, master, album_id, paintings, warned + [work.id], event)
+  own_answer = album.standings()[at].answer_id()
+  replan(edit db, edit tx, master, album_id, paintings, warned + [own_answer], event)
 }
 
 // Both lists are of ids. `seen` is the order that the master means to replace.
@@ -111,7 +113,7 @@ export mutation reorder(
   album_id: Text,
   seen: Seen<List<Text>>,
   order: List<Text>,
-  warned: List<Text>,
+  warned: List<AnswerId>,
 ) {
   // What's saved is the same paintings, in the order that the master asked for.
   claim if succeeds {
@@ -138,7 +140,7 @@ pub fn replan(
   master: Staff,
   album_id: Str,
   take paintings: List<Painting>,
-  warned: [Text],
+  warned: [AnswerId],
   event: Event,
 ) {
   claim if succeeds {
@@ -154,8 +156,9 @@ pub fn replan(
     return
   }
 
-  if answers_lost(album.standings(), paintings).any(work => not warned.has(work.id)) {
+  if answers_lost(album.standings(), paintings).any(it => not warned.has(it.answer_id())) {
     fail calls.invalid("That would undo an answer that you weren't warned of. Please try again.")
+      .with_code("unwarned")
   }
 
   asked_again = album.replan(paintings).map(work => work.title)

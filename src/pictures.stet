@@ -5,6 +5,7 @@ import server/backend { After, Request, Staff, Tx }
 import server/backend_uploads { SavedFile }
 import server/http
 import ../share/painting { Painting }
+import ../share/placement { AnswerId }
 import ./access
 import ./events { Event }
 import ./paintings
@@ -16,7 +17,7 @@ export mutation set(
   album_id: Text,
   painting_id: Text,
   replaced_id: Text?,
-  warned: List<Text>,
+  warned: List<AnswerId>,
   picture: calls.Upload<5_000_000>,
 ) -> After<NewPicture, ()> {
   run in background
@@ -28,7 +29,7 @@ data NewPicture {
   album_id: Text,
   painting_id: Text,
   replaced_id: Text?,
-  warned: List<Text>,
+  warned: List<AnswerId>,
   picture: calls.Upload<5_000_000>,
 }
 
@@ -52,7 +53,7 @@ export mutation clear(
   edit tx: Tx,
   album_id: Text,
   seen: Seen<Painting>,
-  warned: List<Text>,
+  warned: List<AnswerId>,
 ) {
   album = access.album_to_plan(db, master, album_id)
   painting_id = seen.value.work.id
@@ -67,7 +68,7 @@ fn change_picture(
   album_id: Str,
   painting_id: Str,
   picture_id: Text?,
-  warned: [Text],
+  warned: [AnswerId],
 ) {
   album = access.album_to_plan(db, master, album_id)
   at = album.position_of(painting_id)

@@ -16,11 +16,17 @@ pub fn upload_of(bytes: [u8]) -> calls.Upload<5_000_000> {
 
 pub fn setting_picture(atelier: Atelier, title: Str, bytes: [u8]) -> ExportCall<()> {
   work = atelier.painting(title).work
-  Server.pictures.set(atelier.album_id, work.id, work.picture_id, atelier.ids(), upload_of(bytes))
+  Server.pictures.set(
+    atelier.album_id,
+    work.id,
+    work.picture_id,
+    atelier.answer_ids(),
+    upload_of(bytes),
+  )
 }
 
 pub fn clearing_picture(atelier: Atelier, title: Str) -> ExportCall<()> {
-  Server.pictures.clear(atelier.album_id, Seen.of(atelier.painting(title)), atelier.ids())
+  Server.pictures.clear(atelier.album_id, Seen.of(atelier.painting(title)), atelier.answer_ids())
 }
 
 // Returns the picture's address.

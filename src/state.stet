@@ -10,7 +10,7 @@ import ./album { Album }
 import ./album_rules {
   answers_fit_placements, ids_stay_distinct, has_same_plan, answers_stay_single,
   new_pictures_are_saved, is_agreed_if_released, new_answers_are_own, others_answers_stand,
-  shows_picture,
+  revisions_follow_answers, shows_picture,
 }
 import ./events { RecordedEvent }
 import ./names
@@ -114,6 +114,12 @@ pub State is saved_state.Stored {
       albums.all_changes(before.albums, (_, was, now) => others_answers_stand(was, now, tx.user_id))
     kept_answers = tx.keeps_rule("only its painter takes an answer back", answers_stand)
     proved require kept_answers
+
+    // Otherwise a warning about an earlier answer would cover a later one.
+    told_apart =
+      albums.all_changes(before.albums, (_, was, now) => revisions_follow_answers(was, now))
+    kept_apart = tx.keeps_rule("a new answer has a higher revision than any before it", told_apart)
+    proved require kept_apart
 
     is_agreed = albums.all_changes(before.albums, (_, _, now) => is_agreed_if_released(now))
     kept_agreed = tx.keeps_rule("an album is released only once everyone has agreed", is_agreed)

@@ -2,7 +2,7 @@
 // would notice if a rule were weakened or removed.
 
 import server/attachments { fake_file }
-import ../share/painting { Painting, Work }
+import ../share/painting { Painting, Work, ids_of }
 import ../share/placement { Placement }
 import ./album { Answer, Release }
 import ./events { Event }
@@ -114,9 +114,21 @@ test "only a master plans an album" {
     == is_master
 }
 
+// The album with these answers, each of which has a higher revision than in `sample`.
+fn answered(answers: List<Answer>) -> Album {
+  Album { ..sample, answers, revisions: Map.of(ids_of(sample.paintings), id => (id, 1)) }
+}
+
+test "a new answer has a higher revision than any before it" {
+  request = Answer { ..approval(rose, lion), verdict: :change_requested("old") }
+  expect may_change("ann", now: answered([request]))
+  expect not may_change("ann", now: Album { ..sample, answers: [request] })
+  expect not may_change("master", answered(sample.answers), sample)
+}
+
 test "only a painting's own painter answers for it" {
   user_id = each("master", "ann", "bo", "")
-  both = Album { ..sample, answers: [approval(rose, lion), approval(lion, rose)] }
+  both = answered([approval(rose, lion), approval(lion, rose)])
   expect may_change(user_id, now: both) == (user_id == "bo")
   expect not is_allowed("master", current => current.albums.put("2", sample))
 }
@@ -125,7 +137,7 @@ test "a different neighbor needs a new answer" {
   expect not may_change("master", now: Album { ..sample, paintings: [rose, owl, lion] })
   expect not may_change("master", now: Album { ..sample, paintings: [rose] })
   expect may_change("master", now: Album { title, paintings: [rose, owl, lion] })
-  expect not may_change("ann", now: Album { ..sample, answers: [approval(rose, owl)] })
+  expect not may_change("ann", now: answered([approval(rose, owl)]))
 }
 
 test "only its painter takes an answer back" {
@@ -222,8 +234,8 @@ test "an approved opening can't be repeated" {
 
 test "a placement has at most one answer" {
   request = Answer { ..approval(rose, lion), verdict: :change_requested("old") }
-  expect may_change("ann", now: Album { ..sample, answers: [request] })
-  expect not may_change("ann", now: Album { ..sample, answers: [approval(rose, lion), request] })
+  expect may_change("ann", now: answered([request]))
+  expect not may_change("ann", now: answered([approval(rose, lion), request]))
 }
 
 test "a painting's picture is saved with its album" {

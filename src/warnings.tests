@@ -137,6 +137,47 @@ test "no change is saved if it would undo an answer that overtook it" {
   })
 }
 
+test "the bar's warning doesn't cover an answer that came after the move, until a second try" {
+  play(() => {
+    atelier = with_five_paintings()
+    if each(true, false) { atelier.approve_all() }
+    tab = atelier.open(atelier.master, "/paintings")
+    move_down(tab, "Lion")
+    is_on_screen = each(true, false)
+    if not is_on_screen {
+      tab.set_network(:late_request(1s))
+      tab.click("Save order")
+    }
+
+    atelier.sadiq.send(atelier.requesting("Lion", "Move it."))
+    wait(2s)
+    if is_on_screen { tab.click("Save order") }
+    expect tab.has_text(css("body"), refusal)
+      and atelier.standing("Lion").status is :change_requested
+    expect tab.has_text(css(".draft-bar"), "“Lion”") and tab.is_enabled("Discard")
+
+    wait(1s)
+    tab.click("Save order")
+    expect atelier.titles() == ["Rose", "Youth", "Lion", "Hunt", "Owl"]
+  })
+}
+
+test "a removal that's confirmed after a new answer is refused, unless that's the painting's own" {
+  play(() => {
+    atelier = with_five_paintings()
+    atelier.approve_all()
+    tab = atelier.open(atelier.master, "/paintings")
+    tab.click("Remove Rose")
+    expect tab.is_visible("2 paintings will have to be approved again: “Lion” and “Youth”.")
+    title = each("Rose", "Youth")
+    atelier.reza.send(atelier.requesting(title, "Move it."))
+    wait(2s)
+    tab.click("Remove")
+    expect tab.has_text(css("body"), refusal) == (title == "Youth")
+    expect atelier.titles().has("Rose") == (title == "Youth")
+  })
+}
+
 type Reply = approval | request | retraction
 
 fn replying(atelier: Atelier, title: Str, reply: Reply) -> ExportCall<()> {

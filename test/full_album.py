@@ -33,7 +33,8 @@ def publish():
 
     # Swapping the second and third paintings gives four of them new neighbors.
     order = [ids[0], ids[2], ids[1]] + ids[3:]
-    call("paintings/reorder", album_id=album, seen=ids, order=order, warned=ids[:4])
+    warned = [{"painting_id": painting, "revision": 1} for painting in ids[:4]]
+    call("paintings/reorder", album_id=album, seen=ids, order=order, warned=warned)
     assert approve_the_rest(album) == 4
 
     plan = call("albums/plan", id=album)

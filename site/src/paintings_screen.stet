@@ -9,6 +9,7 @@ import widgets/dialog
 import widgets/toasts
 import ../../share/forecast { answers_lost }
 import ../../share/painting { Painting, ids_of, in_order }
+import ../../share/placement { AnswerId, answer_ids }
 import ../../src/albums { Plan }
 import ../../src/paintings
 import ../../src/people { Person }
@@ -76,6 +77,10 @@ view Arranger(
   edit is_in_doubt: Bool,
 ) {
   var editing_id: Text? = none
+
+  // The bar's warning was given at the last move. It follows later answers, but the master may not
+  // notice that, and its words don't change if it already named the painting.
+  var known_answers = List<AnswerId>()
   live saved_order = ids_of(plan.paintings)
   live decision = calls.deciding_on(@saved_order)
   live arranged = in_order(plan.paintings, @order else @saved_order)
@@ -101,19 +106,23 @@ view Arranger(
     var ids = ids_of(@arranged)
     step.apply(edit ids, id => id)
     @order = ids
+    @known_answers = answer_ids(plan.standings)
   }
 
   fn save() {
     sent = ids_of(@arranged)
-    await Server.paintings.reorder(
-      plan.id,
-      @decision.seen,
-      sent,
-      @lost.map(work => work.id),
-    ) catch e {
+    warned = answer_ids(@lost).filter(id => @known_answers.has(id))
+    await Server.paintings.reorder(plan.id, @decision.seen, sent, warned) catch e {
       // Any other failure says nothing of an earlier try.
       if e.kind is :uncertain { @is_in_doubt = true }
       if e.kind is :invalid { @is_in_doubt = false }
+
+      // The bar now warns afresh. The refusal can come before the screen has the answer.
+      if e.code == "unwarned" {
+        latest = await Server.albums.plan(plan.id)
+        @known_answers = answer_ids(latest.standings)
+      }
+
       fail e
     }
 
@@ -169,14 +178,14 @@ view PaintingRow(plan: Plan, painting: Painting, on.change) {
   fn remove() {
     id = painting.work.id
     rest = plan.paintings.filter(other => other.work.id != id)
-    lost = answers_lost(plan.standings, rest).filter(work => work.id != id)
+    lost = answers_lost(plan.standings, rest).filter(it => it.placement.work.id != id)
     if await dialog.confirm(
       say(:really_remove(@title)),
       describe_losses(lost),
       say(:remove),
       is_destructive: true,
     ) {
-      await Server.paintings.remove(plan.id, @decision.seen, lost.map(work => work.id))
+      await Server.paintings.remove(plan.id, @decision.seen, answer_ids(lost))
     }
   }
 

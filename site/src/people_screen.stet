@@ -84,7 +84,9 @@ view PersonMenu(person: Person) {
       </MenuItem>
     }
     if person.is_invited {
-      <MenuItem on.click={await Server.people.withdraw(person.id, person.revision)}>{say(:withdraw)}</MenuItem>
+      <MenuItem on.click={await Server.people.withdraw(person.id, person.revision)}>
+        {say(:withdraw)}
+      </MenuItem>
     }
   </Menu>
 }

@@ -7,6 +7,7 @@ import uploads
 import extra/zoomable { Zoomable }
 import widgets/dialog { Dialog }
 import ../../share/painting { Painting, Work }
+import ../../share/placement { AnswerId }
 import ../../src/albums { Plan }
 import ../../src/pictures
 import ./language { local }
@@ -70,7 +71,7 @@ pub view PictureControls(plan: Plan, painting: Painting) {
   </div>
 }
 
-action attach(album_id: Text, work: Work, warned: List<Text>, file: File) {
+action attach(album_id: Text, work: Work, warned: List<AnswerId>, file: File) {
   overlap if running
 
   _ = await uploads.send(file, () => {
