@@ -14,6 +14,7 @@ with scenarios, test_tabs
 const shared_name = embed "fixtures/shared_name/"
 const before_bindings = embed "fixtures/before_bindings/"
 const before_odd_pages = embed "fixtures/before_odd_pages/"
+const before_blank_check = embed "fixtures/before_blank_check/"
 
 // This store is from when two people could take one name, and the history kept none. Reza and Sadiq
 // are both called Reza there, and Leaver is disabled. In its one album, Reza's Rose faces Sadiq's
@@ -31,6 +32,13 @@ fn play_before_bindings(album_title: Str, scene: fn(Atelier)) {
 // and Lion. Dervish is approved, and there's a request about Lion.
 fn play_before_odd_pages(album_title: Str, scene: fn(Atelier)) {
   play_on_store(before_odd_pages, album_title, scene)
+}
+
+// This one is from when a title or a name could print as nothing. Reza's English name is U+200E.
+// Garden is released, with Sadiq's Iris, whose Persian title is U+200F, and Reza's Lion. Orchard's
+// own Persian title is U+200F. It has those two, and one that's called U+00AD, all approved.
+pub fn play_before_blank_check(album_title: Str, scene: fn(Atelier)) {
+  play_on_store(before_blank_check, album_title, scene)
 }
 
 fn play_on_store(store: [(Str, [u8])], album_title: Str, scene: fn(Atelier)) {
@@ -159,5 +167,20 @@ test "one that wasn't released has it on the odd page, with the same answers and
       "The master added “Lion”.",
     ]
     expect tab.count(css(".deed")) == 8
+  })
+}
+
+test "an album that was released with a blank title and credit has the same spreadsheet as it had" {
+  play_before_blank_check("Garden", atelier => {
+    account = atelier.reza.open_tab("/account")
+    account.type("Name in English", "Reza")
+    account.click("Save name")
+    expect atelier.reza.send(Server.account.me()).name.english == "Reza"
+    expect downloaded(atelier.open(atelier.master, "/pages")).1[1..] == [
+      "1,Right,Title page,Left,Title page",
+      "2,Left,Iris · Sadiq,Right,\u{200f} · Sadiq",
+      "3,Right,Lion · \u{200e},Left,Lion · \u{200e}",
+      "4,Left,Colophon,Right,Colophon",
+    ]
   })
 }
