@@ -1,4 +1,5 @@
 // Titles and names, which each edition prints in its own language.
+import unicode
 
 // A form shows the message that follows each `where`.
 pub type English = Text
@@ -13,6 +14,16 @@ pub data Bilingual { english: English, persian: Persian = "" }
 pub fn Bilingual.in_persian(self) -> Text {
   if @persian.is_blank() { @english } else { @persian }
 }
+
+// Whether each edition has something to print.
+pub fn Bilingual.is_legible(self) -> Bool {
+  not prints_nothing(@english) and not prints_nothing(@in_persian())
+}
+
+fn prints_nothing(text: Str) -> Bool { text.chars.all(c => is_unseen(c)) }
+
+// The zero-width non-joiner and the direction marks are among the ignorable characters.
+pub fn is_unseen(c: Char) -> Bool { c.is_space() or unicode.is_default_ignorable(c) }
 
 expect Bilingual { english: "Rose", persian: "گل" }.in_persian() == "گل"
 expect Bilingual { english: "Rose", persian: " " }.in_persian() == "Rose"

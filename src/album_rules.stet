@@ -16,6 +16,15 @@ pub fn has_same_plan(was: Album?, now: Album?) -> Bool {
     and earlier.release == later.release
 }
 
+pub fn new_titles_are_legible(was: Album?, now: Album?) -> Bool {
+  album = now else return true
+  (album.title.is_legible() or was?.title == album.title) and album.paintings.all(painting => {
+    painting.work.title.is_legible() or was is some(earlier) and earlier.paintings.any(it => {
+      it.work.id == painting.work.id and it.work.title == painting.work.title
+    })
+  })
+}
+
 pub fn new_answers_are_own(was: Album?, now: Album?, user_id: Str) -> Bool {
   album = now else return true
   album.answers.all(answer => is_by(answer, user_id) or has_answer(was, answer))

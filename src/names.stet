@@ -1,6 +1,6 @@
 // When two people's names count as the same.
 import unicode
-import ../share/bilingual { Bilingual }
+import ../share/bilingual { Bilingual, is_unseen }
 
 // A master whom the server's settings add starts with this, even if someone else has it.
 pub const first_master = Bilingual { english: "The master", persian: "استاد" }
@@ -17,11 +17,10 @@ pub fn comes_to_share(was: Bilingual?, now: Bilingual, other: Bilingual) -> Bool
 
 fn are_alike(a: Str, b: Str) -> Bool { key_of(a) == key_of(b) }
 
-// The zero-width non-joiner is one of the ignorable characters, which print as nothing.
 fn key_of(name: Str) -> Text {
   var letters = ""
   for c in name.chars {
-    if not c.is_space() and not unicode.is_default_ignorable(c) { letters.push_char(c) }
+    if not is_unseen(c) { letters.push_char(c) }
   }
 
   // Arabic yeh and kaf become Persian. They're escaped here since they look the same.

@@ -10,7 +10,7 @@ import ./album { Album }
 import ./album_rules {
   answers_fit_placements, ids_stay_distinct, has_same_plan, answers_stay_single,
   new_pictures_are_saved, is_agreed_if_released, new_answers_are_own, others_answers_stand,
-  revisions_follow_answers, shows_picture,
+  new_titles_are_legible, revisions_follow_answers, shows_picture,
 }
 import ./events { RecordedEvent }
 import ./names
@@ -89,6 +89,20 @@ pub State is saved_state.Stored {
 
     kept_names = tx.keeps_rule("nobody takes a name that another person has", distinct_names)
     proved require kept_names
+
+    // An earlier build may have saved one that prints as nothing, and that can stay.
+    legible_names = profiles.all_changes(before.profiles, (_, was, now) => {
+      name = now?.name else return true
+      name.is_legible() or was?.name == name
+    })
+
+    kept_legible_names = tx.keeps_rule("no new name prints as nothing", legible_names)
+    proved require kept_legible_names
+
+    legible_titles =
+      albums.all_changes(before.albums, (_, was, now) => new_titles_are_legible(was, now))
+    kept_legible_titles = tx.keeps_rule("no new title prints as nothing", legible_titles)
+    proved require kept_legible_titles
 
     // Otherwise an old screen's revision could come round again.
     rising_revisions = account_revisions.all_changes(

@@ -93,6 +93,19 @@ test "nobody takes a name that another person has" {
   })
 }
 
+test "no new title or name prints as nothing, though a saved one can stay" {
+  blank = each(Bilingual { english: "\u{200e}" }, Bilingual { english: "Iris", persian: "\u{ad} " })
+  untitled = Painting { ..owl, work: Work { ..owl.work, title: blank } }
+  expect not is_allowed("bo", current => current.profiles.put("bo", Profile { name: blank }))
+  expect not may_change("master", now: Album { ..sample, title: blank })
+  expect not may_change("master", now: Album { ..sample, paintings: [rose, lion, untitled] })
+
+  saved = Album { title: blank, paintings: [untitled] }
+  expect may_change("master", saved, Album { ..saved, paintings: [rose, untitled] })
+  namesake = Painting { ..rose, work: Work { ..rose.work, title: blank } }
+  expect not may_change("master", saved, Album { ..saved, paintings: [namesake, untitled] })
+}
+
 test "an account's revision only rises, and goes only with the account" {
   expect is_allowed("master", current => current.account_revisions.put("bo", 3))
   expect not is_allowed("master", current => current.account_revisions.put("bo", 1))
