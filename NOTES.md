@@ -31,6 +31,7 @@ None.
 25. Exchanging a painting with its blank changes no answer, and no count of pages, blanks or gatherings.
 26. Every screen and spreadsheet has a painting on the same page, with the same number in both editions.
 27. An order that the master was allowed to discard is never saved.
+28. No new title or name prints as nothing, in either edition.
 
 ## Who may do what
 - **A visitor** can sign in, or choose a password by a mailed link. Nobody joins without an invitation.
@@ -55,7 +56,8 @@ None.
 - If the page gives up on a save without learning what became of it, the bar says so. Discard stays off until the master saves again, or the saved order changes.
 - A warning counts the answers that are on the master's screen. If the change would undo one that has been given since, even for a painting that the warning named, it's refused, and the next try warns afresh. Removing a painting takes its own answer with it, unnamed, however new that is.
 - A draft order's warning dates from its last move. An answer that comes after that, and that the order would undo, stops “Save order” once, even if the bar has come to name its painting.
-- A title or a name needs its English form. If it has no Persian form, the Persian edition uses the English.
+- A title or a name needs its English form. If it has no Persian form, the Persian edition uses the English. A form that has only spaces and characters that print as nothing, which are those that comparing names ignores, counts as empty. Such characters among visible ones are kept.
+- A saved title or name that prints as nothing stays so, and can still be released, until its form is saved again. For a painting, that's any edit in its dialog. A blank English form then has to be filled in, and a blank Persian one is dropped, which asks the painters again as any new title does.
 - People choose their own names, and a new one undoes no approval. A master may give a painting to another painter unasked.
 - A name is refused, on the account screen and in an invitation, if either edition would print it as it does another person's. Invited and disabled people count. A refused invitation adds nobody and sends nothing.
 - In comparing names, capitals and spaces are ignored, and so are zero-width non-joiners and the other characters that print as nothing. Arabic ي and ك count as Persian ی and ک, and an accent is the same however it was typed.

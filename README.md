@@ -33,6 +33,7 @@ Whatever anyone asks of the server (src/state.stet, whose rules are also checked
 - A painting's picture is kept for as long as the painting has it.
 - No two of an album's paintings have the same id. That a new painting's id is unused is checked each time, and not proved.
 - History entries and requests are saved under their real authors, and an entry has its author's name at the time. They're never rewritten. They go when their album is deleted, and so do its pictures.
+- No new title or name is only spaces and characters that print as nothing, in either edition. One that an earlier build saved can stay. Which characters those are, and that such a Persian form gives way to the English and isn't refused, is only tested.
 - Nobody can take a name that another person has in either edition, apart from a master whom the settings add. A name is refused as taken for no other reason. Which names count as the same is only tested (src/names.stet).
 
 For particular actions (src/ and share/forecast.stet):
@@ -61,7 +62,7 @@ All these proofs stop in the same places:
 - The counts on the shelf, what each history entry says, races, lost replies, crashes, reminders, and that outsiders see nothing.
 - That a refused invitation adds nobody and sends nothing, and that an invitation, a mailed link or a restart lets nobody back in while their account is disabled.
 - The mail's wording, and how long its links last.
-- That an earlier build's data opens, and that the albums it released keep their pages, on three small stores that such builds wrote (src/old_data.tests).
+- That an earlier build's data opens, and that the albums it released keep their pages, on four small stores that such builds wrote (src/old_data.tests).
 - That only a master can set someone else's name, which is also checked on every write.
 
 The app can't tell every look-alike name: “Reza” with a Cyrillic е, or with a full stop after it, counts as another name. Nor can it know who really painted what. A master says that, and who is invited, so one can still credit a painting to the wrong account, though the history shows it. No native speaker has reviewed the Persian in site/catalogs/fa.json or in the mail.

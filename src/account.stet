@@ -27,7 +27,7 @@ export query me(user: User, db: State) -> Me {
 }
 
 export mutation rename(user: User, edit db: State, change: Edit<Bilingual>) -> Bilingual {
-  name = change.over(name_of(db, user.id))
+  name = change.over(name_of(db, user.id)).accepted()
   set_name(edit db, user.id, name)
   name
 }

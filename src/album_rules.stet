@@ -19,9 +19,10 @@ pub fn has_same_plan(was: Album?, now: Album?) -> Bool {
 pub fn new_titles_are_legible(was: Album?, now: Album?) -> Bool {
   album = now else return true
   (album.title.is_legible() or was?.title == album.title) and album.paintings.all(painting => {
-    painting.work.title.is_legible() or was is some(earlier) and earlier.paintings.any(it => {
-      it.work.id == painting.work.id and it.work.title == painting.work.title
-    })
+    painting.work.title.is_legible()
+      or was is some(earlier) and earlier.paintings.any(it => {
+        it.work.id == painting.work.id and it.work.title == painting.work.title
+      })
   })
 }
 

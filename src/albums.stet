@@ -121,9 +121,9 @@ fn by_painting(answers: [Answer], notes: [Text?]) -> Map<Text, Text> {
 }
 
 export mutation begin(_: Staff, edit db: State, edit tx: Tx, title: Bilingual) -> Text {
-  id = tx.new_id()
-  db.albums.insert(id, Album { title })
-  history.record(edit db, edit tx, id, Event { deed: :began, title })
+  (id, album) = (tx.new_id(), Album { title: title.accepted() })
+  db.albums.insert(id, album)
+  history.record(edit db, edit tx, id, Event { deed: :began, title: album.title })
   id
 }
 
@@ -135,7 +135,7 @@ export mutation rename(
   change: Edit<Bilingual>,
 ) -> Bilingual {
   album = access.album_to_plan(db, master, id)
-  title = change.over(album.title)
+  title = change.over(album.title).accepted()
   if title != album.title {
     db.albums.put(id, Album { ..album, title })
     history.record(edit db, edit tx, id, Event { deed: :renamed, title })

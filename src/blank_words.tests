@@ -2,10 +2,10 @@
 import test_tabs { BrowserTab, css }
 import server/scenarios
 import ../share/bilingual { Bilingual }
-import ./account
 import ./albums
 import ./atelier { Atelier, with_five_paintings }
 import ./main { play }
+import ./old_data { play_before_blank_check }
 import ./people
 import ./sheets { downloaded }
 
@@ -88,5 +88,33 @@ test "the Persian edition, the page list and the spreadsheet call such a paintin
     tab.click("Page list")
     expect tab.count(css("td", showing: "Iris")) == 2
     expect downloaded(tab).1[9] == "9,Right,Iris · Reza,Left,Iris · Reza"
+  })
+}
+
+test "typing such a Persian title where there was none changes nothing, and warns of nothing" {
+  play(() => {
+    atelier = with_five_paintings()
+    atelier.approve_all()
+    (tab, before) = (atelier.open(atelier.master), atelier.plan())
+    _ = submit(atelier, tab, :painting_title, "Owl", "\u{200f}")
+    expect tab.count(css("dialog")) == 0 and atelier.plan() == before
+  })
+}
+
+test "a saved title that prints as nothing stays until its own form is saved, which warns of that" {
+  play_before_blank_check("Orchard", atelier => {
+    atelier.reorder("Lion Iris \u{ad}")
+    _ = atelier.master.send(atelier.updating("\u{ad}", (edit it) => it.title.english = "Fox"))
+    atelier.rebind(:up_to_1)
+    expect atelier.plan().title.persian == "\u{200f}"
+    expect atelier.painting("Iris").work.title.persian == "\u{200f}"
+    expect atelier.approved() == "Lion Iris"
+
+    tab = atelier.open(atelier.master, "/paintings")
+    tab.click("Edit Iris")
+    tab.click("Save")
+    expect tab.is_visible("2 paintings will have to be approved again: “Lion” and “Iris”.")
+    tab.click("Go ahead")
+    expect atelier.painting("Iris").work.title == Bilingual { english: "Iris" }
   })
 }

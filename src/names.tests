@@ -58,3 +58,15 @@ test comes_to_share {
   named("Reza", "آقا"), named("Reza", "رضا"), named("Reza", "رضا") => true
   named("Riza", "رضا"), named("Reza", "رضا"), named("Reza", "رضا") => true
 }
+
+test "a name prints as nothing just when comparing names would ignore all of it" (
+  codes: [u16; 2],
+  gap: u8,
+) {
+  for code in [Int(codes[0]), 0x2000 + Int(codes[1]) % 0x70, 0xe0000 + Int(codes[1]) % 0x2000] {
+    text: Text = "\u{200e}{Char.of(code) else continue}{gaps[Int(gap) % gaps.size]}"
+    expect (named(text).accepted() fails _) == are_alike(text, "")
+    expect named("Reza", text).accepted().in_persian()
+      == if are_alike(text, "") { "Reza" } else { text }
+  }
+}

@@ -34,7 +34,8 @@ export mutation add(
   var paintings = access.album_to_plan(db, master, album_id).paintings
   if paintings.size >= max_paintings { fail calls.invalid("This album is full.") }
   check_painter(tx, details.painter_id)
-  work = Work { id: tx.new_id(), title: details.title, painter_id: details.painter_id }
+  title = details.title.accepted("title.english")
+  work = Work { id: tx.new_id(), title, painter_id: details.painter_id }
   if ids_of(paintings).has(work.id) { panic("a new id has never been used") }
   paintings.push(Painting { work, span: details.span })
   event = Event { deed: :added, title: work.title }
@@ -68,7 +69,8 @@ export mutation update(
   album = access.album_to_plan(db, master, album_id)
   at = album.position_of(painting_id)
   saved = album.paintings[at]
-  details = change.over(details_of(saved))
+  var details = change.over(details_of(saved))
+  details.title = details.title.accepted("title.english")
   var event = Event { deed: :edited, title: details.title }
   if details.painter_id != saved.work.painter_id {
     check_painter(tx, details.painter_id)

@@ -23,7 +23,10 @@ pub fn add_first_master() {
     "ADMIN_PASSWORD",
     database,
     Role.master.rank(),
-    (draft, master) => draft.state.profiles.insert(master.id, Profile { name: names.first_master }),
+    (draft, master) => {
+      prove names.first_master.is_legible()
+      draft.state.profiles.insert(master.id, Profile { name: names.first_master })
+    },
   )
 }
 
@@ -68,7 +71,7 @@ Invitation is backend.Change {
     member = password_reset.invite(edit tx, @email, members.as_staff(master), database)
 
     // A refusal here undoes the invitation too, along with its mail.
-    account.set_name(edit db, member.id, @name)
+    account.set_name(edit db, member.id, @name.accepted())
   }
 }
 

@@ -57,17 +57,20 @@ pub view PaintingEditor(plan: Plan, painting: Painting, people: [Person], on.clo
 }
 
 // In these two, `typed` is none if the form has a mistake. It then isn't sent, so nothing changes.
+// Nor does anything if the server will refuse the title.
 fn with_addition(paintings: [Painting], typed: Details?) -> List<Painting> {
   details = typed else return paintings
-  work = Work { id: "", title: details.title, painter_id: details.painter_id }
+  title = details.title.accepted() catch _ { return paintings }
+  work = Work { id: "", title, painter_id: details.painter_id }
   paintings + [Painting { work, span: details.span }]
 }
 
 fn with_details(paintings: [Painting], id: Str, typed: Details?) -> List<Painting> {
   details = typed else return paintings
+  title = details.title.accepted() catch _ { return paintings }
   paintings.map(painting => {
     if painting.work.id != id { return painting }
-    work = Work { ..painting.work, title: details.title, painter_id: details.painter_id }
+    work = Work { ..painting.work, title, painter_id: details.painter_id }
     Painting { work, span: details.span }
   })
 }
