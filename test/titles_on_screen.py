@@ -70,9 +70,139 @@ def check_english_titles_in_persian(tab):
     check_drawn(tab, "asked for a change", "Sadiq asked for a change to “Lion”.")
 
 
+# Each of these has the text, and how it has to be drawn from the left to the right.
+ORDINARY = {
+    "en": [("Tulip", "Tulip"), ("Farrukh", "Farrukh")],
+    "fa": [("سنبل", leftward("سنبل")), ("فرخ", leftward("فرخ"))],
+}
+
+AWKWARD = [
+    [("40 Columns", "40 Columns"), ("Sadiq\u202e", "Sadiq")],
+    [("۷ پیکر!", "!" + leftward("پیکر") + "۷"), ("\u200f12, 13 Imams?", "12, 13 Imams?")],
+    [("\u202eWho\u2069\u202e Is It?", "Who Is It?"), ("\u2067رضا Jr 2", "Jr 2" + leftward("رضا"))],
+    [("\u200e۴۰ ستون A", "A" + leftward("ستون") + "۴۰"), ("3 Mir\u2029 B.", "3 Mir B.")],
+]
+
+
+def type_in(tab, selector, text):
+    select = "function () { this.focus(); this.select() }"
+    tab.send("Runtime.callFunctionOn", functionDeclaration=select, objectId=tab.control(selector))
+    tab.send("Input.insertText", text=text)
+
+
+def any_answer(album):
+    standings = call("albums/plan", id=album)["standings"]
+    return [{"painting_id": it["placement"]["work"]["id"], "revision": it["revision"]} for it in standings]
+
+
+def update(album, at, **changes):
+    painting = call("albums/plan", id=album)["paintings"][at]
+    work = painting["work"]
+    was = {"title": work["title"], "painter_id": work["painter_id"], "span": painting["span"]}
+    change = {"was": was, "now": {**was, **changes}}
+    call("paintings/update", album_id=album, painting_id=work["id"], warned=any_answer(album), change=change)
+
+
+def remove(album, at):
+    painting = call("albums/plan", id=album)["paintings"][at]
+    call("paintings/remove", album_id=album, seen=painting, warned=any_answer(album))
+
+
+# These three bring up each screen, dialog and notice that has a title or a name, and yield what to
+# call it. The album ends up with a pair, and then a two-page painting.
+def tour_screens(tab, language, album, words):
+    call("albums/set_binding", id=album, seen="loose", binding="up_to_2")
+    first, *_ = [add(album, words, span) for span in ["one_page"] * 3 + ["two_pages"]]
+    muin = next(person["id"] for person in call("people/list") if person["is_invited"])
+    for painter in [muin, call("account/me")["id"]]:
+        update(album, 0, painter_id=painter)
+    approve_all(album)
+    remove(album, 1)
+
+    screens = ["", "paintings", "approvals", f"openings/{first}", "pages", "sheets", "history"]
+    for path in ["/", "/people", "/account"] + [f"/albums/{album}/{it}".rstrip("/") for it in screens]:
+        visit(tab, path, language)
+        tab.control("header button")
+        yield path.replace(album, "").replace(first, "")
+
+
+def tour_dialogs(tab, language, album):
+    approve_all(album)
+    for screen, button in [
+        ("approvals", ".own button:not(.primary, .ghost)"),
+        ("approvals", ".state > .primary"),
+        ("paintings", ".painting-row > button:last-of-type"),
+    ]:
+        visit(tab, f"/albums/{album}/{screen}", language)
+        tab.click(button)
+        wait_for(tab, "dialog[open]")
+        yield button
+
+
+def tour_notices(tab, language, album, title, name):
+    update(album, 0, title={"english": "Fox"})
+    visit(tab, f"/albums/{album}/paintings", language)
+    tab.click(".painting-row > button:nth-last-of-type(2)")
+    type_in(tab, "dialog input:not([lang])", name)
+    type_in(tab, "dialog input[lang]", title)
+    update(album, 0, title={"english": title, "persian": name})
+    tab.wait_until("!document.querySelector('.order').textContent.includes('Fox')")
+    tab.click("dialog button.primary")
+    tab.wait_until("document.querySelectorAll('dialog button').length == 6")
+    yield "another master's edit"
+
+    remove(album, 0)
+    tab.wait_until("/You had typed|نوشته بودید/.test(document.body.textContent)")
+    yield "typing that was lost"
+    tab.run("[...document.querySelectorAll('button')].find(it => /Dismiss|بستن/.test(it.textContent)).click()")
+
+
+def tour(tab, language, title, name):
+    rename({"english": name, "persian": name})
+    words = {"english": title, "persian": title}
+    album = call("albums/begin", title=words)
+    yield from tour_screens(tab, language, album, words)
+    yield from tour_dialogs(tab, language, album)
+    yield from tour_notices(tab, language, album, title, name)
+    plan = call("albums/plan", id=album)
+    parts = ["id", "title", "paintings", "painters", "binding", "lone_page"]
+    call("albums/delete", seen={part: plan[part] for part in parts})
+
+
+# How each block with the title or the name is drawn, with a sign for each one that's drawn rightly.
+def outlines(tab, language, title, name):
+    found = {}
+    for place in tour(tab, language, title[0], name[0]):
+        blocks = drawn_blocks(tab, [title[0], name[0]])
+        assert blocks, (language, place)
+        found[place] = [it.replace(visible(title[1]), "■").replace(visible(name[1]), "●") for it in blocks]
+    return found
+
+
+# If each is whole, and changes nothing around it, then the outlines are those of ordinary words.
+def check_everywhere(tab):
+    call("people/invite", name={"english": "Muin", "persian": "معین"}, email="muin@example.com")
+    for language, ordinary in ORDINARY.items():
+        expected = outlines(tab, language, *ordinary)
+        for awkward in AWKWARD:
+            for place, found in outlines(tab, language, *awkward).items():
+                wrong = [pair for pair in zip(found, expected[place], strict=True) if pair[0] != pair[1]]
+                assert not wrong, (language, awkward, place, wrong)
+
+
+def check_fields(tab):
+    visit(tab, "/people", "en")
+    for field, if_empty in [("input:not([lang], [type])", "ltr"), ("input[lang]", "rtl")]:
+        for text, direction in [("۴۰ ستون", "rtl"), ("\u200f40 Columns", "ltr"), ("40", if_empty)]:
+            type_in(tab, field, text)
+            tab.wait_until(f"document.querySelector('{field}').matches(':dir({direction})')")
+
+
 # The window is tall enough that the page list has all of its rows.
 with running_server(), chromium.open_tab(1280, 2000) as tab:
     for cookie in cookies:
         tab.send("Network.setCookie", name=cookie.name, value=cookie.value, url=URL)
+    check_everywhere(tab)
     check_page_list(tab)
     check_english_titles_in_persian(tab)
+    check_fields(tab)
