@@ -32,6 +32,7 @@ None.
 26. Every screen and spreadsheet has a painting on the same page, with the same number in both editions.
 27. An order that the master was allowed to discard is never saved.
 28. No new title or name prints as nothing, in either edition.
+29. Every title and name is drawn whole, in the direction of its own first letter, and never changes how the words around it are drawn.
 
 ## Who may do what
 - **A visitor** can sign in, or choose a password by a mailed link. Nobody joins without an invitation.
@@ -58,6 +59,8 @@ None.
 - A draft order's warning dates from its last move. An answer that comes after that, and that the order would undo, stops “Save order” once, even if the bar has come to name its painting.
 - A title or a name needs its English form. If it has no Persian form, the Persian edition uses the English. A form that has only spaces and characters that print as nothing, which are those that comparing names ignores, counts as empty. Such characters among visible ones are kept.
 - A saved title or name that prints as nothing stays so, and can still be released, until its form is saved again. For a painting, that's any edit in its dialog. A blank English form then has to be filled in, and a blank Persian one is dropped, which asks the painters again as any new title does.
+- The screens ignore a title's or a name's direction overrides, embeddings and isolates, and any direction mark before its first letter. One with no letter runs from left to right. The spreadsheets and the mail have the text as it's saved, and so does the field that edits it, which runs the way of its first letter.
+- In the page list, a title comes before its painter's name in the direction that the app is being read in, in both editions' columns.
 - People choose their own names, and a new one undoes no approval. A master may give a painting to another painter unasked.
 - A name is refused, on the account screen and in an invitation, if either edition would print it as it does another person's. Invited and disabled people count. A refused invitation adds nobody and sends nothing.
 - In comparing names, capitals and spaces are ignored, and so are zero-width non-joiners and the other characters that print as nothing. Arabic ي and ك count as Persian ی and ک, and an accent is the same however it was typed.

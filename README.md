@@ -57,6 +57,8 @@ All these proofs stop in the same places:
 - That sewing gives the fewest pages, and breaks ties as it should. It's checked against trying every choice, on all albums of up to eight openings and on some longer ones.
 - That an album of 300 two-page paintings can be sewn, rearranged, released and downloaded, on the built server (test/sewn_album.py). In an album that large, the preview follows a drop in about a third of a second or less, which was measured by hand.
 - Which half of a picture each page shows. A script uploads a red and blue one, and reads the pixels of both editions on each screen, in both languages. A scene does the like for the sketches. No test looks at a printout.
+- That titles and names are drawn whole. A script measures where each character is, on the screens, in dialogs and in notices, in both languages (test/titles_on_screen.py). It doesn't measure a tab's title or the browser's own list for a select.
+- That an order can't be discarded once it has been sent, and that no later move is lost, under six kinds of network trouble (src/saving_order.tests).
 - That the Persian wording has left and right, and the two editions, the right way round.
 - That adding, editing, removing and renaming succeed and do what was asked, and that an edit or a picture from an out-of-date screen is refused.
 - The counts on the shelf, what each history entry says, races, lost replies, crashes, reminders, and that outsiders see nothing.
@@ -68,7 +70,7 @@ All these proofs stop in the same places:
 The app can't tell every look-alike name: “Reza” with a Cyrillic е, or with a full stop after it, counts as another name. Nor can it know who really painted what. A master says that, and who is invited, so one can still credit a painting to the wrong account, though the history shows it. No native speaker has reviewed the Persian in site/catalogs/fa.json or in the mail.
 
 ## Reading the code
-Start with share/openings.stet, share/sewing.stet and share/editions.stet, which lay out the books for both the server and the page, and share/sheets.stet, which puts their pages on sheets. src/album.stet has what happens to answers, src/album_rules.stet the rules, src/album_claims.stet the terms that the claims use, src/names.stet which names count as the same, and src/access.stet who may see what. The screens are in site/src/, each with its own table of wording.
+Start with share/openings.stet, share/sewing.stet and share/editions.stet, which lay out the books for both the server and the page, and share/sheets.stet, which puts their pages on sheets. src/album.stet has what happens to answers, src/album_rules.stet the rules, src/album_claims.stet the terms that the claims use, src/names.stet which names count as the same, and src/access.stet who may see what. The screens are in site/src/, each with its own table of wording, and site/src/direction.stet keeps titles and names whole on them.
 
 The page uses Stet's sortable list, data table, zoomable picture, uploads, dialogs, menus and toasts. It leaves out tabs, since an album's screens are links with their own addresses; the combobox, since a plain select holds an atelier's painters; panes, since the list and its preview scroll together; and undo, since a draft order has Discard.
 

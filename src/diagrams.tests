@@ -6,6 +6,7 @@ import ../share/bilingual { Bilingual }
 import ./account
 import ./atelier { with_empty_album, with_five_paintings }
 import ./main { play }
+import ./persian { wording }
 import ./people { promoting }
 
 with scenarios, test_tabs
@@ -105,7 +106,7 @@ test "each edition prints titles and painters' names in its own language, whatev
     expect tab.texts(css(".persian .plate bdi")) == ["گل", "رضا"]
 
     tab.visit("/albums/{atelier.album_id}/pages")
-    third_page = tab.texts(css("tbody td"))[10..15]
+    third_page = wording(tab, css("tbody td"))[10..15]
     expect third_page[2] == "Rose · Reza" and third_page[4] == "گل · رضا"
   })
 }
@@ -136,7 +137,7 @@ test "the printer's list has each page's side and contents in both editions" {
       "9,Right,Owl · Reza,Left,Owl · Reza",
       "10,Left,Colophon,Right,Colophon",
     ]
-    expect tab.texts(css("tbody td")).chunks(5).map(cells => cells.join(",")) == lines[1..]
+    expect wording(tab, css("tbody td")).chunks(5).map(cells => cells.join(",")) == lines[1..]
 
     atelier.approve_all()
     atelier.master.send(atelier.releasing())

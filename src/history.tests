@@ -6,6 +6,7 @@ import ./albums
 import ./answers
 import ./atelier { with_empty_album, with_five_paintings }
 import ./main { play }
+import ./persian { wording }
 import ./people { id_of }
 
 with scenarios, test_tabs
@@ -81,7 +82,7 @@ test "the history keeps the names of the time, and says from whom to whom a pain
       "The master gave “Rose” from Reza Abbasi to The master.",
       "Reza Abbasi asked for a change to “Rose”.",
     ]
-    expect atelier.open(atelier.sadiq, "/history?lang=fa").texts(css(".deed"))[..4] == [
+    expect wording(atelier.open(atelier.sadiq, "/history?lang=fa"), css(".deed"))[..4] == [
       "Ustad «Owl» را برداشت.",
       "استاد «Rose» را تأیید کرد.",
       "استاد «Rose» را از رضا عباسی به استاد واگذار کرد.",

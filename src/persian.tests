@@ -18,6 +18,12 @@ const right: Text = "راست"
 const in_english: Text = "انگلیسی"
 const in_persian: Text = "فارسی"
 
+// The same as `texts`, without the invisible pair that keeps a title or a name whole.
+pub fn wording(tab: BrowserTab, target: Str) -> List<Text> {
+  tab.texts(target)
+    .map(it => it.replace("\u{2066}", "").replace("\u{2067}", "").replace("\u{2069}", ""))
+}
+
 test "in either language, halves keep their sides and each edition runs its own way" {
   play(() => {
     atelier = with_five_paintings()
@@ -60,7 +66,7 @@ test "in Persian, the printer's list has each page and each half on its own side
     expect rows.map(row => row[3]) == ["سمت در {in_persian}"] + [left, right].repeat(5)
     expect [0, 6, 7].map(page => rows[page][2]) == ["نسخهٔ {in_english}", left_half, right_half]
     expect [0, 6, 7].map(page => rows[page][4]) == ["نسخهٔ {in_persian}", right_half, left_half]
-    expect tab.texts(css("tbody td")).chunks(5).map(cells => cells[1..].join(","))
+    expect wording(tab, css("tbody td")).chunks(5).map(cells => cells[1..].join(","))
       == rows[1..].map(row => row[1..].join(","))
   })
 }
@@ -98,7 +104,7 @@ test "in Persian, only an approved painting is called approved" {
     atelier.reza.send(atelier.approving("Rose"))
     atelier.reza.send(atelier.requesting("Youth", "Move it."))
     tab = atelier.open(atelier.master, "/approvals?lang=fa")
-    expect tab.texts(css(".painter a"))[..4] == ["Rose", "Youth", "Owl", "Lion"]
+    expect wording(tab, css(".painter a"))[..4] == ["Rose", "Youth", "Owl", "Lion"]
     expect tab.texts(css(".painter .badge"))[..4]
       == ["تأییدشده", "درخواست تغییر", "نیازمند تأیید دوباره", "در انتظار"]
   })

@@ -70,17 +70,18 @@ def check_english_titles_in_persian(tab):
     check_drawn(tab, "asked for a change", "Sadiq asked for a change to “Lion”.")
 
 
-# Each of these has the text, and how it has to be drawn from the left to the right.
+# These are pairs of a title and a name. Each has its text, and how it has to be drawn from the left to the right.
 ORDINARY = {
     "en": [("Tulip", "Tulip"), ("Farrukh", "Farrukh")],
     "fa": [("سنبل", leftward("سنبل")), ("فرخ", leftward("فرخ"))],
 }
 
 AWKWARD = [
-    [("40 Columns", "40 Columns"), ("Sadiq\u202e", "Sadiq")],
-    [("۷ پیکر!", "!" + leftward("پیکر") + "۷"), ("\u200f12, 13 Imams?", "12, 13 Imams?")],
-    [("\u202eWho\u2069\u202e Is It?", "Who Is It?"), ("\u2067رضا Jr 2", "Jr 2" + leftward("رضا"))],
-    [("\u200e۴۰ ستون A", "A" + leftward("ستون") + "۴۰"), ("3 Mir\u2029 B.", "3 Mir B.")],
+    [("40 Columns?", "40 Columns?"), ("۷ پیکر Jr 2!", "!Jr 2" + leftward("پیکر") + "۷")],
+    [
+        ("\u200e۴۰ ستون\u2067 A", "A" + leftward("ستون") + "۴۰"),
+        ("\u200f\u202e12, 13 Mir\u2029 B.\u2069\u202e", "12, 13 Mir B."),
+    ],
 ]
 
 

@@ -6,7 +6,7 @@ import widgets/dialog { Dialog }
 import ../../share/placement { Facing, Standing }
 import ../../src/albums { Plan }
 import ../../src/answers
-import ./language { OtherLanguage, local }
+import ./language { OtherLanguage, local, plain }
 import ./plans { painter_of }
 import ./status { StatusBadge }
 
@@ -44,7 +44,7 @@ pub view Request(plan: Plan, painting_id: Str) {
 // If the placement changes while this is on the screen, the next press is stopped, with a notice.
 view AnswerButtons(album_id: Str, standing: Standing, edit writing_id: Text?) {
   live id = standing.placement.work.id
-  live title = local(standing.placement.work.title)
+  live title = plain(standing.placement.work.title)
   live decision = calls.deciding_on(standing)
 
   <div class="row">
@@ -81,7 +81,7 @@ view AnswerButtons(album_id: Str, standing: Standing, edit writing_id: Text?) {
           if @writing_id == @id { @writing_id = none }
         }
       >
-        <h2>{say(:request_one(@title))}</h2>
+        <h2>{say(:request_one(local(standing.placement.work.title)))}</h2>
         <label>
           {say(:what_to_change)} <textarea name="text" dir="auto" rows="4" required></textarea>
         </label>

@@ -10,7 +10,7 @@ import ../../src/albums { Plan }
 import ../../src/reminders
 import ./album_frame { AlbumFrame }
 import ./answer_panel { AnswerPanel, Request, describe_facing }
-import ./language { local }
+import ./language { local, plain }
 import ./layout { Shell }
 import ./opening { BothEditions }
 import ./plans { standings_by }
@@ -63,7 +63,7 @@ view PainterCard(plan: Plan, painter_id: Str, name: Bilingual) {
 
   <article class="card stack painter">
     <div class="row">
-      <Avatar name={local(name)}/>
+      <Avatar name={plain(name)}/>
       <h3>{local(name)}</h3>
       <span class="muted end tally">
         {say(:tally(count_approved(@standings), @standings.size))}

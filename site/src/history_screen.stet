@@ -6,7 +6,7 @@ import ../../src/albums
 import ../../src/history { Entry }
 import ./album_frame { AlbumFrame }
 import ./bindings { binding_name }
-import ./language { local, quoted_list }
+import ./language { local, plain, quoted_list }
 import ./layout { Shell }
 
 view HistoryScreen(id: Text, before: Text? = none) at "/albums/{id}/history" in Shell {
@@ -28,7 +28,7 @@ view HistoryScreen(id: Text, before: Text? = none) at "/albums/{id}/history" in 
 
 view EntryRow(entry: Entry) {
   <li>
-    <Avatar name={local(entry.actor)}/>
+    <Avatar name={plain(entry.actor)}/>
     <div>
       <span class="deed">{describe(entry)}</span>
       if not entry.asked_again.is_empty() {

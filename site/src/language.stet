@@ -4,11 +4,21 @@ import messages
 import router
 import ../../share/bilingual { Bilingual }
 import ../../share/editions { Edition }
+import ./direction { contained, direction_of, isolated }
 
 pub fn is_persian() -> Bool { locale.language().starts_with("fa") }
 
-pub fn local(words: Bilingual) -> Text {
+// For drawing, whether alone or among other words.
+pub fn local(words: Bilingual) -> Text { in_sentence(plain(words)) }
+
+// For what isn't drawn as it's written, such as a screen reader's label or an avatar's initials.
+pub fn plain(words: Bilingual) -> Text {
   if is_persian() { words.in_persian() } else { words.english }
+}
+
+// Keeps a title or a name whole among words in the reader's language.
+pub fn in_sentence(text: Str) -> Text {
+  isolated(text, if is_persian() { :right_to_left } else { :left_to_right })
 }
 
 // Each language is offered in its own script, so that it can be found by someone who reads no
@@ -25,11 +35,15 @@ pub view LanguageSwitch() {
 // The form that `local` leaves out, if there's more than one.
 pub view OtherLanguage(words: Bilingual) {
   if words.persian.is_blank() { return }
-  if is_persian() {
-    <bdi lang="en">{words.english}</bdi>
-  } else {
-    <bdi lang="fa">{words.persian}</bdi>
-  }
+  <Printed words={words} edition={if is_persian() { :english } else { :persian }}/>
+}
+
+pub view Printed(words: Bilingual, edition: Edition, ...bdi) {
+  live text = printed(words, edition)
+
+  <bdi lang={if edition is :persian { "fa" } else { "en" }} dir={direction_of(@text).dir} ...>
+    {contained(@text)}
+  </bdi>
 }
 
 // As in “Rose”, “Lion”, and “Owl”.

@@ -6,8 +6,9 @@ import router
 import widgets/dialog
 import widgets/toasts
 import ../../src/account
-import ./language { LanguageSwitch, local }
+import ./language { LanguageSwitch, local, plain }
 import ./ornaments { Rosette }
+import ./quoting_notices { QuotingNotices }
 import ./sign_in { SignInAgain }
 
 // Goes around every screen.
@@ -16,7 +17,10 @@ pub view Layout(children: view()) {
   if Server.session_ended { <SignInAgain/> }
 
   // An invisible screen keeps its typing and its scroll position.
-  <div class.signed-out={Server.session_ended}>children()</div>
+  <div class.signed-out={Server.session_ended}>
+    children()
+    <QuotingNotices/>
+  </div>
   <dialog.ConfirmDialog/>
   <toasts.ToastList/>
 
@@ -47,7 +51,7 @@ pub view Shell(children: view()) in Layout {
       <div class="row">
         <LanguageSwitch/>
         <a class="account" href="/account" aria-label={say(:account)}>
-          <Avatar name={local(@me.name)}/>
+          <Avatar name={plain(@me.name)}/>
           <span class="wide-only">{local(@me.name)}</span>
         </a>
         <button class="ghost icon" aria-label={say(:sign_out)} on.click={Server.sign_out("/")}>

@@ -5,7 +5,7 @@ import extra/data_table
 import ../../share/editions { Edition, Face, book }
 import ../../share/painting { Work }
 import ../../src/albums { Plan }
-import ./language { printed }
+import ./language { in_sentence, printed }
 
 pub data PageRow {
   number: Int,
@@ -17,8 +17,11 @@ pub data PageRow {
 
 pub PageRow is fields.Fields
 
-pub fn page_rows(plan: Plan) -> List<PageRow> {
-  (english, persian) = (pages_of(plan, :english), pages_of(plan, :persian))
+// A spreadsheet has each title and name just as it's saved.
+pub type Medium = screen | spreadsheet
+
+pub fn page_rows(plan: Plan, medium: Medium) -> List<PageRow> {
+  (english, persian) = (pages_of(plan, :english, medium), pages_of(plan, :persian, medium))
   List.filled_by(english.size, i => PageRow {
     number: english[i].number,
     english_side: english[i].side,
@@ -31,11 +34,11 @@ pub fn page_rows(plan: Plan) -> List<PageRow> {
 data ListedPage { number: Int, side: Text, contents: Text }
 
 // These are in the order of their numbers.
-fn pages_of(plan: Plan, edition: Edition) -> List<ListedPage> {
+fn pages_of(plan: Plan, edition: Edition, medium: Medium) -> List<ListedPage> {
   var pages = List<ListedPage>()
   for spread in book(plan.paintings, plan.binding, plan.lone_page, edition) {
     for (page, side) in [(spread.left, say(:left)), (spread.right, say(:right))] {
-      contents = describe(plan, page.face, edition) else continue
+      contents = describe(plan, page.face, edition, medium) else continue
       pages.push(ListedPage { number: page.number, side, contents })
     }
   }
@@ -44,21 +47,22 @@ fn pages_of(plan: Plan, edition: Edition) -> List<ListedPage> {
 }
 
 // The inside of a cover isn't a page, so it gets none.
-pub fn describe(plan: Plan, face: Face, edition: Edition) -> Text? {
+pub fn describe(plan: Plan, face: Face, edition: Edition, medium: Medium) -> Text? {
   match face {
     :inside_cover => none
     :title_page => say(:title_page)
     :colophon => say(:colophon)
     :blank | :sewing_blank => say(:blank)
-    :whole(painting) => caption(plan, painting.work, edition)
-    :left_half(painting) => say(:left_half(caption(plan, painting.work, edition)))
-    :right_half(painting) => say(:right_half(caption(plan, painting.work, edition)))
+    :whole(painting) => caption(plan, painting.work, edition, medium)
+    :left_half(painting) => say(:left_half(caption(plan, painting.work, edition, medium)))
+    :right_half(painting) => say(:right_half(caption(plan, painting.work, edition, medium)))
   }
 }
 
-fn caption(plan: Plan, work: Work, edition: Edition) -> Text {
+fn caption(plan: Plan, work: Work, edition: Edition, medium: Medium) -> Text {
   painter = plan.painters.get(work.painter_id) else panic("a plan names each of its painters")
-  "{printed(work.title, edition)} · {printed(painter, edition)}"
+  (title, name) = (printed(work.title, edition), printed(painter, edition))
+  if medium is :screen { "{in_sentence(title)} · {in_sentence(name)}" } else { "{title} · {name}" }
 }
 
 pub fn columns() -> List<data_table.Column> {

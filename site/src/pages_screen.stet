@@ -9,11 +9,14 @@ import ./page_list { columns, page_cells, page_rows }
 
 view PagesScreen(id: Text) at "/albums/{id}/pages" in Shell {
   live plan = await Server.albums.plan(id)
-  live rows = page_rows(@plan)
+  live rows = page_rows(@plan, :screen)
   live table = data_table.table(@rows, row => "{row.number}", columns(), is_paged: false)
 
   <AlbumFrame plan={@plan}>
-    <PrinterBar plan={@plan} on.download={download(@plan, "pages", page_cells(@rows))}/>
+    <PrinterBar
+      plan={@plan}
+      on.download={download(@plan, "pages", page_cells(page_rows(@plan, :spreadsheet)))}
+    />
     <data_table.Table table={@table} label={say(:pages)} style.max-height="75dvh"/>
   </AlbumFrame>
 }

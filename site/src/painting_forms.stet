@@ -78,7 +78,7 @@ fn with_details(paintings: [Painting], id: Str, typed: Details?) -> List<Paintin
 view PaintingFields(edit details: Draft<Details>, people: [Person]) {
   live painters = people.filter(it => not it.is_disabled or it.id == @details.painter_id.text())
 
-  <TitleFields title={edit @details.title}/>
+  <TitleFields title={edit @details.title} path="title."/>
   <div>
     <label>
       {say(:painter)}

@@ -16,7 +16,7 @@ import ../../src/people { Person }
 import ./album_frame { AlbumFrame }
 import ./answer_panel { Request }
 import ./books { Books }
-import ./language { local }
+import ./language { local, plain }
 import ./layout { Shell }
 import ./painting_forms { NewPaintingForm, PaintingEditor, span_name }
 import ./pictures { PictureButton }
@@ -139,7 +139,7 @@ view Arranger(
       <Sortable
         items={@arranged}
         id={painting => painting.work.id}
-        name={painting => local(painting.work.title)}
+        name={painting => plain(painting.work.title)}
         label={say(:order)}
         on.move={move(value)}
       >
@@ -172,7 +172,7 @@ view Arranger(
 }
 
 view PaintingRow(plan: Plan, painting: Painting, on.change) {
-  live title = local(painting.work.title)
+  live title = plain(painting.work.title)
   live decision = calls.deciding_on(painting)
 
   fn remove() {
@@ -180,7 +180,7 @@ view PaintingRow(plan: Plan, painting: Painting, on.change) {
     rest = plan.paintings.filter(other => other.work.id != id)
     lost = answers_lost(plan.standings, rest).filter(it => it.placement.work.id != id)
     if await dialog.confirm(
-      say(:really_remove(@title)),
+      say(:really_remove(local(painting.work.title))),
       describe_losses(lost),
       say(:remove),
       is_destructive: true,
@@ -191,7 +191,7 @@ view PaintingRow(plan: Plan, painting: Painting, on.change) {
 
   <div class="painting-row">
     <div>
-      <strong>{@title}</strong>
+      <strong>{local(painting.work.title)}</strong>
       <small class="muted">
         {painter_of(plan, painting.work)}
         if painting.span is not :one_page { " · {span_name(painting.span)}" }

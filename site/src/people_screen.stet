@@ -8,7 +8,7 @@ import widgets/toasts
 import ../../share/bilingual { Bilingual }
 import ../../src/people { Person }
 import ./fields { Field, NameFields }
-import ./language { OtherLanguage, local }
+import ./language { OtherLanguage, local, plain }
 import ./layout { Shell }
 
 view PeopleScreen() at "/people" in Shell {
@@ -49,7 +49,7 @@ view InviteForm() {
 
 view PersonRow(person: Person) {
   <li tabindex="-1">
-    <Avatar name={local(person.name)}/>
+    <Avatar name={plain(person.name)}/>
     <div>
       "{local(person.name)} " <span class="muted"><OtherLanguage words={person.name}/></span>
       <small>{person.email}</small>

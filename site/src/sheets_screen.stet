@@ -61,7 +61,8 @@ fn sheet_cells(plan: Plan) -> List<List<Text>> {
         for (name, side) in sides_of(sheet) {
           var row: List<Text> = [edition_name(edition), "{i + 1}", "{j + 1}", name]
           for page in [side.left, side.right] {
-            contents = describe(plan, page.face, edition) else panic("a cover is on no sheet")
+            contents =
+              describe(plan, page.face, edition, :spreadsheet) else panic("a cover is on no sheet")
             row.extend(["{page.number}", contents])
           }
 

@@ -5,7 +5,7 @@ import ../../share/editions { Edition, Page, Spread }
 import ../../share/painting { Painting }
 import ../../share/sewing { Mark }
 import ../../src/albums { Plan }
-import ./language { printed, printed_number }
+import ./language { Printed, printed_number }
 import ./ornaments { Rosette, Sketch }
 import ./plans { standing_of }
 import ./status { Seal }
@@ -105,12 +105,6 @@ view Plate(plan: Plan, painting: Painting, part: Part, edition: Edition) {
       <Printed class="credit" words={name} edition={edition}/>
     }
   </a>
-}
-
-view Printed(words: Bilingual, edition: Edition, ...bdi) {
-  <bdi lang={if edition is :persian { "fa" } else { "en" }} ...>
-    {printed(words, edition)}
-  </bdi>
 }
 
 table Say                           | text: Literal? {
