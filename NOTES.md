@@ -43,7 +43,7 @@ None.
 - Page 1 is the title page, the last page is the colophon, and each faces the inside of a cover. The first opening is pages 2 and 3, unless sewing puts a blank one there.
 - A lone painting, which is one that faces a blank, is on the odd page, and its blank comes before it, on the even page. So the painting is on the right in the English edition, and on the left in the Persian. That goes for every binding, and there's no setting for it. Its blank reads “Blank”, and never “added for sewing”.
 - An album that was released while lone paintings were on the even page keeps them there, on every screen and in both spreadsheets. To print it the new way, make it a new album. One that wasn't yet released has them on the odd page, with its answers and its history as they were.
-- A tab that was opened before lone paintings moved has to be reloaded before it can release or delete an album.
+- A tab that was opened before lone paintings moved has to be reloaded before it can release or delete an album. One from before warnings named each answer has to be before it can undo an answer or withdraw an invitation.
 - The master can give a one-page painting an opening to itself. It then faces a blank.
 - Facing a blank is a placement like any other. Gaining a neighbor, or losing one, needs approval again.
 - Any change to a painting's titles, painter or picture asks its painter again, and its neighbor's, even if it only mends a spelling. The master is warned first.

@@ -45,7 +45,7 @@ For particular actions (src/ and share/forecast.stet):
 - **Releasing.** It's accepted exactly when the album is as the master saw it, has paintings, is all approved and isn't released yet. What's released is what they saw: the title, the paintings, the binding, the painters' names and the page for lone paintings.
 - **Reading the history.** An entry is sent as it was saved, so a new name changes none that has its author's. Giving a painting to another painter adds an entry with both names. That other actions add the right entries, and that the list leaves none out, is only tested.
 - **Reading a request.** Only its painter or a master can open it. Its words make no difference to the album or the history that anyone else is sent (src/privacy.stet). Timing isn't covered. The other routes, and that a master is shown the right words, are only tested.
-- **Managing people.** Enable, “Make a master” and withdrawing an invitation are refused if the person has been enabled, disabled, promoted or demoted since the master saw them. Disable and “Make a painter” have no such check. Nothing else does those four things to an account. Nothing but a withdrawal removes one. A master who has seen that it's disabled can withdraw it, and its address can then be invited afresh.
+- **Managing people.** Enable, “Make a master” and withdrawing an invitation are refused if the person has been enabled, disabled, promoted or demoted since the master saw them. Disable and “Make a painter” have no such check. Nothing else does those four things to an account. The app removes an account only by a withdrawal. A master who has seen that it's disabled can withdraw it, and its address can then be invited afresh.
 
 All these proofs stop in the same places:
 - They don't cover the screens. What a screen draws or downloads, and that it sends what the person saw and typed, is only tested. A tab that was opened before a deploy still runs the earlier version.

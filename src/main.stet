@@ -29,7 +29,8 @@ claim never uses members.set_role except [people.set_role]
 
 // Removing an account erases whatever was decided about it, so the master has to have seen that.
 claim never uses members.withdraw_invitation except [people.withdraw]
-claim never uses members.remove_account except [people.withdraw]
+claim never uses members.remove_account except [members.withdraw_invitation]
+claim never uses members.delete_account
 
 fn main() {
   system.private_file_modes()  // so that this machine's other users can't read what it saves
