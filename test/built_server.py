@@ -1,5 +1,6 @@
 # Starts the built server for a script, and calls its exports as the master.
 import contextlib
+import fcntl
 import http.cookiejar
 import json
 import os
@@ -33,6 +34,8 @@ def wait_for_server():
 
 @contextlib.contextmanager
 def running_server():
+    # This is held until the script ends, since play.sh has to run alone.
+    fcntl.flock(os.open(os.path.dirname(os.path.abspath(__file__)), os.O_RDONLY), fcntl.LOCK_SH)
     with tempfile.TemporaryDirectory() as folder:
         settings = {"DATA": f"{folder}/data", "ADMIN_EMAIL": EMAIL, "ADMIN_PASSWORD": PASSWORD, "SMTP": "log"}
         server = subprocess.Popen([os.environ["PROGRAM"]], env={**os.environ, **settings})
