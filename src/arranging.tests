@@ -1,30 +1,14 @@
 // The master's screen for listing paintings and putting them in order.
-import test_tabs { BrowserTab, css }
+import test_tabs { css }
 import server/scenarios { wait }
 import ./atelier { with_empty_album, with_five_paintings }
 import ./main { play }
 import ./old_data { play_on_old_data }
 import ./people
 import ./pictures { give_picture }
+import ./screens { add_by_form, drag, listed, option_for }
 
 with scenarios, test_tabs
-
-fn option_for(painter: Str) -> Text { "{painter} · {painter.lower_ascii()}@example.com" }
-
-pub fn add_by_form(tab: BrowserTab, title: Str, painter: Str, size: Str) {
-  tab.type("Title in English", title)
-  tab.type("Painter", option_for(painter))
-  tab.type("Takes up", size)
-  tab.click("Add painting")
-}
-
-pub fn move_down(tab: BrowserTab, title: Str) {
-  tab.press_in("Move {title}", "space")
-  tab.press("down")
-  tab.press("space")
-}
-
-pub fn listed(tab: BrowserTab) -> Text { tab.texts(css(".painting-row strong")).join(" ") }
 
 test "the master lists paintings, and a blank is added before a two-page one" {
   play(() => {
@@ -74,7 +58,7 @@ test "a new order is previewed with what it would cost, and costs nothing until 
     atelier = with_five_paintings()
     atelier.approve_all()
     tab = atelier.open(atelier.master, "/paintings")
-    move_down(tab, "Lion")
+    drag(tab, "Lion", "down")
     expect listed(tab) == "Rose Youth Lion Hunt Owl"
     expect tab.texts(css(".english .right .title")) == ["Garden", "Youth", "Lion", "Hunt", "Owl"]
     expect tab.count(css(".english .seal-warning")) == 3
@@ -87,9 +71,9 @@ test "a new order is previewed with what it would cost, and costs nothing until 
     tab.click("Discard")
     expect listed(tab) == "Rose Lion Youth Hunt Owl"
       and atelier.approved() == "Rose Lion Youth Hunt Owl"
-    move_down(tab, "Rose")
+    drag(tab, "Rose", "down")
     expect tab.has_text(css(".draft-bar"), "No painter will have to answer again.")
-    move_down(tab, "Rose")
+    drag(tab, "Rose", "down")
     tab.click("Save order")
     expect atelier.titles() == ["Lion", "Youth", "Rose", "Hunt", "Owl"]
     expect atelier.approved() == "Hunt Owl" and not tab.is_visible("Save order")
@@ -101,7 +85,7 @@ test "an album can't be released from a screen that shows an unsaved order" {
     atelier = with_five_paintings()
     atelier.approve_all()
     tab = atelier.open(atelier.master, "/paintings")
-    move_down(tab, "Rose")
+    drag(tab, "Rose", "down")
     expect tab.is_disabled("Release") and tab.is_visible("Save or discard the new order first.")
     tab.click("Save order")
     expect tab.is_enabled("Release")
@@ -112,7 +96,7 @@ test "a draft doesn't replace an order that was saved elsewhere until the master
   play(() => {
     atelier = with_five_paintings()
     tab = atelier.open(atelier.master, "/paintings")
-    move_down(tab, "Rose")
+    drag(tab, "Rose", "down")
     atelier.reorder("Owl Hunt Youth Lion Rose")
     wait(15s)
     tab.click("Save order")
@@ -127,13 +111,13 @@ test "a draft that has come to match the saved order doesn't come back" {
   play(() => {
     atelier = with_five_paintings()
     tab = atelier.open(atelier.master, "/paintings")
-    move_down(tab, "Rose")
+    drag(tab, "Rose", "down")
     match each(0..5) {
       0 => {
         tab.click("Remove Rose")
         tab.click("Remove")
       }
-      1 => move_down(tab, "Lion")
+      1 => drag(tab, "Lion", "down")
       2 => tab.click("Save order")
       3 => atelier.master.send(atelier.removing("Lion"))
       else => atelier.reorder("Lion Rose Youth Hunt Owl")

@@ -4,10 +4,10 @@ import test_tabs { BrowserTab, css }
 import server/scenarios { kill, start, wait }
 import ../share/binding { Binding }
 import ./albums { Plan }
-import ./arranging { move_down }
 import ./atelier { with_five_paintings, with_sewn_album }
 import ./main { play }
 import ./people { promoting }
+import ./screens { drag }
 
 with scenarios, test_tabs
 
@@ -158,7 +158,7 @@ test "a draft order outlasts a change of binding, whose counts are for the saved
   play(() => {
     atelier = with_sewn_album()
     tab = atelier.open(atelier.master, "/paintings")
-    for title in ["Dervish", "Youth"] { move_down(tab, title) }
+    for title in ["Dervish", "Youth"] { drag(tab, title, "down") }
     tab.click("Binding…")
     expect tab.has_text(css("dialog"), "These counts are for the saved order.")
     choose(tab, :loose)

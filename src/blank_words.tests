@@ -7,7 +7,7 @@ import ./atelier { Atelier, with_five_paintings }
 import ./main { play }
 import ./old_data { play_before_blank_check }
 import ./people
-import ./sheets { downloaded }
+import ./screens { download, option_for }
 
 with scenarios, test_tabs
 
@@ -31,7 +31,7 @@ fn submit(atelier: Atelier, tab: BrowserTab, form: Form, english: Str, persian: 
       tab.click("More for this album")
       tab.click("Rename the album")
     }
-    :new_painting => tab.type("Painter", "Reza · reza@example.com")
+    :new_painting => tab.type("Painter", option_for("Reza"))
     :painting_title => tab.click("Edit Owl")
   }
 
@@ -87,7 +87,7 @@ test "the Persian edition, the page list and the spreadsheet call such a paintin
     expect tab.texts(css(".persian .title")).has("Iris")
     tab.click("Page list")
     expect tab.count(css("td", showing: "Iris")) == 2
-    expect downloaded(tab).1[9] == "9,Right,Iris · Reza,Left,Iris · Reza"
+    expect download(tab).lines()[9] == "9,Right,Iris · Reza,Left,Iris · Reza"
   })
 }
 

@@ -6,8 +6,8 @@ import ../share/bilingual { Bilingual }
 import ./account
 import ./atelier { with_empty_album, with_five_paintings }
 import ./main { play }
-import ./persian { wording }
 import ./people { promoting }
+import ./screens { download, wording }
 
 with scenarios, test_tabs
 
@@ -120,11 +120,11 @@ test "the printer's list has each page's side and contents in both editions" {
     }))
 
     tab = atelier.open(atelier.master, "/pages")
-    tab.click("Download a spreadsheet")
-    expect tab.downloads()[0].name == "draft-pages.csv"
+    draft = download(tab)
+    expect draft.name == "draft-pages.csv"
     expect tab.has_text(css("main"), "This is a draft.")
       and not tab.has_text(css("main"), "ready for")
-    lines = tab.downloads()[0].text().lines().map(line => Text(line))
+    lines = draft.lines()
     expect lines[1..] == [
       "1,Right,Title page,Left,Title page",
       "2,Left,Rose · Reza,Right,Rose · Reza",
@@ -142,8 +142,7 @@ test "the printer's list has each page's side and contents in both editions" {
     atelier.approve_all()
     atelier.master.send(atelier.releasing())
     tab.reload()
-    tab.click("Download a spreadsheet")
-    expect tab.downloads()[1].name == "released-pages.csv"
+    expect download(tab).name == "released-pages.csv"
     expect tab.has_text(css("main"), "ready for the printer")
       and not tab.has_text(css("main"), "draft")
   })

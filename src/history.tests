@@ -6,8 +6,8 @@ import ./albums
 import ./answers
 import ./atelier { with_empty_album, with_five_paintings }
 import ./main { play }
-import ./persian { wording }
 import ./people { id_of }
+import ./screens { wording }
 
 with scenarios, test_tabs
 

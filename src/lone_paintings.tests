@@ -1,13 +1,12 @@
 // A painting that faces a blank is on the odd page. src/sheets.tests has one on its sheet, and
 // src/old_data.tests has the albums that were saved when it was on the even page.
 import calls { Seen }
-import test_tabs { BrowserTab, css }
+import test_tabs { css }
 import server/scenarios { kill, start }
 import ./albums { Contents }
-import ./arranging { add_by_form }
 import ./atelier { Atelier, with_empty_album, with_sewn_album }
 import ./main { play }
-import ./sheets { downloaded }
+import ./screens { add_by_form, download, drag, on_pages }
 
 with scenarios, test_tabs
 
@@ -22,28 +21,14 @@ fn with_orchard() -> Atelier {
   atelier
 }
 
-pub const orchard_pages: Text = "2 Youth 3 Nightingale 4 - 5 Dervish 6 Hunt 7 Hunt 8 - 9 Lion"
-
-// The number and the contents of each page between the title page and the colophon, in the order
-// that they're drawn. A blank is -, and one that was added for sewing is =.
-pub fn on_pages(tab: BrowserTab, edition: Str = "english") -> Text {
-  drawn = tab.texts(css(".{edition} .page:has(.plate, .blank) .folio"))
-  contents = tab.texts(css(".{edition} :is(.plate .title, .blank)")).map(text => match text {
-    "Blank" | "سفید" => Text("-")
-    "Blank, added for sewing" => "="
-    else => text
-  })
-
-  List.filled_by(drawn.size, i => "{drawn[i]} {contents[i]}").join(" ")
-}
-
 test "a lone painting is on the right in English and on the left in Persian, in either language" {
   play(() => {
     atelier = with_orchard()
     tab = atelier.open(atelier.reza, "?lang={each("en", "fa")}")
-    expect on_pages(tab) == orchard_pages
+    expect on_pages(tab)
+      == "1 Garden 2 Youth 3 Nightingale 4 - 5 Dervish 6 Hunt 7 Hunt 8 - 9 Lion 10 Colophon"
     expect on_pages(tab, "persian")
-      == "۳ Nightingale ۲ Youth ۵ Dervish ۴ - ۷ Hunt ۶ Hunt ۹ Lion ۸ -"
+      == "۱ گلشن ۳ Nightingale ۲ Youth ۵ Dervish ۴ - ۷ Hunt ۶ Hunt ۹ Lion ۸ - ۱۰ انجامه"
 
     tab.visit("/albums/{atelier.album_id}/approvals")
     expect on_pages(tab).ends_with("4 - 5 Dervish")
@@ -61,7 +46,7 @@ test "the page list has it on the odd page, and so does a release, even after a 
     atelier = with_orchard()
     tab = atelier.open(atelier.master, "/pages")
     expect tab.texts(css(".extent")) == ["5 paintings · 10 pages · 2 blanks"]
-    (_, lines) = downloaded(tab)
+    lines = download(tab).lines()
     expect lines[4..] == [
       "4,Left,Blank,Right,Blank",
       "5,Right,Dervish · Reza,Left,Dervish · Reza",
@@ -78,10 +63,11 @@ test "the page list has it on the odd page, and so does a release, even after a 
     kill()
     start([])
     tab.reload()
-    expect downloaded(tab) == ("released-pages.csv", lines)
+    released = download(tab)
+    expect released.name == "released-pages.csv" and released.lines() == lines
 
     tab.visit("/albums/{atelier.album_id}/pages?lang=fa")
-    expect downloaded(tab, "دریافت جدول").1[4..6]
+    expect download(tab, "دریافت جدول").lines()[4..6]
       == ["4,چپ,سفید,راست,سفید", "5,راست,Dervish · Reza,چپ,Dervish · Reza"]
   })
 }
@@ -90,9 +76,9 @@ test "so does the preview of a draft order" {
   play(() => {
     atelier = with_orchard()
     tab = atelier.open(atelier.master, "/paintings")
-    tab.press_in("Move Hunt", "space")
-    for key in ["up", "up", "space"] { tab.press(key) }
-    expect on_pages(tab) == "2 - 3 Youth 4 Hunt 5 Hunt 6 Nightingale 7 Dervish 8 - 9 Lion"
+    drag(tab, "Hunt", "up up")
+    expect on_pages(tab)
+      == "1 Garden 2 - 3 Youth 4 Hunt 5 Hunt 6 Nightingale 7 Dervish 8 - 9 Lion 10 Colophon"
   })
 }
 
@@ -104,7 +90,7 @@ test "a lone painting that's given a neighbor goes to the even page, and is aske
     add_by_form(tab, "Iris", "Reza", "One page")
     expect tab.is_visible("1 painting will have to be approved again: “Lion”.")
     tab.click("Go ahead")
-    expect on_pages(tab).ends_with("4 - 5 Dervish 6 Hunt 7 Hunt 8 Lion 9 Iris")
+    expect on_pages(tab).ends_with("4 - 5 Dervish 6 Hunt 7 Hunt 8 Lion 9 Iris 10 Colophon")
     expect atelier.standing("Lion").status == :asked_again(:blank)
     expect atelier.approved() == "Youth Nightingale Dervish Hunt"
   })
@@ -116,7 +102,7 @@ test "a painting with an opening to itself is on the odd page too" {
     atelier.add("Shah", atelier.reza_id, :own_opening)
     atelier.add("Iris", atelier.reza_id, :one_page)
     tab = atelier.open(atelier.reza)
-    expect on_pages(tab) == "2 - 3 Shah 4 - 5 Iris"
+    expect on_pages(tab) == "1 Garden 2 - 3 Shah 4 - 5 Iris 6 Colophon"
     expect tab.texts(css(".english li:last-child :is(.title, .folio)")) == ["Colophon", "6"]
   })
 }
@@ -125,14 +111,15 @@ test "in a sewn album, its blank isn't one that was added, and it may begin a ga
   play(() => {
     atelier = with_sewn_album()
     tab = atelier.open(atelier.reza)
-    expect on_pages(tab) == "2 Youth 3 Dervish 4 Hunt 5 Hunt 6 - 7 Lion"
+    expect on_pages(tab) == "1 Garden 2 Youth 3 Dervish 4 Hunt 5 Hunt 6 - 7 Lion 8 Colophon"
 
     atelier.rebind(:up_to_1)
     tab.reload()
-    expect on_pages(tab) == "2 Youth 3 Dervish 4 = 5 = 6 Hunt 7 Hunt 8 - 9 Lion 10 = 11 ="
+    expect on_pages(tab)
+      == "1 Garden 2 Youth 3 Dervish 4 = 5 = 6 Hunt 7 Hunt 8 - 9 Lion 10 = 11 = 12 Colophon"
     expect tab.texts(css(".extent")) == ["4 paintings · 12 pages · 5 blanks"]
     tab.click("Sheets")
-    expect downloaded(tab).1.filter(line => line.contains("Lion")) == [
+    expect download(tab).lines().filter(line => line.contains("Lion")) == [
       "English edition,3,1,Outside,12,Colophon,9,Lion · Sadiq",
       "Persian edition,3,1,Outside,9,Lion · Sadiq,12,Colophon",
     ]

@@ -4,10 +4,9 @@ import server/scenarios { wait }
 import ./account { renaming, signed_in }
 import ./albums { Plan }
 import ./atelier { Atelier }
-import ./lone_paintings { on_pages, orchard_pages }
 import ./main { play_with_files }
 import ./people { enabling, id_of }
-import ./sheets { downloaded }
+import ./screens { download, on_pages }
 
 with scenarios, test_tabs
 
@@ -97,10 +96,9 @@ test "someone who was disabled before accounts had revisions can be enabled" {
 test "an album that was released before there were bindings has the same spreadsheet as it had" {
   play_before_bindings("Garden", atelier => {
     expect atelier.plan().binding == :loose
-    tab = atelier.open(atelier.reza, "/pages")
-    tab.click("Download a spreadsheet")
-    expect tab.downloads()[0].name == "released-pages.csv"
-    expect tab.downloads()[0].text()
+    spreadsheet = download(atelier.open(atelier.reza, "/pages"))
+    expect spreadsheet.name == "released-pages.csv"
+    expect spreadsheet.text
       == [
         "\u{feff}Page,Side in English,English edition,Side in Persian,Persian edition",
         "1,Right,Title page,Left,Title page",
@@ -138,7 +136,7 @@ test "an album that was released with a lone painting on the even page keeps it 
       expect tab.texts(css(".persian .right .title")).has("Lion")
     }
 
-    expect downloaded(tab).1[1..] == [
+    expect download(tab).lines()[1..] == [
       "English edition,1,1,Outside,8,Colophon,1,Title page",
       "English edition,1,1,Inside,2,Youth · Reza,7,Blank",
       "English edition,1,2,Outside,6,Lion · Sadiq,3,Dervish · Reza",
@@ -149,14 +147,15 @@ test "an album that was released with a lone painting on the even page keeps it 
       "Persian edition,1,2,Inside,5,Left half of Hunt · Sadiq,4,Right half of Hunt · Sadiq",
     ]
     tab.click("Page list")
-    expect downloaded(tab).1[6..8]
+    expect download(tab).lines()[6..8]
       == ["6,Left,Lion · Sadiq,Right,Lion · Sadiq", "7,Right,Blank,Left,Blank"]
   })
 }
 
 test "one that wasn't released has it on the odd page, with the same answers and history" {
   play_before_odd_pages("Orchard", atelier => {
-    expect on_pages(atelier.open(atelier.reza)) == orchard_pages
+    expect on_pages(atelier.open(atelier.reza))
+      == "1 Orchard 2 Youth 3 Nightingale 4 - 5 Dervish 6 Hunt 7 Hunt 8 - 9 Lion 10 Colophon"
     expect atelier.plan().standings.map(it => it.status)
       == [:waiting, :waiting, :approved, :waiting, :change_requested]
     expect atelier.plan().requests.values() == ["Not last, please."]
@@ -176,7 +175,7 @@ test "an album that was released with a blank title and credit has the same spre
     account.type("Name in English", "Reza")
     account.click("Save name")
     expect atelier.reza.send(Server.account.me()).name.english == "Reza"
-    expect downloaded(atelier.open(atelier.master, "/pages")).1[1..] == [
+    expect download(atelier.open(atelier.master, "/pages")).lines()[1..] == [
       "1,Right,Title page,Left,Title page",
       "2,Left,Iris · Sadiq,Right,\u{200f} · Sadiq",
       "3,Right,Lion · \u{200e},Left,Lion · \u{200e}",

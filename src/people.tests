@@ -16,26 +16,26 @@ pub fn invited(name: Str, role: Role = :painter) -> (TestClient, Text) {
   (signed_in(login), id_of(master, login))
 }
 
-pub fn id_of(master: TestClient, name: Str) -> Text { listed(master, name).id }
+pub fn id_of(master: TestClient, name: Str) -> Text { account_of(master, name).id }
 
-fn listed(master: TestClient, name: Str) -> Person {
+fn account_of(master: TestClient, name: Str) -> Person {
   everyone = master.send(Server.people.list())
   everyone.first_where(it => it.email == "{name}@example.com") else panic("not listed")
 }
 
 // These three are made from the list as it is now, and may be sent later.
 pub fn promoting(master: TestClient, name: Str) -> ExportCall<()> {
-  person = listed(master, name)
+  person = account_of(master, name)
   Server.people.set_role(person.id, :master, person.revision)
 }
 
 pub fn enabling(master: TestClient, name: Str) -> ExportCall<()> {
-  person = listed(master, name)
+  person = account_of(master, name)
   Server.people.set_disabled(person.id, false, person.revision)
 }
 
 pub fn withdrawing(master: TestClient, name: Str) -> ExportCall<()> {
-  person = listed(master, name)
+  person = account_of(master, name)
   Server.people.withdraw(person.id, person.revision)
 }
 
@@ -130,11 +130,11 @@ test "a held-up promotion doesn't undo a later demotion" with scenarios, test_ta
     choose(other_tab, "reza", "Make a master")
     choose(other_tab, "reza", "Make a painter")
     wait(5s)
-    expect listed(first, "reza").role is :painter
+    expect account_of(first, "reza").role is :painter
     expect slow_tab.is_visible(look_again)
 
     choose(slow_tab, "reza", "Make a master")
-    expect listed(first, "reza").role is :master
+    expect account_of(first, "reza").role is :master
   })
 }
 
@@ -148,7 +148,7 @@ test "a held-up withdrawal doesn't erase a later Disable" with scenarios, test_t
     choose(tab, "muin", "Withdraw the invitation")
     other.send(Server.people.set_disabled(id_of(other, "muin"), true))
     wait(5s)
-    expect tab.is_visible(look_again) and listed(first, "muin").is_disabled
+    expect tab.is_visible(look_again) and account_of(first, "muin").is_disabled
     expect first.send(inviting) fails _
 
     expect tab.is_visible("Disabled")
@@ -181,7 +181,7 @@ test "Disable and “Make a painter” work from an old screen" with scenarios, 
     choose(other_tab, "sadiq", opposite)
     wait(5s)
     expect can_sign_in("sadiq") == (action != "Disable")
-    expect (listed(first, "sadiq").role is :master) == (action == "Disable")
+    expect (account_of(first, "sadiq").role is :master) == (action == "Disable")
   })
 }
 
@@ -196,7 +196,7 @@ test "a Disable that's about to be pressed doesn't turn into an Enable" with sce
     other.send(Server.people.set_disabled(sadiq_id, true))
     wait(5s)
     tab.press("enter")
-    expect not can_sign_in("sadiq") and listed(first, "sadiq").role is :painter
+    expect not can_sign_in("sadiq") and account_of(first, "sadiq").role is :painter
   })
 }
 
@@ -235,7 +235,7 @@ test "after any decision, no Enable or promotion from an earlier screen works" (
 
       for late in held_up { expect master.send(late) fails e and e.message == look_again }
       expect can_sign_in("sadiq") != is_disabled
-      expect (listed(master, "sadiq").role is :master) == is_master
+      expect (account_of(master, "sadiq").role is :master) == is_master
     }
 
     master.send(for_someone_else)
@@ -294,7 +294,7 @@ test "a new invitation, a mailed link or a restart lets nobody back in" with sce
     expect ann.send(inviting) fails _
     start([])  // The settings still name the first master.
     for name in ["muin", "master"] {
-      expect listed(ann, name).is_disabled and listed(ann, name).role is :painter
+      expect account_of(ann, name).is_disabled and account_of(ann, name).role is :painter
     }
   })
 }

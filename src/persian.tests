@@ -9,6 +9,7 @@ import ./atelier { with_five_paintings }
 import ./main { play }
 import ./people
 import ./pictures { give_picture, has_halves_in_place }
+import ./screens { download, wording }
 
 with scenarios, test_tabs
 
@@ -17,12 +18,6 @@ const left: Text = "چپ"
 const right: Text = "راست"
 const in_english: Text = "انگلیسی"
 const in_persian: Text = "فارسی"
-
-// The same as `texts`, without the invisible pair that keeps a title or a name whole.
-pub fn wording(tab: BrowserTab, target: Str) -> List<Text> {
-  tab.texts(target)
-    .map(it => it.replace("\u{2066}", "").replace("\u{2067}", "").replace("\u{2069}", ""))
-}
 
 test "in either language, halves keep their sides and each edition runs its own way" {
   play(() => {
@@ -59,8 +54,8 @@ test "in Persian, the printer's list has each page and each half on its own side
   play(() => {
     atelier = with_five_paintings()
     tab = atelier.open(atelier.master, "/pages?lang=fa")
-    tab.click("دریافت جدول")
-    rows = tab.downloads()[0].text().lines().map(line => line.split(',').list().map(it => Text(it)))
+    lines = download(tab, "دریافت جدول").lines()
+    rows = lines.map(line => line.split(',').list().map(it => Text(it)))
     (left_half, right_half) = ("نیمهٔ {left} Hunt · Sadiq", "نیمهٔ {right} Hunt · Sadiq")
     expect rows.map(row => row[1]) == ["سمت در {in_english}"] + [right, left].repeat(5)
     expect rows.map(row => row[3]) == ["سمت در {in_persian}"] + [left, right].repeat(5)

@@ -1,21 +1,14 @@
 // What becomes of a draft order between the press of “Save order” and the reply.
 import test_tabs { BrowserTab, css }
 import server/scenarios { becomes_true, kill, start, wait }
-import ./arranging { listed }
 import ./atelier { Atelier, with_empty_album }
 import ./main { play }
+import ./screens { drag, listed }
 
 with scenarios, test_tabs
 
 const being_saved = "The order is being saved."
 const unsaved = "This order isn't saved yet."
-
-// `steps` has "up" or "down" for each place that the painting is moved by.
-fn drag(tab: BrowserTab, title: Str, steps: Str) {
-  tab.press_in("Move {title}", "space")
-  for step in steps.words() { tab.press(step) }
-  tab.press("space")
-}
 
 // Rose, Lion, Youth and Owl are all approved, and the master has dragged Rose to third place.
 fn with_draft() -> (Atelier, BrowserTab) {

@@ -1,16 +1,11 @@
 // Reads back each screen of a sewn album, and compares it with pages worked out by hand.
 import test_tabs { BrowserTab, css }
 import server/scenarios
-import ./arranging { move_down }
 import ./atelier { with_empty_album, with_sewn_album }
 import ./main { play }
+import ./screens { download, drag, on_pages }
 
 with scenarios, test_tabs
-
-// What's on each page of the English edition, from the title page.
-fn pages(tab: BrowserTab) -> Text {
-  tab.texts(css(".english :is(.title, .blank)")).join(" ").replace("Blank, added for sewing", "=")
-}
 
 fn counts(tab: BrowserTab) -> List<Text> { tab.texts(css(".extent, .binding")) }
 
@@ -30,15 +25,16 @@ test "the diagrams and the counts follow the binding, and mark each gathering" {
   play(() => {
     atelier = with_sewn_album()
     tab = atelier.open(atelier.reza)
-    as_loose = "Garden Youth Dervish Hunt Hunt Blank Lion Colophon"
-    expect pages(tab) == as_loose
+    as_loose = "1 Garden 2 Youth 3 Dervish 4 Hunt 5 Hunt 6 - 7 Lion 8 Colophon"
+    expect on_pages(tab) == as_loose
     expect counts(tab)
       == ["4 paintings · 8 pages · 1 blank", "Sewn in gatherings of up to 2 sheets · 1 gathering"]
     expect marks(tab, "english") == ["1: Gathering 1 begins on page 1", "3: Middle of gathering 1"]
 
     atelier.rebind(:up_to_1)
     tab.reload()
-    expect pages(tab) == "Garden Youth Dervish = = Hunt Hunt Blank Lion = = Colophon"
+    expect on_pages(tab)
+      == "1 Garden 2 Youth 3 Dervish 4 = 5 = 6 Hunt 7 Hunt 8 - 9 Lion 10 = 11 = 12 Colophon"
     expect counts(tab)
       == ["4 paintings · 12 pages · 5 blanks", "Sewn in gatherings of up to 1 sheet · 3 gatherings"]
     expect marks(tab, "english") == [
@@ -54,7 +50,7 @@ test "the diagrams and the counts follow the binding, and mark each gathering" {
 
     atelier.rebind(:loose)
     tab.reload()
-    expect pages(tab) == as_loose and tab.count(css(".mark, .thread")) == 0
+    expect on_pages(tab) == as_loose and tab.count(css(".mark, .thread")) == 0
     expect counts(tab) == ["4 paintings · 8 pages · 1 blank", "Loose leaves"]
   })
 }
@@ -95,8 +91,8 @@ test "the preview of a draft order is sewn afresh" {
   play(() => {
     atelier = with_sewn_album()
     tab = atelier.open(atelier.master, "/paintings")
-    for title in ["Dervish", "Youth"] { move_down(tab, title) }
-    expect pages(tab) == "Garden Hunt Hunt Youth Dervish Blank Lion Colophon"
+    for title in ["Dervish", "Youth"] { drag(tab, title, "down") }
+    expect on_pages(tab) == "1 Garden 2 Hunt 3 Hunt 4 Youth 5 Dervish 6 - 7 Lion 8 Colophon"
     expect marks(tab, "english") == [
       "1: Gathering 1 begins on page 1",
       "2: Middle of gathering 1",
@@ -110,13 +106,12 @@ test "the page list and its spreadsheet have the blanks that sewing adds" {
   play(() => {
     atelier = with_empty_album()
     atelier.rebind(:up_to_4)
-    expect pages(atelier.open(atelier.reza)) == "Garden = = Colophon"
+    expect on_pages(atelier.open(atelier.reza)) == "1 Garden 2 = 3 = 4 Colophon"
 
     atelier.add("Hunt", atelier.sadiq_id, :two_pages)
     atelier.add("Feast", atelier.reza_id, :two_pages)
     tab = atelier.open(atelier.reza, "/pages")
-    tab.click("Download a spreadsheet")
-    lines = tab.downloads()[0].text().lines().map(line => Text(line))
+    lines = download(tab).lines()
     expect lines[1..] == [
       "1,Right,Title page,Left,Title page",
       "2,Left,Left half of Hunt · Sadiq,Right,Right half of Hunt · Sadiq",

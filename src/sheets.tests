@@ -2,9 +2,9 @@
 // hand.
 import test_tabs { BrowserTab, css }
 import server/scenarios { kill, start }
-import ./arranging { move_down }
 import ./atelier { with_empty_album, with_five_paintings, with_sewn_album }
 import ./main { play }
+import ./screens { download, drag }
 
 with scenarios, test_tabs
 
@@ -13,12 +13,6 @@ fn sides(tab: BrowserTab, edition: Str) -> Text {
   (left, right) =
     (tab.texts(css(".{edition} .left .folio")), tab.texts(css(".{edition} .right .folio")))
   List.filled_by(left.size, i => "{left[i]}|{right[i]}").join(" ")
-}
-
-pub fn downloaded(tab: BrowserTab, button: Str = "Download a spreadsheet") -> (Text, List<Text>) {
-  tab.click(button)
-  file = tab.downloads().last() else panic("nothing was downloaded")
-  (file.name, file.text().lines().map(line => Text(line)))
 }
 
 const spreadsheet: List<Text> = [
@@ -55,8 +49,9 @@ test "the sheets are a draft until the release, and then outlast a restart" {
     tab = atelier.open(atelier.reza)
     tab.click("Sheets")
     expect tab.has_text(css("main"), "This is a draft.")
-    expect downloaded(tab) == ("draft-sheets.csv", spreadsheet)
-    expect tab.downloads()[0].text().starts_with("\u{feff}")
+    draft = download(tab)
+    expect draft.name == "draft-sheets.csv" and draft.lines() == spreadsheet
+    expect draft.text.starts_with("\u{feff}")
 
     atelier.approve_all()
     atelier.master.send(atelier.releasing())
@@ -65,7 +60,8 @@ test "the sheets are a draft until the release, and then outlast a restart" {
     tab.reload()
     expect tab.has_text(css("main"), "ready for the printer")
       and not tab.has_text(css("main"), "draft")
-    expect downloaded(tab) == ("released-sheets.csv", spreadsheet)
+    released = download(tab)
+    expect released.name == "released-sheets.csv" and released.lines() == spreadsheet
   })
 }
 
@@ -73,7 +69,7 @@ test "in Persian, the spreadsheet has each page and each half on the same side" 
   play(() => {
     atelier = with_sewn_album()
     _ = atelier.master.send(atelier.updating("Hunt", (edit it) => it.title.persian = "شکار"))
-    (_, lines) = downloaded(atelier.open(atelier.reza, "/sheets?lang=fa"), "دریافت جدول")
+    lines = download(atelier.open(atelier.reza, "/sheets?lang=fa"), "دریافت جدول").lines()
     expect [0, 1, 4, 5, 8].map(row => lines[row]) == [
       "نسخه,جزوه,ورق,رو,صفحهٔ چپ,محتوای چپ,صفحهٔ راست,محتوای راست",
       "نسخهٔ انگلیسی,1,1,بیرون,8,انجامه,1,صفحهٔ عنوان",
@@ -95,7 +91,7 @@ test "gatherings are numbered from the front, and each one's sheets from the out
     expect sides(tab, second) == "24|17 18|23 22|19 20|21"
     expect tab.texts(css(".{second} figcaption"))
       == ["Sheet 1 · Outside", "Sheet 1 · Inside", "Sheet 2 · Outside", "Sheet 2 · Inside"]
-    expect downloaded(tab).1[8..14] == [
+    expect download(tab).lines()[8..14] == [
       "English edition,1,4,Inside,8,No. 7 · Reza,9,No. 8 · Reza",
       "English edition,2,1,Outside,24,Colophon,17,No. 16 · Reza",
       "English edition,2,1,Inside,18,No. 17 · Reza,23,Blank",
@@ -110,9 +106,9 @@ test "a draft order changes the sheets only once it's saved" {
   play(() => {
     atelier = with_sewn_album()
     office = atelier.open(atelier.master, "/paintings")
-    for title in ["Dervish", "Youth"] { move_down(office, title) }
+    for title in ["Dervish", "Youth"] { drag(office, title, "down") }
     tab = atelier.open(atelier.master, "/sheets")
-    expect downloaded(tab).1 == spreadsheet
+    expect download(tab).lines() == spreadsheet
 
     office.click("Save order")
     tab.reload()

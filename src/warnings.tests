@@ -2,10 +2,10 @@
 import calls { ExportCall }
 import test_tabs { BrowserTab, css, in_row }
 import server/scenarios { becomes_true, wait }
-import ./arranging { add_by_form, move_down }
 import ./atelier { Atelier, with_empty_album, with_five_paintings }
 import ./main { play }
 import ./pictures { clearing_picture, give_picture, red_and_blue, setting_picture }
+import ./screens { add_by_form, drag }
 
 with scenarios, test_tabs
 
@@ -98,7 +98,7 @@ fn make_change(tab: BrowserTab, change: Change) {
       tab.click("Remove")
     }
     :new_order => {
-      move_down(tab, "Crow")
+      drag(tab, "Crow", "down")
       tab.click("Save order")
     }
     :new_picture => {
@@ -142,7 +142,7 @@ test "the bar's warning doesn't cover an answer that came after the move, until 
     atelier = with_five_paintings()
     if each(true, false) { atelier.approve_all() }
     tab = atelier.open(atelier.master, "/paintings")
-    move_down(tab, "Lion")
+    drag(tab, "Lion", "down")
     is_on_screen = each(true, false)
     if not is_on_screen {
       tab.set_network(:late_request(1s))

@@ -1,0 +1,53 @@
+// How scenes work the screens, and read them back.
+import test_tabs { BrowserTab, css }
+
+// A painter, as the painting forms offer them.
+pub fn option_for(painter: Str) -> Text { "{painter} · {painter.lower_ascii()}@example.com" }
+
+pub fn add_by_form(tab: BrowserTab, title: Str, painter: Str, size: Str) {
+  tab.type("Title in English", title)
+  tab.type("Painter", option_for(painter))
+  tab.type("Takes up", size)
+  tab.click("Add painting")
+}
+
+// `steps` has "up" or "down" for each place that the painting is moved by.
+pub fn drag(tab: BrowserTab, title: Str, steps: Str) {
+  tab.press_in("Move {title}", "space")
+  for step in steps.words() { tab.press(step) }
+  tab.press("space")
+}
+
+// The titles in the master's list, with a space between each two.
+pub fn listed(tab: BrowserTab) -> Text { tab.texts(css(".painting-row strong")).join(" ") }
+
+// The same as `texts`, without the invisible pair that keeps a title or a name whole.
+pub fn wording(tab: BrowserTab, target: Str) -> List<Text> {
+  tab.texts(target)
+    .map(it => it.replace("\u{2066}", "").replace("\u{2067}", "").replace("\u{2069}", ""))
+}
+
+// The number and the contents of each page, in the order that they're drawn. A blank is -, and one
+// that was added for sewing is =.
+pub fn on_pages(tab: BrowserTab, edition: Str = "english") -> Text {
+  blank = if tab.attribute(css("html"), "lang") == "fa" { "سفید" } else { "Blank" }
+  numbers = tab.texts(css(".{edition} .folio"))
+  contents = tab.texts(css(".{edition} :is(.title, .blank)")).map(text => {
+    if text == blank { "-" } else { text.replace("Blank, added for sewing", "=") }
+  })
+
+  expect numbers.size == contents.size
+  List.filled_by(numbers.size, i => "{numbers[i]} {contents[i]}").join(" ")
+}
+
+pub data Spreadsheet { name: Text, text: Text }
+
+// The headings come first, without the byte-order mark.
+pub fn Spreadsheet.lines(self) -> List<Text> { @text.lines().map(line => Text(line)) }
+
+pub fn download(tab: BrowserTab, button: Str = "Download a spreadsheet") -> Spreadsheet {
+  earlier_count = tab.downloads().size
+  tab.click(button)
+  [file] = tab.downloads()[earlier_count..] else panic("a press should download one file")
+  Spreadsheet { name: file.name, text: file.text() }
+}
