@@ -5,13 +5,13 @@ import server/two_worlds
 import ../share/bilingual { Bilingual }
 import ../share/binding { Binding }
 import ../share/placement { AnswerId }
-import ./account { signed_in }
 import ./albums
-import ./atelier { with_five_paintings }
+import ./atelier { red_and_blue, upload_of, with_five_paintings }
 import ./main { play }
 import ./paintings { Details }
-import ./people { enabling, id_of, invited, promoting, withdrawing }
-import ./pictures { red_and_blue, upload_of }
+import ./people
+import ./pictures
+import ./users { enabling, id_of, invited, promoting, signed_in, withdrawing }
 
 // This fails if a painter can see or change what's another's, or use what's only for masters. It
 // finds each export by itself.

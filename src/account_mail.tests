@@ -1,8 +1,9 @@
 import server/scenarios { Checkpoint, anonymous, checkpoint, move_clock }
-import ./account { mailed_code, signed_in }
+import ./account
 import ./main { play }
-import ./people { invited }
+import ./people
 import ./reset
+import ./users { invited, mailed_code, signed_in }
 
 with scenarios
 

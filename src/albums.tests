@@ -1,8 +1,7 @@
 import test_tabs { css }
 import server/scenarios { anonymous }
-import ./account { signed_in }
 import ./main { play }
-import ./people { invited }
+import ./users { invited, signed_in }
 
 test "the master begins albums, and everyone sees them, newest first" with scenarios, test_tabs {
   play(() => {

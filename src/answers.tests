@@ -2,9 +2,9 @@ import calls { ExportCall }
 import tasks
 import server/scenarios { anonymous }
 import ../share/bilingual { Bilingual }
-import ./atelier { with_five_paintings }
+import ./atelier { Reply, with_five_paintings }
 import ./main { play }
-import ./people { id_of }
+import ./users { id_of }
 
 with scenarios
 
@@ -122,19 +122,13 @@ test "a painter can't approve a neighbor that they haven't seen" {
   })
 }
 
-type Reply = approval | request | retraction
-
 test "once an answer is saved, none that was sent from an earlier screen is" (replies: [Reply; 4]) {
   play(() => {
     atelier = with_five_paintings()
     var held_up = List<ExportCall<()>>()
     for_another_painting = atelier.approving("Owl")
     for reply in replies {
-      choices = [
-        atelier.approving("Rose"),
-        atelier.requesting("Rose", "Move it."),
-        atelier.taking_back("Rose"),
-      ]
+      choices = Reply.all.map(choice => atelier.replying("Rose", choice))
       held_up.extend(choices)
       atelier.reza.send(choices[Int(reply)])
       for late in held_up {

@@ -3,9 +3,8 @@ import test_tabs { css }
 import server/scenarios { wait }
 import ./atelier { with_empty_album, with_five_paintings }
 import ./main { play }
-import ./old_data { play_on_old_data }
+import ./old_stores { play_on_old_data }
 import ./people
-import ./pictures { give_picture }
 import ./screens { add_by_form, drag, listed, option_for }
 
 with scenarios, test_tabs
@@ -162,7 +161,7 @@ test "each edit is warned of by just the approvals that it then undoes" {
   set_time_limit(2m)
   play(() => {
     atelier = with_five_paintings()
-    _ = give_picture(atelier, "Owl")
+    _ = atelier.give_picture("Owl")
     atelier.approve_all()
     (painter, size) = ("dialog select[required]", "dialog select:not([required])")
     (title, field, choice, undone, kept) = each(

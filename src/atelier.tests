@@ -1,4 +1,4 @@
-// The people and the album that most scenes begin with.
+// The people and the album that most scenes begin with, and the calls that change an album.
 import calls { Edit, ExportCall, Seen }
 import test_tabs { BrowserTab }
 import server/scenarios { TestClient }
@@ -6,11 +6,11 @@ import ../share/bilingual { Bilingual }
 import ../share/binding { Binding }
 import ../share/painting { Painting, Span, ids_of }
 import ../share/placement { AnswerId, Standing, answer_ids }
-import ./account { signed_in }
 import ./albums { Contents, Plan }
 import ./answers
 import ./paintings { Details }
-import ./people { invited }
+import ./pictures
+import ./users { invited, signed_in }
 
 pub data Atelier {
   master: TestClient,
@@ -100,7 +100,28 @@ pub fn Atelier.rebinding(self, binding: Binding) -> ExportCall<()> {
 
 pub fn Atelier.rebind(self, binding: Binding) { @master.send(@rebinding(binding)) }
 
-// Opens one of the album's screens, such as "/order", or its first.
+pub const red_and_blue: [u8] = embed "fixtures/red_and_blue.png"
+
+pub fn upload_of(bytes: [u8]) -> calls.Upload<5_000_000> {
+  calls.Upload { client_file_name: "a.png", client_content_type: "image/png", bytes }
+}
+
+pub fn Atelier.setting_picture(self, title: Str, bytes: [u8]) -> ExportCall<()> {
+  work = @painting(title).work
+  Server.pictures.set(@album_id, work.id, work.picture_id, @answer_ids(), upload_of(bytes))
+}
+
+pub fn Atelier.clearing_picture(self, title: Str) -> ExportCall<()> {
+  Server.pictures.clear(@album_id, Seen.of(@painting(title)), @answer_ids())
+}
+
+// Returns the picture's address.
+pub fn Atelier.give_picture(self, title: Str) -> Text {
+  @master.send(@setting_picture(title, red_and_blue))
+  "/pictures/{@album_id}/{@painting(title).work.picture_id else ""}"
+}
+
+// Opens one of the album's screens, such as "/paintings", or its first.
 pub fn Atelier.open(self, person: TestClient, screen: Str = "") -> BrowserTab {
   person.open_tab("/albums/{@album_id}{screen}")
 }
@@ -120,6 +141,16 @@ pub fn Atelier.requesting(self, title: Str, text: Str) -> ExportCall<()> {
 
 pub fn Atelier.taking_back(self, title: Str) -> ExportCall<()> {
   Server.answers.take_back(@album_id, Seen.of(@standing(title)))
+}
+
+pub type Reply = approval | request | retraction
+
+pub fn Atelier.replying(self, title: Str, reply: Reply) -> ExportCall<()> {
+  match reply {
+    :approval => @approving(title)
+    :request => @requesting(title, "Move it.")
+    :retraction => @taking_back(title)
+  }
 }
 
 // Has each painter approve whatever of theirs isn't approved yet.

@@ -6,8 +6,8 @@ import ../share/binding { Binding }
 import ./albums { Plan }
 import ./atelier { with_five_paintings, with_sewn_album }
 import ./main { play }
-import ./people { promoting }
 import ./screens { drag }
+import ./users { promoting }
 
 with scenarios, test_tabs
 

@@ -5,7 +5,7 @@ import ../share/bilingual { Bilingual }
 import ./albums
 import ./atelier { Atelier, with_five_paintings }
 import ./main { play }
-import ./old_data { play_before_blank_check }
+import ./old_stores { play_before_blank_check }
 import ./people
 import ./screens { download, option_for }
 

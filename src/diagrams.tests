@@ -6,8 +6,8 @@ import ../share/bilingual { Bilingual }
 import ./account
 import ./atelier { with_empty_album, with_five_paintings }
 import ./main { play }
-import ./people { promoting }
 import ./screens { download, wording }
+import ./users { promoting }
 
 with scenarios, test_tabs
 

@@ -1,13 +1,12 @@
 import calls { Edit, Seen }
 import test_tabs { css }
 import server/scenarios
-import ./account { renaming }
 import ./albums
 import ./answers
 import ./atelier { with_empty_album, with_five_paintings }
 import ./main { play }
-import ./people { id_of }
 import ./screens { wording }
+import ./users { id_of, renaming }
 
 with scenarios, test_tabs
 

@@ -1,15 +1,16 @@
 // Nobody can take a name that another person has.
-import calls { Edit, ExportCall }
+import calls { ExportCall }
 import tasks
 import test_tabs { css }
 import server/scenarios { TestClient, anonymous, checkpoint, start, wait }
 import ../share/bilingual { Bilingual }
-import ./account { mailed_code, renaming, signed_in }
+import ./account
 import ./atelier { Atelier, with_empty_album }
 import ./main { play }
-import ./old_data { play_on_old_data }
-import ./people { withdrawing }
+import ./old_stores { play_on_old_data }
+import ./people
 import ./reset
+import ./users { mailed_code, renaming, signed_in, withdrawing }
 
 with scenarios
 

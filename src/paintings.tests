@@ -1,7 +1,8 @@
 import server/scenarios { kill, start }
 import ./atelier { with_empty_album, with_five_paintings }
 import ./main { play }
-import ./people { id_of, withdrawing }
+import ./people
+import ./users { id_of, withdrawing }
 
 with scenarios
 

@@ -1,42 +1,13 @@
 import calls { ExportCall }
 import tasks
-import test_tabs { BrowserTab, open_tab }
-import server/scenarios { TestClient, anonymous, checkpoint, kill, start, wait }
-import ./account { mailed_code, signed_in }
+import test_tabs { BrowserTab }
+import server/scenarios { anonymous, checkpoint, kill, start, wait }
+import ./account
 import ./main { play }
 import ./people
 import ./reset
-
-// Returns someone whom the master has invited, and their account's id.
-pub fn invited(name: Str, role: Role = :painter) -> (TestClient, Text) {
-  (master, since, login) = (signed_in("master"), checkpoint(), name.lower_ascii())
-  master.send(Server.people.invite(Bilingual { english: name }, "{login}@example.com"))
-  anonymous().send(Server.reset.set_password(mailed_code(login, since), "a-password"))
-  if role is :master { master.send(promoting(master, login)) }
-  (signed_in(login), id_of(master, login))
-}
-
-pub fn id_of(master: TestClient, name: Str) -> Text { account_of(master, name).id }
-
-fn account_of(master: TestClient, name: Str) -> Person {
-  everyone = master.send(Server.people.list())
-  everyone.first_where(it => it.email == "{name}@example.com") else panic("not listed")
-}
-
-// These three are made from the list as it is now, and may be sent later.
-pub fn promoting(master: TestClient, name: Str) -> ExportCall<()> {
-  person = account_of(master, name)
-  Server.people.set_role(person.id, :master, person.revision)
-}
-
-pub fn enabling(master: TestClient, name: Str) -> ExportCall<()> {
-  person = account_of(master, name)
-  Server.people.set_disabled(person.id, false, person.revision)
-}
-
-pub fn withdrawing(master: TestClient, name: Str) -> ExportCall<()> {
-  person = account_of(master, name)
-  Server.people.withdraw(person.id, person.revision)
+import ./users {
+  account_of, enabling, id_of, invited, mailed_code, promoting, signed_in, withdrawing,
 }
 
 test "a master invites someone, promotes, demotes and disables them" with scenarios, test_tabs {

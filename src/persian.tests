@@ -4,12 +4,12 @@ import test_tabs { BrowserTab, css, open_tab }
 import server/scenarios { becomes_true, checkpoint }
 import ../share/bilingual { Bilingual }
 import ../share/binding { Binding }
-import ./account { mailed_code, signed_in }
+import ./account
 import ./atelier { with_five_paintings }
 import ./main { play }
 import ./people
-import ./pictures { give_picture, has_halves_in_place }
-import ./screens { download, wording }
+import ./screens { download, has_halves_in_place, wording }
+import ./users { mailed_code, signed_in }
 
 with scenarios, test_tabs
 
@@ -22,7 +22,7 @@ const in_persian: Text = "فارسی"
 test "in either language, halves keep their sides and each edition runs its own way" {
   play(() => {
     atelier = with_five_paintings()
-    _ = give_picture(atelier, "Hunt")
+    _ = atelier.give_picture("Hunt")
     language = each("en", "fa")
     tab = atelier.open(atelier.reza, "?lang={language}")
     tab.resize(1280, 900)

@@ -7,10 +7,9 @@ import ../share/bilingual { Bilingual }
 import ./account
 import ./albums
 import ./answers
-import ./atelier { Atelier, with_empty_album, with_five_paintings }
+import ./atelier { Atelier, red_and_blue, with_empty_album, with_five_paintings }
 import ./history
 import ./main { play }
-import ./pictures { give_picture, red_and_blue }
 
 with scenarios
 
@@ -117,7 +116,7 @@ test "a released album keeps its pictures, notes and history when others change 
   play(() => {
     atelier = with_five_paintings()
     master = atelier.master
-    picture = give_picture(atelier, "Hunt")
+    picture = atelier.give_picture("Hunt")
     atelier.reza.send(atelier.requesting("Owl", "Not last, please."))
     atelier.approve_all()
     master.send(atelier.releasing())
@@ -126,8 +125,8 @@ test "a released album keeps its pictures, notes and history when others change 
 
     other = Atelier { ..atelier, album_id: master.send(Server.albums.begin(plan.title)) }
     other.add("Hunt", atelier.reza_id, :two_pages)
-    _ = give_picture(other, "Hunt")
-    _ = give_picture(other, "Hunt")
+    _ = other.give_picture("Hunt")
+    _ = other.give_picture("Hunt")
     atelier.reza.send(other.requesting("Hunt", "Further on."))
     master.send(Server.albums.delete(other.contents()))
     expect atelier.plan() == plan and master.send(reading_history) == story

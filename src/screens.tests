@@ -1,6 +1,12 @@
 // How scenes work the screens, and read them back.
 import test_tabs { BrowserTab, css }
 
+pub fn sign_in_by_form(tab: BrowserTab, name: Str, password: Str) {
+  tab.type("Email", "{name}@example.com")
+  tab.type("Password", password)
+  tab.click("Sign in")
+}
+
 // A painter, as the painting forms offer them.
 pub fn option_for(painter: Str) -> Text { "{painter} · {painter.lower_ascii()}@example.com" }
 
@@ -39,6 +45,20 @@ pub fn on_pages(tab: BrowserTab, edition: Str = "english") -> Text {
   expect numbers.size == contents.size
   List.filled_by(numbers.size, i => "{numbers[i]} {contents[i]}").join(" ")
 }
+
+// Measures, in a real browser, that each page's frame shows its own side of a two-page picture.
+pub fn has_halves_in_place(tab: BrowserTab, edition: Str) -> Bool {
+  [left, left_picture, right, right_picture] = [
+    ".left .frame", ".left img", ".right .frame", ".right img",
+  ].map(part => tab.bounding_box(css(".{edition} {part}"))) else return false
+  gutter = right.x
+  is_near(left.x + left.width, gutter)
+    and is_near(left_picture.x + left_picture.width / 2.0, gutter)
+    and is_near(right_picture.x + right_picture.width / 2.0, gutter)
+}
+
+// A line is drawn down the gutter, which takes a pixel.
+fn is_near(x: F64, other: F64) -> Bool { (x - other).abs() < 2.0 }
 
 pub data Spreadsheet { name: Text, text: Text }
 

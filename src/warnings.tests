@@ -2,9 +2,8 @@
 import calls { ExportCall }
 import test_tabs { BrowserTab, css, in_row }
 import server/scenarios { becomes_true, wait }
-import ./atelier { Atelier, with_empty_album, with_five_paintings }
+import ./atelier { Atelier, Reply, red_and_blue, with_empty_album, with_five_paintings }
 import ./main { play }
-import ./pictures { clearing_picture, give_picture, red_and_blue, setting_picture }
 import ./screens { add_by_form, drag }
 
 with scenarios, test_tabs
@@ -114,7 +113,7 @@ test "no change is saved if it would undo an answer that overtook it" {
   play(() => {
     atelier = with_five_paintings()
     for title in ["Crow", "Fox"] { atelier.add(title, atelier.sadiq_id, :one_page) }
-    _ = give_picture(atelier, "Fox")
+    _ = atelier.give_picture("Fox")
     (change, before) = (each(Change.all), atelier.plan().paintings)
     opening: Text = "/openings/{atelier.painting("Fox").work.id}"
     screen = if change is :new_picture | :no_picture { opening } else { "/paintings" }
@@ -178,16 +177,6 @@ test "a removal that's confirmed after a new answer is refused, unless that's th
   })
 }
 
-type Reply = approval | request | retraction
-
-fn replying(atelier: Atelier, title: Str, reply: Reply) -> ExportCall<()> {
-  match reply {
-    :approval => atelier.approving(title)
-    :request => atelier.requesting(title, "Move it.")
-    :retraction => atelier.taking_back(title)
-  }
-}
-
 // Each change is worked out before `meanwhile`, and sent after it. This returns whether it's saved.
 fn is_saved_after(atelier: Atelier, change: Change, meanwhile: fn()) -> Bool {
   match change {
@@ -200,8 +189,8 @@ fn is_saved_after(atelier: Atelier, change: Change, meanwhile: fn()) -> Bool {
     :removal => send_after(atelier, atelier.removing("Crow"), meanwhile)
     :new_order =>
       send_after(atelier, atelier.reordering("Rose Lion Youth Hunt Owl Fox Crow"), meanwhile)
-    :new_picture => send_after(atelier, setting_picture(atelier, "Fox", red_and_blue), meanwhile)
-    :no_picture => send_after(atelier, clearing_picture(atelier, "Fox"), meanwhile)
+    :new_picture => send_after(atelier, atelier.setting_picture("Fox", red_and_blue), meanwhile)
+    :no_picture => send_after(atelier, atelier.clearing_picture("Fox"), meanwhile)
   }
 }
 
@@ -221,13 +210,13 @@ test "whatever was answered before a warning, no change undoes an answer that co
   play(() => {
     atelier = with_five_paintings()
     for title in ["Crow", "Fox"] { atelier.add(title, atelier.sadiq_id, :one_page) }
-    _ = give_picture(atelier, "Fox")
+    _ = atelier.give_picture("Fox")
     (change, title) = (each(Change.all), each("Fox", "Crow", "Hunt"))
-    atelier.sadiq.send(replying(atelier, title, earlier))
+    atelier.sadiq.send(atelier.replying(title, earlier))
     before = atelier.plan().paintings
     is_saved = is_saved_after(atelier, change, () => {
-      if later.0 is some(reply) { atelier.sadiq.send(replying(atelier, title, reply)) }
-      atelier.sadiq.send(replying(atelier, title, later.1))
+      if later.0 is some(reply) { atelier.sadiq.send(atelier.replying(title, reply)) }
+      atelier.sadiq.send(atelier.replying(title, later.1))
     })
 
     // A removed painting takes its own answer with it.
