@@ -1,14 +1,5 @@
-import ./bilingual { Bilingual }
-import ./painting { Span, Work }
-
-// The paintings are called A, B, C and so on.
-pub fn paintings_with(spans: [Span]) -> List<Painting> {
-  List.filled_by(spans.size, i => {
-    id: Text = "{Char(u8(65 + i % 26))}"
-    work = Work { id, title: Bilingual { english: id }, painter_id: "reza" }
-    Painting { work, span: spans[i] }
-  })
-}
+import ./painting { Span }
+import ./samples { paintings_with }
 
 fn sketch(face: Face) -> Text {
   match face {

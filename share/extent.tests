@@ -1,4 +1,4 @@
-import ./sewing { paintings_shaped }
+import ./samples { paintings_shaped }
 
 fn counted(shape: Str, binding: Binding) -> Extent { extent_of(paintings_shaped(shape), binding) }
 

@@ -1,4 +1,4 @@
-import ./editions { paintings_with }
+import ./samples { paintings_with }
 
 // A draft order can be older than the album, if another master has added or removed a painting.
 test "an order that's out of date puts new paintings last, and ignores those that have gone" {

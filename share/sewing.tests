@@ -1,14 +1,4 @@
-import ./editions { paintings_with }
-import ./painting { Span }
-
-// In `shape`, 1 is a one-page painting, 2 a two-page one, and O one with an opening to itself.
-pub fn paintings_shaped(shape: Str) -> List<Painting> {
-  paintings_with(shape.bytes.map(letter => match letter {
-    '1' => Span.one_page
-    '2' => :two_pages
-    else => :own_opening
-  }))
-}
+import ./samples { paintings_shaped }
 
 // The gatherings' thicknesses, and then the paintings in each opening.
 fn sketch(layout: Layout) -> Text {
@@ -40,8 +30,8 @@ test "300 two-page paintings take a sheet each" {
   expect layout.openings.size == 599
 }
 
-// The model, from the ticket's words. It counts in pages, and tries every list of thicknesses.
-// This is the layout that these thicknesses give, or none if the album doesn't fit in them.
+// A slow model of the sewing rules in NOTES.md, which counts in pages, and tries every list of
+// thicknesses. This is the layout that these thicknesses give, or none if the album doesn't fit.
 fn sewn_by_hand(openings: [Opening], thicknesses: [Int]) -> Layout? {
   var pages = 0, middle_pages = List<Int>(), gatherings = List<Gathering>()
   for sheets in thicknesses {

@@ -1,6 +1,6 @@
-import ./editions { Face, paintings_with }
+import ./editions { Face }
 import ./painting { Span }
-import ./sewing { paintings_shaped }
+import ./samples { paintings_shaped, paintings_with }
 
 fn numbers_on(side: Spread) -> Text { "{side.left.number}|{side.right.number}" }
 
@@ -28,7 +28,7 @@ test "a two-page painting has its left half on the left of its sheet, in both ed
   expect left.number == if edition is :english { 4 } else { 5 }
 }
 
-// This works inward from each gathering's lowest and highest pages, as the ticket words it.
+// This works inward from each gathering's lowest and highest pages, by their numbers alone.
 test "each side has the pages that a printer would give it" (
   spans: List<Span>,
   binding: Binding,
