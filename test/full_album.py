@@ -1,17 +1,9 @@
 #!/usr/bin/env python3
 # Takes the largest album, with the longest titles and names, through the built server: it's filled,
 # handed from one painter to another, approved, reordered, approved again and released.
-from built_server import call, running_server
+from built_server import approve_the_rest, call, contents_of, running_server
 
 PAINTINGS = 300
-
-
-def approve_the_rest(album):
-    standings = call("albums/plan", id=album)["standings"]
-    rest = [standing for standing in standings if standing["status"] != "approved"]
-    for standing in rest:
-        call("answers/approve", album_id=album, seen=standing)
-    return len(rest)
 
 
 def publish():
@@ -37,8 +29,10 @@ def publish():
     call("paintings/reorder", album_id=album, seen=ids, order=order, warned=warned)
     assert approve_the_rest(album) == 4
 
-    plan = call("albums/plan", id=album)
-    call("albums/release", seen={part: plan[part] for part in ["id", "title", "paintings", "painters", "lone_page"]})
+    # A call that names no binding means loose leaves.
+    seen = contents_of(album)
+    del seen["binding"]
+    call("albums/release", seen=seen)
     assert call("albums/plan", id=album)["released_at"]
 
 

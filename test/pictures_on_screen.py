@@ -3,8 +3,7 @@
 # the screen's pixels wherever it's drawn. A scene can't do this, since it doesn't load uploads.
 import pathlib
 
-import chromium
-from built_server import URL, call, cookies, running_server
+from built_server import URL, add, approve_the_rest, call, running_server, signed_in_tab
 
 PICTURE = str(pathlib.Path(__file__).resolve().parent.parent / "src/fixtures/red_and_blue.png")
 
@@ -40,14 +39,13 @@ def colors_across(tab, selector, count):
 
 def check(tab, span, binding, expected):
     album = call("albums/begin", title={"english": "Garden"})
-    details = {"title": {"english": "Hunt"}, "painter_id": call("account/me")["id"], "span": span}
-    opening = f"/openings/{call('paintings/add', album_id=album, warned=[], details=details)}"
+    opening = "/openings/" + add(album, {"english": "Hunt"}, span)
 
     call("albums/set_binding", id=album, seen="loose", binding=binding)
     screens = ["", "/paintings", "/approvals"] + ([] if binding == "loose" else ["/sheets"]) + [opening]
 
     # The painting is approved, so the master has to confirm that its painter is asked again.
-    call("answers/approve", album_id=album, seen=call("albums/plan", id=album)["standings"][0])
+    approve_the_rest(album)
     tab.visit(f"{URL}/albums/{album}/paintings")
     tab.choose_file(PICTURE)
     tab.click(".confirm-buttons .primary")
@@ -67,9 +65,7 @@ def check(tab, span, binding, expected):
 
 
 # The window is tall enough that no screen scrolls.
-with running_server(), chromium.open_tab(1280, 2000) as tab:
-    for cookie in cookies:
-        tab.send("Network.setCookie", name=cookie.name, value=cookie.value, url=URL)
+with running_server(), signed_in_tab(1280, 2000) as tab:
     for binding in ["loose", "up_to_2"]:
         check(tab, "two_pages", binding, TWO_PAGES)
         check(tab, "one_page", binding, ONE_PAGE)

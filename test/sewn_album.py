@@ -7,7 +7,7 @@ import tempfile
 import time
 
 import chromium
-from built_server import URL, call, cookies, running_server
+from built_server import URL, add, approve_the_rest, call, contents_of, running_server, signed_in_tab
 
 PAINTINGS = 300
 
@@ -20,10 +20,9 @@ def title_of(number):
 
 
 def sewn_album():
-    album, me = call("albums/begin", title={"english": "Garden"}), call("account/me")["id"]
+    album = call("albums/begin", title={"english": "Garden"})
     for number in range(1, PAINTINGS + 1):
-        details = {"title": title_of(number), "painter_id": me, "span": "two_pages"}
-        call("paintings/add", album_id=album, warned=[], details=details)
+        add(album, title_of(number), "two_pages")
     call("albums/set_binding", id=album, seen="loose", binding="up_to_4")
     return album
 
@@ -46,14 +45,6 @@ def move_the_first_down(tab, album):
     assert time.monotonic() - dropped_at < LONGEST_MOVE
     tab.click(".draft-bar button:not(.primary)")
     tab.wait_until("!document.querySelector('.draft-bar')")
-
-
-def release(album):
-    plan = call("albums/plan", id=album)
-    for standing in plan["standings"]:
-        call("answers/approve", album_id=album, seen=standing)
-    parts = ["id", "title", "paintings", "painters", "binding", "lone_page"]
-    call("albums/release", seen={part: plan[part] for part in parts})
 
 
 # The rows under the headings.
@@ -85,12 +76,11 @@ def expected_sheets():
             yield sheet + ["Inside", left, f"Left half of {caption}", right, f"Right half of {caption}"]
 
 
-with running_server(), chromium.open_tab(1280, 900) as tab:
-    for cookie in cookies:
-        tab.send("Network.setCookie", name=cookie.name, value=cookie.value, url=URL)
+with running_server(), signed_in_tab(1280, 900) as tab:
     album = sewn_album()
     move_the_first_down(tab, album)
-    release(album)
+    assert approve_the_rest(album) == PAINTINGS
+    call("albums/release", seen=contents_of(album))
     assert [row[0] for row in download(tab, album, "pages")] == [str(page) for page in range(1, 1201)]
     assert download(tab, album, "sheets") == list(expected_sheets())
     assert tab.run("document.querySelectorAll('.spread').length") == 1200

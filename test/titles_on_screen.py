@@ -1,23 +1,12 @@
 #!/usr/bin/env python3
 # Measures where each character of a title or a name is drawn, on the built page, in both languages.
 # A scene can't do this, since it only measures whole elements.
-import chromium
-from built_server import URL, call, cookies, running_server
+from built_server import URL, add, approve_the_rest, call, contents_of, running_server, signed_in_tab
 from drawn_text import drawn_blocks, leftward, visible
 
 
 def rename(name):
     call("account/rename", change={"was": call("account/me")["name"], "now": name})
-
-
-def add(album, title, span="one_page"):
-    details = {"title": title, "painter_id": call("account/me")["id"], "span": span}
-    return call("paintings/add", album_id=album, warned=[], details=details)
-
-
-def approve_all(album):
-    for standing in call("albums/plan", id=album)["standings"]:
-        call("answers/approve", album_id=album, seen=standing)
 
 
 def visit(tab, path, language):
@@ -52,7 +41,7 @@ def check_english_titles_in_persian(tab):
     album, titles = call("albums/begin", title={"english": "Garden"}), ["Who Is It?", "12 Imams"]
     for title in ["Lion"] + titles:
         add(album, {"english": title})
-    approve_all(album)
+    approve_the_rest(album)
     for screen in ["approvals", "pages", "history", "paintings"]:
         visit(tab, f"/albums/{album}/{screen}", "fa")
         for title in titles:
@@ -117,7 +106,7 @@ def tour_screens(tab, language, album, words):
     muin = next(person["id"] for person in call("people/list") if person["is_invited"])
     for painter in [muin, call("account/me")["id"]]:
         update(album, 0, painter_id=painter)
-    approve_all(album)
+    approve_the_rest(album)
     remove(album, 1)
 
     screens = ["", "paintings", "approvals", f"openings/{first}", "pages", "sheets", "history"]
@@ -128,7 +117,7 @@ def tour_screens(tab, language, album, words):
 
 
 def tour_dialogs(tab, language, album):
-    approve_all(album)
+    approve_the_rest(album)
     for screen, button in [
         ("approvals", ".own button:not(.primary, .ghost)"),
         ("approvals", ".state > .primary"),
@@ -165,9 +154,7 @@ def tour(tab, language, title, name):
     yield from tour_screens(tab, language, album, words)
     yield from tour_dialogs(tab, language, album)
     yield from tour_notices(tab, language, album, title, name)
-    plan = call("albums/plan", id=album)
-    parts = ["id", "title", "paintings", "painters", "binding", "lone_page"]
-    call("albums/delete", seen={part: plan[part] for part in parts})
+    call("albums/delete", seen=contents_of(album))
 
 
 # How each block with the title or the name is drawn, with a sign for each one that's drawn rightly.
@@ -200,9 +187,7 @@ def check_fields(tab):
 
 
 # The window is tall enough that the page list has all of its rows.
-with running_server(), chromium.open_tab(1280, 2000) as tab:
-    for cookie in cookies:
-        tab.send("Network.setCookie", name=cookie.name, value=cookie.value, url=URL)
+with running_server(), signed_in_tab(1280, 2000) as tab:
     check_everywhere(tab)
     check_page_list(tab)
     check_english_titles_in_persian(tab)
