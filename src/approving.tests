@@ -1,7 +1,7 @@
 // The screens on which painters answer, and everyone sees where the album stands.
 import test_tabs { css }
 import server/scenarios { becomes_true, wait }
-import ./atelier { with_empty_album, with_five_paintings }
+import ./atelier { with_empty_album, with_five_paintings, with_paintings }
 import ./main { play }
 
 with scenarios, test_tabs
@@ -54,6 +54,26 @@ test "a painter who is asked again is told what their painting faced before" {
     expect atelier.open(atelier.reza, "/approvals").texts(css(".earlier")) == [
       "When its painter last answered, it faced “Lion”.",
       "When its painter last answered, it faced a blank page.",
+    ]
+  })
+}
+
+test "one whose painting was resized, or whose opening was edited, is told that" {
+  play(() => {
+    atelier = with_paintings(["Rose", "Lion"])
+    atelier.add("Hunt", atelier.reza_id, :two_pages)
+    atelier.approve_all()
+    _ = atelier.master.send(atelier.updating("Hunt", (edit it) => it.span = :one_page))
+    _ = atelier.master.send(atelier.updating("Lion", (edit it) => it.title.english = "Lioness"))
+    tab = atelier.open(atelier.reza, "/approvals")
+    expect tab.texts(css(".own h3")) == ["Rose", "Lioness", "Hunt"]
+    expect tab.texts(css(".own .badge")) == ["Asked again", "Asked again", "Asked again"]
+    expect tab.texts(css(".own .facing"))
+      == ["Faces “Lioness” by Reza.", "Faces “Rose” by Reza.", "Faces a blank page."]
+    expect tab.texts(css(".own .earlier")) == [
+      "This opening has been changed since its painter last answered.",
+      "This opening has been changed since its painter last answered.",
+      "When its painter last answered, it spanned both pages.",
     ]
   })
 }

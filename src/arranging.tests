@@ -1,7 +1,7 @@
 // The master's screen for listing paintings and putting them in order.
 import test_tabs { css }
 import server/scenarios { wait }
-import ./atelier { with_empty_album, with_five_paintings }
+import ./atelier { with_empty_album, with_five_paintings, with_paintings }
 import ./main { play }
 import ./old_stores { play_on_old_data }
 import ./people
@@ -76,6 +76,25 @@ test "a new order is previewed with what it would cost, and costs nothing until 
     tab.click("Save order")
     expect atelier.titles() == ["Lion", "Youth", "Rose", "Hunt", "Owl"]
     expect atelier.approved() == "Hunt Owl" and not tab.is_visible("Save order")
+  })
+}
+
+test "an edit keeps a draft order without saving it, and doesn't stop its being saved" {
+  play(() => {
+    atelier = with_paintings(["Rose", "Lion", "Youth", "Owl"])
+    tab = atelier.open(atelier.master, "/paintings")
+    drag(tab, "Rose", "down down")
+    tab.click("Edit Owl")
+    tab.type(css("dialog input[dir=ltr]"), "Crow")
+    tab.click("Save")
+    expect listed(tab) == "Lion Youth Rose Crow"
+    expect tab.texts(css(".draft-bar p"))
+      == ["This order isn't saved yet. No painter will have to answer again."]
+    expect atelier.titles() == ["Rose", "Lion", "Youth", "Crow"]
+
+    tab.click("Save order")
+    expect atelier.titles() == ["Lion", "Youth", "Rose", "Crow"]
+    expect tab.count(css(".draft-bar")) == 0
   })
 }
 

@@ -10,7 +10,7 @@ import ./albums { Contents, Plan }
 import ./answers
 import ./paintings { Details }
 import ./pictures
-import ./users { invited, signed_in }
+import ./users { invited, renaming, signed_in }
 
 pub data Atelier {
   master: TestClient,
@@ -26,6 +26,14 @@ pub fn with_empty_album() -> Atelier {
   master = signed_in("master")
   album_id = master.send(Server.albums.begin(Bilingual { english: "Garden", persian: "گلشن" }))
   Atelier { master, reza, reza_id, sadiq, sadiq_id, album_id }
+}
+
+// Reza, who is رضا in Persian, painted all of these, and each takes one page.
+pub fn with_paintings(titles: [Str]) -> Atelier {
+  atelier = with_empty_album()
+  _ = atelier.reza.send(renaming(atelier.reza, "Reza", "رضا"))
+  for title in titles { atelier.add(title, atelier.reza_id, :one_page) }
+  atelier
 }
 
 // The openings are Rose and Lion, then a blank and Youth, then Hunt across both pages, and then a

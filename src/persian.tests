@@ -54,8 +54,7 @@ test "in Persian, the printer's list has each page and each half on its own side
   play(() => {
     atelier = with_five_paintings()
     tab = atelier.open(atelier.master, "/pages?lang=fa")
-    lines = download(tab, "دریافت جدول").lines()
-    rows = lines.map(line => line.split(',').list().map(it => Text(it)))
+    rows = download(tab, "دریافت جدول").rows()
     (left_half, right_half) = ("نیمهٔ {left} Hunt · Sadiq", "نیمهٔ {right} Hunt · Sadiq")
     expect rows.map(row => row[1]) == ["سمت در {in_english}"] + [right, left].repeat(5)
     expect rows.map(row => row[3]) == ["سمت در {in_persian}"] + [left, right].repeat(5)

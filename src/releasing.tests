@@ -7,9 +7,10 @@ import ../share/bilingual { Bilingual }
 import ./account
 import ./albums
 import ./answers
-import ./atelier { Atelier, red_and_blue, with_empty_album, with_five_paintings }
+import ./atelier { Atelier, red_and_blue, with_empty_album, with_five_paintings, with_paintings }
 import ./history
 import ./main { play }
+import ./screens { drag }
 
 with scenarios
 
@@ -29,6 +30,28 @@ test "the master releases once the last painter has agreed" with test_tabs {
     expect becomes_true(15s, () => studio.is_visible("Released on March 1, 2027"))
     expect studio.count(css("main button")) == 0
     expect atelier.sadiq.open_tab("/").is_visible("Released on March 1, 2027")
+  })
+}
+
+test "a Paintings screen that's open at the release closes, even on a draft order" with test_tabs {
+  play(() => {
+    atelier = with_paintings(["Rose", "Lion"])
+    atelier.approve_all()
+    tab = atelier.open(atelier.master, "/paintings")
+    if each(false, true) { drag(tab, "Rose", "down") }
+    other_tab = atelier.open(atelier.master)
+    other_tab.click("Release")
+    other_tab.click("Release both editions")
+
+    released = "This album has been released, so it can't be changed."
+    expect becomes_true(15s, () => tab.is_visible(released))
+    expect tab.count(css("main form, .painting-row, .draft-bar")) == 0
+    expect tab.texts(css(".screens a"))
+      == ["Both editions", "Approvals", "Page list", "Sheets", "History"]
+
+    // There's no order left to lose, so leaving isn't asked about.
+    tab.click("History")
+    expect tab.address().ends_with("/history") and tab.browser_messages().is_empty()
   })
 }
 

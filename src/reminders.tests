@@ -1,6 +1,8 @@
 import test_tabs { css }
 import server/scenarios { checkpoint, last_as_reply, set_peer, wait }
-import ./atelier { with_five_paintings }
+import ../share/bilingual { Bilingual }
+import ./albums
+import ./atelier { Atelier, with_five_paintings, with_paintings }
 import ./main { play }
 import ./people
 import ./reminders
@@ -24,6 +26,26 @@ test "a reminder goes once to each painter who hasn't answered, and to no other"
 
     tab.click("History")
     expect tab.texts(css(".deed"))[0] == "The master sent reminders."
+  })
+}
+
+test "a reminder is in both languages, and each has the album's title as that edition does" {
+  play(() => {
+    garden = with_paintings(["Rose"])
+    orchard_id = garden.master.send(Server.albums.begin(Bilingual { english: "Orchard" }))
+    orchard = Atelier { ..garden, album_id: orchard_id }
+    orchard.add("Rose", orchard.reza_id, :one_page)
+    (atelier, english, persian) = each((garden, "Garden", "گلشن"), (orchard, "Orchard", "Orchard"))
+    since = checkpoint()
+    expect atelier.master.send(Server.reminders.send(atelier.album_id)) == 1
+    wait(30s)
+    letter = since.outgoing_calls("MAIL reza@example.com")[0]
+    expect letter.header("subject")
+      == "Your paintings await your answer · نگاره‌های شما در انتظار پاسخ‌اند"
+    expect letter.body.lines().filter(line => not line.is_blank())[1..] == [
+      "The master asks you to look at where your paintings are in “{english}”.",
+      "استاد از شما می‌خواهد جای نگاره‌هایتان را در «{persian}» ببینید.",
+    ]
   })
 }
 

@@ -1,4 +1,5 @@
 // How scenes work the screens, and read them back.
+import csv
 import test_tabs { BrowserTab, css }
 
 pub fn sign_in_by_form(tab: BrowserTab, name: Str, password: Str) {
@@ -64,6 +65,9 @@ pub data Spreadsheet { name: Text, text: Text }
 
 // The headings come first, without the byte-order mark.
 pub fn Spreadsheet.lines(self) -> List<Text> { @text.lines().map(line => Text(line)) }
+
+// The same, read as CSV into its cells.
+pub fn Spreadsheet.rows(self) -> List<List<Text>> { csv.rows(@text, ',') }
 
 pub fn download(tab: BrowserTab, button: Str = "Download a spreadsheet") -> Spreadsheet {
   earlier_count = tab.downloads().size

@@ -2,7 +2,7 @@
 // hand.
 import test_tabs { BrowserTab, css }
 import server/scenarios { kill, start }
-import ./atelier { with_empty_album, with_five_paintings, with_sewn_album }
+import ./atelier { with_empty_album, with_five_paintings, with_paintings, with_sewn_album }
 import ./main { play }
 import ./screens { download, drag }
 
@@ -99,6 +99,22 @@ test "gatherings are numbered from the front, and each one's sheets from the out
       "English edition,2,2,Inside,20,No. 19 · Reza,21,No. 20 · Reza",
       "Persian edition,1,1,Outside,1,Title page,16,No. 15 · Reza",
     ]
+  })
+}
+
+test "in both spreadsheets, a title is one cell whatever it has in it, and is never a formula" {
+  play(() => {
+    atelier = with_paintings([`Rose, "the Red"`, "=1+1"])
+    atelier.rebind(:up_to_1)
+    (rose, sum) = (`Rose, "the Red" · Reza`, "'=1+1 · Reza")
+    tab = atelier.open(atelier.master, "/sheets")
+    expect download(tab).rows()[2] == ["English edition", "1", "1", "Inside", "2", rose, "3", sum]
+
+    tab.click("Page list")
+    expect download(tab).rows()[2..4].map(row => row[..3].join("|"))
+      == ["2|Left|{rose}", "3|Right|{sum}"]
+    expect tab.texts(css("tbody td")).chunks(5).map(cells => cells[2])[1..3]
+      == [rose, "=1+1 · Reza"]
   })
 }
 
