@@ -1,7 +1,7 @@
 // What becomes of a draft order between the press of “Save order” and the reply.
 import test_tabs { BrowserTab, css }
 import server/scenarios { becomes_true, kill, start, wait }
-import ./atelier { Atelier, with_empty_album }
+import ./atelier { Atelier, with_paintings }
 import ./main { play }
 import ./screens { drag, listed }
 
@@ -12,8 +12,7 @@ const unsaved = "This order isn't saved yet."
 
 // Rose, Lion, Youth and Owl are all approved, and the master has dragged Rose to third place.
 fn with_draft() -> (Atelier, BrowserTab) {
-  atelier = with_empty_album()
-  for title in ["Rose", "Lion", "Youth", "Owl"] { atelier.add(title, atelier.reza_id, :one_page) }
+  atelier = with_paintings(["Rose", "Lion", "Youth", "Owl"])
   atelier.approve_all()
   tab = atelier.open(atelier.master, "/paintings")
   drag(tab, "Rose", "down down")
@@ -72,6 +71,9 @@ test "if the save is refused, the draft stays, and can be discarded" {
 
 type Trouble = server_down | offline | late_request | late_reply | lost_reply | only_a_late_try
 
+// The page gives up on a save after 48 to 51 s, by chance. The late try below is still on its way.
+const until_given_up = 60s
+
 fn save_during(trouble: Trouble, tab: BrowserTab) {
   match trouble {
     :server_down => kill()
@@ -98,7 +100,7 @@ test "however a save is held up, what was discarded isn't saved, and no move is 
     steps = each("", "up up", "down")
     if steps != "" { drag(tab, "Rose", steps) }
     wanted = listed(tab)
-    wait(each(1s, 50s))
+    wait(each(1s, until_given_up))
     may_discard = tab.is_visible("Discard") and tab.is_enabled("Discard")
     if may_discard { tab.click("Discard") }
     shown = listed(tab)
@@ -116,7 +118,7 @@ test "a save that the page has given up on is settled by the next, even of the o
   play(() => {
     (atelier, tab) = with_draft()
     save_during(:only_a_late_try, tab)
-    wait(50s)
+    wait(until_given_up)
     expect bar_says(tab, "The order that was sent may yet be saved.") and tab.is_disabled("Discard")
 
     tab.set_network(:ok)
