@@ -69,6 +69,14 @@
   "site/src/books.Say.from_the_left: Read from the left": "از چپ خوانده می‌شود",
   "site/src/books.Say.from_the_right: Read from the right": "از راست خوانده می‌شود",
   "site/src/books.Say.persian_edition: Persian edition": "نسخهٔ فارسی",
+  "site/src/draft_order.Say.discard: Discard": "کنار گذاشتن",
+  "site/src/draft_order.Say.in_doubt: The order that was sent may yet be saved. Save again to be sure.": "ترتیبی که فرستاده شد شاید هنوز ذخیره شود. برای اطمینان دوباره ذخیره کنید.",
+  "site/src/draft_order.Say.leave_sent: Leaving won't stop the order that was sent from being saved. Leave anyway?": "خارج شدن جلوی ذخیرهٔ ترتیبی را که فرستاده شد نمی‌گیرد. با این حال خارج می‌شوید؟",
+  "site/src/draft_order.Say.leave_unsaved: Leave without saving the new order?": "بدون ذخیرهٔ ترتیب تازه خارج می‌شوید؟",
+  "site/src/draft_order.Say.order_saved: The order has been saved.": "ترتیب ذخیره شد.",
+  "site/src/draft_order.Say.save_order: Save order": "ذخیرهٔ ترتیب",
+  "site/src/draft_order.Say.saving: The order is being saved.": "ترتیب در حال ذخیره شدن است.",
+  "site/src/draft_order.Say.unsaved: This order isn't saved yet.": "این ترتیب هنوز ذخیره نشده است.",
   "site/src/editions_screen.Say.awaited: {count, plural, one {# of your paintings is} other {# of your paintings are}} waiting for your answer.": "{count, plural, other {# نگارهٔ شما}} در انتظار پاسخ شماست.",
   "site/src/editions_screen.Say.hint: Choose a painting to see its opening at full size.": "نگاره‌ای را برگزینید تا دو صفحه‌اش را بزرگ ببینید.",
   "site/src/editions_screen.Say.review: Review": "بازبینی",
@@ -132,23 +140,15 @@
   "site/src/painting_forms.Say.save: Save": "ذخیره",
   "site/src/painting_forms.Say.size: Takes up": "اندازه",
   "site/src/painting_forms.Say.two_pages: Two pages": "دو صفحه",
-  "site/src/paintings_screen.Say.discard: Discard": "کنار گذاشتن",
   "site/src/paintings_screen.Say.edit_one: Edit {title}": "ویرایش {title}",
   "site/src/paintings_screen.Say.how_to_move: Drag paintings into order. Nothing changes for the painters until you save.": "نگاره‌ها را بکشید و مرتب کنید. تا ذخیره نکنید، چیزی برای نگارگران تغییر نمی‌کند.",
-  "site/src/paintings_screen.Say.in_doubt: The order that was sent may yet be saved. Save again to be sure.": "ترتیبی که فرستاده شد شاید هنوز ذخیره شود. برای اطمینان دوباره ذخیره کنید.",
-  "site/src/paintings_screen.Say.leave_sent: Leaving won't stop the order that was sent from being saved. Leave anyway?": "خارج شدن جلوی ذخیرهٔ ترتیبی را که فرستاده شد نمی‌گیرد. با این حال خارج می‌شوید؟",
-  "site/src/paintings_screen.Say.leave_unsaved: Leave without saving the new order?": "بدون ذخیرهٔ ترتیب تازه خارج می‌شوید؟",
   "site/src/paintings_screen.Say.none_yet: Add the first painting above. Both editions are laid out as you go.": "نخستین نگاره را در بالا بیفزایید. هر دو نسخه هم‌زمان صفحه‌آرایی می‌شوند.",
   "site/src/paintings_screen.Say.order: Order of the paintings": "ترتیب نگاره‌ها",
-  "site/src/paintings_screen.Say.order_saved: The order has been saved.": "ترتیب ذخیره شد.",
   "site/src/paintings_screen.Say.picture_of: Choose a picture of {title}": "انتخاب تصویر برای {title}",
   "site/src/paintings_screen.Say.really_remove: Remove “{title}” from the album?": "«{title}» از مرقع برداشته شود؟",
   "site/src/paintings_screen.Say.released: This album has been released, so it can't be changed.": "این مرقع منتشر شده است و دیگر تغییر نمی‌کند.",
   "site/src/paintings_screen.Say.remove: Remove": "برداشتن",
   "site/src/paintings_screen.Say.remove_one: Remove {title}": "برداشتن {title}",
-  "site/src/paintings_screen.Say.save_order: Save order": "ذخیرهٔ ترتیب",
-  "site/src/paintings_screen.Say.saving: The order is being saved.": "ترتیب در حال ذخیره شدن است.",
-  "site/src/paintings_screen.Say.unsaved: This order isn't saved yet.": "این ترتیب هنوز ذخیره نشده است.",
   "site/src/people_screen.Say.disable: Disable": "غیرفعال کردن",
   "site/src/people_screen.Say.disabled: Disabled": "غیرفعال",
   "site/src/people_screen.Say.enable: Enable": "فعال کردن",
