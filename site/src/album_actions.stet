@@ -12,10 +12,10 @@ import ../../share/placement { count_approved }
 import ../../src/albums { Contents, Plan }
 import ./binding_dialog { BindingDialog }
 import ./fields { TitleFields }
-import ./language { local }
+import ./language { drawable }
 
 pub view AlbumActions(plan: Plan, has_draft: Bool) {
-  live title = local(plan.title)
+  live title = drawable(plan.title)
   live decision = calls.deciding_on(Contents {
     id: plan.id,
     title: plan.title,

@@ -7,17 +7,17 @@ import ../../share/placement { count_approved }
 import ../../src/albums { Plan }
 import ./album_actions { AlbumActions }
 import ./bindings { binding_name }
-import ./language { OtherLanguage, local }
+import ./language { OtherLanguage, drawable }
 import ./status { Progress, ReleasedBadge }
 
 // `has_draft` says that the screen is showing an order that isn't saved.
 pub view AlbumFrame(plan: Plan, has_draft: Bool = false, children: view()) {
-  <title>{local(plan.title)}</title>
+  <title>{drawable(plan.title)}</title>
   <main class="flow">
     <header>
       <hgroup>
         <h1>
-          {local(plan.title)} <span class="other"><OtherLanguage words={plan.title}/></span>
+          {drawable(plan.title)} <span class="other"><OtherLanguage words={plan.title}/></span>
         </h1>
         <Extent plan={plan}/>
       </hgroup>

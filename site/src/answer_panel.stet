@@ -6,7 +6,7 @@ import widgets/dialog { Dialog }
 import ../../share/placement { Facing, Standing }
 import ../../src/albums { Plan }
 import ../../src/answers
-import ./language { OtherLanguage, local, plain }
+import ./language { OtherLanguage, drawable, raw }
 import ./plans { painter_of }
 import ./status { StatusBadge }
 
@@ -19,7 +19,7 @@ pub view AnswerPanel(plan: Plan, standing: Standing, edit writing_id: Text?) {
   <div class="stack answer" tabindex="-1">
     <StatusBadge status={standing.status}/>
     <hgroup>
-      <h3>{local(@work.title)}</h3>
+      <h3>{drawable(@work.title)}</h3>
       <p><OtherLanguage words={@work.title}/></p>
       <p>{say(:painted_by(painter_of(plan, @work)))}</p>
     </hgroup>
@@ -44,7 +44,7 @@ pub view Request(plan: Plan, painting_id: Str) {
 // If the placement changes while this is on the screen, the next press is stopped, with a notice.
 view AnswerButtons(album_id: Str, standing: Standing, edit writing_id: Text?) {
   live id = standing.placement.work.id
-  live title = plain(standing.placement.work.title)
+  live title = raw(standing.placement.work.title)
   live decision = calls.deciding_on(standing)
 
   <div class="row">
@@ -81,7 +81,7 @@ view AnswerButtons(album_id: Str, standing: Standing, edit writing_id: Text?) {
           if @writing_id == @id { @writing_id = none }
         }
       >
-        <h2>{say(:request_one(local(standing.placement.work.title)))}</h2>
+        <h2>{say(:request_one(drawable(standing.placement.work.title)))}</h2>
         <label>
           {say(:what_to_change)} <textarea name="text" dir="auto" rows="4" required></textarea>
         </label>
@@ -99,7 +99,7 @@ pub fn describe_facing(plan: Plan, facing: Facing) -> Text {
   match facing {
     :blank => say(:faces_blank)
     :itself => say(:faces_itself)
-    :neighbor(work) => say(:faces(local(work.title), painter_of(plan, work)))
+    :neighbor(work) => say(:faces(drawable(work.title), painter_of(plan, work)))
   }
 }
 
@@ -107,7 +107,7 @@ fn describe_change(earlier: Facing, now: Facing) -> Text {
   match (earlier, now) {
     (:neighbor(was), :neighbor(work)) if was.id == work.id => say(:has_changed)
     (:blank, :blank) | (:itself, :itself) => say(:has_changed)
-    (:neighbor(was), _) => say(:faced(local(was.title)))
+    (:neighbor(was), _) => say(:faced(drawable(was.title)))
     (:blank, _) => say(:faced_blank)
     (:itself, _) => say(:faced_itself)
   }

@@ -10,7 +10,7 @@ import ../../src/albums { Plan }
 import ../../src/reminders
 import ./album_frame { AlbumFrame }
 import ./answer_panel { AnswerPanel, Request, describe_facing }
-import ./language { local, plain }
+import ./language { drawable, raw }
 import ./layout { Shell }
 import ./opening { BothEditions }
 import ./plans { standings_by }
@@ -63,8 +63,8 @@ view PainterCard(plan: Plan, painter_id: Str, name: Bilingual) {
 
   <article class="card stack painter">
     <div class="row">
-      <Avatar name={plain(name)}/>
-      <h3>{local(name)}</h3>
+      <Avatar name={raw(name)}/>
+      <h3>{drawable(name)}</h3>
       <span class="muted end tally">
         {say(:tally(count_approved(@standings), @standings.size))}
       </span>
@@ -74,7 +74,7 @@ view PainterCard(plan: Plan, painter_id: Str, name: Bilingual) {
         work = standing.placement.work
         <li>
           <div>
-            <a href="/albums/{plan.id}/openings/{work.id}">{local(work.title)}</a>
+            <a href="/albums/{plan.id}/openings/{work.id}">{drawable(work.title)}</a>
             <small>{describe_facing(plan, standing.placement.facing)}</small>
             <Request plan={plan} painting_id={work.id}/>
           </div>

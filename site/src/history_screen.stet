@@ -6,7 +6,7 @@ import ../../src/albums
 import ../../src/history { Entry }
 import ./album_frame { AlbumFrame }
 import ./bindings { binding_name }
-import ./language { local, plain, quoted_list }
+import ./language { drawable, quoted_list, raw }
 import ./layout { Shell }
 
 view HistoryScreen(id: Text, before: Text? = none) at "/albums/{id}/history" in Shell {
@@ -28,7 +28,7 @@ view HistoryScreen(id: Text, before: Text? = none) at "/albums/{id}/history" in 
 
 view EntryRow(entry: Entry) {
   <li>
-    <Avatar name={plain(entry.actor)}/>
+    <Avatar name={raw(entry.actor)}/>
     <div>
       <span class="deed">{describe(entry)}</span>
       if not entry.asked_again.is_empty() {
@@ -41,13 +41,13 @@ view EntryRow(entry: Entry) {
 }
 
 fn describe(entry: Entry) -> Text {
-  (who, title) = (local(entry.actor), local(entry.title))
+  (who, title) = (drawable(entry.actor), drawable(entry.title))
   say(match entry.deed {
     :began => Say.began(who, title)
     :renamed => :renamed(who, title)
     :added => :added(who, title)
     :edited => match entry.handover {
-      some(handover) => :gave(who, title, local(handover.from), local(handover.to))
+      some(handover) => :gave(who, title, drawable(handover.from), drawable(handover.to))
       none => :edited(who, title)
     }
     :changed_picture => :changed_picture(who, title)

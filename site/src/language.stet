@@ -1,4 +1,6 @@
 // Shows titles and names in the language that the app is being read in, or that an edition is in.
+// What's `drawable` is safe to put on the screen. What's `raw` is just as it was typed, so it could
+// be drawn in pieces, or turn the words around it.
 import locale
 import messages
 import router
@@ -8,12 +10,16 @@ import ./direction { contained, direction_of, isolated }
 
 pub fn is_persian() -> Bool { locale.language().starts_with("fa") }
 
-// For drawing, whether alone or among other words.
-pub fn local(words: Bilingual) -> Text { in_sentence(plain(words)) }
+// For what isn't drawn, such as a spreadsheet, a screen reader's label or an avatar's initials.
+// With no `edition`, it's in the language that the app is being read in.
+pub fn raw(words: Bilingual, edition: Edition? = none) -> Text {
+  is_in_persian = if edition is some(given) { given is :persian } else { is_persian() }
+  if is_in_persian { words.in_persian() } else { words.english }
+}
 
-// For what isn't drawn as it's written, such as a screen reader's label or an avatar's initials.
-pub fn plain(words: Bilingual) -> Text {
-  if is_persian() { words.in_persian() } else { words.english }
+// For drawing, whether alone or among other words.
+pub fn drawable(words: Bilingual, edition: Edition? = none) -> Text {
+  in_sentence(raw(words, edition))
 }
 
 // Keeps a title or a name whole among words in the reader's language.
@@ -32,14 +38,15 @@ pub view LanguageSwitch() {
   }
 }
 
-// The form that `local` leaves out, if there's more than one.
+// The form that `drawable` leaves out, if there's more than one.
 pub view OtherLanguage(words: Bilingual) {
   if words.persian.is_blank() { return }
-  <Printed words={words} edition={if is_persian() { :english } else { :persian }}/>
+  <Drawable words={words} edition={if is_persian() { :english } else { :persian }}/>
 }
 
-pub view Printed(words: Bilingual, edition: Edition, ...bdi) {
-  live text = printed(words, edition)
+// The same as `drawable`, but as an element that says which language it's in.
+pub view Drawable(words: Bilingual, edition: Edition, ...bdi) {
+  live text = raw(words, edition)
 
   <bdi lang={if edition is :persian { "fa" } else { "en" }} dir={direction_of(@text).dir} ...>
     {contained(@text)}
@@ -48,11 +55,7 @@ pub view Printed(words: Bilingual, edition: Edition, ...bdi) {
 
 // As in “Rose”, “Lion”, and “Owl”.
 pub fn quoted_list(titles: [Bilingual]) -> Text {
-  locale.list(titles.map(title => say(:quoted(local(title)))))
-}
-
-pub fn printed(words: Bilingual, edition: Edition) -> Text {
-  if edition is :persian { words.in_persian() } else { words.english }
+  locale.list(titles.map(title => say(:quoted(drawable(title)))))
 }
 
 pub fn printed_number(number: Int, edition: Edition) -> Text {

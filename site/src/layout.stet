@@ -6,7 +6,7 @@ import router
 import widgets/dialog
 import widgets/toasts
 import ../../src/account
-import ./language { LanguageSwitch, local, plain }
+import ./language { LanguageSwitch, drawable, raw }
 import ./ornaments { Rosette }
 import ./quoting_notices { QuotingNotices }
 import ./sign_in { SignInAgain }
@@ -51,8 +51,8 @@ pub view Shell(children: view()) in Layout {
       <div class="row">
         <LanguageSwitch/>
         <a class="account" href="/account" aria-label={say(:account)}>
-          <Avatar name={plain(@me.name)}/>
-          <span class="wide-only">{local(@me.name)}</span>
+          <Avatar name={raw(@me.name)}/>
+          <span class="wide-only">{drawable(@me.name)}</span>
         </a>
         <button class="ghost icon" aria-label={say(:sign_out)} on.click={Server.sign_out("/")}>
           <Icon name={icons.log_out}/>

@@ -5,7 +5,7 @@ import extra/data_table
 import ../../share/editions { Edition, Face, book }
 import ../../share/painting { Work }
 import ../../src/albums { Plan }
-import ./language { in_sentence, printed }
+import ./language { in_sentence, raw }
 
 pub data PageRow {
   number: Int,
@@ -61,7 +61,7 @@ pub fn describe(plan: Plan, face: Face, edition: Edition, medium: Medium) -> Tex
 
 fn caption(plan: Plan, work: Work, edition: Edition, medium: Medium) -> Text {
   painter = plan.painters.get(work.painter_id) else panic("a plan names each of its painters")
-  (title, name) = (printed(work.title, edition), printed(painter, edition))
+  (title, name) = (raw(work.title, edition), raw(painter, edition))
   if medium is :screen { "{in_sentence(title)} · {in_sentence(name)}" } else { "{title} · {name}" }
 }
 

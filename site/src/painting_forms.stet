@@ -8,7 +8,7 @@ import ../../src/albums { Plan }
 import ../../src/paintings { Details }
 import ../../src/people { Person }
 import ./fields { TitleFields }
-import ./language { local }
+import ./language { drawable }
 import ./warnings { warn_of_losses }
 
 pub view NewPaintingForm(plan: Plan, people: [Person]) {
@@ -86,7 +86,7 @@ view PaintingFields(edit details: Draft<Details>, people: [Person]) {
         <option value="">{say(:choose)}</option>
         // This decides who may approve, and two names can look alike.
         for person in @painters {
-          <option value={person.id}>"{local(person.name)} · {person.email}"</option>
+          <option value={person.id}>"{drawable(person.name)} · {person.email}"</option>
         }
       </select>
     </label>

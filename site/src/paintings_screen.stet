@@ -14,7 +14,7 @@ import ./album_frame { AlbumFrame }
 import ./answer_panel { Request }
 import ./books { Books }
 import ./draft_order { DraftBar, draft_order }
-import ./language { local, plain }
+import ./language { drawable, raw }
 import ./layout { Shell }
 import ./painting_forms { NewPaintingForm, PaintingEditor, span_name }
 import ./pictures { PictureButton }
@@ -49,7 +49,7 @@ view Arranger(plan: Plan, people: [Person], draft: draft_order) {
       <Sortable
         items={draft.arranged}
         id={painting => painting.work.id}
-        name={painting => plain(painting.work.title)}
+        name={painting => raw(painting.work.title)}
         label={say(:order)}
         on.move={draft.move(value)}
       >
@@ -67,7 +67,7 @@ view Arranger(plan: Plan, people: [Person], draft: draft_order) {
 }
 
 view PaintingRow(plan: Plan, painting: Painting, on.change) {
-  live title = plain(painting.work.title)
+  live title = raw(painting.work.title)
   live decision = calls.deciding_on(painting)
 
   fn remove() {
@@ -75,7 +75,7 @@ view PaintingRow(plan: Plan, painting: Painting, on.change) {
     rest = plan.paintings.filter(other => other.work.id != id)
     lost = answers_lost(plan.standings, rest).filter(it => it.placement.work.id != id)
     if await dialog.confirm(
-      say(:really_remove(local(painting.work.title))),
+      say(:really_remove(drawable(painting.work.title))),
       describe_losses(lost),
       say(:remove),
       is_destructive: true,
@@ -86,7 +86,7 @@ view PaintingRow(plan: Plan, painting: Painting, on.change) {
 
   <div class="painting-row">
     <div>
-      <strong>{local(painting.work.title)}</strong>
+      <strong>{drawable(painting.work.title)}</strong>
       <small class="muted">
         {painter_of(plan, painting.work)}
         if painting.span is not :one_page { " · {span_name(painting.span)}" }

@@ -8,7 +8,7 @@ import widgets/toasts
 import ../../share/bilingual { Bilingual }
 import ../../src/people { Person }
 import ./fields { Field, NameFields }
-import ./language { OtherLanguage, local, plain }
+import ./language { OtherLanguage, drawable, raw }
 import ./layout { Shell }
 
 view PeopleScreen() at "/people" in Shell {
@@ -49,9 +49,9 @@ view InviteForm() {
 
 view PersonRow(person: Person) {
   <li tabindex="-1">
-    <Avatar name={plain(person.name)}/>
+    <Avatar name={raw(person.name)}/>
     <div>
-      "{local(person.name)} " <span class="muted"><OtherLanguage words={person.name}/></span>
+      "{drawable(person.name)} " <span class="muted"><OtherLanguage words={person.name}/></span>
       <small>{person.email}</small>
     </div>
     if person.role is :master { <span class="badge primary">{say(:master)}</span> }

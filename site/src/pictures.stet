@@ -10,7 +10,7 @@ import ../../share/painting { Painting, Work }
 import ../../share/placement { AnswerId }
 import ../../src/albums { Plan }
 import ../../src/pictures
-import ./language { local, plain }
+import ./language { drawable, raw }
 import ./warnings { warn_of_losses }
 
 // In pixels. That's plenty for planning, and a scan for the press would make every screen slow.
@@ -51,9 +51,9 @@ pub view PictureControls(plan: Plan, painting: Painting) {
         <Icon name={icons.zoom_in}/>{say(:look)}
       </button>
       if @is_zooming {
-        <Dialog class="close-up" aria-label={plain(@work.title)} on.close={@is_zooming = false}>
-          <Zoomable label={plain(@work.title)} fills={true} wheel_zooms={true}>
-            <img src="/pictures/{plan.id}/{id}" alt={local(@work.title)}/>
+        <Dialog class="close-up" aria-label={raw(@work.title)} on.close={@is_zooming = false}>
+          <Zoomable label={raw(@work.title)} fills={true} wheel_zooms={true}>
+            <img src="/pictures/{plan.id}/{id}" alt={drawable(@work.title)}/>
           </Zoomable>
           <button on.click={@is_zooming = false}>{say(:close)}</button>
         </Dialog>

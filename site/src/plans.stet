@@ -3,7 +3,7 @@ import ../../share/forecast { standings_with }
 import ../../share/painting { Painting, Work }
 import ../../share/placement { Standing }
 import ../../src/albums { Plan }
-import ./language { local }
+import ./language { drawable }
 
 pub fn standing_of(plan: Plan, painting_id: Str) -> Standing? {
   plan.standings.first_where(standing => standing.placement.work.id == painting_id)
@@ -14,7 +14,7 @@ pub fn standings_by(plan: Plan, painter_id: Str) -> List<Standing> {
 }
 
 pub fn painter_of(plan: Plan, work: Work) -> Text {
-  if plan.painters.get(work.painter_id) is some(name) { local(name) } else { "" }
+  if plan.painters.get(work.painter_id) is some(name) { drawable(name) } else { "" }
 }
 
 // The plan as it would be with these paintings.

@@ -8,7 +8,7 @@ import ../../share/bilingual { Bilingual }
 import ../../src/account
 import ../../src/albums { Summary }
 import ./fields { TitleFields }
-import ./language { OtherLanguage, local }
+import ./language { OtherLanguage, drawable }
 import ./layout { Shell }
 import ./ornaments { Rosette }
 import ./status { Progress, ReleasedBadge }
@@ -45,7 +45,7 @@ view AlbumCard(album: Summary) {
     <a class="card album" href="/albums/{album.id}">
       <div class="binding"><Rosette/></div>
       <div class="stack">
-        <h2>{local(album.title)}</h2>
+        <h2>{drawable(album.title)}</h2>
         <p class="muted"><OtherLanguage words={album.title}/></p>
         if album.released_at is some(at) {
           <ReleasedBadge at={at}/>

@@ -5,7 +5,7 @@ import ../../share/editions { Edition, Page, Spread }
 import ../../share/painting { Painting }
 import ../../share/sewing { Mark }
 import ../../src/albums { Plan }
-import ./language { Printed, printed_number }
+import ./language { Drawable, printed_number }
 import ./ornaments { Rosette, Sketch }
 import ./plans { standing_of }
 import ./status { Seal }
@@ -70,7 +70,7 @@ const colophon = Bilingual { english: "Colophon", persian: "انجامه" }
 view Frontispiece(words: Bilingual, edition: Edition, is_small: Bool = false) {
   <div class="frontispiece" class.small-rosette={is_small}>
     <Rosette/>
-    <Printed class="title" words={words} edition={edition}/>
+    <Drawable class="title" words={words} edition={edition}/>
   </div>
 }
 
@@ -100,9 +100,9 @@ view Plate(plan: Plan, painting: Painting, part: Part, edition: Edition) {
         :right => <span class="half">{say(:right_half)}</span>
       }
     </div>
-    <Printed class="title" words={@work.title} edition={edition}/>
+    <Drawable class="title" words={@work.title} edition={edition}/>
     if plan.painters.get(@work.painter_id) is some(name) {
-      <Printed class="credit" words={name} edition={edition}/>
+      <Drawable class="credit" words={name} edition={edition}/>
     }
   </a>
 }
