@@ -2,10 +2,11 @@
 import fields
 import messages
 import extra/data_table
+import ../../share/bilingual { Bilingual }
 import ../../share/editions { Edition, Face, book }
 import ../../share/painting { Work }
 import ../../src/albums { Plan }
-import ./language { in_sentence, raw }
+import ./language { drawable, raw }
 
 pub data PageRow {
   number: Int,
@@ -17,52 +18,71 @@ pub data PageRow {
 
 pub PageRow is fields.Fields
 
-// A spreadsheet has each title and name just as it's saved.
-pub type Medium = screen | spreadsheet
+// For the screen.
+pub fn page_rows(plan: Plan) -> List<PageRow> { rows_with(plan, drawable_contents) }
 
-pub fn page_rows(plan: Plan, medium: Medium) -> List<PageRow> {
-  (english, persian) = (pages_of(plan, :english, medium), pages_of(plan, :persian, medium))
+// For the spreadsheet, with the headings first.
+pub fn page_cells(plan: Plan) -> List<List<Text>> {
+  var cells: List<List<Text>> = [columns().map(column => column.label)]
+  for row in rows_with(plan, raw_contents) {
+    cells.push(["{row.number}", row.english_side, row.english, row.persian_side, row.persian])
+  }
+
+  cells
+}
+
+fn rows_with(plan: Plan, contents: fn(Plan, Face, Edition) -> Text) -> List<PageRow> {
+  (english, persian) = (pages_of(plan, :english), pages_of(plan, :persian))
   List.filled_by(english.size, i => PageRow {
     number: english[i].number,
     english_side: english[i].side,
-    english: english[i].contents,
+    english: contents(plan, english[i].face, :english),
     persian_side: persian[i].side,
-    persian: persian[i].contents,
+    persian: contents(plan, persian[i].face, :persian),
   })
 }
 
-data ListedPage { number: Int, side: Text, contents: Text }
+data ListedPage { number: Int, side: Text, face: Face }
 
 // These are in the order of their numbers.
-fn pages_of(plan: Plan, edition: Edition, medium: Medium) -> List<ListedPage> {
+fn pages_of(plan: Plan, edition: Edition) -> List<ListedPage> {
   var pages = List<ListedPage>()
   for spread in book(plan.paintings, plan.binding, plan.lone_page, edition) {
     for (page, side) in [(spread.left, say(:left)), (spread.right, say(:right))] {
-      contents = describe(plan, page.face, edition, medium) else continue
-      pages.push(ListedPage { number: page.number, side, contents })
+      if page.face is :inside_cover { continue }
+      pages.push(ListedPage { number: page.number, side, face: page.face })
     }
   }
 
   pages.sorted_by(page => page.number)
 }
 
-// The inside of a cover isn't a page, so it gets none.
-pub fn describe(plan: Plan, face: Face, edition: Edition, medium: Medium) -> Text? {
+fn drawable_contents(plan: Plan, face: Face, edition: Edition) -> Text {
+  describe(
+    face,
+    work => "{drawable(work.title, edition)} · {drawable(credit(plan, work), edition)}",
+  )
+}
+
+// A spreadsheet has each title and name just as it's saved.
+pub fn raw_contents(plan: Plan, face: Face, edition: Edition) -> Text {
+  describe(face, work => "{raw(work.title, edition)} · {raw(credit(plan, work), edition)}")
+}
+
+fn describe(face: Face, caption: fn(Work) -> Text) -> Text {
   match face {
-    :inside_cover => none
+    :inside_cover => panic("the inside of a cover isn't a page")
     :title_page => say(:title_page)
     :colophon => say(:colophon)
     :blank | :sewing_blank => say(:blank)
-    :whole(painting) => caption(plan, painting.work, edition, medium)
-    :left_half(painting) => say(:left_half(caption(plan, painting.work, edition, medium)))
-    :right_half(painting) => say(:right_half(caption(plan, painting.work, edition, medium)))
+    :whole(painting) => caption(painting.work)
+    :left_half(painting) => say(:left_half(caption(painting.work)))
+    :right_half(painting) => say(:right_half(caption(painting.work)))
   }
 }
 
-fn caption(plan: Plan, work: Work, edition: Edition, medium: Medium) -> Text {
-  painter = plan.painters.get(work.painter_id) else panic("a plan names each of its painters")
-  (title, name) = (raw(work.title, edition), raw(painter, edition))
-  if medium is :screen { "{in_sentence(title)} · {in_sentence(name)}" } else { "{title} · {name}" }
+fn credit(plan: Plan, work: Work) -> Bilingual {
+  plan.painters.get(work.painter_id) else panic("a plan names each of its painters")
 }
 
 pub fn columns() -> List<data_table.Column> {
@@ -73,16 +93,6 @@ pub fn columns() -> List<data_table.Column> {
     data_table.column("persian_side", say(:persian_side), sortable: false, width: 140),
     data_table.column("persian", say(:persian), sortable: false, cell_class: "wrap"),
   ]
-}
-
-// The headings come first.
-pub fn page_cells(rows: [PageRow]) -> List<List<Text>> {
-  var cells: List<List<Text>> = [columns().map(column => column.label)]
-  for row in rows {
-    cells.push(["{row.number}", row.english_side, row.english, row.persian_side, row.persian])
-  }
-
-  cells
 }
 
 table Say                   | text: Literal? {

@@ -9,14 +9,11 @@ import ./page_list { columns, page_cells, page_rows }
 
 view PagesScreen(id: Text) at "/albums/{id}/pages" in Shell {
   live plan = await Server.albums.plan(id)
-  live rows = page_rows(@plan, :screen)
+  live rows = page_rows(@plan)
   live table = data_table.table(@rows, row => "{row.number}", columns(), is_paged: false)
 
   <AlbumFrame plan={@plan}>
-    <PrinterBar
-      plan={@plan}
-      on.download={download(@plan, "pages", page_cells(page_rows(@plan, :spreadsheet)))}
-    />
+    <PrinterBar plan={@plan} on.download={download(@plan, "pages", page_cells(@plan))}/>
     <data_table.Table table={@table} label={say(:pages)} style.max-height="75dvh"/>
   </AlbumFrame>
 }

@@ -7,7 +7,7 @@ import ./album_frame { AlbumFrame }
 import ./books { SideBySide, edition_name }
 import ./for_printer { PrinterBar, download }
 import ./layout { Shell }
-import ./page_list { describe }
+import ./page_list { raw_contents }
 import ./spread { SpreadDiagram }
 
 view SheetsScreen(id: Text) at "/albums/{id}/sheets" in Shell {
@@ -61,9 +61,7 @@ fn sheet_cells(plan: Plan) -> List<List<Text>> {
         for (name, side) in sides_of(sheet) {
           var row: List<Text> = [edition_name(edition), "{i + 1}", "{j + 1}", name]
           for page in [side.left, side.right] {
-            contents =
-              describe(plan, page.face, edition, :spreadsheet) else panic("a cover is on no sheet")
-            row.extend(["{page.number}", contents])
+            row.extend(["{page.number}", raw_contents(plan, page.face, edition)])
           }
 
           cells.push(row)
