@@ -3,7 +3,7 @@ import editing { Draft }
 import messages
 import ../../share/bilingual { Bilingual }
 import ./direction { direction_of }
-import ./quoting_notices { QuotingNotices }
+import ./quoting_notices { FieldNotices }
 
 // An input and its label. If what's typed is refused, Stet puts the reason after the label, inside
 // the div.
@@ -11,47 +11,38 @@ pub view Field(label: Str, ...input) {<div><label>{label} <input .../></label></
 
 // If the title is only a part of the form's draft, `path` leads to it, as "title." does.
 pub view TitleFields(edit title: Draft<Bilingual>, path: Str = "") {
-  <WordsField
-    label={say(:english_title)}
-    field="{path}english"
-    value={edit @title.english}
-    dir={english_dir(@title)}
-    required
-  />
-  <WordsField
-    label={say(:persian_title)}
-    field="{path}persian"
-    value={edit @title.persian}
-    dir={persian_dir(@title)}
-    lang="fa"
+  <BilingualFields
+    words={edit @title}
+    english={:english_title}
+    persian={:persian_title}
+    path={path}
   />
 }
 
 pub view NameFields(edit name: Draft<Bilingual>) {
+  <BilingualFields words={edit @name} english={:english_name} persian={:persian_name}/>
+}
+
+// `english` and `persian` are the two fields' labels.
+view BilingualFields(edit words: Draft<Bilingual>, english: Say, persian: Say, path: Str = "") {
   <WordsField
-    label={say(:english_name)}
-    field="english"
-    value={edit @name.english}
-    dir={english_dir(@name)}
+    label={say(english)}
+    field="{path}english"
+    value={edit @words.english}
+    dir={direction_of(@words.english.text()).dir}
     required
   />
   <WordsField
-    label={say(:persian_name)}
-    field="persian"
-    value={edit @name.persian}
-    dir={persian_dir(@name)}
+    label={say(persian)}
+    field="{path}persian"
+    value={edit @words.persian}
+    dir={direction_of(@words.persian.text(), if_no_letter: :right_to_left).dir}
     lang="fa"
   />
 }
 
 view WordsField(label: Str, field: Str, ...input) {
-  <div><label>{label} <input .../></label><QuotingNotices field={field}/></div>
-}
-
-fn english_dir(words: Draft<Bilingual>) -> Literal { direction_of(words.english.text()).dir }
-
-fn persian_dir(words: Draft<Bilingual>) -> Literal {
-  direction_of(words.persian.text(), if_no_letter: :right_to_left).dir
+  <div><label>{label} <input .../></label><FieldNotices field={field}/></div>
 }
 
 table Say       | text: Literal? {

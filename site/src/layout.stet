@@ -8,7 +8,7 @@ import widgets/toasts
 import ../../src/account
 import ./language { LanguageSwitch, drawable, raw }
 import ./ornaments { Rosette }
-import ./quoting_notices { QuotingNotices }
+import ./quoting_notices { LostTypingNotices }
 import ./sign_in { SignInAgain }
 
 // Goes around every screen.
@@ -19,7 +19,7 @@ pub view Layout(children: view()) {
   // An invisible screen keeps its typing and its scroll position.
   <div class.signed-out={Server.session_ended}>
     children()
-    <QuotingNotices/>
+    <LostTypingNotices/>
   </div>
   <dialog.ConfirmDialog/>
   <toasts.ToastList/>

@@ -1,19 +1,29 @@
 // Some of Stet's notices quote a field, which may hold a title or a name. If one would be garbled,
 // it's drawn here, and Stet draws the rest as usual.
-import notices { Notices }
+import notices { Notice, Notices }
 import ./language { in_sentence, is_persian }
 
-// With a `field`, this has the question about someone else's change to it. With none, it has the
-// notices about typing that was lost.
-pub view QuotingNotices(field: Str = "") {
-  <Notices field={field} status={field == ""} class="quoting" class.floating={field == ""}>
+// For one field's notices, such as the question about someone else's change to it.
+pub view FieldNotices(field: Str) {
+  <Notices field={field} class="quoting">
+    view show(notice) { <IfGarbled notice={notice}/> }
+  </Notices>
+}
+
+pub view LostTypingNotices() {
+  <Notices status class="quoting floating">
     view show(notice) {
-      text = with_quote_isolated(notice.text)
-      if (field != "" or notice.quote != "") and text != notice.text {
-        <div class="alert warning row"><p>{text}</p><notices.Buttons notice={notice}/></div>
-      }
+      if notice.quote != "" { <IfGarbled notice={notice}/> }
     }
   </Notices>
+}
+
+view IfGarbled(notice: Notice) {
+  live text = with_quote_isolated(notice.text)
+
+  if @text != notice.text {
+    <div class="alert warning row"><p>{@text}</p><notices.Buttons notice={notice}/></div>
+  }
 }
 
 // A quote has a line for each field, and may have quotation marks of its own.
