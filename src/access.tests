@@ -4,11 +4,12 @@ import server/scenarios { TestClient, anonymous }
 import server/two_worlds
 import ../share/bilingual { Bilingual }
 import ../share/binding { Binding }
+import ../share/details { Details }
 import ../share/placement { AnswerId }
 import ./albums
 import ./atelier { red_and_blue, upload_of, with_five_paintings }
 import ./main { play }
-import ./paintings { Details }
+import ./paintings
 import ./people
 import ./pictures
 import ./users { enabling, id_of, invited, promoting, signed_in, withdrawing }

@@ -4,11 +4,12 @@ import test_tabs { BrowserTab }
 import server/scenarios { TestClient }
 import ../share/bilingual { Bilingual }
 import ../share/binding { Binding }
+import ../share/details { Details }
 import ../share/painting { Painting, Span, ids_of }
 import ../share/placement { AnswerId, Standing, answer_ids }
 import ./albums { Contents, Plan }
 import ./answers
-import ./paintings { Details }
+import ./paintings
 import ./pictures
 import ./users { invited, renaming, signed_in }
 

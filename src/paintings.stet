@@ -2,9 +2,9 @@
 // ids of the answers that the master was told that it would undo.
 import calls { Edit, Seen }
 import server/backend { Staff, Tx }
-import ../share/bilingual { Bilingual }
+import ../share/details { Details, details_of }
 import ../share/forecast { answers_lost }
-import ../share/painting { Painting, Span, Work, have_distinct_ids, ids_of, in_order }
+import ../share/painting { Painting, have_distinct_ids, ids_of, in_order }
 import ../share/placement { AnswerId }
 import ./access
 import ./account
@@ -15,12 +15,6 @@ import ./state { State }
 
 // An album is saved and sent whole, so it can't be allowed to grow without end.
 const max_paintings = 300
-
-pub data Details { title: Bilingual, painter_id: Text, span: Span = :one_page }
-
-fn details_of(painting: Painting) -> Details {
-  Details { title: painting.work.title, painter_id: painting.work.painter_id, span: painting.span }
-}
 
 // The new painting goes last. This returns its id.
 export mutation add(
@@ -34,13 +28,12 @@ export mutation add(
   var paintings = access.album_to_plan(db, master, album_id).paintings
   if paintings.size >= max_paintings { fail calls.invalid("This album is full.") }
   check_painter(tx, details.painter_id)
-  title = details.title.accepted("title.english")
-  work = Work { id: tx.new_id(), title, painter_id: details.painter_id }
-  if ids_of(paintings).has(work.id) { panic("a new id has never been used") }
-  paintings.push(Painting { work, span: details.span })
-  event = Event { deed: :added, title: work.title }
+  added = details.to_painting(tx.new_id())
+  if ids_of(paintings).has(added.work.id) { panic("a new id has never been used") }
+  paintings.push(added)
+  event = Event { deed: :added, title: added.work.title }
   replan(edit db, edit tx, master, album_id, paintings, warned, event)
-  work.id
+  added.work.id
 }
 
 export mutation update(
@@ -69,22 +62,20 @@ export mutation update(
   album = access.album_to_plan(db, master, album_id)
   at = album.position_of(painting_id)
   saved = album.paintings[at]
-  var details = change.over(details_of(saved))
-  details.title = details.title.accepted("title.english")
-  var event = Event { deed: :edited, title: details.title }
-  if details.painter_id != saved.work.painter_id {
-    check_painter(tx, details.painter_id)
+  edited = change.over(details_of(saved)).applied_to(saved)
+  var event = Event { deed: :edited, title: edited.work.title }
+  if edited.work.painter_id != saved.work.painter_id {
+    check_painter(tx, edited.work.painter_id)
     event.handover = Handover {
       from: account.name_of(db, saved.work.painter_id),
-      to: account.name_of(db, details.painter_id),
+      to: account.name_of(db, edited.work.painter_id),
     }
   }
 
   var paintings = album.paintings
-  work = Work { ..saved.work, title: details.title, painter_id: details.painter_id }
-  paintings[at] = Painting { work, span: details.span }
+  paintings[at] = edited
   replan(edit db, edit tx, master, album_id, paintings, warned, event)
-  details
+  details_of(edited)
 }
 
 export mutation remove(

@@ -3,6 +3,7 @@ import ./atelier { with_empty_album, with_five_paintings }
 import ./main { play }
 import ./people
 import ./users { id_of, withdrawing }
+import ../share/bilingual { Bilingual }
 
 with scenarios
 

@@ -3,9 +3,10 @@ import editing { Draft }
 import icons { Icon }
 import messages
 import widgets/dialog { Dialog }
-import ../../share/painting { Painting, Span, Work }
+import ../../share/details { Details, details_of }
+import ../../share/painting { Painting, Span }
 import ../../src/albums { Plan }
-import ../../src/paintings { Details }
+import ../../src/paintings
 import ../../src/people { Person }
 import ./fields { TitleFields }
 import ./language { drawable }
@@ -32,8 +33,7 @@ pub view NewPaintingForm(plan: Plan, people: [Person]) {
 
 pub view PaintingEditor(plan: Plan, painting: Painting, people: [Person], on.close) {
   live work = painting.work
-  var draft =
-    Draft.of(Details { title: @work.title, painter_id: @work.painter_id, span: painting.span })
+  var draft = Draft.of(details_of(painting))
 
   <Dialog aria-label={say(:edit_painting)} on.close={on.close()}>
     <form
@@ -60,18 +60,15 @@ pub view PaintingEditor(plan: Plan, painting: Painting, people: [Person], on.clo
 // Nor does anything if the server will refuse the title.
 fn with_addition(paintings: [Painting], typed: Details?) -> List<Painting> {
   details = typed else return paintings
-  title = details.title.accepted() catch _ { return paintings }
-  work = Work { id: "", title, painter_id: details.painter_id }
-  paintings + [Painting { work, span: details.span }]
+  added = details.to_painting(id: "") catch _ { return paintings }
+  paintings + [added]
 }
 
 fn with_details(paintings: [Painting], id: Str, typed: Details?) -> List<Painting> {
   details = typed else return paintings
-  title = details.title.accepted() catch _ { return paintings }
   paintings.map(painting => {
     if painting.work.id != id { return painting }
-    work = Work { ..painting.work, title, painter_id: details.painter_id }
-    Painting { work, span: details.span }
+    details.applied_to(painting) catch _ { painting }
   })
 }
 
