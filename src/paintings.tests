@@ -1,9 +1,9 @@
 import server/scenarios { kill, start }
+import ../share/bilingual { Bilingual }
 import ./atelier { with_empty_album, with_five_paintings }
 import ./main { play }
 import ./people
 import ./users { id_of, withdrawing }
-import ../share/bilingual { Bilingual }
 
 with scenarios
 
