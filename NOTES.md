@@ -50,16 +50,15 @@ None.
 ### Paintings and answers
 - An album holds up to 300 paintings.
 - A picture is optional, and a sketch stands in for it. It's shrunk to 2,000 pixels, so it's for planning and not for the press. A two-page picture is split down its middle.
+- If two pictures for one painting are uploading at once, the first to arrive is kept, and the other is refused.
 - Any change to a painting's titles, painter or picture asks its painter again, and its neighbor's, even if it only mends a spelling.
 - An approval stands when its page number changes, when the two paintings in its opening change sides, when the album is renamed, or when a painter changes their name.
 - A master may give a painting to another painter unasked. Its history entry then says from whom to whom, in place of “edited”.
 - Nobody answers for a painter who has died or left. The album waits until their paintings are taken out, or given to another painter.
-- There's no limit on how often a painter answers, since painters are invited and can be disabled.
 - A request for a change holds up the release until its painter approves. If the placement changes, the request is closed and the painter is asked afresh. A closed request stays in the history.
 - A new order is a draft until the master saves it, so trying one out costs no approvals.
 - From the press of “Save order” until the reply, the bar says that the order is being saved, Discard can't be pressed, and leaving the screen warns that it won't stop the save. A move made meanwhile, even back to the old order, stays as a draft. If the save is refused, the draft stays and can be discarded.
 - If the page gives up on a save without learning what became of it, the bar says so. Discard stays off until the master saves again, or the saved order changes.
-- A tab that was opened before lone paintings moved has to be reloaded before it can release or delete an album. One from before warnings named each answer has to be before it can undo an answer or withdraw an invitation.
 
 ### Pages
 - Page 1 is the title page, the last page is the colophon, and each faces the inside of a cover. The first opening is pages 2 and 3, unless sewing puts a blank one there.

@@ -1,76 +1,94 @@
 # An Album in Both Directions
 
-A page planner for a painting album that opens from the right in Persian and from the left in English. The master lists the paintings and drags them into order, and both editions are laid out side by side, with blanks where they're needed. A painting that faces a blank is on the odd page, except in an album that was released before that was so. An album is loose leaves, or is sewn in gatherings, with each two-page painting on one piece of paper. Painters approve the placement of their own work, or ask for a change. Once everyone has agreed, the master releases the album and downloads the printer's page list, and a sewn album's sheets. The app itself can be read in either language. NOTES.md has its rules.
+This web app helps a painters' workshop plan a book of its paintings, called an album, that will be printed in two editions. The Persian edition opens from the right, and the English one from the left. The head of the workshop, called the master, lists the paintings and drags them into order. The app lays out both editions, and adds blank pages where they're needed to keep a painting that spans two pages whole. Each painter then approves the place of their own work, or asks for a change. Once everyone has agreed, the master releases the album, which makes it final, and downloads a spreadsheet for the printer. The app itself can be read in either language.
 
-    ADMIN_EMAIL=you@example.com ADMIN_PASSWORD=… SMTP=log stet run
+## A first album
+Start the server from this folder. These settings add the first master, and have mail printed in the terminal instead of sent.
 
-Open the address that it prints, and sign in as that master. Invite painters under People. With `SMTP=log`, each invitation's link is printed instead of mailed. The server starts with no settings too, but then has nobody who can sign in.
+    ADMIN_EMAIL=master@example.com ADMIN_PASSWORD=a-long-password SMTP=log stet run
 
-`stet prove` checks the proofs, and `stet test --scripts` runs the tests, which need Node 22.15 or later, Python 3 and Chromium. Run `stet accept` after changing a saved type.
+1. Open http://127.0.0.1:8080, and sign in with that email address and password.
+2. Under People, invite a painter with the English name Reza and the email address reza@example.com. The terminal prints the invitation, which has a link.
+3. Under Albums, press “New album”, and begin one called Garden. Add three paintings by Reza: Rose and Lion, which take one page each, and Hunt, which takes two. Both editions are drawn as you go.
+4. Open the invitation's link in a private window, so that the master stays signed in. Choose a password there, and sign in as reza@example.com. Open Garden, go to Approvals, and approve all three paintings.
+5. Back in the master's window, press Release, and then “Release both editions”.
+6. Go to “Page list”, and press “Download a spreadsheet”. You get released-pages.csv:
+
+```
+Page,Side in English,English edition,Side in Persian,Persian edition
+1,Right,Title page,Left,Title page
+2,Left,Rose · Reza,Right,Rose · Reza
+3,Right,Lion · Reza,Left,Lion · Reza
+4,Left,Left half of Hunt · Reza,Right,Right half of Hunt · Reza
+5,Right,Right half of Hunt · Reza,Left,Left half of Hunt · Reza
+6,Left,Colophon,Right,Colophon
+```
+
+Rose and Lion change sides in the Persian edition, but Hunt's left half is on the left in both. The colophon is the book's closing page.
+
+That album is loose leaves. Before the release, “Binding…” can have it sewn in gatherings, which are groups of sheets that are folded one inside another. Sheets then has a second spreadsheet, which says what to print on each side of each sheet. NOTES.md has the rest of the rules.
 
 ## What's proved
-An opening is two facing pages. A painter's answer is an approval or a request for a change.
+These hold for every input. An opening is two facing pages, and an answer is a painter's approval or request for a change.
 
-The pages of any album, in any binding (share/):
+**The books**
 - A two-page painting faces itself, with its left half on the left and its right half on the right, in both editions.
-- Each edition has every painting once, in the master's order and in its own direction. A painting faces the same thing in both, and has the same page numbers.
-- A one-page painting faces a blank only if it's last, the next painting can't share its opening, or the master asked for that.
-- Such a painting is on the odd page, or on the even one in an album that was released that way. Its blank isn't marked as added for sewing. Exchanging the two moves no other page, and changes no count of pages, blanks or gatherings.
-- A painter is asked about the neighbor that their painting has in both editions, whatever the binding.
+- Each edition has every painting once, in the master's order and in its own direction. In both, a painting has the same page numbers and faces the same thing, which is what its painter is asked about.
+- A one-page painting faces a blank only if it's last, the next painting can't share its opening, or the master asked for that. It's then on the odd page, unless its album was released with such paintings on the even one.
+- Sewing keeps the openings in their order, and adds blank ones only before a two-page painting or the colophon. The pages fill the gatherings exactly, and no gathering has more sheets than the binding allows.
+- The sheets, folded and nested, make exactly the book that the diagrams are drawn from. Each two-page painting is across the inside of one sheet.
 
-A sewn album (share/sewing.stet, share/sheets.stet):
-- It has the same openings as loose leaves, in the same order, and adds wholly blank ones only before a two-page painting or the colophon.
-- Its pages fill its gatherings exactly, and each gathering has from one sheet up to the binding's limit. That these thicknesses give the fewest pages is only tested.
-- Each two-page painting is at the middle of a gathering, across the inside of one sheet, with each half on its own side in both editions. No middle is blank while a painting is still to come.
-- The sheets, folded and nested, make exactly the book that the diagrams are drawn from, with every page once. The even page is on the left in English, and on the right in Persian.
+**Answers**
+- An answer is accepted exactly when a master has listed the painting under that painter, it stands as they saw it, and the album isn't released. It's saved as they gave it, and changes no other answer.
+- A painting has at most one answer, which is dropped as soon as it faces something else. Until its opening changes, nobody else can remove that answer, short of deleting the album.
+- The warning that's worked out for a change to the paintings names just those whose answers would be lost. The server refuses a change that would undo any other answer, even a newer one for a painting that was named, apart from that of a painting that it removes.
+- Only its painter or a master can open a request for a change. Its words make no difference to the album or the history that anyone else is sent, though timing isn't covered.
 
-Whatever anyone asks of the server (src/state.stet, whose rules are also checked at every save):
-- Only a painting's own painter can answer for it. That's whoever a master has listed it under.
-- A painting has at most one answer, which is dropped as soon as it faces something else. While its opening stays as it is, nobody else can remove the answer, short of deleting the album. Each new answer has a higher revision than the painting's earlier ones, so it can't pass for one of them.
+**Albums**
 - Only a master changes an album's title, paintings or binding, releases it or deletes it.
-- An album is released only if it has paintings and each is approved where it is. So neither edition has a painting opposite something that its painter didn't approve.
-- A released album is never deleted, and its title, paintings, pictures, binding, painters' names and answers never change. Its pages are worked out from those each time, so this doesn't stop another version of the app from moving them.
-- A painting's picture is kept for as long as the painting has it.
-- No two of an album's paintings have the same id. That a new painting's id is unused is checked each time, and not proved.
-- History entries and requests are saved under their real authors, and an entry has its author's name at the time. They're never rewritten. They go when their album is deleted, and so do its pictures.
-- No new title or name is only spaces and characters that print as nothing, in either edition. One that an earlier build saved can stay. Which characters those are, and that such a Persian form gives way to the English and isn't refused, is only tested.
-- Nobody can take a name that another person has in either edition, apart from a master whom the settings add. A name is refused as taken for no other reason. Which names count as the same is only tested (src/names.stet).
+- The screens are sent an album's title, paintings and binding as they're saved, and are told truly which paintings are approved, disputed or unanswered.
+- A new order that's saved has the same paintings, in the order that was asked for. A change of binding undoes no answer.
+- A release is accepted exactly when the album isn't released yet, is as the master saw it, and has paintings that are all approved where they are. What's released is what the master saw, including the painters' names.
+- A released album is never deleted, and its title, paintings, pictures, binding, painters' names and answers never change.
+- History entries and requests are saved under their real authors, and are never rewritten. They go when their album is deleted, and so do its pictures.
 
-For particular actions (src/ and share/forecast.stet):
-- **Looking at an album.** The screens are sent its saved title, paintings and binding, and which page its lone paintings go on. Each painting is called approved, disputed or unanswered just as it's saved. Which of the unanswered ones say “Asked again” is only tested.
-- **Answering.** An answer is accepted exactly when the painting is the painter's own, it stands as they saw it, and the album isn't released. It's saved as they gave it, and changes no other answer. One that was sent from an earlier screen can't then replace it. That this stays so after the painting is moved is only tested.
-- **Changing the paintings.** The warning names just the paintings whose answers would be lost, and the preview shows the answers that would be left. A change is refused if it would undo any other answer, even a newer one for a painting that was named, apart from that of a painting that it removes. That each form warns about the change that it then saves, and sends just the answers that it warned of, is only tested.
-- **Reordering.** What's saved is the same paintings, in the order that was asked for. That a valid order is accepted is only tested.
-- **Changing the binding.** It's accepted exactly when the album has the binding that the master saw, and isn't released. Every answer stands, and the history says from which binding to which.
-- **Releasing.** It's accepted exactly when the album is as the master saw it, has paintings, is all approved and isn't released yet. What's released is what they saw: the title, the paintings, the binding, the painters' names and the page for lone paintings.
-- **Reading the history.** An entry is sent as it was saved, so a new name changes none that has its author's. Giving a painting to another painter adds an entry with both names. That other actions add the right entries, and that the list leaves none out, is only tested.
-- **Reading a request.** Only its painter or a master can open it. Its words make no difference to the album or the history that anyone else is sent (src/privacy.stet). Timing isn't covered. The other routes, and that a master is shown the right words, are only tested.
-- **Managing people.** Enable, “Make a master” and withdrawing an invitation are refused if the person has been enabled, disabled, promoted or demoted since the master saw them. Disable and “Make a painter” have no such check. Nothing else does those four things to an account. The app removes an account only by a withdrawal. A master who has seen that it's disabled can withdraw it, and its address can then be invited afresh.
+**People and titles**
+- Nobody can take a name that counts as the same as another person's, apart from a master whom the settings add. No new title or name counts as blank in either edition.
+- Enabling someone, making them a master or withdrawing their invitation is refused if they've been enabled, disabled, promoted or demoted since the master saw them.
 
-All these proofs stop in the same places:
-- They don't cover the screens. What a screen draws or downloads, and that it sends what the person saw and typed, is only tested. A tab that was opened before a deploy still runs the earlier version.
-- Looking up a person's name, for a credit or a history entry, is only tested.
-- They take Stet's store and sign-in on trust, and don't rule out a panic or a full disk.
+The proofs don't cover the screens. They take Stet's store and sign-in on trust, and don't rule out a panic or a full disk. A released album's pages are worked out afresh each time, so no proof stops another version of the app from moving them.
 
 ## What's only tested
-- All that the page draws, including the diagrams and their marks for gatherings, the counts of pages and blanks, the wording of warnings, the page list, and the sheets with their spreadsheet. That includes each screen's putting a lone painting on the page that the plan asks for, the Binding dialog's focus, and the rows of links on a phone.
-- That sewing gives the fewest pages, and breaks ties as it should. It's checked against trying every choice, on all albums of up to eight openings and on some longer ones.
-- That an album of 300 two-page paintings can be sewn, rearranged, released and downloaded, on the built server (test/sewn_album.py). In an album that large, the preview follows a drop in about a third of a second or less, which was measured by hand.
-- Which half of a picture each page shows. A script uploads a red and blue one, and reads the pixels of both editions on each screen, in both languages. A scene does the like for the sketches. No test looks at a printout.
-- That titles and names are drawn whole. A script measures where each character is, on the screens, in dialogs and in notices, in both languages (test/titles_on_screen.py). It doesn't measure a tab's title or the browser's own list for a select.
-- That an order can't be discarded once it has been sent, and that no later move is lost, under six kinds of network trouble (src/saving_order.tests).
-- That the Persian wording has left and right, and the two editions, the right way round.
-- That adding, editing, removing and renaming succeed and do what was asked, and that an edit or a picture from an out-of-date screen is refused.
-- The counts on the shelf, what each history entry says, races, lost replies, crashes, reminders, and that outsiders see nothing.
-- That a refused invitation adds nobody and sends nothing, and that an invitation, a mailed link or a restart lets nobody back in while their account is disabled.
-- The mail's wording, and how long its links last.
-- That an earlier build's data opens, and that the albums it released keep their pages, on four small stores that such builds wrote (src/old_data.tests).
-- That only a master can set someone else's name, which is also checked on every write.
+- Tests check what the screens draw and download, in both languages, including the diagrams, the counts, the warnings and the spreadsheets. They check that a form sends what the person saw and typed, and warns of the change that it then saves.
+- Scripts in Chromium check which half of a picture each page shows, the size that a picture is saved at, and that titles and names are drawn whole. They don't look at a printout, a tab's title or the browser's own list for a select.
+- Sewing is compared with trying every choice, to check that it gives the fewest pages and breaks ties as it should. That covers all albums of up to eight openings, and some longer ones.
+- Tests check that a valid addition, edit, removal, new order or new title is accepted and does what was asked. They check that an edit or a picture from an out-of-date screen is refused, and that an old answer stays refused after its painting has moved.
+- A draft order is saved under six kinds of network trouble, to check that it can't be discarded once it's sent, and that no later move is lost.
+- Tests check which names count as the same, which characters count as blank, whose name a credit or a history entry gets, and which paintings say “Asked again”. They also check that the history gets the right entries.
+- Tests check that outsiders see nothing, that a request's words reach the masters and leak by no other route, and that nothing lets a disabled person back in.
+- Tests cover invitations, reminders and the mail, as well as races, lost replies and crashes.
+- Four small stores that earlier builds wrote are opened, to check that their released albums keep their pages.
+- Albums of 300 paintings are taken through the built server to their release.
 
-The app can't tell every look-alike name: “Reza” with a Cyrillic е, or with a full stop after it, counts as another name. Nor can it know who really painted what. A master says that, and who is invited, so one can still credit a painting to the wrong account, though the history shows it. No native speaker has reviewed the Persian in site/catalogs/fa.json or in the mail.
+Two more rules aren't proved, but are checked each time: that only a master sets someone else's name, and that a new painting's id is unused.
+
+## Known limits
+- **Everyone should reload after a deploy.** An open tab still runs the earlier version. It may have changes refused, or, with no warning, give the printer pages that differ from the released ones.
+- After a master uploads a picture, their next Release or removal on that screen may be stopped once, as if someone else had changed it. Pressing again works.
+- Names that only look alike count as different, such as “Reza” with a Cyrillic е or a full stop, علی with an Arabic ى, or a name in joined letter forms or behind a direction override.
+- The app can't know who really painted what. A master can give a painting to themselves, even under a look-alike name, and then approve it over its painter's objection. The history records the handover.
+- Inviting an address again before it has accepted renames that person, and so their credits, without asking and with no entry in the history.
+- Approvals doesn't show that a painter is disabled or hasn't accepted. One who hasn't accepted is still sent reminders, which don't say how to get a password.
+- A click outside “Ask for a change” throws away what was typed there.
+- The page list's spreadsheet doesn't say which album it's for, in its name or its rows.
+- A printout of Sheets can part a gathering from its heading.
+- A few refusals are in English even when the app is read in Persian, such as “You don't have permission to do that.” No native speaker has reviewed the Persian.
+- There's no limit on answers, so a painter with a script can fill the server's memory. “Putting it online” says what to do about that.
 
 ## Reading the code
-Start with share/openings.stet, share/sewing.stet and share/editions.stet, which lay out the books for both the server and the page, and share/sheets.stet, which puts their pages on sheets. src/album.stet has what happens to answers, src/album_rules.stet the rules, src/album_claims.stet the terms that the claims use, src/names.stet which names count as the same, and src/access.stet who may see what. The screens are in site/src/, each with its own table of wording, and site/src/direction.stet keeps titles and names whole on them.
+The server is in src/, the page is in site/src/, and the layout that both use is in share/. Start with share/openings.stet, share/sewing.stet and share/editions.stet, which lay out the books, and share/sheets.stet, which puts their pages on sheets. src/album.stet says what happens to answers, src/state.stet leads to the rules that every change has to follow, and src/access.stet says who may see what. A file whose name ends in `_claims` has only proofs and their terms. AGENTS.md says what to keep in mind when you change something.
+
+`stet prove` checks the proofs, and `stet test --scripts` runs the tests, which need Node 22.15 or later, Python 3 and Chromium. Run `stet accept` after changing a saved type.
 
 The page uses Stet's sortable list, data table, zoomable picture, uploads, dialogs, menus and toasts. It leaves out tabs, since an album's screens are links with their own addresses; the combobox, since a plain select holds an atelier's painters; panes, since the list and its preview scroll together; and undo, since a draft order has Discard.
 

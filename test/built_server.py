@@ -12,7 +12,7 @@ import urllib.request
 import chromium
 
 URL = os.environ["URL"]
-EMAIL, PASSWORD = "master@example.com", "a-long-password"
+EMAIL, PASSWORD = "master@example.com", "a-long-password"  # as in README.md
 cookies = http.cookiejar.CookieJar()
 client = urllib.request.build_opener(
     urllib.request.ProxyHandler({}), urllib.request.HTTPCookieProcessor(cookies)
