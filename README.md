@@ -8,7 +8,7 @@ Start the server from this folder. These settings add the first master, and have
     ADMIN_EMAIL=master@example.com ADMIN_PASSWORD=a-long-password SMTP=log stet run
 
 1. Open http://127.0.0.1:8080, and sign in with that email address and password.
-2. Under People, invite a painter with the English name Reza and the email address reza@example.com. The terminal prints the invitation, which has a link.
+2. Under People, invite a painter with the English name Reza and the email address reza@example.com. The terminal prints the invitation in the lines that say `mail:`, and its link has `/reset#` in it.
 3. Under Albums, press “New album”, and begin one called Garden. Add three paintings by Reza: Rose and Lion, which take one page each, and Hunt, which takes two. Both editions are drawn as you go.
 4. Open the invitation's link in a private window, so that the master stays signed in. Choose a password there, and sign in as reza@example.com. Open Garden, go to Approvals, and approve all three paintings.
 5. Back in the master's window, press Release, and then “Release both editions”.
